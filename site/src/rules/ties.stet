@@ -1,0 +1,97 @@
+// Who is tied to whom, and how strongly.
+import ./years { Years }
+
+pub table Kind | label: Str {
+  class        | "Class"
+  club         | "Club"
+  job          | "Job"
+}
+
+pub type Headcount = u32 where it >= 2
+
+// `size` is how many people were in the group at a time, whether or not they joined the network.
+pub data Group { key id: Text, name: Text, kind: Kind, size: Headcount }
+
+// The years that one person spent in one group.
+pub data Stint { group: Group, years: Years }
+
+// The years that two people spent in one group together.
+pub data Tie { group: Group, years: Years }
+
+pub const full_strength = 100
+
+// About how many people someone gets to know in a year in any one group.
+const met_each_year = 10
+
+// Weighs the people whom there was time to get to know against the size of the group, and rounds
+// up. When the two are equal, the tie is at half strength.
+pub fn strength(size: Headcount, shared_years: Int) -> Int {
+  require shared_years >= 1
+  claim 1 <= result <= full_strength
+
+  met = met_each_year * shared_years
+  (full_strength * met).ceil_div(met + size)
+}
+
+pub proof fn more_years_never_weaken(size: Headcount, fewer: u16, more: u16) {
+  require 1 <= fewer <= more
+  claim strength(size, fewer) <= strength(size, more)
+}
+
+pub proof fn a_crowd_never_strengthens(smaller: Headcount, larger: Headcount, shared_years: u16) {
+  require smaller <= larger and shared_years >= 1
+  claim strength(larger, shared_years) <= strength(smaller, shared_years)
+}
+
+pub fn Tie.strength(self) -> Int { strength(@group.size, @years.count()) }
+
+// There's a group that both people were in during the same year.
+pub spec fn were_together(ours: [Stint], theirs: [Stint]) -> Bool {
+  any our in ours {
+    any their in theirs {
+      our.group.id == their.group.id
+        and our.years.first <= their.years.last
+        and their.years.first <= our.years.last
+    }
+  }
+}
+
+pub fn ties_between(ours: [Stint], theirs: [Stint]) -> List<Tie> {
+  claim result.is_empty() == not were_together(ours, theirs)
+
+  var ties = List<Tie>()
+  for our in ours {
+    for their in theirs {
+      if our.group.id == their.group.id and our.years.overlap(their.years) is some(years) {
+        ties.push(Tie { group: our.group, years })
+      }
+    }
+  }
+
+  ties
+}
+
+// Two people's link is as strong as their best tie, so a heap of lecture halls never adds up to a
+// friendship.
+pub fn best_tie(ours: [Stint], theirs: [Stint]) -> Tie? {
+  claim (result is not none) == were_together(ours, theirs)
+  claim if result is some(best) {
+    every tie in ties_between(ours, theirs) { tie.strength() <= best.strength() }
+  }
+
+  ties_between(ours, theirs).max_by(tie => tie.strength())
+}
+
+pub table Warmth | label: Str {
+  faint          | "Faint"
+  familiar       | "Familiar"
+  warm           | "Warm"
+  close          | "Close"
+}
+
+pub table warmth(score: Int) -> Warmth {
+  70..=100 => :close
+  50..=69  => :warm
+  25..=49  => :familiar
+  else     => :faint
+}
