@@ -1,0 +1,57 @@
+// Larkfield College, and everyone in it, is invented. The two CSV files are read when the page is
+// built, so a mistake in one stops the build.
+import csv
+import ../rules/network { Field, Member, MemberId, Network }
+import ../rules/ties { Group, Headcount, Kind, Stint }
+import ../rules/years { Years }
+
+data GroupRow is csv.Csv { id: Text, name: Text, kind: Kind, size: Headcount }
+
+data MemberRow is csv.Csv {
+  name: Text,
+  class_year: u16,
+  field: Field,
+  job: Text?,
+  topic: Text,
+  stints: Text,
+}
+
+const groups_csv: Str = embed "groups.csv"
+const members_csv: Str = embed "members.csv"
+
+const member_rows = csv.decode<MemberRow>(members_csv, ',')
+
+pub const groups = csv.decode<GroupRow>(groups_csv, ',')
+  .map(row => Group { id: row.id, name: row.name, kind: row.kind, size: row.size })
+
+pub const alumni = Network(member_rows.map(row => read_member(row)))
+
+pub const graduates = alumni.ids().filter(id => member(id).is_graduate())
+
+pub fn member(id: MemberId) -> read Member { alumni.members[id] }
+
+pub fn find_group(id: Str) -> Group? { groups.first_where(group => group.id == id) }
+
+fn read_member(row: MemberRow) -> Member {
+  stints = row.stints.split(';')
+    .list()
+    .map(text => read_stint(text.trim()) else panic("a stint in members.csv can't be read"))
+  Member {
+    name: row.name,
+    class_year: row.class_year,
+    field: row.field,
+    job: row.job,
+    topic: row.topic,
+    stints,
+  }
+}
+
+// Reads "crew 2019-2023", or "econ 2021" for a single year.
+fn read_stint(text: Str) -> Stint? {
+  (id, some(span)) = text.cut(' ') else return none
+  (from, to) = span.cut('-')
+  first = try u16.of(try from.to_int())
+  last = try u16.of(try (to else from).to_int())
+  if first > last { return none }
+  Stint { group: try find_group(id), years: Years { first, last } }
+}

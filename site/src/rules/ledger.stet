@@ -1,0 +1,162 @@
+// What each member has offered, and what has been asked of them this term.
+//
+// Nothing counts down. What someone has used is the number of requests to them that haven't been
+// canceled, so a refund can't be forgotten or paid twice.
+import json { Json }
+import ./network { MemberId }
+
+pub const max_allowance = 6
+
+// How many requests a member will take in a term.
+pub type Allowance = Int where 0 <= it <= max_allowance
+
+pub data Offer is Json { allowance: Allowance, is_opted_out: Bool = false }
+
+pub type Status = waiting | agreed | canceled
+pub Status is Json
+
+// One hop of an introduction of `seeker` to `target`, in which `sender` asks a favor of `helper`.
+// The requests of one introduction have the same number.
+pub data Request is Json {
+  introduction: Int,
+  seeker: MemberId,
+  target: MemberId,
+  sender: MemberId,
+  helper: MemberId,
+  status: Status = :waiting,
+}
+
+// A request's position in the ledger.
+pub type RequestId = Size
+
+pub fn Request.draws_on(self, member: Int) -> Bool { @helper == member and @status != :canceled }
+
+// Whether a member still has to answer this request, or to send it for someone else.
+pub fn Request.waits_on(self, member: Int) -> Bool {
+  @status == :waiting and (@helper == member or (@sender == member and @sender != @seeker))
+}
+
+pub type Ledger { pub readonly offers: List<Offer>, pub readonly requests: List<Request> = [] }
+  // Nobody is ever asked for more than they offered.
+  // allow(slow-guard): A term has a few hundred requests at most.
+  claim every member in 0..@offers.size {
+    @requests.count(request => request.draws_on(member)) <= @offers[member].allowance
+  }
+  // Nobody who has opted out has a request to answer or to pass on.
+  // allow(slow-guard): The same goes for this one.
+  claim every member in 0..@offers.size {
+    if @offers[member].is_opted_out {
+      every request in @requests { not request.waits_on(member) }
+    }
+  }
+
+pub Ledger is Json
+
+pub fn Ledger.new(take offers: List<Offer>) -> Ledger { Ledger { offers } }
+
+pub fn Ledger.used(self, member: Int) -> Int {
+  @requests.count(request => request.draws_on(member))
+}
+
+pub fn Ledger.left(self, member: MemberId) -> Int { @offers[member].allowance - @used(member) }
+
+pub fn Ledger.is_opted_out(self, member: MemberId) -> Bool { @offers[member].is_opted_out }
+
+pub fn Ledger.can_ask(self, member: MemberId) -> Bool {
+  claim result
+    == (member < @offers.size
+      and not @offers[member].is_opted_out
+      and @used(member) < @offers[member].allowance)
+
+  member < @offers.size and not @is_opted_out(member) and @left(member) > 0
+}
+
+// Whether the target has already been asked to meet this seeker.
+pub fn Ledger.is_meeting(self, seeker: MemberId, target: MemberId) -> Bool {
+  @requests.any(
+    request => request.seeker == seeker and request.target == target and request.draws_on(target)
+  )
+}
+
+// A chain is the seeker, then any go-betweens, and then the target.
+pub fn Ledger.can_draft(self, chain: [MemberId]) -> Bool {
+  claim result
+    == (chain.size >= 2
+      and not @is_meeting(chain[0], chain[chain.size - 1])
+      and every at in 1..chain.size { @can_ask(chain[at]) and not chain[..at].has(chain[at]) })
+
+  if chain.size < 2 or @is_meeting(chain[0], chain[chain.size - 1]) { return false }
+  for at in 1..chain.size {
+    if not @can_ask(chain[at]) or chain[..at].has(chain[at]) { return false }
+  }
+
+  true
+}
+
+// Drafts a request for every hop of a chain, or else returns false and drafts none.
+pub fn Ledger.draft(edit self, chain: [MemberId]) -> Bool {
+  claim result == (old self).can_draft(chain)
+  claim result or identical(self, old self)
+  claim @offers == old @offers
+  claim if result { @requests.size == old @requests.size + chain.size - 1 }
+  claim if result {
+    every member: MemberId {
+      @used(member) == (old self).used(member) + if chain[1..].has(member) { 1 } else { 0 }
+    }
+  }
+
+  if not @can_draft(chain) { return false }
+  (introduction, seeker, target) = (@requests.size, chain[0], chain[chain.size - 1])
+  for at in 1..chain.size {
+    @requests.push(Request {
+      introduction,
+      seeker,
+      target,
+      sender: chain[at - 1],
+      helper: chain[at],
+    })
+  }
+
+  true
+}
+
+pub fn Ledger.cancel(edit self, id: RequestId) {
+  require id < @requests.size
+  spec was = old @requests[id]
+  claim @offers == old @offers and @requests.size == old @requests.size
+  claim @requests[id] == Request { ..was, status: :canceled }
+  claim every other in 0..@requests.size { other == id or @requests[other] == old @requests[other] }
+
+  // Its helper gets back the one that it took, unless they already have. Nobody else gets any.
+  claim every member: MemberId {
+    @used(member)
+      == (old self).used(member)
+        - if member == was.helper and was.status != :canceled { 1 } else { 0 }
+  }
+
+  @requests[id].status = :canceled
+}
+
+// Opting out cancels the requests that the member would still have had to answer or pass on.
+pub fn Ledger.set_opted_out(edit self, member: MemberId, is_opted_out: Bool) {
+  claim @is_opted_out(member) == is_opted_out
+
+  if is_opted_out {
+    for edit request in @requests {
+      if request.waits_on(member) { request.status = :canceled }
+    }
+  }
+
+  @offers[member].is_opted_out = is_opted_out
+}
+
+// An allowance can't go below what has been used.
+pub fn Ledger.set_allowance(edit self, member: MemberId, allowance: Int) -> Bool {
+  claim result == ((old self).used(member) <= allowance <= max_allowance)
+  claim if result { @offers[member].allowance == allowance } else { identical(self, old self) }
+  claim @requests == old @requests
+
+  if not @used(member) <= allowance <= max_allowance { return false }
+  @offers[member].allowance = allowance
+  true
+}

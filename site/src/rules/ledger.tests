@@ -1,0 +1,64 @@
+fn ledger_of(allowances: [Allowance]) -> Ledger {
+  Ledger(allowances.map(allowance => Offer { allowance }))
+}
+
+fn all_left(ledger: Ledger) -> List<Int> {
+  List.filled_by(ledger.offers.size, id => ledger.left(id))
+}
+
+test "a chain takes one from each helper, and nothing from the seeker" {
+  var ledger = ledger_of([2, 2, 3, 1])
+  expect ledger.draft([0, 2, 3])
+  expect ledger.requests.map(request => (request.sender, request.helper)) == [(0, 2), (2, 3)]
+  expect all_left(ledger) == [2, 2, 2, 0]
+}
+
+test "a chain that can't be drafted in full takes nothing" {
+  var ledger = ledger_of([2, 2, 0, 2, 2])
+  ledger.set_opted_out(4, true)
+  refused: List<List<MemberId>> = [
+    [],
+    [0],
+    [0, 1, 2, 3],
+    [0, 1, 4, 3],
+    [0, 1, 3, 1],
+    [0, 1, 0],
+    [0, 9],
+  ]
+  for chain in refused { expect not ledger.draft(chain) }
+  expect ledger.requests.is_empty()
+}
+
+test "nobody is asked twice to meet the same seeker" {
+  var ledger = ledger_of([3, 3, 3, 3])
+  expect ledger.draft([0, 1, 3])
+  expect not ledger.draft([0, 2, 3])
+  expect ledger.draft([2, 1, 3])
+  ledger.cancel(1)
+  expect ledger.draft([0, 2, 3])
+}
+
+test "canceling twice gives back only one" {
+  var ledger = ledger_of([2, 2, 2, 2])
+  expect ledger.draft([0, 1, 2]) and ledger.draft([0, 1, 3])
+  ledger.cancel(0)
+  ledger.cancel(0)
+  expect all_left(ledger) == [2, 1, 1, 1]
+}
+
+test "opting out cancels the requests to and from a go-between, but not their own" {
+  var ledger = ledger_of([2, 2, 2, 2])
+  expect ledger.draft([0, 1, 2, 3]) and ledger.draft([1, 0])
+  ledger.set_opted_out(1, true)
+  expect ledger.requests.map(request => request.status)
+    == [:canceled, :canceled, :waiting, :waiting]
+  expect all_left(ledger) == [1, 2, 2, 1]
+}
+
+test "an allowance stays between what's used and the most allowed" {
+  var ledger = ledger_of([2, 2])
+  expect ledger.draft([0, 1])
+  expect not ledger.set_allowance(1, 0) and not ledger.set_allowance(1, 7)
+  expect ledger.set_allowance(1, 1) and not ledger.can_ask(1)
+  expect ledger.set_allowance(1, 6) and ledger.left(1) == 5
+}

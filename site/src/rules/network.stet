@@ -1,0 +1,95 @@
+// The members, and the strength of the link between each pair of them.
+import text_search
+import ./ties { Group, Stint, Tie, best_tie, full_strength, were_together }
+import ./years { Years }
+
+pub table Field | label: Str {
+  publishing    | "Publishing"
+  film          | "Film"
+  architecture  | "Architecture"
+  software      | "Software"
+  oceans        | "Ocean science"
+  medicine      | "Medicine"
+  law           | "Law"
+  food          | "Food"
+}
+
+// A member's position in the network.
+pub type MemberId = Size
+
+// A recent graduate has no `job` yet, and their `field` is the one that they hope to enter.
+// `topic` is what a graduate wants to learn, or what anyone else is glad to talk about.
+pub data Member {
+  name: Text,
+  class_year: u16,
+  field: Field,
+  job: Text?,
+  topic: Text,
+  stints: List<Stint>,
+}
+
+pub fn Member.is_graduate(self) -> Bool { @job is none }
+
+pub fn Member.works_in(self, field: Field) -> Bool { @field == field and not @is_graduate() }
+
+pub fn Member.first_name(self) -> Str { @name.cut(' ').0 }
+
+pub fn Member.headline(self) -> Text { @job else "Recent graduate" }
+
+// The name as it's written in an address, such as "maya-okafor".
+pub fn Member.slug(self) -> Text { text_search.fold(@name).replace(" ", "-") }
+
+// The strength of two people's best tie, or 0 if they have none.
+pub fn link_strength(one: Member, other: Member) -> Int {
+  claim 0 <= result <= full_strength
+  claim (result > 0) == were_together(one.stints, other.stints)
+
+  best_tie(one.stints, other.stints)?.strength() else 0
+}
+
+// A search reads each link many times, so their strengths are worked out once.
+pub type Network { pub readonly members: List<Member>, pub readonly strengths: List<List<Int>> }
+  claim @strengths.size == @members.size
+  claim every row in @strengths { row.size == @members.size }
+  claim every a in 0..@members.size {
+    every b in 0..@members.size { @strengths[a][b] == link_strength(@members[a], @members[b]) }
+  }
+
+pub fn Network.new(take members: List<Member>) -> Network {
+  strengths = members.map(one => members.map(other => link_strength(one, other)))
+  Network { members, strengths }
+}
+
+pub fn Network.ids(self) -> List<MemberId> { List.filled_by(@members.size, id => id) }
+
+pub fn Network.find(self, slug: Str) -> MemberId? {
+  @members.find_where(member => member.slug() == slug)
+}
+
+pub fn Network.tie(self, one: MemberId, other: MemberId) -> Tie? {
+  best_tie(@members[one].stints, @members[other].stints)
+}
+
+pub data Contact { key id: MemberId, tie: Tie }
+
+// Everyone whom a member is linked to, with the strongest link first.
+pub fn Network.contacts(self, member: MemberId) -> List<Contact> {
+  @ids()
+    .filter(id => id != member)
+    .filter_map(id => Contact { id, tie: try @tie(member, id) })
+    .sorted_by(contact => -contact.tie.strength())
+}
+
+pub data Seat { id: MemberId, years: Years }
+
+// Who was in a group and when, in the order that they joined.
+pub fn Network.seats(self, group: Group) -> List<Seat> {
+  var seats = List<Seat>()
+  for id, member in @members {
+    for stint in member.stints {
+      if stint.group.id == group.id { seats.push(Seat { id, years: stint.years }) }
+    }
+  }
+
+  seats.sorted_by(seat => (seat.years.first, seat.years.last))
+}
