@@ -1,6 +1,7 @@
 // Larkfield College, and everyone in it, is invented. The two CSV files are read when the page is
 // built, so a mistake in one stops the build.
 import csv
+import ../rules/ledger { Allowance, Ledger, Offer }
 import ../rules/network { Field, Member, MemberId, Network }
 import ../rules/ties { Group, Headcount, Kind, Stint }
 import ../rules/years { Years }
@@ -12,6 +13,8 @@ data MemberRow is csv.Csv {
   class_year: u16,
   field: Field,
   job: Text?,
+  allowance: Allowance,
+  is_opted_out: Bool,
   topic: Text,
   stints: Text,
 }
@@ -25,6 +28,9 @@ pub const groups = csv.decode<GroupRow>(groups_csv, ',')
   .map(row => Group { id: row.id, name: row.name, kind: row.kind, size: row.size })
 
 pub const alumni = Network(member_rows.map(row => read_member(row)))
+
+pub const opening_ledger =
+  Ledger(member_rows.map(row => Offer { allowance: row.allowance, is_opted_out: row.is_opted_out }))
 
 pub const graduates = alumni.ids().filter(id => member(id).is_graduate())
 

@@ -1,3 +1,5 @@
+import ../rules/routes { Wish, find_routes }
+
 expect read_stint("crew 2019-2023")?.years == Years { first: 2019, last: 2023 }
 expect read_stint("econ 2021")?.years == Years { first: 2021, last: 2021 }
 expect read_stint(each("crew", "crew 2023-2019", "chess 2020", "crew soon")) is none
@@ -37,4 +39,12 @@ test "contacts come strongest first, each by their best tie" {
     "Eli Navarro buttery 46",
     "Theo Lindqvist econ 4",
   ]
+}
+
+test "every graduate begins with a choice of routes" {
+  for seeker in graduates {
+    wish = Wish { seeker, goal: :anyone_in(member(seeker).field), max_hops: 4 }
+    routes = find_routes(alumni, opening_ledger, wish)
+    expect routes.size >= 2
+  }
 }

@@ -54,6 +54,12 @@ pub type Network { pub readonly members: List<Member>, pub readonly strengths: L
   claim every a in 0..@members.size {
     every b in 0..@members.size { @strengths[a][b] == link_strength(@members[a], @members[b]) }
   }
+  // Two people are linked just when they were in a group during the same year.
+  claim every a in 0..@members.size {
+    every b in 0..@members.size {
+      (@strengths[a][b] > 0) == were_together(@members[a].stints, @members[b].stints)
+    }
+  }
 
 pub fn Network.new(take members: List<Member>) -> Network {
   strengths = members.map(one => members.map(other => link_strength(one, other)))
