@@ -1,0 +1,106 @@
+// The first screen, where the officer says whom a graduate hopes to meet and picks a route.
+import widgets/combobox { Combobox }
+import ../app { Layout }
+import ../college/larkfield { alumni, graduates, member }
+import ../desk
+import ../parts { NameLink }
+import ../rules/network { MemberId }
+import ../rules/routes { Goal, Wish, find_routes }
+import ./route_list { RouteList }
+import ./wishes { goals_matching, label_of, max_go_betweens, read_wish, slug_of, usual_go_betweens }
+
+view Planner(
+  edit seeker: Text = "",
+  edit goal: Text = "",
+  edit via: Int = usual_go_betweens,
+) at "/" in Layout {
+  var picked: List<MemberId> = []
+
+  live wish = read_wish(@seeker, @goal, @via)
+  live routes = find_routes(alumni, desk.ledger, @wish)
+
+  // The picked route may no longer be on offer, and then the strongest takes its place.
+  live chosen =
+    @routes.get(@routes.find_where(route => route.chain == @picked) else 0)?.chain else []
+
+  fn choose_seeker(slug: Str) { (@seeker, @goal, @picked) = (slug, "", []) }
+
+  fn choose_goal(wanted: Goal) { (@goal, @picked) = (slug_of(wanted), []) }
+
+  <title>"A Warm Introduction"</title>
+  <h1 class="sr-only">"Find a route"</h1>
+  <div class="asking">
+    <div class="wish">
+      <select
+        aria-label="Graduate"
+        value={member(@wish.seeker).slug()}
+        on.change={choose_seeker(value)}
+      >
+        for id in graduates {
+          <option value={member(id).slug()}>{member(id).name}</option>
+        }
+      </select>
+      <span>"hopes to meet"</span>
+      <GoalField wish={@wish} on.pick={choose_goal(value)}/>
+      <span>"through up to"</span>
+      <select
+        aria-label="Most go-betweens"
+        value={Int(@wish.max_hops) - 1}
+        on.change={@via = value}
+      >
+        for count in 1..=max_go_betweens {
+          <option value="{count}">{count.with_noun("go-between", "go-betweens")}</option>
+        }
+      </select>
+    </div>
+    <Backstory wish={@wish}/>
+  </div>
+  <div class="workspace">
+    <RouteList wish={@wish} routes={@routes} chosen={@chosen} on.pick={@picked = value}/>
+  </div>
+}
+
+view GoalField(wish: Wish, on.pick: Goal) {
+  // This is none unless a search is under way, so leaving one half typed shows the real goal again.
+  var typed: Text? = none
+
+  <Combobox
+    class="goal"
+    aria-label="Hopes to meet"
+    placeholder="a field, a name or a job"
+    mode={:auto_highlight}
+    text={@typed else label_of(wish.goal)}
+    options={goals_matching(wish.seeker, @typed else "")}
+    on.click={if @typed is none { @typed = "" }}
+    on.input={@typed = value}
+    on.blur={@typed = none}
+    on.pick={
+      @typed = none
+      on.pick(value)
+    }
+  >
+    view row(goal) {
+      {label_of(goal)}
+      if goal is :person(id) { <small class="muted">" {member(id).headline()}"</small> }
+    }
+  </Combobox>
+}
+
+view Backstory(wish: Wish) {
+  live seeker = member(wish.seeker)
+  live known =
+    alumni.contacts(wish.seeker).count(contact => wish.goal.is_met_by(alumni, contact.id))
+
+  <p class="backstory muted">
+    <NameLink id={wish.seeker}/>
+    ", class of {@seeker.class_year}, wants to learn {@seeker.topic}, and "
+    match wish.goal {
+      :anyone_in(field) if @known == 0 => "knows nobody in {field.label.lower_ascii()}."
+      :anyone_in(
+        field
+      ) => "has a tie to {@known.with_noun("person", "people")} in {field.label.lower_ascii()}."
+      :person(id) if @known == 0 => "has never crossed paths with {member(id).first_name()}."
+      :person(id) => "has crossed paths with {member(id).first_name()} before."
+    }
+  </p>
+}

@@ -1,0 +1,66 @@
+import test_tabs { css, open_tab }
+
+with test_tabs
+
+test "the first screen offers Maya routes into publishing, and explains the strongest" {
+  tab = open_tab("/")
+  expect tab.has_text(css(".backstory"), "knows nobody in publishing")
+  expect tab.texts(css(".route .eyebrow"))
+    == ["Strongest", "Spares Poppy", "Spares Greta", "Shorter"]
+  expect tab.texts(css(".score b")) == ["63", "63", "63", "46"]
+  expect tab.texts(css(".chain .name"))
+    == ["Maya Okafor", "Poppy Lang", "Greta Hoffman", "Rafael Duarte"]
+  expect tab.texts(css(".chain .evidence")) == [
+    "The Buttery Café · 2023–2024 · 12 people",
+    "Old Mill Bakery · 2024–2025 · 8 people",
+    "Margin Quarterly · 2019–2022 · 7 people",
+  ]
+
+  // These are 20/32, 20/28 and 40/47, rounded up.
+  expect tab.texts(css(".chain .strength")) == ["Warm 63", "Close 72", "Close 86"]
+  expect tab.texts(css(".chain .allowance")) == ["3 of 3 left", "2 of 2 left", "3 of 3 left"]
+}
+
+test "another route opens in place of the first" {
+  tab = open_tab("/")
+  tab.click(css(".names", text: "Maya → Poppy → Nell"))
+  expect tab.texts(css(".chain .name")) == ["Maya Okafor", "Poppy Lang", "Nell Abernathy"]
+}
+
+test "the limit on go-betweens holds, and outlasts a reload" {
+  tab = open_tab("/")
+  tab.type("Most go-betweens", "1")
+  tab.reload()
+  expect tab.texts(css(".names"))[0] == "Maya → Poppy → Nell"
+  expect tab.texts(css(".names")).all(names => names.split_text(" → ").list().size == 3)
+}
+
+test "a person can be found by their job, and a new graduate starts from their own field" {
+  tab = open_tab("/")
+  tab.type("Hopes to meet", "pastry")
+  tab.press("enter")
+  expect tab.value("Hopes to meet") == "Poppy Lang"
+  expect tab.texts(css(".names"))[0] == "Maya → Poppy"
+  expect tab.has_text(css(".backstory"), "has crossed paths with Poppy before")
+  tab.type("Graduate", "theo-lindqvist")
+  expect tab.value("Hopes to meet") == "someone in film"
+}
+
+test "a search that's left half typed changes nothing" {
+  tab = open_tab("/")
+  tab.type("Hopes to meet", "zzz")
+  tab.focus("Graduate")
+  expect tab.value("Hopes to meet") == "someone in publishing"
+}
+
+test "there's no route to someone who has opted out, and the page says why" {
+  tab = open_tab("/?goal=judith-ashby")
+  expect tab.count(css(".route")) == 0
+  expect tab.is_visible("Judith Ashby has opted out, and won't be asked.")
+}
+
+test "a garbled address falls back to the defaults" {
+  tab = open_tab("/?seeker=nobody&goal=maya-okafor&via=900")
+  expect tab.value("Most go-betweens") == "3"
+  expect tab.texts(css(".names"))[0] == "Maya → Poppy → Greta → Rafael"
+}

@@ -1,0 +1,93 @@
+import ../college/larkfield { alumni, member }
+import ../desk
+import ../parts { AllowanceLeft, Evidence, NameLink, Person, Strength }
+import ../rules/network { MemberId }
+import ../rules/routes { Merit, Route, Wish, route_forgone }
+import ../rules/ties { warmth }
+
+pub view RouteList(wish: Wish, routes: [Route], chosen: [MemberId], on.pick: List<MemberId>) {
+  live forgone = route_forgone(alumni, desk.ledger, wish, routes.first()?.weakest else 0)
+
+  <div class="routes">
+    for route in routes key route.chain {
+      <RouteCard route={route} is_open={route.chain == chosen} on.open={on.pick(route.chain)}/>
+    }
+    if routes.is_empty() {
+      <div class="card stack">
+        <h2>"There's no route for now"</h2>
+        <p class="muted">
+          match wish.goal {
+            :person(id)
+              if not desk.ledger.can_ask(
+                id
+              ) => "{member(id).name} {excuse_of(id)}, and won't be asked."
+            else => "No chain this short has only people who can be asked. Try more go-betweens, or someone else to meet."
+          }
+        </p>
+      </div>
+    }
+    if @forgone is some(route) { <Forgone route={route}/> }
+  </div>
+}
+
+view RouteCard(route: Route, is_open: Bool, on.open) {
+  live target = member(route.chain[route.chain.size - 1])
+
+  <article class="route" class.open={is_open}>
+    <button class="plain summary" aria-expanded={is_open} on.click={on.open()}>
+      <span class="words">
+        <span class="eyebrow">{merit_label(route.merit)}</span>
+        <span class="names">{route.chain.map(id => member(id).first_name()).join(" → ")}</span>
+        if not is_open {
+          <small class="muted">"{@target.name}, {@target.headline().lower_ascii()}"</small>
+        }
+      </span>
+      <span class="score warmth-{warmth(route.weakest).name}">
+        <b>"{route.weakest}"</b><small>"weakest link"</small>
+      </span>
+    </button>
+    if is_open {
+      <ol class="chain">
+        for at, id in route.chain key id {
+          <li>
+            if at > 0 { <Hop from={route.chain[at - 1]} to={id}/> }
+            <div class="stop">
+              <Person id={id}/>
+              if at > 0 { <AllowanceLeft id={id}/> }
+            </div>
+          </li>
+        }
+      </ol>
+    }
+  </article>
+}
+
+view Hop(from: MemberId, to: MemberId) {
+  tie = alumni.tie(from, to) else return
+
+  <div class="hop warmth-{warmth(tie.strength()).name}">
+    <Evidence tie={tie}/>
+    <Strength score={tie.strength()}/>
+  </div>
+}
+
+view Forgone(route: Route) {
+  <p class="forgone">
+    "A route with a weakest link of {route.weakest} was passed over."
+    for id in route.chain[1..] if not desk.ledger.can_ask(id) {
+      " " <NameLink id={id}/> " {excuse_of(id)}."
+    }
+  </p>
+}
+
+fn excuse_of(id: MemberId) -> Str {
+  if desk.ledger.is_opted_out(id) { "has opted out" } else { "has no allowance left" }
+}
+
+fn merit_label(merit: Merit) -> Text {
+  match merit {
+    :strongest => "Strongest"
+    :shorter => "Shorter"
+    :spares(id) => "Spares {member(id).first_name()}"
+  }
+}
