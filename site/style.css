@@ -5,11 +5,13 @@
 :root {
   --radius: 10px;
   --font-heading: "Iowan Old Style", "Palatino Linotype", Palatino, Georgia, "Liberation Serif", serif;
+  --margin: clamp(1rem, 3vw, 2.5rem);
   --paper: light-dark(#faf5ec, #191513);
 }
 
 body, .shell, .shell > header { background: var(--paper) }
-main.flow { max-width: 84rem }
+main.flow { max-width: 84rem; padding-inline: var(--margin) }
+.shell > header { padding-inline: calc(max(0px, 50% - 42rem) + var(--margin)) }
 h1, h2, h3 { font-weight: 600; letter-spacing: -0.01em }
 h1 { font-size: 2rem }
 h2 { font-size: 1.35rem }

@@ -6,6 +6,7 @@ import ../desk
 import ../parts { NameLink }
 import ../rules/network { MemberId }
 import ../rules/routes { Goal, Wish, find_routes }
+import ./map { NetworkMap }
 import ./route_list { RouteList }
 import ./wishes { goals_matching, label_of, max_go_betweens, read_wish, slug_of, usual_go_betweens }
 
@@ -57,6 +58,12 @@ view Planner(
   </div>
   <div class="workspace">
     <RouteList wish={@wish} routes={@routes} chosen={@chosen} on.pick={@picked = value}/>
+    <NetworkMap
+      wish={@wish}
+      chain={@chosen}
+      on.seeker={choose_seeker(member(value).slug())}
+      on.goal={choose_goal(value)}
+    />
   </div>
 }
 

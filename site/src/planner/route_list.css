@@ -10,6 +10,7 @@
   justify-content: space-between;
   gap: 0.75rem;
   width: 100%;
+  margin: 0;
   padding: 0.7rem 1rem;
   border-radius: inherit;
   text-align: start;

@@ -9,9 +9,9 @@ pub table Field | label: Str {
   architecture  | "Architecture"
   software      | "Software"
   oceans        | "Ocean science"
+  food          | "Food"
   medicine      | "Medicine"
   law           | "Law"
-  food          | "Food"
 }
 
 // A member's position in the network.
@@ -33,6 +33,10 @@ pub fn Member.is_graduate(self) -> Bool { @job is none }
 pub fn Member.works_in(self, field: Field) -> Bool { @field == field and not @is_graduate() }
 
 pub fn Member.first_name(self) -> Str { @name.cut(' ').0 }
+
+pub fn Member.initials(self) -> Text {
+  @name.words().list().map(word => word.first_chars(1)).join("")
+}
 
 pub fn Member.headline(self) -> Text { @job else "Recent graduate" }
 

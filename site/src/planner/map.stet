@@ -1,0 +1,152 @@
+// The map of the whole network. It's a shortcut for the pointer, since the fields above it and the
+// People screen do all that it does.
+import extra/zoomable { Zoomable }
+import ../college/larkfield { alumni, member }
+import ../desk
+import ../parts { AllowanceLeft }
+import ../rules/network { Field, MemberId }
+import ../rules/routes { Goal, Wish }
+import ../rules/ties { warmth }
+import ./rings { link_middle, link_path, places, radius_of }
+
+pub view NetworkMap(wish: Wish, chain: [MemberId], on.seeker: MemberId, on.goal: Goal) {
+  var hovered: MemberId? = none
+
+  fn choose(id: MemberId) {
+    @hovered = none
+    if member(id).is_graduate() { on.seeker(id) } else { on.goal(:person(id)) }
+  }
+
+  <figure class="map dark">
+    <Zoomable label="Map of the network" most={4.0}>
+      <svg
+        viewBox="-415 -415 830 830"
+        role="img"
+        aria-label="Every member, by field and class year, with the open route lit"
+        on.pointerleave={@hovered = none}
+      >
+        <Backdrop goal={wish.goal} on.pick={on.goal(:anyone_in(value))}/>
+        if @hovered is some(id) { <TiesOf id={id}/> }
+        for id in alumni.ids() if not chain.has(id) {
+          <Dot id={id} on.point={@hovered = value} on.pick={choose(id)}/>
+        }
+        <LitRoute key={chain} chain={chain}/>
+        for id in chain {
+          <Dot id={id} is_lit={true} on.point={@hovered = value} on.pick={choose(id)}/>
+        }
+      </svg>
+    </Zoomable>
+    <figcaption>
+      if @hovered is some(id) {
+        <span>
+          <b>{member(id).name}</b>" · {member(id).headline()} · Class of {member(id).class_year}"
+        </span>
+        <AllowanceLeft id={id}/>
+      } else {
+        <span>"Pick a graduate in the middle, then a field or a person."</span>
+        <span>"Each arc around someone is a request they can still take."</span>
+      }
+    </figcaption>
+  </figure>
+}
+
+view Backdrop(goal: Goal, on.pick: Field) {
+  for field in Field.all {
+    <g
+      class="wedge field-{field.name}"
+      class.wanted={goal == :anyone_in(field)}
+      on.click={on.pick(field)}
+    >
+      <path class="ground" d={rings.wedge_path(field)}/>
+      <path class="rim" d={rings.rim_path(field)}/>
+      <text transform={rings.label_transform(field)}>{field.label}</text>
+    </g>
+  }
+  <circle class="heart" r="100"/>
+  <g class="scenery">
+    for one in alumni.ids() {
+      for other in 0..one if warmth(alumni.strengths[one][other]) is :warm | :close {
+        <path class="thread" d={link_path(one, other)}/>
+      }
+    }
+    for year in [2020, 2010, 2000] {
+      <circle class="year" r={radius_of(year)}/>
+      <text class="year" y={radius_of(year) + 9.0}>"{year}"</text>
+    }
+  </g>
+}
+
+view TiesOf(id: MemberId) {
+  <g class="scenery">
+    for contact in alumni.contacts(id) {
+      score = contact.tie.strength()
+      <path
+        class="tie warmth-{warmth(score).name}"
+        d={link_path(id, contact.id)}
+        stroke-width={0.6 + F64(score) / 45.0}
+      />
+    }
+  </g>
+}
+
+view LitRoute(chain: [MemberId]) {
+  <g class="scenery">
+    for at in 1..chain.size {
+      score = alumni.strengths[chain[at - 1]][chain[at]]
+      <g class="leg warmth-{warmth(score).name}" style.animation-delay="{(at - 1) * 180}ms">
+        <path
+          d={link_path(chain[at - 1], chain[at])}
+          pathLength="1"
+          stroke-width={1.5 + F64(score) / 20.0}
+        />
+        <g transform="translate({link_middle(chain[at - 1], chain[at]).text()})">
+          <circle r="11"/>
+          <text>"{score}"</text>
+        </g>
+      </g>
+    }
+    for at, id in chain key id {
+      <text class="label" transform="translate({rings.name_place(chain, at).text()})">
+        {member(id).first_name()}
+      </text>
+    }
+  </g>
+}
+
+view Dot(id: MemberId, is_lit: Bool = false, on.point: MemberId?, on.pick) {
+  <g
+    id="dot-{member(id).slug()}"
+    class="dot field-{member(id).field.name}"
+    class.lit={is_lit}
+    class.resting={not desk.ledger.can_ask(id)}
+    transform="translate({places[id].text()})"
+    on.pointerenter={on.point(id)}
+    on.pointerleave={on.point(none)}
+    on.click={on.pick()}
+  >
+    <circle class="reach" r="21"/>
+    <circle class="disc" r="14"/>
+    if desk.ledger.is_opted_out(id) {
+      <path class="slash" d="M -14 14 L 14 -14"/>
+    } else {
+      <Arcs id={id}/>
+    }
+    <text class="initials">{member(id).initials()}</text>
+  </g>
+}
+
+// The circle's length is counted in requests, so each dash is one request.
+view Arcs(id: MemberId) {
+  live allowance = desk.ledger.offers[id].allowance
+
+  for arc in 0..@allowance {
+    <circle
+      class="arc"
+      class.spent={arc >= desk.ledger.left(id)}
+      r="18"
+      pathLength={@allowance}
+      stroke-dasharray="0.84 {@allowance}"
+      stroke-dashoffset={-0.08 - F64(arc)}
+    />
+  }
+}

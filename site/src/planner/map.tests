@@ -1,0 +1,43 @@
+import test_tabs { css, open_tab }
+
+with test_tabs
+
+test "the map lights the open route, from dot to dot" {
+  tab = open_tab("/")
+  expect tab.texts(css(".label")) == ["Maya", "Poppy", "Greta", "Rafael"]
+  expect tab.texts(css(".leg text")) == ["63", "72", "86"]
+  tab.click(css(".names", text: "Maya → Poppy → Nell"))
+  expect tab.texts(css(".leg text")) == ["63", "46"]
+
+  [start, end] = ["poppy-lang", "nell-abernathy"].map(slug => {
+    (tab.attribute(css("#dot-{slug}"), "transform") else "?")
+      .replace("translate(", "")
+      .replace(")", "")
+  }) else panic("there are two")
+
+  path = tab.attribute(css(".leg:last-of-type path"), "d") else ""
+  expect path.starts_with("M {start}") and path.ends_with(end)
+}
+
+test "a click picks the graduate, the field or the person" {
+  tab = open_tab("/")
+  tab.click(css("#dot-kenji-mori"))
+  expect tab.value("Graduate") == "kenji-mori"
+  tab.click(css(".wedge text", text: "Law"))
+  expect tab.value("Hopes to meet") == "someone in law"
+  tab.click(css("#dot-walter-osei"))
+  expect tab.value("Hopes to meet") == "Walter Osei"
+}
+
+test "pointing at someone shows each of their ties" {
+  tab = open_tab("/?seeker=kenji-mori")
+  tab.hover(css("#dot-maya-okafor"))
+  expect tab.count(css(".tie")) == 6
+  expect tab.has_text(css("figcaption"), "Maya Okafor · Recent graduate · Class of 2026")
+}
+
+test "a dot has an arc for each request, unless its member has opted out" {
+  tab = open_tab("/")
+  expect tab.count(css("#dot-ingrid-vance .arc")) == 4
+  expect tab.count(css("#dot-judith-ashby .arc")) == 0 and tab.count(css(".slash")) == 6
+}
