@@ -98,7 +98,15 @@ pub fn Ledger.draft(edit self, chain: [MemberId]) -> Bool {
   claim result == (old self).can_draft(chain)
   claim result or identical(self, old self)
   claim @offers == old @offers
-  claim if result { @requests.size == old @requests.size + chain.size - 1 }
+  claim @requests[..old @requests.size] == old @requests
+
+  claim if result {
+    added = @requests[old @requests.size..]
+    added.size == chain.size - 1 and every at in 0..added.size {
+      added[at].sender == chain[at] and added[at].helper == chain[at + 1]
+    }
+  }
+
   claim if result {
     every member: MemberId {
       @used(member) == (old self).used(member) + if chain[1..].has(member) { 1 } else { 0 }
@@ -135,6 +143,59 @@ pub fn Ledger.cancel(edit self, id: RequestId) {
   }
 
   @requests[id].status = :canceled
+}
+
+// Cancels the requests of an introduction that are still waiting. A favor that has been agreed to
+// stays counted.
+pub fn Ledger.call_off(edit self, introduction: Int) {
+  for id in 0..@requests.size {
+    if @requests[id].introduction == introduction and @requests[id].status == :waiting {
+      @cancel(id)
+    }
+  }
+}
+
+pub type Obstacle = opted_out(MemberId) | used_up(MemberId) | already_meeting(MemberId)
+
+// Says why a canceled request can't be made again. Much may have changed since it was drafted.
+pub fn Ledger.obstacle_to(self, request: Request) -> Obstacle? {
+  (sender, helper) = (request.sender, request.helper)
+  if @is_opted_out(helper) { return :opted_out(helper) }
+  if sender != request.seeker and @is_opted_out(sender) { return :opted_out(sender) }
+  if helper == request.target and @is_meeting(request.seeker, helper) {
+    return :already_meeting(helper)
+  }
+
+  if @can_ask(helper) { none } else { :used_up(helper) }
+}
+
+pub fn Ledger.restore(edit self, id: RequestId) -> Bool {
+  require id < @requests.size
+  spec helper = old @requests[id].helper
+  claim if result {
+    (old self).can_ask(helper) and @used(helper) == (old self).used(helper) + 1
+  }
+
+  claim result or identical(self, old self)
+
+  if @requests[id].status != :canceled or @obstacle_to(@requests[id]) is not none { return false }
+  @requests[id].status = :waiting
+  true
+}
+
+// A request can only be sent once everyone before it in the chain has agreed.
+pub fn Ledger.is_next(self, id: RequestId) -> Bool {
+  request = @requests[id]
+  request.status == :waiting
+    and @requests[..id].all(
+      earlier => earlier.introduction != request.introduction or earlier.status == :agreed
+    )
+}
+
+pub fn Ledger.agree(edit self, id: RequestId) {
+  claim every member: MemberId { @used(member) == (old self).used(member) }
+
+  if @is_next(id) { @requests[id].status = :agreed }
 }
 
 // Opting out cancels the requests that the member would still have had to answer or pass on.

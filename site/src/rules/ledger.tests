@@ -62,3 +62,31 @@ test "an allowance stays between what's used and the most allowed" {
   expect ledger.set_allowance(1, 1) and not ledger.can_ask(1)
   expect ledger.set_allowance(1, 6) and ledger.left(1) == 5
 }
+
+test "helpers agree in order, and calling off leaves their favors counted" {
+  var ledger = ledger_of([2, 2, 2, 2])
+  expect ledger.draft([0, 1, 2, 3]) and ledger.draft([1, 2])
+  ledger.agree(1)
+  ledger.agree(0)
+  ledger.call_off(0)
+  expect ledger.requests.map(request => request.status) == [:agreed, :canceled, :canceled, :waiting]
+  expect all_left(ledger) == [2, 1, 1, 2]
+}
+
+test "a request can't be restored once its allowance has gone to another" {
+  var ledger = ledger_of([1, 1, 1])
+  expect ledger.draft([0, 1])
+  ledger.cancel(0)
+  expect ledger.draft([2, 1])
+  expect not ledger.restore(0) and ledger.obstacle_to(ledger.requests[0]) == :used_up(1)
+  ledger.cancel(1)
+  expect ledger.restore(0) and not ledger.restore(0)
+}
+
+test "restoring can't ask someone twice to meet the same seeker" {
+  var ledger = ledger_of([3, 3])
+  expect ledger.draft([0, 1])
+  ledger.cancel(0)
+  expect ledger.draft([0, 1])
+  expect ledger.obstacle_to(ledger.requests[0]) == :already_meeting(1)
+}

@@ -1,0 +1,44 @@
+import ../college/larkfield { alumni }
+
+fn id_of(slug: Str) -> MemberId { alumni.find(slug) else panic("there's no such member") }
+
+fn toward_rafael(sender: Str, helper: Str, next: Str?) -> Letter {
+  request = Request {
+    introduction: 0,
+    seeker: id_of("maya-okafor"),
+    target: id_of("rafael-duarte"),
+    sender: id_of(sender),
+    helper: id_of(helper),
+  }
+
+  letter_for(alumni, request, next.map(slug => id_of(slug)))
+}
+
+test "the seeker writes the first letter herself" {
+  expect toward_rafael("maya-okafor", "poppy-lang", "greta-hoffman").paragraphs == [
+    "Hi Poppy,",
+    "I have good memories of when we both worked at The Buttery Café, from 2023 to 2024. "
+      + "I graduated in 2026, and I hope to learn how a manuscript becomes a book.",
+    "Would you introduce me to Greta Hoffman, as a step toward meeting Rafael Duarte? "
+      + "It's quite all right to say no.",
+    "Thank you,\nMaya",
+  ]
+}
+
+test "the last go-between is asked for the introduction itself" {
+  text = toward_rafael("poppy-lang", "greta-hoffman", "rafael-duarte").text()
+  expect text.contains("Would you introduce Maya to Rafael Duarte?") and text.ends_with("Poppy")
+}
+
+test "the target is asked for their time" {
+  text = toward_rafael("greta-hoffman", "rafael-duarte", none).text()
+  expect text.starts_with("Subject: Twenty minutes for Maya Okafor?\n\nHi Rafael,")
+  expect text.contains("running a small magazine. Could you spare Maya twenty minutes?")
+}
+
+test "a faint tie doesn't pose as a friendship" {
+  text = toward_rafael("maya-okafor", "theo-lindqvist", "rafael-duarte").text()
+  expect text.contains(
+    "Dear Theo,\n\nWe may never have spoken, but we took Economics 101 together in 2023."
+  )
+}
