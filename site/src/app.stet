@@ -1,10 +1,14 @@
 import calls { CallError }
 import icons { Icon }
 import router
+import widgets/toasts
+import ./desk
 import ./planner/planner
+import ./requests/requests
 
 pub view Layout(children: view()) {
   live section = router.segments().first() else ""
+  live waiting = desk.ledger.requests.count(request => request.status == :waiting)
 
   <div class="shell">
     <header>
@@ -13,10 +17,22 @@ pub view Layout(children: view()) {
         <a href="/" aria-current={if @section == "" { "page" }}>
           <Icon name={icons.waypoints}/>"Routes"
         </a>
+        <a href="/requests" aria-current={if @section == "requests" { "page" }}>
+          <Icon name={icons.mail}/>"Requests"
+          if @waiting > 0 { <span class="badge primary">"{@waiting}"</span> }
+        </a>
       </nav>
       <div class="muted wide-only">"Larkfield College alumni office"</div>
     </header>
-    <main class="flow">children()</main>
+    <main class="flow">
+      if desk.was_unreadable {
+        <p class="alert warning">
+          "What this browser had saved couldn't be read, so the term has started over."
+        </p>
+      }
+      children()
+    </main>
+    <toasts.ToastList/>
   </div>
 }
 
@@ -28,4 +44,4 @@ pub view NotFound() {
   </div>
 }
 
-view Elsewhere(error: CallError) at else in Layout { <NotFound/> }
+view Elsewhere(_: CallError) at else in Layout { <NotFound/> }

@@ -1,7 +1,33 @@
 // The alumni officer's desk, which holds all that the page remembers.
+import json
 import storage
-import ./college/larkfield { opening_ledger }
+import ./college/larkfield { alumni, opening_ledger }
+import ./rules/ledger { Ledger, RequestId }
+import ./rules/network { MemberId }
 
-live saved = storage.slot("ledger", opening_ledger)
+live saved = storage.slot("ledger", opening_ledger, from_text: read_ledger)
 
 pub live ledger = @saved.value
+pub live was_unreadable = @saved.is_unreadable
+
+// Reading a Ledger tests its own claims. This also turns away one that's about another roster.
+fn read_ledger(text: Str) -> Ledger? {
+  found = try json.try_decode<Ledger>(text)
+  count = alumni.members.size
+  fits = found.offers.size == count and found.requests.all(request => {
+    [request.seeker, request.target, request.sender, request.helper].all(id => id < count)
+      and alumni.strengths[request.sender][request.helper] > 0
+  })
+
+  if fits { found } else { none }
+}
+
+pub fn draft(chain: [MemberId]) -> Bool { @saved.change(it => it.draft(chain)) }
+
+pub fn agree(id: RequestId) { @saved.change(it => it.agree(id)) }
+
+pub fn cancel(id: RequestId) { @saved.change(it => it.cancel(id)) }
+
+pub fn restore(id: RequestId) -> Bool { @saved.change(it => it.restore(id)) }
+
+pub fn call_off(introduction: Int) { @saved.change(it => it.call_off(introduction)) }

@@ -53,6 +53,7 @@ pub view NetworkMap(wish: Wish, chain: [MemberId], on.seeker: MemberId, on.goal:
 view Backdrop(goal: Goal, on.pick: Field) {
   for field in Field.all {
     <g
+      role="presentation"
       class="wedge field-{field.name}"
       class.wanted={goal == :anyone_in(field)}
       on.click={on.pick(field)}
@@ -115,6 +116,7 @@ view LitRoute(chain: [MemberId]) {
 
 view Dot(id: MemberId, is_lit: Bool = false, on.point: MemberId?, on.pick) {
   <g
+    role="presentation"
     id="dot-{member(id).slug()}"
     class="dot field-{member(id).field.name}"
     class.lit={is_lit}

@@ -25,7 +25,8 @@
 
 .chain { margin: 0; padding: 0.8rem 1rem; border-top: 1px solid var(--border); list-style: none }
 .chain li { margin: 0 }
-.stop, .hop { display: flex; align-items: center; justify-content: space-between; gap: 0.5rem }
+.commit { margin: 0; padding: 0 1rem 0.9rem }
+.stop, .hop, .commit { display: flex; align-items: center; justify-content: space-between; gap: 0.5rem }
 
 /* The line runs from the middle of one face to the middle of the next. */
 .hop {

@@ -1,3 +1,5 @@
+import router
+import widgets/toasts
 import ../college/larkfield { alumni, member }
 import ../desk
 import ../parts { AllowanceLeft, Evidence, NameLink, Person, Strength }
@@ -17,6 +19,10 @@ pub view RouteList(wish: Wish, routes: [Route], chosen: [MemberId], on.pick: Lis
         <h2>"There's no route for now"</h2>
         <p class="muted">
           match wish.goal {
+            :person(id)
+              if desk.ledger.is_meeting(
+                wish.seeker, id,
+              ) => "{member(id).name} has already been asked to meet {member(wish.seeker).first_name()}."
             :person(id)
               if not desk.ledger.can_ask(
                 id
@@ -58,8 +64,25 @@ view RouteCard(route: Route, is_open: Bool, on.open) {
           </li>
         }
       </ol>
+      <div class="commit">
+        <small class="muted">"This takes one from each helper's allowance."</small>
+        <button class="primary" on.click={draft(route.chain)}>
+          "Draft {(route.chain.size - 1).with_noun("request", "requests")}"
+        </button>
+      </div>
     }
   </article>
+}
+
+fn draft(chain: [MemberId]) {
+  if desk.draft(chain) {
+    router.push("/requests")
+  } else {
+    toasts.show(
+      "Someone on that route can no longer be asked, so nothing was drafted.",
+      kind: :warning,
+    )
+  }
 }
 
 view Hop(from: MemberId, to: MemberId) {

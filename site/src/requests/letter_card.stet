@@ -1,0 +1,86 @@
+import icons { Icon }
+import widgets/toasts
+import ../college/larkfield { alumni, member }
+import ../desk
+import ../parts { Face, NameLink }
+import ../rules/introductions { Step }
+import ../rules/ledger { Obstacle }
+import ../rules/letters { letter_for }
+import ../rules/network { MemberId }
+
+pub view LetterCard(step: Step, number: Int, next: MemberId?) {
+  live letter = letter_for(alumni, step.request, next)
+  live name = member(step.request.helper).first_name()
+  live is_next = desk.ledger.is_next(step.id)
+
+  action copy_letter() {
+    skip if running
+
+    if await Clipboard.write(@letter.text()) {
+      toasts.show("The letter to {@name} is copied.")
+    } else {
+      toasts.show("This browser wouldn't copy it, so select the letter instead.", kind: :error)
+    }
+  }
+
+  <li class="letter status-{step.request.status.name}" class.next={@is_next} tabindex="-1">
+    <div class="address">
+      <Face id={step.request.helper}/>
+      <div>
+        <div class="eyebrow">
+          "{number}. "
+          match step.request.status {
+            :waiting if @is_next => "Ready to send"
+            :waiting => "Waiting its turn"
+            :agreed => "Agreed"
+            :canceled => "Canceled"
+          }
+        </div>
+        <NameLink id={step.request.helper}/>
+      </div>
+    </div>
+    <div class="words">
+      <h3>{@letter.subject}</h3>
+      for paragraph in @letter.paragraphs { <p>{paragraph}</p> }
+    </div>
+    <div class="row">
+      if step.request.status != :canceled {
+        if @is_next {
+          <button class="small primary" on.click={desk.agree(step.id)}>"{@name} agreed"</button>
+        }
+        <button
+          class="small ghost"
+          aria-label="Copy the letter to {@name}"
+          on.click={copy_letter()}
+        >
+          <Icon name={icons.clipboard}/>"Copy"
+        </button>
+        <button
+          class="small ghost end"
+          aria-label="Cancel the request to {@name}"
+          on.click={desk.cancel(step.id)}
+        >
+          "Cancel"
+        </button>
+      } else if desk.ledger.obstacle_to(step.request) is some(obstacle) {
+        <small class="muted">{explain(obstacle)}</small>
+      } else {
+        <button
+          class="small"
+          aria-label="Restore the request to {@name}"
+          on.click={_ = desk.restore(step.id)}
+        >
+          "Restore"
+        </button>
+      }
+    </div>
+  </li>
+}
+
+fn explain(obstacle: Obstacle) -> Text {
+  match obstacle {
+    :opted_out(id) => "{member(id).first_name()} has opted out."
+    :used_up(id) => "{member(id).first_name()} has no allowance left."
+    :already_meeting(id) => "{member(id).first_name()} has since been asked by another route."
+  }
+}

@@ -1,0 +1,12 @@
+.introductions { display: grid; gap: 2.5rem }
+.introduction { display: grid; gap: 0.8rem }
+.introduction h2, .alert { margin: 0; max-width: none }
+
+.letters {
+  display: grid;
+  grid-template-columns: repeat(auto-fill, minmax(min(18rem, 100%), 1fr));
+  gap: 0.8rem;
+  margin: 0;
+  padding: 0;
+  list-style: none;
+}

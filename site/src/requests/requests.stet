@@ -1,0 +1,77 @@
+// The screen that has the drafted letters.
+import icons { Icon }
+import ../app { Layout }
+import ../college/larkfield { member }
+import ../desk
+import ../rules/introductions { Introduction, Stage, introductions_in }
+import ./letter_card { LetterCard }
+
+view Requests() at "/requests" in Layout {
+  live drafted = introductions_in(desk.ledger)
+
+  <title>"Requests · A Warm Introduction"</title>
+  <header>
+    <hgroup>
+      <h1>"Requests"</h1>
+      <p>
+        "Each takes one from its helper's allowance, and canceling gives it back. The page sends nothing, so copy a letter when its turn comes."
+      </p>
+    </hgroup>
+  </header>
+  if @drafted.is_empty() {
+    <div class="empty">
+      <Icon name={icons.mail}/>
+      <h2>"Nobody has been asked for anything yet"</h2>
+      <p>"Choose a route, and a letter for each hop will be waiting here."</p>
+      <a class="button primary" href="/">"Find a route"</a>
+    </div>
+  } else {
+    <div class="introductions">
+      for introduction in @drafted { <Letters introduction={introduction}/> }
+    </div>
+  }
+}
+
+view Letters(introduction: Introduction) {
+  live stage = introduction.stage()
+  live seeker = member(introduction.seeker())
+  live target = member(introduction.target())
+
+  <div class="introduction">
+    <div class="row">
+      <h2>"{@seeker.name} → {@target.name}"</h2>
+      <span class="stage badge" class.success={@stage == :made} class.danger={@stage == :broken}>
+        {@stage.label}
+      </span>
+      match @stage {
+        :under_way | :broken => <button
+          class="small end"
+          on.click={desk.call_off(introduction.number)}
+        >
+          "Cancel all that are waiting"
+        </button>
+        :called_off => <a
+          class="button small end"
+          href="/?seeker={@seeker.slug()}&goal={@target.slug()}"
+        >
+          "Find another route"
+        </a>
+        :made => {}
+      }
+    </div>
+    if @stage == :broken {
+      <p class="alert warning">
+        "A canceled request has left a gap in this chain. Restore it, or cancel the rest to free their helpers."
+      </p>
+    }
+    <ol class="letters">
+      for at, step in introduction.steps {
+        <LetterCard
+          step={step}
+          number={at + 1}
+          next={introduction.steps.get(at + 1)?.request.helper}
+        />
+      }
+    </ol>
+  </div>
+}

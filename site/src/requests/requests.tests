@@ -1,0 +1,81 @@
+import test_tabs { css, open_tab }
+
+with test_tabs
+
+test "choosing a route drafts a letter for each hop, and takes one from each helper" {
+  tab = open_tab("/requests")
+  tab.click("Find a route")
+  tab.click("Draft 3 requests")
+  tab.reload()
+  expect tab.texts(css(".letter .name")) == ["Poppy Lang", "Greta Hoffman", "Rafael Duarte"]
+  expect tab.texts(css("nav .badge")) == ["3"]
+  tab.click("Copy the letter to Poppy")
+  expect (tab.copied() else "").contains(
+    "introduce me to Greta Hoffman, as a step toward meeting Rafael"
+  )
+
+  tab.visit("/?goal=greta-hoffman")
+  expect tab.texts(css(".chain .allowance")) == ["2 of 3 left", "1 of 2 left"]
+  expect tab.count(css(".arc.spent")) == 3 and tab.count(css("#dot-rafael-duarte .spent")) == 1
+}
+
+test "it's the open route that's drafted" {
+  tab = open_tab("/")
+  tab.click(css(".names", text: "Maya → Poppy → Nell"))
+  tab.click("Draft 2 requests")
+  expect tab.texts(css(".letter .name")) == ["Poppy Lang", "Nell Abernathy"]
+}
+
+test "each helper agrees in turn, until the introduction is made" {
+  tab = open_tab("/")
+  tab.click("Draft 3 requests")
+  expect not tab.is_visible("Greta agreed")
+  tab.click("Poppy agreed")
+  expect tab.texts(css(".letter .eyebrow"))
+    == ["1. Agreed", "2. Ready to send", "3. Waiting its turn"]
+  expect tab.texts(css("nav .badge")) == ["2"]
+  tab.click("Greta agreed")
+  tab.click("Rafael agreed")
+  expect tab.texts(css(".stage")) == ["Introduced"]
+  tab.visit("/?goal=rafael-duarte")
+  expect tab.is_visible("Rafael Duarte has already been asked to meet Maya.")
+}
+
+test "canceling breaks a chain, which can be mended or called off" {
+  tab = open_tab("/")
+  tab.click("Draft 3 requests")
+  tab.click("Cancel the request to Greta")
+  expect tab.texts(css(".stage")) == ["Broken"]
+  tab.click("Restore the request to Greta")
+  expect tab.texts(css(".stage")) == ["Under way"]
+  tab.click("Cancel all that are waiting")
+  tab.click("Find another route")
+  expect tab.value("Hopes to meet") == "Rafael Duarte"
+  expect tab.texts(css(".chain .allowance")) == ["3 of 3 left", "2 of 2 left", "3 of 3 left"]
+}
+
+test "when another tab uses up a helper, this one routes around them and says why" {
+  here = open_tab("/?goal=odile-marchand&via=2")
+  expect here.texts(css(".names"))[0] == "Maya → Poppy → Greta → Odile"
+  there = open_tab("/")
+  there.click("Draft 3 requests")
+  there.visit("/?goal=greta-hoffman")
+  there.click("Draft 2 requests")
+  expect not here.texts(css(".names")).any(names => names.contains("Greta"))
+  expect here.texts(css(".forgone"))
+    == ["A route with a weakest link of 63 was passed over. Greta Hoffman has no allowance left."]
+}
+
+test "a saved ledger that breaks a rule or names a stranger is set aside" {
+  (sound, damaged) = each(
+    (`"helper":64`, `"helper":999`),
+    (`"helper":64`, `"helper":15`),
+    (`"allowance":3`, `"allowance":0`),
+  )
+  tab = open_tab("/")
+  tab.click("Draft 3 requests")
+  tab.store(:local, "ledger", (tab.stored(:local, "ledger") else "").replace(sound, damaged))
+  tab.reload()
+  expect tab.is_visible("Nobody has been asked for anything yet")
+  expect tab.has_text(css(".alert"), "couldn't be read")
+}
