@@ -1,9 +1,13 @@
 import calls { CallError }
 import icons { Icon }
 import router
+import widgets/dialog
 import widgets/toasts
+import ./browse/people
+import ./browse/profile
 import ./desk
 import ./planner/planner
+import ./planner/wishes { address_of }
 import ./requests/requests
 
 pub view Layout(children: view()) {
@@ -14,8 +18,11 @@ pub view Layout(children: view()) {
     <header>
       <a class="brand" href="/"><Icon name={icons.flame}/>"A Warm Introduction"</a>
       <nav>
-        <a href="/" aria-current={if @section == "" { "page" }}>
+        <a href={address_of(desk.last_wish)} aria-current={if @section == "" { "page" }}>
           <Icon name={icons.waypoints}/>"Routes"
+        </a>
+        <a href="/people" aria-current={if @section == "people" { "page" }}>
+          <Icon name={icons.users}/>"People"
         </a>
         <a href="/requests" aria-current={if @section == "requests" { "page" }}>
           <Icon name={icons.mail}/>"Requests"
@@ -32,6 +39,7 @@ pub view Layout(children: view()) {
       }
       children()
     </main>
+    <dialog.ConfirmDialog/>
     <toasts.ToastList/>
   </div>
 }

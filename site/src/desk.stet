@@ -2,13 +2,20 @@
 import json
 import storage
 import ./college/larkfield { alumni, opening_ledger }
+import ./planner/wishes { read_wish, usual_go_betweens }
 import ./rules/ledger { Ledger, RequestId }
 import ./rules/network { MemberId }
+import ./rules/routes { Wish }
 
 live saved = storage.slot("ledger", opening_ledger, from_text: read_ledger)
 
 pub live ledger = @saved.value
 pub live was_unreadable = @saved.is_unreadable
+
+// The wish that the officer last looked at, so that browsing can lead back to it.
+pub var last_wish = read_wish("", "", usual_go_betweens)
+
+pub fn remember(wish: Wish) { @last_wish = wish }
 
 // Reading a Ledger tests its own claims. This also turns away one that's about another roster.
 fn read_ledger(text: Str) -> Ledger? {
@@ -31,3 +38,11 @@ pub fn cancel(id: RequestId) { @saved.change(it => it.cancel(id)) }
 pub fn restore(id: RequestId) -> Bool { @saved.change(it => it.restore(id)) }
 
 pub fn call_off(introduction: Int) { @saved.change(it => it.call_off(introduction)) }
+
+pub fn set_opted_out(member: MemberId, is_opted_out: Bool) {
+  @saved.change(it => it.set_opted_out(member, is_opted_out))
+}
+
+pub fn adjust_allowance(member: MemberId, change: Int) {
+  _ = @saved.change(it => it.set_allowance(member, it.offers[member].allowance + change))
+}

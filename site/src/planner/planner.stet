@@ -24,6 +24,12 @@ view Planner(
   live chosen =
     @routes.get(@routes.find_where(route => route.chain == @picked) else 0)?.chain else []
 
+  task remember_wish {
+    restart on @wish
+
+    desk.remember(@wish)
+  }
+
   fn choose_seeker(slug: Str) { (@seeker, @goal, @picked) = (slug, "", []) }
 
   fn choose_goal(wanted: Goal) { (@goal, @picked) = (slug_of(wanted), []) }

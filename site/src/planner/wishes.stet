@@ -16,6 +16,10 @@ pub fn read_wish(seeker_slug: Str, goal_slug: Str, go_betweens: Int) -> Wish {
   Wish { seeker, goal, max_hops: u8(limit + 1) }
 }
 
+pub fn address_of(wish: Wish) -> Href {
+  "/?seeker={member(wish.seeker).slug()}&goal={slug_of(wish.goal)}&via={wish.max_hops - 1}"
+}
+
 fn goals_for(seeker: MemberId) -> List<Goal> {
   Field.all.map(field => Goal.anyone_in(field))
     + alumni.ids().filter(id => id != seeker).map(id => Goal.person(id))

@@ -18,3 +18,8 @@ pub fn Years.overlap(self, other: Years) -> Years? {
 pub fn Years.label(self) -> Text {
   if @first == @last { "{@first}" } else { "{@first}–{@last}" }
 }
+
+// The shortest run that has all of these in it.
+pub fn span_of(runs: [Years]) -> Years? {
+  Years { first: try runs.map(run => run.first).min(), last: try runs.map(run => run.last).max() }
+}

@@ -1,0 +1,67 @@
+import icons { Icon }
+import widgets/dialog
+import ../college/larkfield { member }
+import ../desk
+import ../parts { AllowanceLeft }
+import ../rules/ledger { max_allowance }
+import ../rules/network { MemberId }
+
+// What a member has offered this term, which the officer can change for them.
+pub view OfferCard(id: MemberId) {
+  live name = member(id).first_name()
+  live allowance = desk.ledger.offers[id].allowance
+
+  action opt_out() {
+    skip if running
+
+    waiting = desk.ledger.requests.count(request => request.waits_on(id))
+    detail = "This cancels {waiting.with_noun("request", "requests")} that {@name} has yet to answer or pass on."
+    if waiting == 0
+        or await dialog.confirm(
+          "Opt {@name} out?",
+          detail: detail,
+          accept: "Opt out",
+          decline: "Keep helping",
+        ) {
+      desk.set_opted_out(id, true)
+    }
+  }
+
+  <div class="card stack offer" tabindex="-1">
+    <div class="row"><h2>"This term"</h2><span class="end"><AllowanceLeft id={id}/></span></div>
+    for at, request in desk.ledger.requests if request.draws_on(id) key at {
+      <a href="/requests">
+        if request.target == id {
+          "Meeting {member(request.seeker).name}"
+        } else {
+          "Helping {member(request.seeker).first_name()} reach {member(request.target).name}"
+        }
+      </a>
+    }
+    if desk.ledger.is_opted_out(id) {
+      <p class="muted">"{@name} won't be a go-between, or be asked to meet anyone."</p>
+      <button on.click={desk.set_opted_out(id, false)}>"Opt {@name} back in"</button>
+    } else {
+      <div class="row">
+        <span role="status">"Will take {@allowance.with_noun("request", "requests")}"</span>
+        <button
+          class="icon small end"
+          aria-label="Lower the allowance"
+          disabled={desk.ledger.left(id) == 0}
+          on.click={desk.adjust_allowance(id, -1)}
+        >
+          <Icon name={icons.minus}/>
+        </button>
+        <button
+          class="icon small"
+          aria-label="Raise the allowance"
+          disabled={@allowance == max_allowance}
+          on.click={desk.adjust_allowance(id, 1)}
+        >
+          <Icon name={icons.plus}/>
+        </button>
+      </div>
+      <button on.click={opt_out()}>"Opt {@name} out"</button>
+    }
+  </div>
+}

@@ -1,0 +1,73 @@
+import fields
+import extra/data_table { DataTable }
+import ../app { Layout }
+import ../college/larkfield { alumni, member }
+import ../desk
+import ../parts { AllowanceLeft, Person }
+import ../rules/network { MemberId }
+
+data Row {
+  id: MemberId,
+  name: Text,
+  job: Text,
+  field: Text,
+  class_year: Text,
+  links: Int,
+  status: Text,
+  left: Int?,
+}
+
+pub Row is fields.Fields
+
+const link_counts = alumni.ids().map(id => alumni.contacts(id).size)
+
+fn row_of(id: MemberId) -> Row {
+  one = member(id)
+  is_out = desk.ledger.is_opted_out(id)
+  Row {
+    id,
+    name: one.name,
+    job: one.headline(),
+    field: if one.is_graduate() { "Still looking" } else { one.field.label },
+    class_year: "{one.class_year}",
+    links: link_counts[id],
+    status: if is_out {
+      "Opted out"
+    } else if desk.ledger.can_ask(id) {
+      "Can help"
+    } else {
+      "Used up"
+    },
+    left: if is_out { none } else { desk.ledger.left(id) },
+  }
+}
+
+view People() at "/people" in Layout {
+  live columns = [
+    data_table.column("name", "Name", also_shows: ["job"]),
+    data_table.column("field", "Field", filter: true),
+    data_table.column("class_year", "Class"),
+    data_table.column("links", "Ties"),
+    data_table.column("status", "Status", filter: true),
+    data_table.column("left", "Allowance"),
+  ]
+  live rows = alumni.ids().map(id => row_of(id))
+  live table = data_table.table(@rows, row => row.name, @columns, default_sort: "name")
+
+  <title>"People · A Warm Introduction"</title>
+  <hgroup>
+    <h1>"People"</h1>
+    <p>
+      "{alumni.ids().count(id => desk.ledger.can_ask(id))} of {@rows.size} members can be asked for help. All of them are invented."
+    </p>
+  </hgroup>
+  <DataTable table={@table} label="People">
+    view cell(row, field) {
+      match field {
+        "name" => <Person id={row.id}/>
+        "left" => if row.left is not none { <AllowanceLeft id={row.id}/> }
+        else => "{@table.cell_text(row, field)}"
+      }
+    }
+  </DataTable>
+}

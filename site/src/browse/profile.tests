@@ -1,0 +1,64 @@
+import test_tabs { css, open_tab }
+
+with test_tabs
+
+test "a profile shows someone's groups to scale, and their ties in order" {
+  tab = open_tab("/people/maya-okafor")
+  expect tab.texts(css(".stint small"))
+    == ["Club · 2022–2026", "Job · 2023–2025", "Class · 2023", "Class · 2023"]
+  cafe = tab.attribute(css(".stint:nth-child(3) .stay"), "style") else ""
+  expect cafe.contains("left: 20") and cafe.contains("width: 60")
+  expect tab.is_visible("Tied to 6 people")
+  expect tab.texts(css(".contacts .strength"))
+    == ["Warm 63", "Warm 63", "Familiar 46", "Familiar 46", "Familiar 46", "Faint 4"]
+  tab.click("Poppy Lang")
+  expect tab.texts(css("h1")) == ["Poppy Lang"]
+}
+
+test "opting out asks first, cancels what was waiting on them, and takes them off every route" {
+  tab = open_tab("/")
+  tab.click("Draft 3 requests")
+  tab.click("Poppy Lang")
+  tab.click("Opt Poppy out")
+  expect tab.is_visible("This cancels 2 requests that Poppy has yet to answer or pass on.")
+  tab.click("Keep helping")
+  expect tab.is_visible("Helping Maya reach Rafael Duarte")
+
+  tab.click("Opt Poppy out")
+  tab.click("Opt out")
+  tab.visit("/requests")
+  expect tab.texts(css(".letter .eyebrow")) == ["1. Canceled", "2. Canceled", "3. Waiting its turn"]
+  expect tab.texts(css(".letter small")) == ["Poppy has opted out.", "Poppy has opted out."]
+  tab.click("Routes")
+  expect tab.count(css(".names")) > 0
+    and not tab.texts(css(".names")).any(names => names.contains("Poppy"))
+
+  tab.visit("/people/poppy-lang")
+  tab.click("Opt Poppy back in")
+  expect tab.texts(css(".offer .allowance")) == ["3 of 3 left"]
+}
+
+test "an allowance goes no lower than what's used, and no higher than six" {
+  tab = open_tab("/")
+  tab.click("Draft 3 requests")
+  tab.click("Greta Hoffman")
+  tab.click("Lower the allowance")
+  expect tab.texts(css(".offer .allowance")) == ["0 of 1 left"]
+    and tab.is_disabled("Lower the allowance")
+  for _ in 0..5 { tab.click("Raise the allowance") }
+  expect tab.texts(css(".offer .allowance")) == ["5 of 6 left"]
+    and tab.is_disabled("Raise the allowance")
+}
+
+test "browsing doesn't lose track of the graduate who's being helped" {
+  tab = open_tab("/?seeker=kenji-mori&goal=law&via=2")
+  tab.click("People")
+  tab.click("Amara Diallo")
+  expect tab.is_visible("Introduce Kenji to Amara")
+  tab.click("Routes")
+  expect tab.value("Hopes to meet") == "someone in law" and tab.value("Most go-betweens") == "2"
+}
+
+test "a stranger has no profile" {
+  expect open_tab("/people/nobody").is_visible("There's nothing at this address")
+}

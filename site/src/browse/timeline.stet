@@ -1,0 +1,29 @@
+import ../rules/years { Years }
+
+// Draws `years` as a bar on a track that's `span` wide, with any `lit` years picked out.
+pub view Bar(span: Years, years: Years, lit: Years? = none) {
+  <span class="track" aria-hidden="true" style.background-size="{100.0 / F64(span.count())}%">
+    <Stretch span={span} years={years} class="stay"/>
+    if lit is some(shared) { <Stretch span={span} years={shared} class="shared"/> }
+  </span>
+}
+
+view Stretch(span: Years, years: Years, ...span) {
+  year_width = 100.0 / F64(span.count())
+  <span
+    style.left="{(F64(years.first - span.first) * year_width).round_to(2)}%"
+    style.width="{(F64(years.count()) * year_width).round_to(2)}%"
+    ...
+  ></span>
+}
+
+// The years above a column of bars. A long span has room to name only every fifth.
+pub view Axis(span: Years) {
+  <span class="axis" aria-hidden="true">
+    for year in Int(span.first)..=Int(span.last) {
+      <span>
+        if span.count() <= 8 or year % 5 == 0 { "{year}" }
+      </span>
+    }
+  </span>
+}
