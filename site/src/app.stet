@@ -3,6 +3,8 @@ import icons { Icon }
 import router
 import widgets/dialog
 import widgets/toasts
+import ./browse/group_page
+import ./browse/groups
 import ./browse/people
 import ./browse/profile
 import ./desk
@@ -23,6 +25,9 @@ pub view Layout(children: view()) {
         </a>
         <a href="/people" aria-current={if @section == "people" { "page" }}>
           <Icon name={icons.users}/>"People"
+        </a>
+        <a href="/groups" aria-current={if @section == "groups" { "page" }}>
+          <Icon name={icons.landmark}/>"Groups"
         </a>
         <a href="/requests" aria-current={if @section == "requests" { "page" }}>
           <Icon name={icons.mail}/>"Requests"

@@ -1,10 +1,10 @@
 // Who is tied to whom, and how strongly.
 import ./years { Years }
 
-pub table Kind | label: Str {
-  class        | "Class"
-  club         | "Club"
-  job          | "Job"
+pub table Kind | label: Str | plural: Str {
+  class        | "Class"    | "Classes"
+  club         | "Club"     | "Clubs"
+  job          | "Job"      | "Jobs"
 }
 
 pub type Headcount = u32 where it >= 2
