@@ -27,7 +27,7 @@ test "opting out asks first, cancels what was waiting on them, and takes them of
   tab.click("Opt Poppy out")
   tab.click("Opt out")
   tab.visit("/requests")
-  expect tab.texts(css(".letter .eyebrow")) == ["1. Canceled", "2. Canceled", "3. Waiting its turn"]
+  expect tab.texts(css(".letter .eyebrow")) == ["1. Canceled", "2. Canceled", "3. On hold"]
   expect tab.texts(css(".letter small")) == ["Poppy has opted out.", "Poppy has opted out."]
   tab.click("Routes")
   expect tab.count(css(".names")) > 0

@@ -12,6 +12,7 @@ pub view LetterCard(step: Step, number: Int, next: MemberId?) {
   live letter = letter_for(alumni, step.request, next)
   live name = member(step.request.helper).first_name()
   live is_next = desk.ledger.is_next(step.id)
+  live is_on_hold = desk.ledger.has_gap(step.request.introduction)
 
   action copy_letter() {
     skip if running
@@ -31,6 +32,7 @@ pub view LetterCard(step: Step, number: Int, next: MemberId?) {
           "{number}. "
           match step.request.status {
             :waiting if @is_next => "Ready to send"
+            :waiting if @is_on_hold => "On hold"
             :waiting => "Waiting its turn"
             :agreed => "Agreed"
             :canceled => "Canceled"
@@ -48,13 +50,15 @@ pub view LetterCard(step: Step, number: Int, next: MemberId?) {
         if @is_next {
           <button class="small primary" on.click={desk.agree(step.id)}>"{@name} agreed"</button>
         }
-        <button
-          class="small ghost"
-          aria-label="Copy the letter to {@name}"
-          on.click={copy_letter()}
-        >
-          <Icon name={icons.clipboard}/>"Copy"
-        </button>
+        if not @is_on_hold {
+          <button
+            class="small ghost"
+            aria-label="Copy the letter to {@name}"
+            on.click={copy_letter()}
+          >
+            <Icon name={icons.clipboard}/>"Copy"
+          </button>
+        }
         <button
           class="small ghost end"
           aria-label="Cancel the request to {@name}"

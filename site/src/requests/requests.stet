@@ -59,11 +59,6 @@ view Letters(introduction: Introduction) {
         :made => {}
       }
     </div>
-    if @stage == :broken {
-      <p class="alert warning">
-        "A canceled request has left a gap in this chain. Restore it, or cancel the rest to free their helpers."
-      </p>
-    }
     <ol class="letters">
       for at, step in introduction.steps {
         <LetterCard
@@ -73,5 +68,10 @@ view Letters(introduction: Introduction) {
         />
       }
     </ol>
+    if @stage == :broken {
+      <p class="alert warning">
+        "A canceled request has left a gap in this chain. Restore it, or cancel the rest to free their helpers."
+      </p>
+    }
   </div>
 }

@@ -79,3 +79,15 @@ test "a saved ledger that breaks a rule or names a stranger is set aside" {
   expect tab.is_visible("Nobody has been asked for anything yet")
   expect tab.has_text(css(".alert"), "couldn't be read")
 }
+
+test "no letter can be sent toward someone who has since opted out" {
+  tab = open_tab("/")
+  tab.click("Draft 3 requests")
+  expect tab.is_visible("Copy the letter to Poppy")
+  tab.click("Greta Hoffman")
+  tab.click("Opt Greta out")
+  tab.click("Opt out")
+  tab.back()
+  expect tab.texts(css(".letter .eyebrow")) == ["1. On hold", "2. Canceled", "3. Canceled"]
+  expect tab.texts(css(".letter button")) == ["Cancel"]
+}

@@ -183,10 +183,20 @@ pub fn Ledger.restore(edit self, id: RequestId) -> Bool {
   true
 }
 
-// A request can only be sent once everyone before it in the chain has agreed.
+pub fn Ledger.has_gap(self, introduction: Int) -> Bool {
+  @requests.any(request => request.introduction == introduction and request.status == :canceled)
+}
+
+// A request can be sent once everyone before it has agreed. A gap anywhere puts the whole chain on
+// hold, since each letter names the next helper, who may be the one who opted out.
 pub fn Ledger.is_next(self, id: RequestId) -> Bool {
+  claim every other in @requests {
+    if result and other.introduction == @requests[id].introduction { other.status != :canceled }
+  }
+
   request = @requests[id]
   request.status == :waiting
+    and not @has_gap(request.introduction)
     and @requests[..id].all(
       earlier => earlier.introduction != request.introduction or earlier.status == :agreed
     )

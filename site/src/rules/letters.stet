@@ -16,6 +16,7 @@ pub fn letter_for(network: Network, request: Request, next: MemberId?) -> Letter
   is_from_seeker = request.sender == request.seeker
   whom = if is_from_seeker { "me" } else { seeker.first_name() }
   favor = match next {
+    none if target.is_graduate() => "Could you spare {whom} twenty minutes to compare notes?"
     none => "You offered to talk about {target.topic}. Could you spare {whom} twenty minutes?"
     some(id) if id == request.target => "Would you introduce {whom} to {target.name}?"
     some(id) => "Would you introduce {whom} to {network.members[id].name}, as a step toward meeting {target.name}?"

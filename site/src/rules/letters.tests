@@ -42,3 +42,9 @@ test "a faint tie doesn't pose as a friendship" {
     "Dear Theo,\n\nWe may never have spoken, but we took Economics 101 together in 2023."
   )
 }
+
+test "a fellow graduate isn't said to have offered advice" {
+  (maya, theo) = (id_of("maya-okafor"), id_of("theo-lindqvist"))
+  request = Request { introduction: 0, seeker: maya, target: theo, sender: maya, helper: theo }
+  expect letter_for(alumni, request, none).paragraphs[2].starts_with("Could you spare me twenty")
+}
