@@ -12,6 +12,9 @@ import ./planner/planner
 import ./planner/wishes { address_of }
 import ./requests/requests
 
+// The requests are never cleared unless the officer has said yes.
+claim before desk.start_term() { dialog.confirm returned true }
+
 pub view Layout(children: view()) {
   live section = router.segments().first() else ""
   live waiting = desk.ledger.requests.count(request => request.status == :waiting)

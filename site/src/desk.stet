@@ -46,3 +46,5 @@ pub fn set_opted_out(member: MemberId, is_opted_out: Bool) {
 pub fn adjust_allowance(member: MemberId, change: Int) {
   _ = @saved.change(it => it.set_allowance(member, it.offers[member].allowance + change))
 }
+
+pub fn start_term() { @saved.change(it => it.start_term()) }

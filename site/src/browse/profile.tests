@@ -18,7 +18,7 @@ test "a profile shows someone's groups to scale, and their ties in order" {
 test "opting out asks first, cancels what was waiting on them, and takes them off every route" {
   tab = open_tab("/")
   tab.click("Draft 3 requests")
-  tab.click("Poppy Lang")
+  tab.click(css(".letter .name", text: "Poppy Lang"))
   tab.click("Opt Poppy out")
   expect tab.is_visible("This cancels 2 requests that Poppy has yet to answer or pass on.")
   tab.click("Keep helping")
@@ -41,7 +41,7 @@ test "opting out asks first, cancels what was waiting on them, and takes them of
 test "an allowance goes no lower than what's used, and no higher than six" {
   tab = open_tab("/")
   tab.click("Draft 3 requests")
-  tab.click("Greta Hoffman")
+  tab.click(css(".letter .name", text: "Greta Hoffman"))
   tab.click("Lower the allowance")
   expect tab.texts(css(".offer .allowance")) == ["0 of 1 left"]
     and tab.is_disabled("Lower the allowance")

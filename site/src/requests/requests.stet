@@ -1,10 +1,26 @@
 // The screen that has the drafted letters.
 import icons { Icon }
+import widgets/dialog
 import ../app { Layout }
 import ../college/larkfield { member }
 import ../desk
 import ../rules/introductions { Introduction, Stage, introductions_in }
 import ./letter_card { LetterCard }
+import ./workload { Workload }
+
+action ask_to_start_term() {
+  skip if running
+
+  detail = "This clears every request and refills every allowance. Anyone who opted out stays out."
+  if await dialog.confirm(
+    "Start a new term?",
+    detail: detail,
+    accept: "Clear and start",
+    is_destructive: true,
+  ) {
+    desk.start_term()
+  }
+}
 
 view Requests() at "/requests" in Layout {
   live drafted = introductions_in(desk.ledger)
@@ -17,6 +33,9 @@ view Requests() at "/requests" in Layout {
         "Each takes one from its helper's allowance, and canceling gives it back. The page sends nothing, so copy a letter when its turn comes."
       </p>
     </hgroup>
+    if not @drafted.is_empty() {
+      <button on.click={ask_to_start_term()}>"Start a new term"</button>
+    }
   </header>
   if @drafted.is_empty() {
     <div class="empty">
@@ -26,6 +45,7 @@ view Requests() at "/requests" in Layout {
       <a class="button primary" href="/">"Find a route"</a>
     </div>
   } else {
+    <Workload/>
     <div class="introductions">
       for introduction in @drafted { <Letters introduction={introduction}/> }
     </div>

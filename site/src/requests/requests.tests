@@ -84,10 +84,41 @@ test "no letter can be sent toward someone who has since opted out" {
   tab = open_tab("/")
   tab.click("Draft 3 requests")
   expect tab.is_visible("Copy the letter to Poppy")
-  tab.click("Greta Hoffman")
+  tab.click(css(".letter .name", text: "Greta Hoffman"))
   tab.click("Opt Greta out")
   tab.click("Opt out")
   tab.back()
   expect tab.texts(css(".letter .eyebrow")) == ["1. On hold", "2. Canceled", "3. Canceled"]
   expect tab.texts(css(".letter button")) == ["Cancel"]
+}
+
+test "the workload shows each refund as it happens" {
+  tab = open_tab("/")
+  tab.click("Draft 3 requests")
+  tab.visit("/?goal=greta-hoffman")
+  tab.click("Draft 2 requests")
+  expect tab.texts(css(".workload .name")) == ["Greta Hoffman", "Poppy Lang", "Rafael Duarte"]
+  expect tab.texts(css(".workload .allowance")) == ["0 of 2 left", "1 of 3 left", "2 of 3 left"]
+  expect tab.count(css(".workload .spent")) == 5
+
+  tab.click(css(".introduction:first-child [aria-label='Cancel the request to Poppy']"))
+  expect tab.texts(css(".workload .allowance")) == ["0 of 2 left", "2 of 3 left", "2 of 3 left"]
+  tab.click("Cancel the request to Rafael")
+  expect tab.texts(css(".workload h2")) == ["2 people are helping this term"]
+}
+
+test "a new term asks first, refills allowances, and remembers who opted out" {
+  tab = open_tab("/people/ingrid-vance")
+  tab.click("Opt Ingrid out")
+  tab.click("Routes")
+  tab.click("Draft 3 requests")
+  tab.click("Start a new term")
+  tab.press("escape")
+  expect tab.count(css(".letter")) == 3
+
+  tab.click("Start a new term")
+  tab.click("Clear and start")
+  tab.click("Find a route")
+  expect tab.texts(css(".chain .allowance")) == ["3 of 3 left", "2 of 2 left", "3 of 3 left"]
+  expect tab.count(css("#dot-ingrid-vance .slash")) == 1
 }

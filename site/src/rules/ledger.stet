@@ -231,3 +231,10 @@ pub fn Ledger.set_allowance(edit self, member: MemberId, allowance: Int) -> Bool
   @offers[member].allowance = allowance
   true
 }
+
+// A new term clears the requests, and keeps what each member has offered.
+pub fn Ledger.start_term(edit self) {
+  claim @offers == old @offers and every member: MemberId { @used(member) == 0 }
+
+  @requests.clear()
+}

@@ -1,0 +1,25 @@
+import ../college/larkfield { alumni }
+import ../desk
+import ../parts { AllowanceLeft, Face, NameLink }
+
+// Everyone who has been asked for something, beginning with those who have the least left.
+pub view Workload() {
+  live helpers = alumni.ids()
+    .filter(id => desk.ledger.used(id) > 0)
+    .sorted_by(id => (desk.ledger.left(id), -desk.ledger.used(id)))
+
+  <div class="workload">
+    <h2 class="eyebrow">
+      if @helpers.is_empty() {
+        "Every allowance is full"
+      } else {
+        "{@helpers.size.with_noun("person is", "people are")} helping this term"
+      }
+    </h2>
+    <ul>
+      for id in @helpers {
+        <li><Face id={id}/><div><NameLink id={id}/><AllowanceLeft id={id}/></div></li>
+      }
+    </ul>
+  </div>
+}
