@@ -7,7 +7,8 @@ import ../parts { AllowanceLeft }
 import ../rules/network { Field, MemberId }
 import ../rules/routes { Goal, Wish }
 import ../rules/ties { warmth }
-import ./rings { link_middle, link_path, places, radius_of }
+import ./curves { curve_between, legs_of, name_places }
+import ./rings { places, radius_of }
 
 pub view NetworkMap(wish: Wish, chain: [MemberId], on.seeker: MemberId, on.goal: Goal) {
   var hovered: MemberId? = none
@@ -67,7 +68,7 @@ view Backdrop(goal: Goal, on.pick: Field) {
   <g class="scenery">
     for one in alumni.ids() {
       for other in 0..one if warmth(alumni.strengths[one][other]) is :warm | :close {
-        <path class="thread" d={link_path(one, other)}/>
+        <path class="thread" d={curve_between(one, other).path()}/>
       }
     }
     for year in [2020, 2010, 2000] {
@@ -83,7 +84,7 @@ view TiesOf(id: MemberId) {
       score = contact.tie.strength()
       <path
         class="tie warmth-{warmth(score).name}"
-        d={link_path(id, contact.id)}
+        d={curve_between(id, contact.id).path()}
         stroke-width={0.6 + F64(score) / 45.0}
       />
     }
@@ -91,24 +92,22 @@ view TiesOf(id: MemberId) {
 }
 
 view LitRoute(chain: [MemberId]) {
+  live legs = legs_of(chain)
+
   <g class="scenery">
-    for at in 1..chain.size {
-      score = alumni.strengths[chain[at - 1]][chain[at]]
-      <g class="leg warmth-{warmth(score).name}" style.animation-delay="{(at - 1) * 180}ms">
-        <path
-          d={link_path(chain[at - 1], chain[at])}
-          pathLength="1"
-          stroke-width={1.5 + F64(score) / 20.0}
-        />
-        <g transform="translate({link_middle(chain[at - 1], chain[at]).text()})">
+    for at, leg in @legs key at {
+      score = alumni.strengths[chain[at]][chain[at + 1]]
+      <g class="leg warmth-{warmth(score).name}" style.animation-delay="{at * 180}ms">
+        <path d={leg.path()} pathLength="1" stroke-width={1.5 + F64(score) / 20.0}/>
+        <g transform="translate({leg.at(0.5).text()})">
           <circle r="11"/>
           <text>"{score}"</text>
         </g>
       </g>
     }
-    for at, id in chain key id {
-      <text class="label" transform="translate({rings.name_place(chain, at).text()})">
-        {member(id).first_name()}
+    for at, place in name_places(chain, @legs) key at {
+      <text class="label" transform="translate({place.text()})">
+        {member(chain[at]).first_name()}
       </text>
     }
   </g>

@@ -23,6 +23,8 @@ pub fn polar(radius: F64, angle: F64) -> Point {
 
 pub fn Point.text(self) -> Text { "{@x.to_fixed(1)} {@y.to_fixed(1)}" }
 
+pub fn Point.distance(self, other: Point) -> F64 { (@x - other.x).hypot(@y - other.y) }
+
 pub fn angle_of(field: Field) -> F64 { (F64(Int(field)) + 0.5) * wedge }
 
 // The square root gives more room to the recent classes, which have the most members.
@@ -33,34 +35,6 @@ fn place_of(id: MemberId) -> Point {
   if one.is_graduate() { return polar(heart, angle_of(one.field)) }
   rank = alumni.members[..id].count(other => other.works_in(one.field))
   polar(radius_of(one.class_year), angle_of(one.field) + zigzag[rank % zigzag.size])
-}
-
-// A link bows to one side, and is the same curve whichever way it's followed. A short one bows
-// more for its length, so that its score clears the two dots. `share` is how far to go from the
-// straight line toward the curve's control point.
-fn bow(from: MemberId, to: MemberId, share: F64) -> Point {
-  (a, b) = (places[min(from, to)], places[max(from, to)])
-  (across, down) = (b.x - a.x, b.y - a.y)
-  bend = share * max(0.2, 80.0 / across.hypot(down))
-  Point { x: a.x + across / 2.0 + down * bend, y: a.y + down / 2.0 - across * bend }
-}
-
-pub fn link_path(from: MemberId, to: MemberId) -> Text {
-  "M {places[from].text()} Q {bow(from, to, 1.0).text()} {places[to].text()}"
-}
-
-pub fn link_middle(from: MemberId, to: MemberId) -> Point { bow(from, to, 0.5) }
-
-// A name goes above its dot, unless the chain's lines mostly leave that way.
-pub fn name_place(chain: [MemberId], at: Size) -> Point {
-  place = places[chain[at]]
-  var downward = 0.0
-  for beside in [at - 1, at + 1] {
-    pull = bow(chain[at], chain.get(beside) else continue, 1.0)
-    downward += (pull.y - place.y) / (pull.x - place.x).hypot(pull.y - place.y)
-  }
-
-  Point { ..place, y: place.y + if downward < 0.0 { 32.0 } else { -32.0 } }
 }
 
 pub fn rim_path(field: Field) -> Text {

@@ -1,0 +1,66 @@
+// The lines on the map, and where a route's names go among them.
+import ../rules/network { MemberId }
+import ./rings { Point, places, rim }
+
+pub data Curve { start: Point, control: Point, end: Point }
+
+// A route's leg tries these bends in order, and takes the first that's roomy enough.
+const bends = [1.0, -1.0, 1.6, -1.6, 2.4, -2.4]
+const enough_room = 50.0
+
+// A short link bows more for its length, so that its score clears the two dots.
+pub fn curve_between(from: MemberId, to: MemberId, bend: F64 = 1.0) -> Curve {
+  (start, end) = (places[from], places[to])
+  (across, down) = (end.x - start.x, end.y - start.y)
+  bow = bend * max(0.2, 70.0 / start.distance(end))
+  control = Point { x: start.x + across / 2.0 + down * bow, y: start.y + down / 2.0 - across * bow }
+  Curve { start, control, end }
+}
+
+pub fn Curve.path(self) -> Text { "M {@start.text()} Q {@control.text()} {@end.text()}" }
+
+// `along` goes from 0 at the start to 1 at the end.
+pub fn Curve.at(self, along: F64) -> Point {
+  blend(blend(@start, @control, along), blend(@control, @end, along), along)
+}
+
+fn blend(from: Point, to: Point, along: F64) -> Point {
+  Point { x: from.x + (to.x - from.x) * along, y: from.y + (to.y - from.y) * along }
+}
+
+// How near the curves come to the points. Anything over `enough_room` counts the same.
+fn room_between(curves: [Curve], points: [Point]) -> Int {
+  var room = enough_room
+  for curve in curves {
+    for step in 0..=40 {
+      for point in points { room = min(room, curve.at(F64(step) / 40.0).distance(point)) }
+    }
+  }
+
+  room.round().to_int() else panic("a distance on the map is a small number")
+}
+
+// Each leg bends away from the route's other people, or it would seem to stop at them.
+pub fn legs_of(chain: [MemberId]) -> List<Curve> {
+  var legs = List<Curve>()
+  for at in 1..chain.size {
+    (from, to) = (chain[at - 1], chain[at])
+    others = chain.filter(id => id != from and id != to).map(id => places[id])
+    roomiest = bends
+      .map(bend => curve_between(from, to, bend: bend))
+      .filter(curve => curve.at(0.5).distance(Point { x: 0.0, y: 0.0 }) < rim)
+      .min_by(curve => -room_between([curve], others))
+    legs.push(roomiest else panic("a bend toward the middle stays on the map"))
+  }
+
+  legs
+}
+
+// A name goes above its dot, unless there's more room below.
+pub fn name_places(chain: [MemberId], legs: [Curve]) -> List<Point> {
+  chain.map(id => {
+    above = Point { x: places[id].x, y: places[id].y - 32.0 }
+    below = Point { x: places[id].x, y: places[id].y + 32.0 }
+    if room_between(legs, [below]) > room_between(legs, [above]) { below } else { above }
+  })
+}
