@@ -11,11 +11,14 @@ import ./desk
 import ./planner/planner
 import ./planner/wishes { address_of }
 import ./requests/requests
+import ./scoring { ScoringDialog }
 
 // The requests are never cleared unless the officer has said yes.
 claim before desk.start_term() { dialog.confirm returned true }
 
 pub view Layout(children: view()) {
+  var is_explaining = false
+
   live section = router.segments().first() else ""
   live waiting = desk.ledger.requests.count(request => request.status == :waiting)
 
@@ -37,7 +40,11 @@ pub view Layout(children: view()) {
           if @waiting > 0 { <span class="badge primary">"{@waiting}"</span> }
         </a>
       </nav>
-      <div class="muted wide-only">"Larkfield College alumni office"</div>
+      <div class="row">
+        <button class="ghost" aria-label="How ties are judged" on.click={@is_explaining = true}>
+          <Icon name={icons.scale}/><span class="wide-only">"How ties are judged"</span>
+        </button>
+      </div>
     </header>
     <main class="flow">
       if desk.was_unreadable {
@@ -47,6 +54,7 @@ pub view Layout(children: view()) {
       }
       children()
     </main>
+    if @is_explaining { <ScoringDialog on.close={@is_explaining = false}/> }
     <dialog.ConfirmDialog/>
     <toasts.ToastList/>
   </div>

@@ -21,7 +21,7 @@ pub data Tie { group: Group, years: Years }
 pub const full_strength = 100
 
 // About how many people someone gets to know in a year in any one group.
-const met_each_year = 10
+pub const met_each_year = 10
 
 // Weighs the people whom there was time to get to know against the size of the group, and rounds
 // up. When the two are equal, the tie is at half strength.
