@@ -6,13 +6,12 @@
   --radius: 10px;
   --font-heading: "Iowan Old Style", "Palatino Linotype", Palatino, Georgia, "Liberation Serif", serif;
   --margin: clamp(1rem, 3vw, 2.5rem);
-  --paper: light-dark(#faf5ec, #191513);
+  --background: light-dark(#faf5ec, #191513);
 }
 
-body, .shell, .shell > header { background: var(--paper) }
 main.flow { max-width: 84rem; padding-inline: var(--margin) }
 .shell > header { padding-inline: calc(max(0px, 50% - 42rem) + var(--margin)) }
-h1, h2, h3 { font-weight: 600; letter-spacing: -0.01em }
+h1, h2, h3 { font-family: var(--font-heading); font-weight: 600; letter-spacing: -0.01em }
 h1 { font-size: 2rem }
 h2 { font-size: 1.35rem }
 .brand { font: 600 1.25rem var(--font-heading) }

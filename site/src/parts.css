@@ -30,4 +30,5 @@
 }
 
 .evidence { color: var(--muted-foreground) }
-.evidence a { color: var(--foreground) }
+.evidence a { margin-inline-end: 0.25em; color: var(--foreground) }
+.evidence span { white-space: nowrap }

@@ -45,6 +45,7 @@ pub view Strength(score: Int) {
 pub view Evidence(tie: Tie) {
   <small class="evidence">
     <a href="/groups/{tie.group.id}">{tie.group.name}</a>
-    " · {tie.years.label()} · {Int(tie.group.size).with_commas()} people"
+    " "
+    <span>"{tie.years.label()} · {Int(tie.group.size).with_commas()} people"</span>
   </small>
 }

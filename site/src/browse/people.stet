@@ -1,5 +1,5 @@
 import fields
-import extra/data_table { DataTable }
+import extra/data_table { DataTable, Query }
 import ../app { Layout }
 import ../college/larkfield { alumni, member }
 import ../desk
@@ -42,7 +42,22 @@ fn row_of(id: MemberId) -> Row {
   }
 }
 
-view People() at "/people" in Layout {
+// The search and the filters are in the address, so Back from a profile returns to the same rows.
+view People(
+  edit search: Text = "",
+  edit filter: Text = "",
+  edit sort: Text = "",
+  edit page: Int = 1,
+  edit page_size: Int = 25,
+) at "/people" in Layout {
+  live query = Query {
+    search: @search,
+    filter: @filter,
+    sort: @sort,
+    page: @page,
+    page_size: @page_size,
+  }
+
   live columns = [
     data_table.column("name", "Name", also_shows: ["job"]),
     data_table.column("field", "Field", filter: true),
@@ -52,13 +67,20 @@ view People() at "/people" in Layout {
     data_table.column("left", "Allowance"),
   ]
   live rows = alumni.ids().map(id => row_of(id))
-  live table = data_table.table(@rows, row => row.name, @columns, default_sort: "name")
+  live table = data_table.table(
+    @rows,
+    row => row.name,
+    @columns,
+    @query,
+    default_sort: "name",
+    on.query: (@search, @filter, @sort, @page, @page_size) = value.parts(),
+  )
 
   <title>"People · A Warm Introduction"</title>
   <hgroup>
     <h1>"People"</h1>
     <p>
-      "{alumni.ids().count(id => desk.ledger.can_ask(id))} of {@rows.size} members can be asked for help. All of them are invented."
+      "{alumni.ids().count(id => desk.ledger.can_ask(id))} of {@rows.size} members can be asked for help. Larkfield College and its alumni are invented."
     </p>
   </hgroup>
   <DataTable table={@table} label="People">

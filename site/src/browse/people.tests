@@ -11,4 +11,8 @@ test "the directory finds someone by their job, and shows what they have left" w
   // quarterly, and Samir, Poppy and Hugo at the bakery.
   expect test_tabs.becomes_true(2s, () => tab.texts(css("tbody .name")) == ["Greta Hoffman"])
   expect tab.texts(css("tbody td")).ends_with(["Food", "2018", "9", "Can help", "1 of 2 left"])
+
+  tab.click("Greta Hoffman")
+  tab.back()
+  expect tab.texts(css("tbody .name")) == ["Greta Hoffman"]
 }

@@ -12,3 +12,7 @@
 
 .axis { display: flex; font-size: 0.72rem; color: var(--muted-foreground) }
 .axis span { display: flex; flex: 1; justify-content: center; width: 0 }
+
+@media (max-width: 48rem) {
+  .minor { visibility: hidden }
+}

@@ -17,12 +17,15 @@ view Stretch(span: Years, years: Years, ...span) {
   ></span>
 }
 
-// The years above a column of bars. A long span has room to name only every fifth.
+// The years above a column of bars. A long span has room to name only every fifth, and a phone has
+// room for half as many.
 pub view Axis(span: Years) {
+  gap = if span.count() <= 9 { 1 } else { 5 }
+
   <span class="axis" aria-hidden="true">
     for year in Int(span.first)..=Int(span.last) {
-      <span>
-        if span.count() <= 8 or year % 5 == 0 { "{year}" }
+      <span class.minor={year % (gap * 2) != 0}>
+        if year % gap == 0 { "{year}" }
       </span>
     }
   </span>

@@ -65,6 +65,13 @@ text.year { fill: #ad9b8e; font-size: 11px }
   .map { position: sticky; top: 4.25rem }
 }
 
+/* A phone shows the map at under half its size, with the zoom buttons below the rim. */
+@media (max-width: 40rem) {
+  svg { padding-bottom: 2.25rem }
+  .label { font-size: 28px }
+  .wedge text { font-size: 19px }
+}
+
 @media (prefers-reduced-motion: no-preference) {
   .leg path { stroke-dasharray: 1; animation: trace 180ms linear backwards; animation-delay: inherit }
   .leg g { animation: appear 300ms backwards; animation-delay: inherit }

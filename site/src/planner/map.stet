@@ -45,7 +45,7 @@ pub view NetworkMap(wish: Wish, chain: [MemberId], on.seeker: MemberId, on.goal:
         <AllowanceLeft id={id}/>
       } else {
         <span>"Pick a graduate in the middle, then a field or a person."</span>
-        <span>"Each arc around someone is a request they can still take."</span>
+        <span>"Bright arcs are the allowance that's left."</span>
       }
     </figcaption>
   </figure>

@@ -23,6 +23,8 @@
   background-color: transparent;
   cursor: pointer;
 }
+.goal:focus { min-width: 10.5em }
+.goal::placeholder { font-weight: 400; font-style: italic }
 .wish option, .wish :global(.floating-panel) { font: 0.9rem var(--font-sans); color: var(--foreground) }
 
 .backstory { margin: 0.6rem 0 0; max-width: none }

@@ -11,9 +11,9 @@ test "the first screen offers Maya routes into publishing, and explains the stro
   expect tab.texts(css(".chain .name"))
     == ["Maya Okafor", "Poppy Lang", "Greta Hoffman", "Rafael Duarte"]
   expect tab.texts(css(".chain .evidence")) == [
-    "The Buttery Café · 2023–2024 · 12 people",
-    "Old Mill Bakery · 2024–2025 · 8 people",
-    "Margin Quarterly · 2019–2022 · 7 people",
+    "The Buttery Café 2023–2024 · 12 people",
+    "Old Mill Bakery 2024–2025 · 8 people",
+    "Margin Quarterly 2019–2022 · 7 people",
   ]
 
   // These are 20/32, 20/28 and 40/47, rounded up.

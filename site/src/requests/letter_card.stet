@@ -48,7 +48,7 @@ pub view LetterCard(step: Step, number: Int, next: MemberId?) {
     <div class="row">
       if step.request.status != :canceled {
         if @is_next {
-          <button class="small primary" on.click={desk.agree(step.id)}>"{@name} agreed"</button>
+          <button class="small primary" on.click={desk.agree(step.id)}>"{@name} said yes"</button>
         }
         if not @is_on_hold {
           <button

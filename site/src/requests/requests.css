@@ -1,4 +1,4 @@
-.introductions { display: grid; gap: 2.5rem }
+.introductions { display: grid; gap: 2.5rem; padding-top: 0.75rem }
 .introduction { display: grid; gap: 0.8rem }
 .introduction h2, .alert { margin: 0; max-width: none }
 

@@ -29,13 +29,13 @@ test "it's the open route that's drafted" {
 test "each helper agrees in turn, until the introduction is made" {
   tab = open_tab("/")
   tab.click("Draft 3 requests")
-  expect not tab.is_visible("Greta agreed")
-  tab.click("Poppy agreed")
+  expect not tab.is_visible("Greta said yes")
+  tab.click("Poppy said yes")
   expect tab.texts(css(".letter .eyebrow"))
     == ["1. Agreed", "2. Ready to send", "3. Waiting its turn"]
   expect tab.texts(css("nav .badge")) == ["2"]
-  tab.click("Greta agreed")
-  tab.click("Rafael agreed")
+  tab.click("Greta said yes")
+  tab.click("Rafael said yes")
   expect tab.texts(css(".stage")) == ["Introduced"]
   tab.visit("/?goal=rafael-duarte")
   expect tab.is_visible("Rafael Duarte has already been asked to meet Maya.")
