@@ -64,3 +64,21 @@ test "a garbled address falls back to the defaults" {
   expect tab.value("Most go-betweens") == "3"
   expect tab.texts(css(".names"))[0] == "Maya → Poppy → Greta → Rafael"
 }
+
+test "a click on the goal opens every choice, and one can be clicked" {
+  tab = open_tab("/")
+  tab.click("Hopes to meet")
+  tab.click("someone in law")
+  expect tab.value("Hopes to meet") == "someone in law"
+  expect tab.has_text(css(".backstory"), "has a tie to 1 person in law")
+}
+
+test "a double click on a route doesn't draft it, though the button slides under the pointer" {
+  tab = open_tab("/")
+  tab.resize(1360, 860)
+  _ = tab.bounding_box(css(".commit"))  // This moves the test to a browser that has a layout.
+  tab.double_click(css(".route:nth-child(2) .score small"))
+  expect tab.texts(css(".open .eyebrow")) == ["Spares Poppy"]
+  tab.double_click("Draft 3 requests")
+  expect tab.texts(css("nav .badge")) == ["3"]
+}
