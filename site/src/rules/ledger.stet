@@ -210,7 +210,18 @@ pub fn Ledger.agree(edit self, id: RequestId) {
 
 // Opting out cancels the requests that the member would still have had to answer or pass on.
 pub fn Ledger.set_opted_out(edit self, member: MemberId, is_opted_out: Bool) {
-  claim @is_opted_out(member) == is_opted_out
+  claim @offers[member] == Offer { ..old @offers[member], is_opted_out }
+  claim every other in 0..@offers.size { other == member or @offers[other] == old @offers[other] }
+  claim @requests.size == old @requests.size
+  claim every id in 0..@requests.size {
+    was = old @requests[id]
+    @requests[id]
+      == if is_opted_out and was.waits_on(member) {
+        Request { ..was, status: :canceled }
+      } else {
+        was
+      }
+  }
 
   if is_opted_out {
     for edit request in @requests {

@@ -90,3 +90,44 @@ test "restoring can't ask someone twice to meet the same seeker" {
   expect ledger.draft([0, 1])
   expect ledger.obstacle_to(ledger.requests[0]) == :already_meeting(1)
 }
+
+type Person = Size where it < 4
+
+type Deed =
+  | draft(Person, Person, Person)
+  | agree(u8)
+  | cancel(u8)
+  | restore(u8)
+  | call_off(u8)
+  | opt(Person, Bool)
+  | allow(Person, Allowance)
+
+fn perform(edit ledger: Ledger, deed: Deed) {
+  count = ledger.requests.size
+  match deed {
+    :draft(seeker, helper, target) => _ = ledger.draft([seeker, helper, target])
+    :agree(pick) => ledger.agree(pick % count)
+    :cancel(pick) => ledger.cancel(pick % count)
+    :restore(pick) => _ = ledger.restore(pick % count)
+    :call_off(pick) => ledger.call_off(ledger.requests[pick % count].introduction)
+    :opt(member, is_out) => ledger.set_opted_out(member, is_out)
+    :allow(member, allowance) => _ = ledger.set_allowance(member, allowance)
+  }
+}
+
+test "after any term's work, the ledger reads back and nothing sendable leads to an opt-out" (
+  deeds: List<Deed>,
+) {
+  var ledger = ledger_of([2, 2, 3, 3])
+  expect ledger.draft([0, 1, 2, 3])
+  for deed in deeds {
+    perform(edit ledger, deed)
+    for id, request in ledger.requests {
+      if not ledger.is_next(id) { continue }
+      ahead = ledger.requests[id..].filter(later => later.introduction == request.introduction)
+      expect not ahead.any(later => ledger.offers[later.helper].is_opted_out)
+    }
+  }
+
+  expect json.try_decode<Ledger>(json.encode(ledger)) == ledger
+}

@@ -56,8 +56,18 @@ pub spec fn were_together(ours: [Stint], theirs: [Stint]) -> Bool {
   }
 }
 
+// The person was in the tie's group for all of the tie's years.
+spec fn was_there_for(tie: Tie, stints: [Stint]) -> Bool {
+  any stint in stints {
+    stint.group.id == tie.group.id
+      and stint.years.first <= tie.years.first
+      and tie.years.last <= stint.years.last
+  }
+}
+
 pub fn ties_between(ours: [Stint], theirs: [Stint]) -> List<Tie> {
   claim result.is_empty() == not were_together(ours, theirs)
+  claim every tie in result { was_there_for(tie, ours) and was_there_for(tie, theirs) }
 
   var ties = List<Tie>()
   for our in ours {
@@ -75,6 +85,9 @@ pub fn ties_between(ours: [Stint], theirs: [Stint]) -> List<Tie> {
 // friendship.
 pub fn best_tie(ours: [Stint], theirs: [Stint]) -> Tie? {
   claim (result is not none) == were_together(ours, theirs)
+
+  // Nobody is ever reminded of a year that they didn't share.
+  claim if result is some(best) { was_there_for(best, ours) and was_there_for(best, theirs) }
   claim if result is some(best) {
     every tie in ties_between(ours, theirs) { tie.strength() <= best.strength() }
   }
