@@ -140,11 +140,7 @@ fn Search.hops_to_target(self, floor: Int) -> List<Int> {
   claim @is_measured(result, floor, @max_hops)
 
   var hops = @is_target.map(is_target => if is_target { 0 } else { 1 })
-  for depth in 0..Int(@max_hops) {
-    invariant @is_measured(hops, floor, depth)
-
-    hops = @measure_to(depth + 1, hops, floor)
-  }
+  for depth in 0..Int(@max_hops) { hops = @measure_to(depth + 1, hops, floor) }
 
   hops
 }
