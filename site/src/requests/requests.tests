@@ -122,3 +122,24 @@ test "a new term asks first, refills allowances, and remembers who opted out" {
   expect tab.texts(css(".chain .allowance")) == ["3 of 3 left", "2 of 2 left", "3 of 3 left"]
   expect tab.count(css("#dot-ingrid-vance .slash")) == 1
 }
+
+test "a helper who is used up looks so on every screen, until one introduction is called off" {
+  tab = open_tab("/")
+  tab.click("Draft 3 requests")
+  tab.visit("/?goal=greta-hoffman")
+  tab.click("Draft 2 requests")
+  tab.click("Routes")
+  expect tab.count(css("#dot-greta-hoffman.resting")) == 1
+  tab.visit("/people?search=greta")
+  expect tab.texts(css("tbody td")).ends_with(["Used up", "0 of 2 left"])
+  tab.click("Greta Hoffman")
+  expect tab.texts(css(".offer a")) == ["Helping Maya reach Rafael Duarte", "Meeting Maya Okafor"]
+
+  tab.click("Meeting Maya Okafor")
+  tab.click(css(".introduction:first-child button", text: "Cancel all that are waiting"))
+  expect tab.texts(css(".stage")) == ["Called off", "Under way"]
+  tab.visit("/people/greta-hoffman")
+  expect tab.texts(css(".offer a")) == ["Helping Maya reach Rafael Duarte"]
+  tab.click("Routes")
+  expect tab.count(css("#dot-greta-hoffman.resting")) == 0
+}
