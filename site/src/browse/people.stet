@@ -61,8 +61,8 @@ view People(
   live columns = [
     data_table.column("name", "Name", also_shows: ["job"]),
     data_table.column("field", "Field", filter: true),
-    data_table.column("class_year", "Class"),
-    data_table.column("links", "Ties"),
+    data_table.column("class_year", "Class", cell_class: "wide-only"),
+    data_table.column("links", "Ties", cell_class: "wide-only"),
     data_table.column("status", "Status", filter: true),
     data_table.column("left", "Allowance"),
   ]

@@ -57,6 +57,7 @@ test "there's no route to someone who has opted out, and the page says why" {
   tab = open_tab("/?goal=judith-ashby")
   expect tab.count(css(".route")) == 0
   expect tab.is_visible("Judith Ashby has opted out, and won't be asked.")
+  expect tab.count(css(".forgone")) == 0
 }
 
 test "a garbled address falls back to the defaults" {

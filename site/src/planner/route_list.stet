@@ -8,6 +8,7 @@ import ../rules/routes { Merit, Route, Wish, route_forgone }
 import ../rules/ties { warmth }
 
 pub view RouteList(wish: Wish, routes: [Route], chosen: [MemberId], on.pick: List<MemberId>) {
+  live is_goal_resting = wish.goal is :person(id) and not desk.ledger.can_ask(id)
   live forgone = route_forgone(alumni, desk.ledger, wish, routes.first()?.weakest else 0)
 
   <div class="routes">
@@ -32,7 +33,7 @@ pub view RouteList(wish: Wish, routes: [Route], chosen: [MemberId], on.pick: Lis
         </p>
       </div>
     }
-    if @forgone is some(route) { <Forgone route={route}/> }
+    if not @is_goal_resting and @forgone is some(route) { <Forgone route={route}/> }
   </div>
 }
 
