@@ -46,7 +46,11 @@ pub type Ledger { pub readonly offers: List<Offer>, pub readonly requests: List<
   // allow(slow-guard): The same goes for this one.
   claim every member in 0..@offers.size {
     if @offers[member].is_opted_out {
-      every request in @requests { not request.waits_on(member) }
+      every request in @requests {
+        if request.status == :waiting {
+          request.helper != member and (request.sender != member or request.seeker == member)
+        }
+      }
     }
   }
 
