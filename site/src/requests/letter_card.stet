@@ -12,7 +12,8 @@ pub view LetterCard(step: Step, number: Int, next: MemberId?) {
   live letter = letter_for(alumni, step.request, next)
   live name = member(step.request.helper).first_name()
   live is_next = desk.ledger.is_next(step.id)
-  live is_on_hold = desk.ledger.has_gap(step.request.introduction)
+  live is_on_hold = desk.ledger.is_on_hold(step.id)
+  live has_gap = desk.ledger.has_gap(step.request.introduction)
 
   action copy_letter() {
     skip if running
@@ -58,6 +59,8 @@ pub view LetterCard(step: Step, number: Int, next: MemberId?) {
           >
             <Icon name={icons.clipboard}/>"Copy"
           </button>
+        } else if not @has_gap and desk.ledger.opted_out_ahead(step.id) is some(id) {
+          <small class="muted">{explain(:opted_out(id))}</small>
         }
         <button
           class="small ghost end"

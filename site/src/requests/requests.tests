@@ -92,6 +92,19 @@ test "no letter can be sent toward someone who has since opted out" {
   expect tab.texts(css(".letter button")) == ["Cancel"]
 }
 
+test "a restored letter can't be sent toward someone who opted out after saying yes" {
+  tab = open_tab("/")
+  tab.click("Draft 3 requests")
+  for name in ["Poppy", "Greta", "Rafael"] { tab.click("{name} said yes") }
+  tab.click("Cancel the request to Poppy")
+  tab.click(css(".letter .name", text: "Greta Hoffman"))
+  tab.click("Opt Greta out")
+  tab.back()
+  tab.click("Restore the request to Poppy")
+  expect tab.texts(css(".letter .eyebrow")) == ["1. On hold", "2. Agreed", "3. Agreed"]
+  expect tab.texts(css(".letter:first-child .row > *")) == ["Greta has opted out.", "Cancel"]
+}
+
 test "the workload shows each refund as it happens" {
   tab = open_tab("/")
   tab.click("Draft 3 requests")

@@ -191,16 +191,42 @@ pub fn Ledger.has_gap(self, introduction: Int) -> Bool {
   @requests.any(request => request.introduction == introduction and request.status == :canceled)
 }
 
-// A request can be sent once everyone before it has agreed. A gap anywhere puts the whole chain on
-// hold, since each letter names the next helper, who may be the one who opted out.
+// The first of this request's helper and those after them who has opted out. A yes stands after an
+// opt-out, so a chain can lead to such a person without having a gap.
+pub fn Ledger.opted_out_ahead(self, id: RequestId) -> MemberId? {
+  introduction = @requests[id].introduction
+  @requests[id..].first_where(
+    later => later.introduction == introduction and @is_opted_out(later.helper)
+  )?.helper
+}
+
+// A gap anywhere holds the whole chain, since each letter names the next helper.
+pub fn Ledger.is_on_hold(self, id: RequestId) -> Bool {
+  claim result == any at, other in @requests {
+    is_out = other.helper < @offers.size and @offers[other.helper].is_opted_out
+    other.introduction == @requests[id].introduction
+      and (other.status == :canceled or (at >= id and is_out))
+  }
+
+  @has_gap(@requests[id].introduction) or @opted_out_ahead(id) is not none
+}
+
+// A request can be sent once everyone before it has agreed, unless it's on hold.
 pub fn Ledger.is_next(self, id: RequestId) -> Bool {
   claim every other in @requests {
     if result and other.introduction == @requests[id].introduction { other.status != :canceled }
   }
 
+  // No letter is ready to send to someone who has opted out, or toward them.
+  claim every later in @requests[id..] {
+    if result and later.introduction == @requests[id].introduction {
+      not @offers[later.helper].is_opted_out
+    }
+  }
+
   request = @requests[id]
   request.status == :waiting
-    and not @has_gap(request.introduction)
+    and not @is_on_hold(id)
     and @requests[..id].all(
       earlier => earlier.introduction != request.introduction or earlier.status == :agreed
     )
