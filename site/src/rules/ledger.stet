@@ -29,10 +29,29 @@ pub data Request is Json {
 // A request's position in the ledger.
 pub type RequestId = Size
 
-pub fn Request.draws_on(self, member: Int) -> Bool { @helper == member and @status != :canceled }
+// The claims count by these two and not by the code's helpers, so that one slip can't be in both.
+pub spec fn stands(request: Request) -> Bool { request.status is :waiting | :agreed }
+
+pub spec fn asked_of(ledger: Ledger, member: Int) -> Int {
+  ledger.requests.count(request => request.helper == member and stands(request))
+}
+
+pub fn Request.draws_on(self, member: Int) -> Bool {
+  claim result == (@helper == member and stands(self))
+
+  @helper == member and @status != :canceled
+}
 
 // Whether a member still has to answer this request, or to send it for someone else.
 pub fn Request.waits_on(self, member: Int) -> Bool {
+  claim if @status != :waiting {
+    not result
+  } else if member == @helper {
+    result
+  } else {
+    result == (member == @sender and member != @seeker)
+  }
+
   @status == :waiting and (@helper == member or (@sender == member and @sender != @seeker))
 }
 
@@ -40,7 +59,8 @@ pub type Ledger { pub readonly offers: List<Offer>, pub readonly requests: List<
   // Nobody is ever asked for more than they offered.
   // allow(slow-guard): A term has a few hundred requests at most.
   claim every member in 0..@offers.size {
-    @requests.count(request => request.draws_on(member)) <= @offers[member].allowance
+    @requests.count(request => request.helper == member and request.status is :waiting | :agreed)
+      <= @offers[member].allowance
   }
   // Nobody who has opted out has a request to answer or to pass on.
   // allow(slow-guard): The same goes for this one.
@@ -56,13 +76,23 @@ pub type Ledger { pub readonly offers: List<Offer>, pub readonly requests: List<
 
 pub Ledger is Json
 
-pub fn Ledger.new(take offers: List<Offer>) -> Ledger { Ledger { offers } }
+pub fn Ledger.new(take offers: List<Offer>) -> Ledger {
+  claim result.offers == offers and result.requests.is_empty()
+
+  Ledger { offers }
+}
 
 pub fn Ledger.used(self, member: Int) -> Int {
+  claim result == asked_of(self, member)
+
   @requests.count(request => request.draws_on(member))
 }
 
-pub fn Ledger.left(self, member: MemberId) -> Int { @offers[member].allowance - @used(member) }
+pub fn Ledger.left(self, member: MemberId) -> Int {
+  claim result >= 0 and result + asked_of(self, member) == @offers[member].allowance
+
+  @offers[member].allowance - @used(member)
+}
 
 pub fn Ledger.is_opted_out(self, member: MemberId) -> Bool { @offers[member].is_opted_out }
 
@@ -70,13 +100,17 @@ pub fn Ledger.can_ask(self, member: MemberId) -> Bool {
   claim result
     == (member < @offers.size
       and not @offers[member].is_opted_out
-      and @used(member) < @offers[member].allowance)
+      and asked_of(self, member) < @offers[member].allowance)
 
   member < @offers.size and not @is_opted_out(member) and @left(member) > 0
 }
 
 // Whether the target has already been asked to meet this seeker.
 pub fn Ledger.is_meeting(self, seeker: MemberId, target: MemberId) -> Bool {
+  claim result == any request in @requests {
+    (request.seeker, request.target, request.helper) == (seeker, target, target) and stands(request)
+  }
+
   @requests.any(
     request => request.seeker == seeker and request.target == target and request.draws_on(target)
   )
@@ -113,7 +147,8 @@ pub fn Ledger.draft(edit self, chain: [MemberId]) -> Bool {
 
   claim if result {
     every member: MemberId {
-      @used(member) == (old self).used(member) + if chain[1..].has(member) { 1 } else { 0 }
+      asked_of(self, member)
+        == asked_of(old self, member) + if chain[1..].has(member) { 1 } else { 0 }
     }
   }
 
@@ -141,9 +176,8 @@ pub fn Ledger.cancel(edit self, id: RequestId) {
 
   // Its helper gets back the one that it took, unless they already have. Nobody else gets any.
   claim every member: MemberId {
-    @used(member)
-      == (old self).used(member)
-        - if member == was.helper and was.status != :canceled { 1 } else { 0 }
+    asked_of(self, member)
+      == asked_of(old self, member) - if member == was.helper and stands(was) { 1 } else { 0 }
   }
 
   @requests[id].status = :canceled
@@ -177,7 +211,7 @@ pub fn Ledger.restore(edit self, id: RequestId) -> Bool {
   require id < @requests.size
   spec helper = old @requests[id].helper
   claim if result {
-    (old self).can_ask(helper) and @used(helper) == (old self).used(helper) + 1
+    (old self).can_ask(helper) and asked_of(self, helper) == asked_of(old self, helper) + 1
   }
 
   claim result or identical(self, old self)
@@ -233,7 +267,7 @@ pub fn Ledger.is_next(self, id: RequestId) -> Bool {
 }
 
 pub fn Ledger.agree(edit self, id: RequestId) {
-  claim every member: MemberId { @used(member) == (old self).used(member) }
+  claim every member: MemberId { asked_of(self, member) == asked_of(old self, member) }
 
   if @is_next(id) { @requests[id].status = :agreed }
 }
@@ -264,7 +298,7 @@ pub fn Ledger.set_opted_out(edit self, member: MemberId, is_opted_out: Bool) {
 
 // An allowance can't go below what has been used.
 pub fn Ledger.set_allowance(edit self, member: MemberId, allowance: Int) -> Bool {
-  claim result == ((old self).used(member) <= allowance <= max_allowance)
+  claim result == (asked_of(old self, member) <= allowance <= max_allowance)
   claim if result { @offers[member].allowance == allowance } else { identical(self, old self) }
   claim @requests == old @requests
 
@@ -275,7 +309,7 @@ pub fn Ledger.set_allowance(edit self, member: MemberId, allowance: Int) -> Bool
 
 // A new term clears the requests, and keeps what each member has offered.
 pub fn Ledger.start_term(edit self) {
-  claim @offers == old @offers and every member: MemberId { @used(member) == 0 }
+  claim @offers == old @offers and every member: MemberId { asked_of(self, member) == 0 }
 
   @requests.clear()
 }
