@@ -186,6 +186,23 @@ pub fn Ledger.cancel(edit self, id: RequestId) {
 // Cancels the requests of an introduction that are still waiting. A favor that has been agreed to
 // stays counted.
 pub fn Ledger.call_off(edit self, introduction: Int) {
+  claim @offers == old @offers and @requests.size == old @requests.size
+  claim every id, was in old @requests {
+    if was.introduction == introduction and was.status == :waiting {
+      @requests[id] == Request { ..was, status: :canceled }
+    } else {
+      @requests[id] == was
+    }
+  }
+
+  // Each member gets back just what those requests took from them.
+  claim every member: MemberId {
+    refund = (old @requests).count(
+      was => was.introduction == introduction and was.status == :waiting and was.helper == member
+    )
+    asked_of(self, member) == asked_of(old self, member) - refund
+  }
+
   for id in 0..@requests.size {
     if @requests[id].introduction == introduction and @requests[id].status == :waiting {
       @cancel(id)
@@ -276,7 +293,7 @@ pub fn Ledger.agree(edit self, id: RequestId) {
 pub fn Ledger.set_opted_out(edit self, member: MemberId, is_opted_out: Bool) {
   claim @offers[member] == Offer { ..old @offers[member], is_opted_out }
   claim every other in 0..@offers.size { other == member or @offers[other] == old @offers[other] }
-  claim @requests.size == old @requests.size
+  claim @offers.size == old @offers.size and @requests.size == old @requests.size
   claim every id in 0..@requests.size {
     was = old @requests[id]
     @requests[id]
@@ -299,7 +316,13 @@ pub fn Ledger.set_opted_out(edit self, member: MemberId, is_opted_out: Bool) {
 // An allowance can't go below what has been used.
 pub fn Ledger.set_allowance(edit self, member: MemberId, allowance: Int) -> Bool {
   claim result == (asked_of(old self, member) <= allowance <= max_allowance)
-  claim if result { @offers[member].allowance == allowance } else { identical(self, old self) }
+  claim result or identical(self, old self)
+  claim if result {
+    @offers[member] == Offer { ..old @offers[member], allowance }
+  }
+
+  claim @offers.size == old @offers.size
+  claim every other in 0..@offers.size { other == member or @offers[other] == old @offers[other] }
   claim @requests == old @requests
 
   if not @used(member) <= allowance <= max_allowance { return false }
@@ -309,7 +332,8 @@ pub fn Ledger.set_allowance(edit self, member: MemberId, allowance: Int) -> Bool
 
 // A new term clears the requests, and keeps what each member has offered.
 pub fn Ledger.start_term(edit self) {
-  claim @offers == old @offers and every member: MemberId { asked_of(self, member) == 0 }
+  claim @offers == old @offers and @requests.is_empty()
+  claim every member: MemberId { asked_of(self, member) == 0 }
 
   @requests.clear()
 }

@@ -63,6 +63,13 @@ test "an allowance stays between what's used and the most allowed" {
   expect ledger.set_allowance(1, 6) and ledger.left(1) == 5
 }
 
+test "changing an allowance doesn't opt anyone back in" {
+  var ledger = ledger_of([2, 2])
+  ledger.set_opted_out(1, true)
+  expect ledger.set_allowance(1, 5)
+  expect ledger.offers == [Offer { allowance: 2 }, Offer { allowance: 5, is_opted_out: true }]
+}
+
 test "helpers agree in order, and calling off leaves their favors counted" {
   var ledger = ledger_of([2, 2, 2, 2])
   expect ledger.draft([0, 1, 2, 3]) and ledger.draft([1, 2])
@@ -71,6 +78,20 @@ test "helpers agree in order, and calling off leaves their favors counted" {
   ledger.call_off(0)
   expect ledger.requests.map(request => request.status) == [:agreed, :canceled, :canceled, :waiting]
   expect all_left(ledger) == [2, 1, 1, 2]
+}
+
+test "calling off one route to a person leaves the graduate's other routes to them" {
+  var ledger = ledger_of([3, 3, 3])
+  for last in [1, 3] {
+    expect ledger.draft([0, 1, 2])
+    ledger.cancel(last)
+  }
+
+  expect ledger.draft([0, 1, 2])
+  ledger.call_off(2)
+  expect ledger.requests.map(request => request.status)
+    == [:waiting, :canceled, :canceled, :canceled, :waiting, :waiting]
+  expect all_left(ledger) == [3, 1, 2]
 }
 
 test "a request can't be restored once its allowance has gone to another" {
