@@ -141,7 +141,14 @@ pub fn Ledger.draft(edit self, chain: [MemberId]) -> Bool {
   claim if result {
     added = @requests[old @requests.size..]
     added.size == chain.size - 1 and every at in 0..added.size {
-      added[at].sender == chain[at] and added[at].helper == chain[at + 1]
+      added[at] == Request {
+        introduction: old @requests.size,
+        seeker: chain[0],
+        target: chain[chain.size - 1],
+        sender: chain[at],
+        helper: chain[at + 1],
+        status: :waiting,
+      }
     }
   }
 
@@ -167,12 +174,18 @@ pub fn Ledger.draft(edit self, chain: [MemberId]) -> Bool {
   true
 }
 
+// One request has been given this status, and all else is as it was.
+spec fn differs_only_by(was: Ledger, now: Ledger, id: RequestId, status: Status) -> Bool {
+  now.offers == was.offers
+    and now.requests.size == was.requests.size
+    and now.requests[id] == Request { ..was.requests[id], status }
+    and every other, request in was.requests { other == id or now.requests[other] == request }
+}
+
 pub fn Ledger.cancel(edit self, id: RequestId) {
   require id < @requests.size
   spec was = old @requests[id]
-  claim @offers == old @offers and @requests.size == old @requests.size
-  claim @requests[id] == Request { ..was, status: :canceled }
-  claim every other in 0..@requests.size { other == id or @requests[other] == old @requests[other] }
+  claim differs_only_by(old self, self, id, :canceled)
 
   // Its helper gets back the one that it took, unless they already have. Nobody else gets any.
   claim every member: MemberId {
@@ -212,8 +225,29 @@ pub fn Ledger.call_off(edit self, introduction: Int) {
 
 pub type Obstacle = opted_out(MemberId) | used_up(MemberId) | already_meeting(MemberId)
 
+// A graduate's own opt-out is no obstacle to her first request, since she isn't doing a favor.
+spec fn is_in_the_way(obstacle: Obstacle, ledger: Ledger, request: Request) -> Bool {
+  match obstacle {
+    :opted_out(who) => (who == request.helper or (who == request.sender and who != request.seeker))
+      and who < ledger.offers.size
+      and ledger.offers[who].is_opted_out
+    :used_up(who) => who == request.helper and asked_of(ledger, who) == ledger.offers[who].allowance
+    :already_meeting(who) =>
+      who == request.helper and who == request.target and ledger.is_meeting(request.seeker, who)
+  }
+}
+
+spec fn is_clear(ledger: Ledger, request: Request) -> Bool {
+  every obstacle: Obstacle { not is_in_the_way(obstacle, ledger, request) }
+}
+
 // Says why a canceled request can't be made again. Much may have changed since it was drafted.
 pub fn Ledger.obstacle_to(self, request: Request) -> Obstacle? {
+  claim match result {
+    some(obstacle) => is_in_the_way(obstacle, self, request)
+    none => is_clear(self, request)
+  }
+
   (sender, helper) = (request.sender, request.helper)
   if @is_opted_out(helper) { return :opted_out(helper) }
   if sender != request.seeker and @is_opted_out(sender) { return :opted_out(sender) }
@@ -226,12 +260,14 @@ pub fn Ledger.obstacle_to(self, request: Request) -> Obstacle? {
 
 pub fn Ledger.restore(edit self, id: RequestId) -> Bool {
   require id < @requests.size
-  spec helper = old @requests[id].helper
-  claim if result {
-    (old self).can_ask(helper) and asked_of(self, helper) == asked_of(old self, helper) + 1
-  }
-
+  spec was = old @requests[id]
+  claim result == (was.status == :canceled and is_clear(old self, was))
   claim result or identical(self, old self)
+  claim if result { differs_only_by(old self, self, id, :waiting) }
+  claim if result {
+    (old self).can_ask(was.helper)
+      and asked_of(self, was.helper) == asked_of(old self, was.helper) + 1
+  }
 
   if @requests[id].status != :canceled or @obstacle_to(@requests[id]) is not none { return false }
   @requests[id].status = :waiting
@@ -264,6 +300,11 @@ pub fn Ledger.is_on_hold(self, id: RequestId) -> Bool {
 
 // A request can be sent once everyone before it has agreed, unless it's on hold.
 pub fn Ledger.is_next(self, id: RequestId) -> Bool {
+  spec is_its_turn = every at in 0..id {
+    if @requests[at].introduction == @requests[id].introduction { @requests[at].status == :agreed }
+  }
+
+  claim result == (@requests[id].status == :waiting and is_its_turn and not @is_on_hold(id))
   claim every other in @requests {
     if result and other.introduction == @requests[id].introduction { other.status != :canceled }
   }
@@ -284,6 +325,12 @@ pub fn Ledger.is_next(self, id: RequestId) -> Bool {
 }
 
 pub fn Ledger.agree(edit self, id: RequestId) {
+  claim if (old self).is_next(id) {
+    differs_only_by(old self, self, id, :agreed)
+  } else {
+    identical(self, old self)
+  }
+
   claim every member: MemberId { asked_of(self, member) == asked_of(old self, member) }
 
   if @is_next(id) { @requests[id].status = :agreed }

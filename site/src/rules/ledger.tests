@@ -112,6 +112,14 @@ test "restoring can't ask someone twice to meet the same seeker" {
   expect ledger.obstacle_to(ledger.requests[0]) == :already_meeting(1)
 }
 
+test "a graduate who has opted out can still be helped" {
+  var ledger = ledger_of([2, 2, 2])
+  ledger.set_opted_out(0, true)
+  expect ledger.draft([0, 1, 2])
+  ledger.cancel(0)
+  expect ledger.restore(0) and ledger.is_next(0)
+}
+
 test "a restored request is held while it leads to someone who said yes and then opted out" {
   var ledger = ledger_of([2, 2, 2, 2])
   expect ledger.draft([0, 1, 2, 3])
