@@ -71,6 +71,7 @@ test "a saved ledger that breaks a rule or names a stranger is set aside" {
     (`"helper":64`, `"helper":999`),
     (`"helper":64`, `"helper":15`),
     (`"allowance":3`, `"allowance":0`),
+    (`"introduction":0`, `"introduction":3`),
   )
   tab = open_tab("/")
   tab.click("Draft 3 requests")

@@ -16,7 +16,7 @@ pub type Status = waiting | agreed | canceled
 pub Status is Json
 
 // One hop of an introduction of `seeker` to `target`, in which `sender` asks a favor of `helper`.
-// The requests of one introduction have the same number.
+// The requests of one introduction have the same number, which is the position of its first.
 pub data Request is Json {
   introduction: Int,
   seeker: MemberId,
@@ -73,6 +73,38 @@ pub type Ledger { pub readonly offers: List<Offer>, pub readonly requests: List<
       }
     }
   }
+  // Nobody is asked twice to meet the same graduate.
+  // allow(slow-guard): And for this one.
+  claim every id, request in @requests {
+    if request.helper == request.target and request.status != :canceled {
+      every at in 0..id {
+        earlier = @requests[at]
+        earlier.status == :canceled
+          or earlier.seeker != request.seeker
+          or earlier.target != request.target
+          or earlier.helper != request.helper
+      }
+    }
+  }
+  // Each introduction is one run of requests, with its own number, from its seeker to its target.
+  claim every id, request in @requests {
+    if request.introduction == id {
+      request.sender == request.seeker
+    } else {
+      0 <= request.introduction < id and follows(request, @requests[id - 1])
+    }
+  }
+  claim every id, request in @requests {
+    is_last = id == @requests.size - 1 or @requests[id + 1].introduction != request.introduction
+    is_last == (request.helper == request.target)
+  }
+
+fn follows(request: Request, previous: Request) -> Bool {
+  request.introduction == previous.introduction
+    and request.seeker == previous.seeker
+    and request.target == previous.target
+    and request.sender == previous.helper
+}
 
 pub Ledger is Json
 
