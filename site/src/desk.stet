@@ -1,13 +1,13 @@
 // The alumni officer's desk, which holds all that the page remembers.
-import json
 import storage
 import ./college/larkfield { alumni, opening_ledger }
 import ./planner/wishes { read_wish, usual_go_betweens }
 import ./rules/ledger { Ledger, RequestId }
 import ./rules/network { MemberId }
 import ./rules/routes { Wish }
+import ./rules/saving { read_ledger }
 
-live saved = storage.slot("ledger", opening_ledger, from_text: read_ledger)
+live saved = storage.slot("ledger", opening_ledger, from_text: read_saved)
 
 pub live ledger = @saved.value
 pub live was_unreadable = @saved.is_unreadable
@@ -17,17 +17,7 @@ pub var last_wish = read_wish("", "", usual_go_betweens)
 
 pub fn remember(wish: Wish) { @last_wish = wish }
 
-// Reading a Ledger tests its own claims. This also turns away one that's about another roster.
-fn read_ledger(text: Str) -> Ledger? {
-  found = try json.try_decode<Ledger>(text)
-  count = alumni.members.size
-  fits = found.offers.size == count and found.requests.all(request => {
-    [request.seeker, request.target, request.sender, request.helper].all(id => id < count)
-      and alumni.strengths[request.sender][request.helper] > 0
-  })
-
-  if fits { found } else { none }
-}
+fn read_saved(text: Str) -> Ledger? { read_ledger(text, alumni) }
 
 pub fn draft(chain: [MemberId]) -> Bool { @saved.change(it => it.draft(chain)) }
 

@@ -72,6 +72,7 @@ test "a saved ledger that breaks a rule or names a stranger is set aside" {
     (`"helper":64`, `"helper":15`),
     (`"allowance":3`, `"allowance":0`),
     (`"introduction":0`, `"introduction":3`),
+    (`}],"requests"`, `},{"allowance":1}],"requests"`),
   )
   tab = open_tab("/")
   tab.click("Draft 3 requests")

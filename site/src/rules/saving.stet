@@ -1,0 +1,37 @@
+// Reads a ledger back from the text that it was saved as.
+import json
+import ./ledger { Ledger }
+import ./network { Network }
+import ./ties { were_together }
+
+// The ledger has an offer for each member, and each request is between two who were together.
+pub spec fn fits(ledger: Ledger, network: Network) -> Bool {
+  count = network.members.size
+  ledger.offers.size == count and every request in ledger.requests {
+    request.seeker < count
+      and request.target < count
+      and request.sender < count
+      and request.helper < count
+      and were_together(
+        network.members[request.sender].stints,
+        network.members[request.helper].stints,
+      )
+  }
+}
+
+// Reading a Ledger tests its own claims. This also turns away one that's about another roster.
+pub fn read_ledger(text: Str, network: Network) -> Ledger? {
+  claim match json.try_decode<Ledger>(text) {
+    some(decoded) if fits(decoded, network) => result == decoded
+    else => result is none
+  }
+
+  found = try json.try_decode<Ledger>(text)
+  count = network.members.size
+  is_ours = found.offers.size == count and found.requests.all(request => {
+    [request.seeker, request.target, request.sender, request.helper].all(id => id < count)
+      and network.strengths[request.sender][request.helper] > 0
+  })
+
+  if is_ours { found } else { none }
+}

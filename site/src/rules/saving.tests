@@ -1,0 +1,64 @@
+import ./network { Member }
+import ./ties { Group, Stint }
+import ./years { Years }
+
+fn rower(first: u16, last: u16) -> Member {
+  group = Group { id: "crew", name: "Crew", kind: :club, size: 10 }
+  stints: List<Stint> = [Stint { group, years: Years { first, last } }]
+  Member { name: "", class_year: last, field: :law, job: none, topic: "", stints }
+}
+
+// Each of them overlaps with just the one before and the one after.
+fn crew_of(count: u16) -> Network {
+  Network(List.filled_by(count, id => rower(u16(2020 + id), u16(2021 + id))))
+}
+
+// This is how the first release saved a ledger, so it has to go on being read.
+const saved = `{"offers":[`
+  + `{"allowance":1,"is_opted_out":true},`
+  + `{"allowance":2,"is_opted_out":false},`
+  + `{"allowance":3,"is_opted_out":false}],"requests":[`
+  + `{"introduction":0,"seeker":0,"target":2,"sender":0,"helper":1,"status":"agreed"},`
+  + `{"introduction":0,"seeker":0,"target":2,"sender":1,"helper":2,"status":"canceled"},`
+  + `{"introduction":2,"seeker":0,"target":2,"sender":0,"helper":1,"status":"waiting"},`
+  + `{"introduction":2,"seeker":0,"target":2,"sender":1,"helper":2,"status":"waiting"}]}`
+
+test "a saved ledger keeps its opt-outs, allowances and answers" {
+  ledger = read_ledger(saved, crew_of(3)) else panic("it should be read")
+  expect ledger.offers.map(offer => (offer.allowance, offer.is_opted_out))
+    == [(1, true), (2, false), (3, false)]
+  expect ledger.requests.map(request => request.status) == [:agreed, :canceled, :waiting, :waiting]
+}
+
+test "a ledger for a smaller or a larger roster is refused" {
+  larger = saved.replace(`}],"requests"`, `},{"allowance":1}],"requests"`)
+  expect read_ledger(saved, crew_of(4)) is none
+  expect read_ledger(larger, crew_of(3)) is none
+  expect read_ledger(larger, crew_of(4)) is not none
+}
+
+test "a ledger that breaks a rule is refused" {
+  (sound, damaged) = each(
+    (`"allowance":2`, `"allowance":1`),  // More is used than was offered.
+    (`"allowance":3`, `"allowance":7`),  // An allowance is too large.
+    (`3,"is_opted_out":false`, `3,"is_opted_out":true`),  // A request waits on an opt-out.
+    (`"canceled"`, `"agreed"`),  // The target is asked twice.
+    (`"introduction":2`, `"introduction":0`),  // Two introductions share a number.
+    (`"introduction":2`, `"introduction":4`),  // The next one drafted would share this.
+    (`"sender":1`, `"sender":2`),  // A request doesn't come from the helper before.
+    (`"seeker":0`, `"seeker":1`),  // A chain doesn't start at its seeker.
+    (`"target":2`, `"target":0`),  // It doesn't end at its target.
+    (`0,"target":2,"sender":1`, `1,"target":2,"sender":1`),  // It changes seekers partway.
+    (`]}`, ""),  // The text is cut short.
+  )
+  expect read_ledger(saved.replace(sound, damaged), crew_of(3)) is none
+}
+
+test "a ledger is refused if it names a stranger, or links two people who never overlapped" {
+  (seeker, target, is_read) = each((0, 1, true), (0, 2, false), (3, 1, false), (1, 3, false))
+  text = saved.cut_text(`"requests"`).0
+    + `"requests":[{"introduction":0,`
+    + "\"seeker\":{seeker},\"target\":{target},\"sender\":{seeker},\"helper\":{target}"
+    + `}]}`
+  expect (read_ledger(text, crew_of(3)) is not none) == is_read
+}
