@@ -35,6 +35,16 @@ test "the limit on go-betweens holds, and outlasts a reload" {
   expect tab.texts(css(".names")).all(names => names.split_text(" → ").list().size == 3)
 }
 
+test "each limit from one to five go-betweens can be chosen" {
+  tab = open_tab("/")
+  expect tab.count(css("[aria-label='Most go-betweens'] option")) == 5
+  for limit in 1..=5 {
+    tab.type("Most go-betweens", "{limit}")
+    tab.reload()
+    expect tab.value("Most go-betweens") == "{limit}"
+  }
+}
+
 test "a person can be found by their job, and a new graduate starts from their own field" {
   tab = open_tab("/")
   tab.type("Hopes to meet", "pastry")

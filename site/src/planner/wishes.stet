@@ -9,6 +9,10 @@ pub const max_go_betweens = 5
 
 // Anyone can edit an address, so a part that makes no sense falls back to its default.
 pub fn read_wish(seeker_slug: Str, goal_slug: Str, go_betweens: Int) -> Wish {
+  // A chain has one more hop than it has go-betweens.
+  claim result.max_hops == 1 + if 1 <= go_betweens <= 5 { go_betweens } else { 3 }
+  claim result.sparing is none
+
   seeker = graduates.first_where(id => member(id).slug() == seeker_slug) else graduates[0]
   goal = goals_for(seeker).first_where(choice => slug_of(choice) == goal_slug)
     else Goal.anyone_in(member(seeker).field)
