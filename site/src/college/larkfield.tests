@@ -28,6 +28,14 @@ test "no group ever holds more members than its size" {
   }
 }
 
+// A tie counts the years of one stint each, so a second stint would be scored apart from the first.
+test "nobody has two stints in one group, and a link is as strong both ways" {
+  for id, one in alumni.members {
+    expect Set.of(one.stints.map(stint => stint.group.id)).size == one.stints.size
+    expect alumni.strengths[id] == alumni.strengths.map(row => row[id])
+  }
+}
+
 test "contacts come strongest first, each by their best tie" {
   contacts = alumni.contacts(0)
     .map(contact => "{member(contact.id).name} {contact.tie.group.id} {contact.tie.strength()}")

@@ -1,6 +1,6 @@
 // The members, and the strength of the link between each pair of them.
 import text_search
-import ./ties { Group, Stint, Tie, best_tie, full_strength, were_together }
+import ./ties { Group, Stint, Tie, best_tie, full_strength, is_best_score, were_together }
 import ./years { Years }
 
 pub table Field | label: Str {
@@ -47,6 +47,7 @@ pub fn Member.slug(self) -> Text { text_search.fold(@name).replace(" ", "-") }
 pub fn link_strength(one: Member, other: Member) -> Int {
   claim 0 <= result <= full_strength
   claim (result > 0) == were_together(one.stints, other.stints)
+  claim is_best_score(result, one.stints, other.stints)
 
   best_tie(one.stints, other.stints)?.strength() else 0
 }

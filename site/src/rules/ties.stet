@@ -29,6 +29,10 @@ pub fn strength(size: Headcount, shared_years: Int) -> Int {
   require shared_years >= 1
   claim 1 <= result <= full_strength
 
+  // It's the least whole number that isn't below 100 × 10y ÷ (10y + n).
+  spec divisor = 10 * shared_years + size
+  claim (result - 1) * divisor < 100 * 10 * shared_years <= result * divisor
+
   met = met_each_year * shared_years
   (full_strength * met).ceil_div(met + size)
 }
@@ -56,6 +60,22 @@ pub spec fn were_together(ours: [Stint], theirs: [Stint]) -> Bool {
   }
 }
 
+// What two stints score, for all of the years that they share.
+pub spec fn score_of(our: Stint, their: Stint) -> Int {
+  shared = Int(min(our.years.last, their.years.last)) - max(our.years.first, their.years.first) + 1
+  if our.group.id == their.group.id and shared >= 1 { strength(our.group.size, shared) } else { 0 }
+}
+
+// No two of their stints score more, and some two score just that, unless it's 0.
+pub spec fn is_best_score(score: Int, ours: [Stint], theirs: [Stint]) -> Bool {
+  (every our in ours {
+    every their in theirs { score_of(our, their) <= score }
+  })
+    and (score == 0 or any our in ours {
+      any their in theirs { score_of(our, their) == score }
+    })
+}
+
 // The person was in the tie's group for all of the tie's years.
 spec fn was_there_for(tie: Tie, stints: [Stint]) -> Bool {
   any stint in stints {
@@ -65,9 +85,30 @@ spec fn was_there_for(tie: Tie, stints: [Stint]) -> Bool {
   }
 }
 
+// The tie has the group of these two stints, and all the years that they share.
+spec fn is_tie_of(tie: Tie, our: Stint, their: Stint) -> Bool {
+  our.group.id == their.group.id
+    and tie.group == our.group
+    and tie.years.first == max(our.years.first, their.years.first)
+    and tie.years.last == min(our.years.last, their.years.last)
+}
+
 pub fn ties_between(ours: [Stint], theirs: [Stint]) -> List<Tie> {
   claim result.is_empty() == not were_together(ours, theirs)
   claim every tie in result { was_there_for(tie, ours) and was_there_for(tie, theirs) }
+  claim every tie in result {
+    any our in ours {
+      any their in theirs { is_tie_of(tie, our, their) }
+    }
+  }
+
+  claim every our in ours {
+    every their in theirs {
+      if score_of(our, their) > 0 {
+        any tie in result { is_tie_of(tie, our, their) }
+      }
+    }
+  }
 
   var ties = List<Tie>()
   for our in ours {
@@ -91,6 +132,8 @@ pub fn best_tie(ours: [Stint], theirs: [Stint]) -> Tie? {
   claim if result is some(best) {
     every tie in ties_between(ours, theirs) { tie.strength() <= best.strength() }
   }
+
+  claim if result is some(best) { is_best_score(best.strength(), ours, theirs) }
 
   ties_between(ours, theirs).max_by(tie => tie.strength())
 }
