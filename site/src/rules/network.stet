@@ -67,6 +67,8 @@ pub type Network { pub readonly members: List<Member>, pub readonly strengths: L
   }
 
 pub fn Network.new(take members: List<Member>) -> Network {
+  claim result.members == members
+
   strengths = members.map(one => members.map(other => link_strength(one, other)))
   Network { members, strengths }
 }

@@ -17,6 +17,10 @@ const max_routes = 4
 
 pub fn Goal.is_met_by(self, network: Network, id: MemberId) -> Bool {
   require id < network.members.size
+  claim result == match self {
+    :anyone_in(field) => network.members[id].field == field and network.members[id].job is not none
+    :person(wanted) => id == wanted
+  }
 
   match self {
     :anyone_in(field) => network.members[id].works_in(field)
@@ -36,7 +40,9 @@ pub spec fn grants(network: Network, ledger: Ledger, wish: Wish, chain: [MemberI
   2 <= chain.size <= wish.max_hops + 1
     and (every id in chain { id < network.members.size })
     and chain[0] == wish.seeker
-    and is_target(network, ledger, wish, chain[chain.size - 1])
+    and chain[chain.size - 1] != wish.seeker
+    and wish.goal.is_met_by(network, chain[chain.size - 1])
+    and not ledger.is_meeting(wish.seeker, chain[chain.size - 1])
     and every at in 1..chain.size {
       were_together(network.members[chain[at - 1]].stints, network.members[chain[at]].stints)
         and ledger.can_ask(chain[at])
@@ -84,6 +90,12 @@ fn best_chain(network: Network, ledger: Ledger, wish: Wish) -> List<MemberId>? {
     }
   }
 
+  claim every other: List<MemberId> {
+    if grants(network, ledger, wish, other) and result is some(best) {
+      weakest_link(network, best) > weakest_link(network, other) or best.size <= other.size
+    }
+  }
+
   spare = network.ids()
     .map(id => if ledger.can_ask(id) and wish.sparing != id { ledger.left(id) } else { 0 })
   search = search_for(network, ledger, wish, spare)
@@ -95,6 +107,14 @@ fn best_chain(network: Network, ledger: Ledger, wish: Wish) -> List<MemberId>? {
   }
 
   search.strongest_chain()
+}
+
+spec fn is_alternative(route: Route, strongest: [MemberId]) -> Bool {
+  match route.merit {
+    :strongest => false
+    :shorter => route.chain.size < strongest.size
+    :spares(helper) => strongest.has(helper) and not route.chain.has(helper)
+  }
 }
 
 // Returns the strongest route, and then a few that are shorter or that spare one of its helpers.
@@ -115,9 +135,24 @@ pub fn find_routes(network: Network, ledger: Ledger, wish: Wish) -> List<Route> 
     }
   }
 
+  // No way that's as strong as the first is shorter.
+  claim every other: List<MemberId> {
+    if grants(network, ledger, wish, other) {
+      result[0].weakest > weakest_link(network, other) or result[0].chain.size <= other.size
+    }
+  }
+
+  // Each route is what its label says.
+  claim result.size <= 4
+  claim every at, route in result {
+    if at == 0 { route.merit == :strongest } else { is_alternative(route, result[0].chain) }
+  }
+
   best = best_chain(network, ledger, wish) else return []
   var others = List<Route>()
   for merit in [Merit.shorter] + best[1..].map(helper => Merit.spares(helper)) {
+    invariant every route in others { is_alternative(route, best) }
+
     narrower = match merit {
       :spares(helper) => Wish { ..wish, sparing: helper }
       else => Wish { ..wish, max_hops: u8(best.size - 2) }

@@ -64,3 +64,28 @@ test "someone who has been asked to meet the seeker isn't offered again" {
   expect ledger.set_allowance(di, 2) and ledger.draft([ann, ed, di])
   expect find_routes(town, ledger, to_law).is_empty()
 }
+
+// Ann reaches Di by Bo or by Cy, and every link is 50.
+const fork = Network([
+  person(:film, [stint("chess", 10)]),
+  person(:film, [stint("chess", 10), stint("darts", 10)]),
+  person(:film, [stint("chess", 10), stint("darts", 10)]),
+  person(:law, [stint("darts", 10)]),
+])
+
+test "between equal routes, it's what a helper has left that counts, and not what they offered" {
+  var ledger = Ledger(List.filled(4, Offer { allowance: 2 }))
+  expect ledger.set_allowance(bo, 3)
+  expect find_routes(fork, ledger, to_law)[0].chain == [ann, bo, di]
+  expect ledger.draft([cy, bo]) and ledger.draft([di, bo])
+  expect find_routes(fork, ledger, to_law) == [
+    Route { chain: [ann, cy, di], weakest: 50, merit: :strongest },
+    Route { chain: [ann, bo, di], weakest: 50, merit: :spares(cy) },
+  ]
+}
+
+test "the route that was passed over goes by someone who can be asked, where it makes no odds" {
+  var ledger = Ledger(List.filled(4, Offer { allowance: 2 }))
+  for member in [bo, di] { ledger.set_opted_out(member, true) }
+  expect route_forgone(fork, ledger, to_law, 0)?.chain == [ann, cy, di]
+}

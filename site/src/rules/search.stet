@@ -44,10 +44,24 @@ pub fn Search.strongest_chain(self) -> List<MemberId>? {
     }
   }
 
+  // If another chain is as strong, it's no shorter.
+  claim every other: List<MemberId> {
+    every floor in 1..=full_strength {
+      if @allows(other, floor) and result is some(best) {
+        best.size <= other.size or (floor < full_strength and @allows(best, floor + 1))
+      }
+    }
+  }
+
   var best = try @shortest_chain(1)
   var reached = 1, too_high = full_strength + 1
   while too_high - reached > 1 {
-    invariant 1 <= reached < too_high and @allows(best, reached) and has_no_repeats(best)
+    invariant 1 <= reached < too_high <= full_strength + 1
+    invariant @allows(best, reached) and has_no_repeats(best)
+    invariant every other: List<MemberId> {
+      if @allows(other, reached) { best.size <= other.size }
+    }
+
     invariant too_high > full_strength
       or every other: List<MemberId> { not @allows(other, too_high) }
 
@@ -59,6 +73,13 @@ pub fn Search.strongest_chain(self) -> List<MemberId>? {
     }
   }
 
+  prove every other: List<MemberId> {
+    every floor in reached..=full_strength {
+      if @allows(other, floor) { @allows(other, reached) }
+    }
+  }
+
+  prove every floor in 1..reached { floor < full_strength and @allows(best, floor + 1) }
   best
 }
 
