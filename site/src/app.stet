@@ -11,10 +11,12 @@ import ./desk
 import ./planner/planner
 import ./planner/wishes { address_of }
 import ./requests/requests
+import ./rules/ledger { Ledger }
 import ./scoring { ScoringDialog }
 
 // The requests are never cleared unless the officer has said yes.
 claim before desk.start_term() { dialog.confirm returned true }
+claim before Ledger.start_term { dialog.confirm returned true }
 
 pub view Layout(children: view()) {
   var is_explaining = false

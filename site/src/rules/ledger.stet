@@ -98,6 +98,13 @@ pub type Ledger { pub readonly offers: List<Offer>, pub readonly requests: List<
     is_last = id == @requests.size - 1 or @requests[id + 1].introduction != request.introduction
     is_last == (request.helper == request.target)
   }
+  // No other method, even one that's added later, changes an offer or erases a request.
+  claim every method except [set_opted_out, set_allowance] { @offers == old @offers }
+  claim every method except [start_term] {
+    @requests.size >= old @requests.size and every id, was in old @requests {
+      @requests[id] == Request { ..was, status: @requests[id].status }
+    }
+  }
 
 fn follows(request: Request, previous: Request) -> Bool {
   request.introduction == previous.introduction
