@@ -15,8 +15,33 @@ pub table Stage | label: Str {
 
 // The newest comes first.
 pub fn introductions_in(ledger: Ledger) -> List<Introduction> {
+  // A step's id is its request's, so a button that's given the id acts on the right one.
+  claim every one in result {
+    every step in one.steps {
+      ledger.requests.get(step.id) == step.request and step.request.introduction == one.number
+    }
+  }
+
+  // No request is left out, where it would use up an allowance and couldn't be canceled.
+  claim every id in 0..ledger.requests.size {
+    any one in result {
+      any step in one.steps { step.id == id }
+    }
+  }
+
   var by_number = Map<Int, List<Step>>()
   for id, request in ledger.requests {
+    invariant every number, steps in by_number {
+      every step in steps {
+        ledger.requests.get(step.id) == step.request and step.request.introduction == number
+      }
+    }
+
+    invariant every done in 0..id {
+      by_number.get(ledger.requests[done].introduction) is some(steps)
+        and any step in steps { step.id == done }
+    }
+
     by_number.get_or_insert(request.introduction, []).push(Step { id, request })
   }
 
@@ -28,6 +53,8 @@ pub fn Introduction.seeker(self) -> MemberId { @steps[0].request.seeker }
 pub fn Introduction.target(self) -> MemberId { @steps[0].request.target }
 
 pub fn Introduction.stage(self) -> Stage {
+  claim (result == :made) == every step in @steps { step.request.status == :agreed }
+
   statuses = @steps.map(step => step.request.status)
   stage_of(statuses.has(:waiting), statuses.has(:canceled))
 }

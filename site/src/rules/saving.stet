@@ -1,7 +1,8 @@
 // Reads a ledger back from the text that it was saved as.
 import json
 import ./ledger { Ledger }
-import ./network { Network }
+import ./network { MemberId, Network }
+import ./routes { Wish, grants }
 import ./ties { were_together }
 
 // The ledger has an offer for each member, and each request is between two who were together.
@@ -34,4 +35,20 @@ pub fn read_ledger(text: Str, network: Network) -> Ledger? {
   })
 
   if is_ours { found } else { none }
+}
+
+// A Ledger knows nothing of ties, so it's the routes that keep its requests to them.
+pub proof fn drafting_a_route_keeps_the_fit(
+  network: Network,
+  ledger: Ledger,
+  wish: Wish,
+  chain: [MemberId],
+) {
+  require fits(ledger, network) and grants(network, ledger, wish, chain)
+  claim if after_drafting(ledger, chain) is some(drafted) { fits(drafted, network) }
+}
+
+fn after_drafting(ledger: Ledger, chain: [MemberId]) -> Ledger? {
+  var drafted = copy ledger
+  if drafted.draft(chain) { drafted } else { none }
 }
