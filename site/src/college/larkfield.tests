@@ -1,4 +1,8 @@
-import ../rules/routes { Wish, find_routes }
+import json
+import random
+import ../rules/introductions { introductions_in }
+import ../rules/routes { Wish, find_routes, route_forgone }
+import ../rules/saving { read_ledger }
 
 expect read_stint("crew 2019-2023")?.years == Years { first: 2019, last: 2023 }
 expect read_stint("econ 2021")?.years == Years { first: 2021, last: 2021 }
@@ -55,4 +59,57 @@ test "every graduate begins with a choice of routes" {
     routes = find_routes(alumni, opening_ledger, wish)
     expect routes.size >= 2
   }
+}
+
+// Looks for routes for a random wish, and checks what the claims leave out.
+fn any_route(ledger: Ledger, edit rng: random.Rng) -> List<MemberId>? {
+  wish = Wish {
+    seeker: graduates[rng.below(graduates.size)],
+    goal: :anyone_in(Field.all[rng.below(Field.all.size)]),
+    max_hops: u8(2 + rng.below(5)),
+  }
+
+  routes = find_routes(alumni, ledger, wish)
+  scores = routes.map(route => route.weakest)
+  expect scores == scores.sorted().reversed()
+  expect Set.of(routes.map(route => route.chain)).size == routes.size
+  if route_forgone(alumni, ledger, wish, scores.first() else 0) is some(forgone) {
+    expect forgone.chain[1..].any(id => not ledger.can_ask(id))
+  }
+
+  if routes.is_empty() { none } else { routes[rng.below(routes.size)].chain }
+}
+
+// The claims say nothing of a call that panics, and small tests never wear a network out.
+test "through a long term, the ledger agrees with a countdown and can be read back" {
+  set_time_limit(120s)
+  var rng = random.new(each(1, 2)), ledger = copy opening_ledger
+  var left = ledger.offers.map(offer => Int(offer.allowance))
+  var chains = List<List<MemberId>>()
+  for _ in 0..120 {
+    if any_route(ledger, edit rng) is some(chain) {
+      expect ledger.draft(chain)
+      for helper in chain[1..] { left[helper] -= 1 }
+      chains.insert(0, chain)
+    }
+
+    if chains.is_empty() { continue }
+    id = rng.below(ledger.requests.size)
+    request = ledger.requests[id]
+    if request.status == :canceled {
+      if ledger.restore(id) { left[request.helper] -= 1 }
+    } else if ledger.is_next(id) and rng.below(2) == 0 {
+      ledger.agree(id)
+    } else {
+      ledger.cancel(id)
+      left[request.helper] += 1
+    }
+
+    expect alumni.ids().map(one => ledger.left(one)) == left
+  }
+
+  expect left.count(count => count == 0) >= 20
+  expect read_ledger(json.encode(ledger), alumni) == ledger
+  expect chains == introductions_in(ledger)
+    .map(one => [one.seeker()] + one.steps.map(step => step.request.helper))
 }
