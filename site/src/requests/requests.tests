@@ -158,3 +158,55 @@ test "a helper who is used up looks so on every screen, until one introduction i
   tab.click("Routes")
   expect tab.count(css("#dot-greta-hoffman.resting")) == 0
 }
+
+test "each button acts on its own request, when two introductions have the same people" {
+  tab = open_tab("/")
+  tab.click("Draft 3 requests")
+  tab.click("Cancel the request to Rafael")
+  tab.visit("/?goal=rafael-duarte&via=2")
+  tab.click("Draft 3 requests")
+  expect tab.texts(css(".letter .name"))[..3] == tab.texts(css(".letter .name"))[3..]
+  expect tab.texts(css(".letter small")) == ["Rafael has since been asked by another route."]
+
+  tab.click("Poppy said yes")
+  tab.click(css(".introduction:first-child [aria-label='Cancel the request to Greta']"))
+  tab.click("Restore the request to Greta")
+  tab.click(css(".introduction:last-child button", text: "Cancel all that are waiting"))
+  expect tab.texts(css(".introduction:first-child .eyebrow"))
+    == ["1. Agreed", "2. Ready to send", "3. Waiting its turn"]
+  expect tab.texts(css(".introduction:last-child .eyebrow"))
+    == ["1. Canceled", "2. Canceled", "3. Canceled"]
+}
+
+test "a request can't be restored while its helper has nothing left, and the page says why" {
+  tab = open_tab("/")
+  tab.click("Draft 3 requests")
+  tab.click("Cancel the request to Greta")
+  tab.click(css(".letter .name", text: "Greta Hoffman"))
+  for _ in 0..2 { tab.click("Lower the allowance") }
+  tab.back()
+  expect tab.texts(css(".status-canceled .row > *")) == ["Greta has no allowance left."]
+}
+
+test "a graduate who opts out keeps her requests, and can restore one" {
+  tab = open_tab("/")
+  tab.click("Draft 3 requests")
+  tab.visit("/people/maya-okafor")
+  tab.click("Opt Maya out")
+  tab.visit("/requests")
+  tab.click("Cancel the request to Poppy")
+  tab.click("Restore the request to Poppy")
+  expect tab.texts(css(".letter .eyebrow"))[0] == "1. Ready to send"
+}
+
+test "an opt-out also cancels what another tab drafted while it was being confirmed" {
+  here = open_tab("/")
+  here.click("Draft 3 requests")
+  here.click(css(".letter .name", text: "Greta Hoffman"))
+  here.click("Opt Greta out")
+  there = open_tab("/?goal=greta-hoffman")
+  there.click("Draft 2 requests")
+  here.click("Opt out")
+  expect there.texts(css(".letter .eyebrow"))
+    == ["1. On hold", "2. Canceled", "1. On hold", "2. Canceled", "3. Canceled"]
+}
