@@ -210,3 +210,17 @@ test "an opt-out also cancels what another tab drafted while it was being confir
   expect there.texts(css(".letter .eyebrow"))
     == ["1. On hold", "2. Canceled", "1. On hold", "2. Canceled", "3. Canceled"]
 }
+
+test "a later introduction's letters name its own people" {
+  tab = open_tab("/")
+  tab.click("Draft 3 requests")
+  tab.visit("/?seeker=kenji-mori")
+  tab.click("Draft 4 requests")
+  (helper, favor) = each(
+    ("Lucía", "introduce me to Amara Diallo, as a step toward meeting Nico Baptiste?"),
+    ("Ingrid", "introduce Kenji to Nico Baptiste?"),
+    ("Nico", "spare Kenji twenty minutes?"),
+  )
+  tab.click("Copy the letter to {helper}")
+  expect (tab.copied() else "").contains(favor)
+}

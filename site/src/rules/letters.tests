@@ -30,6 +30,13 @@ test "the last go-between is asked for the introduction itself" {
   expect text.contains("Would you introduce Maya to Rafael Duarte?") and text.ends_with("Poppy")
 }
 
+test "a go-between recalls their own tie to the helper, and tells the graduate's story" {
+  expect toward_rafael("poppy-lang", "greta-hoffman", "rafael-duarte").paragraphs[1]
+    == "I thought of you at once, since we both worked at Old Mill Bakery from 2024 to 2025. "
+      + "I'm writing for Maya Okafor, who graduated in 2026 "
+      + "and hopes to learn how a manuscript becomes a book."
+}
+
 test "the target is asked for their time" {
   text = toward_rafael("greta-hoffman", "rafael-duarte", none).text()
   expect text.starts_with("Subject: Twenty minutes for Maya Okafor?\n\nHi Rafael,")

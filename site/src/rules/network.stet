@@ -1,6 +1,8 @@
 // The members, and the strength of the link between each pair of them.
 import text_search
-import ./ties { Group, Stint, Tie, best_tie, full_strength, is_best_score, were_together }
+import ./ties {
+  Group, Stint, Tie, best_tie, full_strength, is_best_score, was_there_for, were_together,
+}
 import ./years { Years }
 
 pub table Field | label: Str {
@@ -80,6 +82,12 @@ pub fn Network.find(self, slug: Str) -> MemberId? {
 }
 
 pub fn Network.tie(self, one: MemberId, other: MemberId) -> Tie? {
+  // The tie that a letter or a screen gives is the one that the search counted, and it's true.
+  claim (result?.strength() else 0) == @strengths[one][other]
+  claim if result is some(tie) {
+    was_there_for(tie, @members[one].stints) and was_there_for(tie, @members[other].stints)
+  }
+
   best_tie(@members[one].stints, @members[other].stints)
 }
 

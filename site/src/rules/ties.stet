@@ -77,7 +77,7 @@ pub spec fn is_best_score(score: Int, ours: [Stint], theirs: [Stint]) -> Bool {
 }
 
 // The person was in the tie's group for all of the tie's years.
-spec fn was_there_for(tie: Tie, stints: [Stint]) -> Bool {
+pub spec fn was_there_for(tie: Tie, stints: [Stint]) -> Bool {
   any stint in stints {
     stint.group.id == tie.group.id
       and stint.years.first <= tie.years.first
