@@ -1,7 +1,7 @@
 import json
 import random
 import ../rules/introductions { introductions_in }
-import ../rules/routes { Wish, find_routes, route_forgone }
+import ../rules/routes { Route, Wish, find_routes, route_forgone }
 import ../rules/saving { read_ledger }
 
 expect read_stint("crew 2019-2023")?.years == Years { first: 2019, last: 2023 }
@@ -59,6 +59,31 @@ test "every graduate begins with a choice of routes" {
     routes = find_routes(alumni, opening_ledger, wish)
     expect routes.size >= 2
   }
+}
+
+test "the other routes are the best with one hop fewer, and the best without each helper" {
+  seeker = graduates[each(0..graduates.size)]
+  wish = Wish { seeker, goal: :anyone_in(Field.all[each(0..Field.all.size)]), max_hops: 5 }
+  routes = find_routes(alumni, opening_ledger, wish)
+  best = routes[0].chain
+
+  shorter = Wish { ..wish, max_hops: u8(best.size - 2) }
+  var searches: List<List<Route>> = [find_routes(alumni, opening_ledger, shorter)]
+  for helper in best[1..] {
+    var without = copy opening_ledger
+    without.set_opted_out(helper, true)
+    searches.push(find_routes(alumni, without, wish))
+  }
+
+  var others = List<Route>()
+  for found in searches {
+    if found.first() is some(route) and not others.has(route) and others.size < 3 {
+      others.push(route)
+    }
+  }
+
+  others.sort_by(route => (-route.weakest, route.chain.size))
+  expect routes[1..].map(route => route.chain) == others.map(route => route.chain)
 }
 
 // Looks for routes for a random wish, and checks what the claims leave out.

@@ -8,6 +8,7 @@ test "the first screen offers Maya routes into publishing, and explains the stro
   expect tab.texts(css(".route .eyebrow"))
     == ["Strongest", "Spares Poppy", "Spares Greta", "Shorter"]
   expect tab.texts(css(".score b")) == ["63", "63", "63", "46"]
+  expect tab.count(css(".forgone")) == 0
   expect tab.texts(css(".chain .name"))
     == ["Maya Okafor", "Poppy Lang", "Greta Hoffman", "Rafael Duarte"]
   expect tab.texts(css(".chain .evidence")) == [
@@ -68,6 +69,24 @@ test "there's no route to someone who has opted out, and the page says why" {
   expect tab.count(css(".route")) == 0
   expect tab.is_visible("Judith Ashby has opted out, and won't be asked.")
   expect tab.count(css(".forgone")) == 0
+}
+
+test "when the only go-between has opted out, the page names them and nobody else" {
+  tab = open_tab("/people/maya-okafor")
+  tab.click("Opt Maya out")
+  tab.click("Poppy Lang")
+  tab.click("Opt Poppy out")
+  tab.visit("/?goal=greta-hoffman&via=1")
+  expect tab.count(css(".route")) == 0
+  expect tab.texts(css(".forgone"))
+    == ["A route with a weakest link of 63 was passed over. Poppy Lang has opted out."]
+}
+
+test "if another tab opts out someone on the open route, the strongest opens instead" {
+  tab = open_tab("/")
+  tab.click(css(".names", text: "Maya → Poppy → Nell"))
+  open_tab("/people/nell-abernathy").click("Opt Nell out")
+  expect tab.texts(css(".open .names")) == ["Maya → Poppy → Greta → Rafael"]
 }
 
 test "a garbled address falls back to the defaults" {
