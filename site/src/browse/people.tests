@@ -16,3 +16,11 @@ test "the directory finds someone by their job, and shows what they have left" w
   tab.back()
   expect tab.texts(css("tbody .name")) == ["Greta Hoffman"]
 }
+
+test "the directory doesn't count on anyone who has opted out or has nothing left" with test_tabs {
+  tab = open_tab("/people/walter-osei")
+  tab.click("Lower the allowance")
+  tab.visit("/people?search=judith")
+  expect tab.has_text(css("hgroup"), "65 of 72 members")
+  expect tab.texts(css("tbody td")).ends_with(["Opted out", ""])
+}

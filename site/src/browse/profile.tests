@@ -59,6 +59,29 @@ test "browsing doesn't lose track of the graduate who's being helped" {
   expect tab.value("Hopes to meet") == "someone in law" and tab.value("Most go-betweens") == "2"
 }
 
+test "each link to the planner is for the graduate whom it names" {
+  tab = open_tab("/people/kenji-mori")
+  tab.click("Find a route for Kenji")
+  tab.click(css(".chain .name", text: "Amara Diallo"))
+  tab.click("Introduce Kenji to Amara")
+  tab.click("Draft 2 requests")
+  expect tab.texts(css(".introduction h2")) == ["Kenji Mori → Amara Diallo"]
+  tab.click("Cancel all that are waiting")
+  tab.click("Find another route")
+  expect tab.texts(css(".open .names")) == ["Kenji → Lucía → Amara"]
+}
+
+test "opting out asks first about even one request, and ends the offer of an introduction" {
+  tab = open_tab("/")
+  tab.click("Draft 3 requests")
+  tab.click(css(".letter .name", text: "Rafael Duarte"))
+  expect tab.is_visible("Introduce Maya to Rafael")
+  tab.click("Opt Rafael out")
+  expect tab.is_visible("This cancels 1 request that Rafael has yet to answer or pass on.")
+  tab.click("Opt out")
+  expect not tab.is_visible("Introduce Maya to Rafael")
+}
+
 test "a stranger has no profile" {
   expect open_tab("/people/nobody").is_visible("There's nothing at this address")
 }
