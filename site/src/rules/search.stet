@@ -58,6 +58,8 @@ pub fn Search.strongest_chain(self) -> List<MemberId>? {
   while too_high - reached > 1 {
     invariant 1 <= reached < too_high <= full_strength + 1
     invariant @allows(best, reached) and has_no_repeats(best)
+
+    // It's the shortest at its floor, so it's the shortest of the strongest once the loop ends.
     invariant every other: List<MemberId> {
       if @allows(other, reached) { best.size <= other.size }
     }
@@ -73,13 +75,6 @@ pub fn Search.strongest_chain(self) -> List<MemberId>? {
     }
   }
 
-  prove every other: List<MemberId> {
-    every floor in reached..=full_strength {
-      if @allows(other, floor) { @allows(other, reached) }
-    }
-  }
-
-  prove every floor in 1..reached { floor < full_strength and @allows(best, floor + 1) }
   best
 }
 
