@@ -49,9 +49,14 @@ pub view Layout(children: view()) {
       </div>
     </header>
     <main class="flow">
-      if desk.was_unreadable {
+      if desk.has_lost_offers {
         <p class="alert warning">
-          "What this browser had saved couldn't be read, so the term has started over."
+          "What this browser had saved couldn't be read, so the term has started over, and any opt-outs and allowances that you had set are lost. "
+          "Set them again under People before you draft a request."
+        </p>
+      } else if desk.has_lost_requests {
+        <p class="alert warning">
+          "The requests that this browser had saved couldn't be read, so the term has started over. Opt-outs and allowances have been kept."
         </p>
       }
       children()

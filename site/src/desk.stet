@@ -5,12 +5,18 @@ import ./planner/wishes { read_wish, usual_go_betweens }
 import ./rules/ledger { Ledger, RequestId }
 import ./rules/network { MemberId }
 import ./rules/routes { Wish }
-import ./rules/saving { read_ledger }
+import ./rules/saving { read_ledger, read_offers }
 
-live saved = storage.slot("ledger", opening_ledger, from_text: read_saved)
+const saved_key = "ledger"
+
+// The first slot is never written. It reads the same text as the second, and stands in for it if
+// the requests can't be read.
+live saved_offers = storage.slot(saved_key, opening_ledger, from_text: read_saved_offers)
+live saved = storage.slot(saved_key, @saved_offers.value, from_text: read_saved)
 
 pub live ledger = @saved.value
-pub live was_unreadable = @saved.is_unreadable
+pub live has_lost_requests = @saved.is_unreadable
+pub live has_lost_offers = @saved_offers.is_unreadable
 
 // The wish that the officer last looked at, so that browsing can lead back to it.
 pub var last_wish = read_wish("", "", usual_go_betweens)
@@ -18,6 +24,8 @@ pub var last_wish = read_wish("", "", usual_go_betweens)
 pub fn remember(wish: Wish) { @last_wish = wish }
 
 fn read_saved(text: Str) -> Ledger? { read_ledger(text, alumni) }
+
+fn read_saved_offers(text: Str) -> Ledger? { read_offers(text, alumni) }
 
 pub fn draft(chain: [MemberId]) -> Bool { @saved.change(it => it.draft(chain)) }
 

@@ -1,6 +1,6 @@
 import json
+import random
 import test_tabs { BrowserTab, css, open_blank_tab, open_tab }
-import ./rules/ledger { Offer }
 
 with test_tabs
 
@@ -26,15 +26,13 @@ test "someone who opted out isn't a go-between after a saved request turns out t
   expect tab.texts(css(".offer .allowance")) == ["Opted out"]
 }
 
-type Row = Size where it < 72
-
-// Maya's first route has been drafted, and then the officer has changed these offers.
-fn ledger_with(changes: [(Row, Offer)]) -> Ledger {
-  var made = copy opening_ledger
+// Maya's first route has been drafted, and then the officer has changed every offer at random.
+fn ledger_from(seed: u64) -> Ledger {
+  var made = copy opening_ledger, rng = random.new(seed)
   expect made.draft([0, 64, 66, 13])
-  for (id, offer) in changes {
-    _ = made.set_allowance(id, offer.allowance)
-    made.set_opted_out(id, offer.is_opted_out)
+  for id in alumni.ids() {
+    _ = made.set_allowance(id, rng.below(7))
+    made.set_opted_out(id, rng.below(2) == 0)
   }
 
   made
@@ -60,32 +58,41 @@ fn damaged(text: Str, damage: Damage) -> Text {
   }
 }
 
-test "whatever is wrong with the saved requests, every opt-out and allowance is kept" (
-  changes: List<(Row, Offer)>,
-  damage: Damage,
-) {
-  var wanted = ledger_with(changes)
-  tab = open_with(damaged(json.encode(wanted), damage))
-  expect tab.has_text(css(".alert"), "couldn't be read")
+test "whatever is wrong with the saved requests, every opt-out and allowance is kept" {
+  var wanted = ledger_from(each(1, 2, 3))
+  text = damaged(json.encode(wanted), Damage.all[each(0..Damage.all.size)])
+  tab = open_with(text)
+  expect tab.has_text(css(".alert"), "Opt-outs and allowances have been kept.")
 
   // The next change is saved on top of them.
   is_out = wanted.offers[0].is_opted_out
   tab.click(if is_out { "Opt Maya back in" } else { "Opt Maya out" })
   wanted.set_opted_out(0, not is_out)
   expect read_saved(tab.stored(:local, "ledger") else "")?.offers == wanted.offers
+  expect tab.count(css(".alert")) == 0 and tab.stored(:local, "ledger.unread") == text
 }
 
-test "when the saved offers can't be read either, the page says that the opt-outs are lost" (
-  changes: List<(Row, Offer)>,
-  cut_at: u16,
-) {
-  text = json.encode(ledger_with(changes))
+test "when the saved offers can't be read either, the page says that the opt-outs are lost" {
+  text = json.encode(ledger_from(1))
   tab = open_with(
     each(
-      text.first_bytes(cut_at % text.size),
+      "",
+      text.first_bytes(text.size / 2),
+      text.first_bytes(text.size - 1),
       text.replace(`}],"requests"`, `},{"allowance":1}],"requests"`),
       text.replace(`"allowance":`, `"allowance":9`),
     )
   )
   expect tab.has_text(css(".alert"), "opt-outs and allowances that you had set are lost")
+}
+
+test "it's the latest opt-outs that are kept, when the requests go bad under an open tab" {
+  here = open_tab("/")
+  here.click("Draft 3 requests")
+  here.visit("/people/maya-okafor")
+  here.click("Opt Maya out")
+  open_tab("/people/ingrid-vance").click("Opt Ingrid out")
+  here.store(:local, "ledger", damaged(here.stored(:local, "ledger") else "", :untied))
+  here.click("Routes")
+  expect here.count(css("#dot-maya-okafor .slash, #dot-ingrid-vance .slash")) == 2
 }

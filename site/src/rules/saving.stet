@@ -1,6 +1,6 @@
 // Reads a ledger back from the text that it was saved as.
-import json
-import ./ledger { Ledger }
+import json { Json }
+import ./ledger { Ledger, Offer }
 import ./network { MemberId, Network }
 import ./routes { Wish, grants }
 import ./ties { were_together }
@@ -35,6 +35,21 @@ pub fn read_ledger(text: Str, network: Network) -> Ledger? {
   })
 
   if is_ours { found } else { none }
+}
+
+data SavedOffers is Json { offers: List<Offer> }
+
+// Reads just the opt-outs and allowances, as a new term would keep them. It never looks at the
+// requests, so a fault in one of those can't opt anyone back in.
+pub fn read_offers(text: Str, network: Network) -> Ledger? {
+  claim match json.try_decode<SavedOffers>(text) {
+    some(decoded) if decoded.offers.size == network.members.size =>
+      result is some(kept) and kept.offers == decoded.offers and kept.requests.is_empty()
+    else => result is none
+  }
+
+  found = try json.try_decode<SavedOffers>(text)
+  if found.offers.size == network.members.size { Ledger(found.offers) } else { none }
 }
 
 // A Ledger knows nothing of ties, so it's the routes that keep its requests to them.
