@@ -112,3 +112,15 @@ test "a double click on a route doesn't draft it, though the button slides under
   tab.double_click("Draft 3 requests")
   expect tab.texts(css("nav .badge")) == ["3"]
 }
+
+test "the page doesn't advise more go-betweens when the limit is already the highest" {
+  tab = open_tab("/?via=5")
+  for _ in 0..7 {
+    tab.click(css(".commit button"))
+    tab.click("Routes")
+  }
+
+  // Maya has asked everyone in publishing but Judith, who has opted out.
+  expect tab.has_text(css(".routes"), "There's no route for now")
+  expect not tab.has_text(css(".routes"), "Try more go-betweens")
+}
