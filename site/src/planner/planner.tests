@@ -1,4 +1,7 @@
-import test_tabs { css, open_tab }
+import json
+import random
+import test_tabs { css, open_blank_tab, open_tab }
+import ../college/larkfield { opening_ledger }
 
 with test_tabs
 
@@ -123,4 +126,25 @@ test "the page doesn't advise more go-betweens when the limit is already the hig
   // Maya has asked everyone in publishing but Judith, who has opted out.
   expect tab.has_text(css(".routes"), "There's no route for now")
   expect not tab.has_text(css(".routes"), "Try more go-betweens")
+}
+
+test "more go-betweens are advised just when choosing more would find a route" {
+  var worn = copy opening_ledger, rng = random.new(each(1, 2, 3))
+  for id in alumni.ids() { worn.set_opted_out(id, rng.below(3) > 0) }
+  tab = open_blank_tab()
+  tab.store(:local, "ledger", json.encode(worn))
+
+  var advised = 0, spared = 0
+  for seeker in graduates {
+    tab.visit("/?seeker={member(seeker).slug()}&via=5")
+    can_be_reached = tab.count(css(".route")) > 0
+    for limit in 1..=5 {
+      tab.type("Most go-betweens", "{limit}")
+      if tab.count(css(".route")) > 0 { continue }
+      expect tab.has_text(css(".routes"), "Try more go-betweens") == can_be_reached
+      if can_be_reached { advised += 1 } else { spared += 1 }
+    }
+  }
+
+  expect advised > 0 and spared > 0
 }
