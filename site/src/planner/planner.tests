@@ -129,22 +129,25 @@ test "the page doesn't advise more go-betweens when the limit is already the hig
 }
 
 test "more go-betweens are advised just when choosing more would find a route" {
-  var worn = copy opening_ledger, rng = random.new(each(1, 2, 3))
-  for id in alumni.ids() { worn.set_opted_out(id, rng.below(3) > 0) }
+  set_time_limit(120s)
   tab = open_blank_tab()
-  tab.store(:local, "ledger", json.encode(worn))
+  var advice_seen = Set<Bool>()
+  for seed in [1, 2, 3] {
+    var worn = copy opening_ledger, rng = random.new(u64(seed))
+    for id in alumni.ids() { worn.set_opted_out(id, rng.below(3) > 0) }
+    tab.store(:local, "ledger", json.encode(worn))
 
-  var advised = 0, spared = 0
-  for seeker in graduates {
-    tab.visit("/?seeker={member(seeker).slug()}&via=5")
-    can_be_reached = tab.count(css(".route")) > 0
-    for limit in 1..=5 {
-      tab.type("Most go-betweens", "{limit}")
-      if tab.count(css(".route")) > 0 { continue }
-      expect tab.has_text(css(".routes"), "Try more go-betweens") == can_be_reached
-      if can_be_reached { advised += 1 } else { spared += 1 }
+    for seeker in graduates {
+      tab.visit("/?seeker={member(seeker).slug()}&via=5")
+      can_be_reached = tab.count(css(".route")) > 0
+      for limit in 1..=5 {
+        tab.type("Most go-betweens", "{limit}")
+        if tab.count(css(".route")) > 0 { continue }
+        expect tab.has_text(css(".routes"), "Try more go-betweens") == can_be_reached
+        advice_seen.add(can_be_reached)
+      }
     }
   }
 
-  expect advised > 0 and spared > 0
+  expect advice_seen.size == 2
 }
