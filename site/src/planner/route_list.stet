@@ -16,30 +16,32 @@ pub view RouteList(wish: Wish, routes: [Route], chosen: [MemberId], on.pick: Lis
     for route in routes key route.chain {
       <RouteCard route={route} is_open={route.chain == chosen} on.open={on.pick(route.chain)}/>
     }
-    if routes.is_empty() { <NoRoute wish={wish}/> }
+    if routes.is_empty() {
+      <div class="card stack">
+        <h2>"There's no route for now"</h2>
+        <p class="muted">{why_no_route(wish)}</p>
+      </div>
+    }
     if not @is_goal_resting and @forgone is some(route) { <Forgone route={route}/> }
   </div>
 }
 
-view NoRoute(wish: Wish) {
-  live widest = Wish { ..wish, max_hops: max_go_betweens + 1 }
-  live has_longer_route = not find_routes(alumni, desk.ledger, @widest).is_empty()
+fn why_no_route(wish: Wish) -> Text {
+  if wish.goal is :person(id) {
+    (name, seeker) = (member(id).name, member(wish.seeker).first_name())
+    if desk.ledger.is_meeting(wish.seeker, id) {
+      return "{name} has already been asked to meet {seeker}."
+    }
 
-  <div class="card stack">
-    <h2>"There's no route for now"</h2>
-    <p class="muted">
-      match wish.goal {
-        :person(id) if desk.ledger.is_meeting(wish.seeker, id) =>
-          "{member(id).name} has already been asked to meet {member(wish.seeker).first_name()}."
-        :person(id) if not desk.ledger.can_ask(id) =>
-          "{member(id).name} {excuse_of(id)}, and won't be asked."
-        _ if @has_longer_route =>
-          "No chain this short has only people who can be asked. Try more go-betweens, or someone else to meet."
-        else =>
-          "Even with {max_go_betweens} go-betweens, no chain has only people who can be asked. Try someone else to meet."
-      }
-    </p>
-  </div>
+    if not desk.ledger.can_ask(id) { return "{name} {excuse_of(id)}, and won't be asked." }
+  }
+
+  widest = Wish { ..wish, max_hops: max_go_betweens + 1 }
+  if find_routes(alumni, desk.ledger, widest).is_empty() {
+    "Even with {max_go_betweens} go-betweens, no chain has only people who can be asked. Try someone else to meet."
+  } else {
+    "No chain this short has only people who can be asked. Try more go-betweens, or someone else to meet."
+  }
 }
 
 view RouteCard(route: Route, is_open: Bool, on.open) {
