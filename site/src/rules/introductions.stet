@@ -29,12 +29,31 @@ pub fn introductions_in(ledger: Ledger) -> List<Introduction> {
     }
   }
 
+  // Each has all of its requests, in order. Otherwise part of a chain could pass for an
+  // introduction that's made, or a letter could name the wrong person as the next.
+  claim every one in result {
+    every id, request in ledger.requests {
+      if request.introduction == one.number {
+        any step in one.steps { step.id == id }
+      }
+    }
+  }
+
+  claim every one in result {
+    every at in 1..one.steps.size { one.steps[at - 1].id < one.steps[at].id }
+  }
+
   var by_number = Map<Int, List<Step>>()
   for id, request in ledger.requests {
     invariant every number, steps in by_number {
       every step in steps {
         ledger.requests.get(step.id) == step.request and step.request.introduction == number
       }
+    }
+
+    invariant every _, steps in by_number {
+      (every step in steps { step.id < id })
+        and every at in 1..steps.size { steps[at - 1].id < steps[at].id }
     }
 
     invariant every done in 0..id {
