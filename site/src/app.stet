@@ -15,8 +15,20 @@ import ./rules/ledger { Ledger }
 import ./scoring { ScoringDialog }
 
 // The requests are never cleared unless the officer has said yes.
-claim before desk.start_term() { dialog.confirm returned true }
-claim before Ledger.start_term { dialog.confirm returned true }
+claim before desk.start_term() { dialog.confirm(title: "Start a new term?") returned true }
+claim before Ledger.start_term { dialog.confirm(title: "Start a new term?") returned true }
+
+// Nothing else writes to storage, where it could replace the ledger and go around its rules.
+claim never uses Storage.set except [
+  desk.draft,
+  desk.agree,
+  desk.cancel,
+  desk.restore,
+  desk.call_off,
+  desk.set_opted_out,
+  desk.adjust_allowance,
+  desk.start_term,
+]
 
 pub view Layout(children: view()) {
   var is_explaining = false
