@@ -151,3 +151,18 @@ test "more go-betweens are advised just when choosing more would find a route" {
 
   expect advice_seen.size == 2
 }
+
+test "five go-betweens are still chosen after finding another route, and after browsing" {
+  tab = open_tab("/")
+  tab.type("Most go-betweens", "5")
+  tab.click("Draft 3 requests")
+  tab.click("Cancel all that are waiting")
+  tab.click("Find another route")
+  expect tab.value("Most go-betweens") == "5"
+
+  tab.click("People")
+  tab.type(css("input[type=search]"), "nell")
+  tab.click("Nell Abernathy")
+  tab.click("Introduce Maya to Nell")
+  expect tab.value("Most go-betweens") == "5"
+}
