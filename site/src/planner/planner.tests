@@ -1,6 +1,6 @@
 import json
 import random
-import test_tabs { css, open_blank_tab, open_tab }
+import test_tabs { BrowserTab, css, open_blank_tab, open_tab }
 import ../college/larkfield { opening_ledger }
 
 with test_tabs
@@ -165,4 +165,34 @@ test "five go-betweens are still chosen after finding another route, and after b
   tab.click("Nell Abernathy")
   tab.click("Introduce Maya to Nell")
   expect tab.value("Most go-betweens") == "5"
+}
+
+fn limit_after(tab: BrowserTab, links: [Text]) -> Text {
+  for link in links { tab.click(link) }
+  tab.value("Most go-betweens")
+}
+
+test "each link from a request or a profile to the planner keeps the limit, until a reload" {
+  ways: List<List<Text>> = [
+    ["Requests", "Find another route"],
+    ["Requests", "Poppy Lang", "Introduce Maya to Poppy"],
+    ["Requests", "Poppy Lang", "Jonah Whitfield", "Find a route for Jonah"],
+  ]
+  links = ways[each(0..ways.size)]
+  tab = open_tab("/")
+  tab.click("Draft 3 requests")
+  tab.click("Cancel all that are waiting")
+
+  tab.visit("/?via=4")
+  expect limit_after(tab, links) == "4"
+  for limit in [5, 3, 1, 2] {
+    tab.type("Most go-betweens", "{limit}")
+    expect limit_after(tab, links) == "{limit}"
+  }
+
+  // The page's name opens the planner afresh, which chooses nothing.
+  tab.click("A Warm Introduction")
+  expect limit_after(tab, links) == "2"
+  tab.visit("/groups")
+  expect limit_after(tab, links) == "3"
 }
