@@ -21,7 +21,18 @@ pub live has_lost_offers = @saved_offers.is_unreadable
 // The wish that the officer last looked at, so that browsing can lead back to it.
 pub var last_wish = read_wish("", "", usual_go_betweens)
 
-pub fn remember(wish: Wish) { @last_wish = wish }
+// The limit on go-betweens that she last chose, which links to the planner carry.
+pub var last_limit = usual_go_betweens
+
+pub fn choose_limit(go_betweens: Int) { @last_limit = go_betweens }
+
+pub fn remember(wish: Wish) {
+  @last_wish = wish
+
+  // An address can choose a limit too. One that gives none has the usual limit, which is no choice.
+  go_betweens = Int(wish.max_hops) - 1
+  if go_betweens != usual_go_betweens { choose_limit(go_betweens) }
+}
 
 fn read_saved(text: Str) -> Ledger? { read_ledger(text, alumni) }
 

@@ -40,11 +40,14 @@ view Heading(id: MemberId) {
       </p>
     </hgroup>
     if @one.is_graduate() {
-      <a class="button primary end" href="/?seeker={@one.slug()}">
+      <a class="button primary end" href="/?seeker={@one.slug()}&via={desk.last_limit}">
         "Find a route for {@one.first_name()}"
       </a>
     } else if desk.ledger.can_ask(id) {
-      <a class="button primary end" href="/?seeker={@seeker.slug()}&goal={@one.slug()}">
+      <a
+        class="button primary end"
+        href="/?seeker={@seeker.slug()}&goal={@one.slug()}&via={desk.last_limit}"
+      >
         "Introduce {@seeker.first_name()} to {@one.first_name()}"
       </a>
     }

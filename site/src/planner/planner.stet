@@ -34,6 +34,11 @@ view Planner(
 
   fn choose_goal(wanted: Goal) { (@goal, @picked) = (slug_of(wanted), []) }
 
+  fn choose_limit(go_betweens: Int) {
+    @via = go_betweens
+    desk.choose_limit(go_betweens)
+  }
+
   <title>"A Warm Introduction"</title>
   <h1 class="sr-only">"Find a route"</h1>
   <div class="asking">
@@ -53,7 +58,7 @@ view Planner(
       <select
         aria-label="Most go-betweens"
         value={Int(@wish.max_hops) - 1}
-        on.change={@via = value}
+        on.change={choose_limit(value)}
       >
         for count in 1..=max_go_betweens {
           <option value="{count}">{count.with_noun("go-between", "go-betweens")}</option>

@@ -72,7 +72,7 @@ view Letters(introduction: Introduction) {
         </button>
         :called_off => <a
           class="button small end"
-          href="/?seeker={@seeker.slug()}&goal={@target.slug()}"
+          href="/?seeker={@seeker.slug()}&goal={@target.slug()}&via={desk.last_limit}"
         >
           "Find another route"
         </a>
