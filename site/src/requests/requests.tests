@@ -224,3 +224,32 @@ test "a later introduction's letters name its own people" {
   tab.click("Copy the letter to {helper}")
   expect (tab.copied() else "").contains(favor)
 }
+
+test "a broken chain has to be called off before it's drafted again, and then stays off" {
+  tab = open_tab("/")
+  tab.click("Draft 3 requests")
+  tab.click("Cancel the request to Rafael")
+  tab.visit("/?goal=rafael-duarte")
+  expect tab.texts(css(".names")) == []
+  expect tab.texts(css(".routes p"))
+    == ["Maya's introduction to Rafael Duarte is broken. It must be restored or called off first."]
+  tab.visit("/")
+  expect tab.texts(css(".names")) == [
+    "Maya → Poppy → Omar → Dev",
+    "Maya → Jonah → Zadie → Dev",
+    "Maya → Poppy → Greta → Odile",
+    "Maya → Tess → Caleb",
+  ]
+
+  tab.visit("/requests")
+  tab.click("Cancel all that are waiting")
+  tab.click("Routes")
+  tab.click("Draft 3 requests")
+  expect tab.texts(css(".workload .name"))[0] == "Greta Hoffman"
+  expect tab.texts(css(".workload .allowance"))[0] == "1 of 2 left"
+  expect tab.texts(css(".status-canceled .row > *")) == [
+    "Maya has another introduction to Rafael.",
+    "Maya has another introduction to Rafael.",
+    "Rafael has since been asked by another route.",
+  ]
+}
