@@ -105,6 +105,25 @@ pub type Ledger { pub readonly offers: List<Offer>, pub readonly requests: List<
       @requests[id] == Request { ..was, status: @requests[id].status }
     }
   }
+  // No method leaves a graduate with two introductions to one person that both have waiting
+  // requests. Twins that an earlier release saved can only stay as they are, or be wound down.
+  claim every method {
+    every id, request in @requests {
+      every at, other in @requests {
+        if are_waiting_twins(request, other) {
+          max(id, at) < old @requests.size
+            and are_waiting_twins(old @requests[id], old @requests[at])
+        }
+      }
+    }
+  }
+
+spec fn are_waiting_twins(one: Request, other: Request) -> Bool {
+  (one.seeker, one.target) == (other.seeker, other.target)
+    and one.introduction != other.introduction
+    and one.status == :waiting
+    and other.status == :waiting
+}
 
 fn follows(request: Request, previous: Request) -> Bool {
   request.introduction == previous.introduction
