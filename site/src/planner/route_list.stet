@@ -29,6 +29,10 @@ pub view RouteList(wish: Wish, routes: [Route], chosen: [MemberId], on.pick: Lis
 fn why_no_route(wish: Wish) -> Text {
   if wish.goal is :person(id) {
     (name, seeker) = (member(id).name, member(wish.seeker).first_name())
+    if desk.ledger.is_broken(wish.seeker, id) {
+      return "{seeker}'s introduction to {name} is broken. It must be restored or called off first."
+    }
+
     if desk.ledger.is_meeting(wish.seeker, id) {
       return "{name} has already been asked to meet {seeker}."
     }

@@ -89,5 +89,7 @@ fn explain(obstacle: Obstacle) -> Text {
     :opted_out(id) => "{member(id).first_name()} has opted out."
     :used_up(id) => "{member(id).first_name()} has no allowance left."
     :already_meeting(id) => "{member(id).first_name()} has since been asked by another route."
+    :twin(seeker, target) =>
+      "{member(seeker).first_name()} has another introduction to {member(target).first_name()}."
   }
 }

@@ -1,4 +1,5 @@
 import test_tabs { css, open_tab }
+import ../helpers { open_old_requests }
 
 with test_tabs
 
@@ -160,18 +161,17 @@ test "a helper who is used up looks so on every screen, until one introduction i
 }
 
 test "each button acts on its own request, when two introductions have the same people" {
-  tab = open_tab("/")
-  tab.click("Draft 3 requests")
-  tab.click("Cancel the request to Rafael")
-  tab.visit("/?goal=rafael-duarte&via=2")
-  tab.click("Draft 3 requests")
+  tab = open_old_requests([[:waiting, :waiting, :canceled], [:waiting, :waiting, :waiting]])
+  expect tab.count(css("main > .alert")) == 0
   expect tab.texts(css(".letter .name"))[..3] == tab.texts(css(".letter .name"))[3..]
   expect tab.texts(css(".letter small")) == ["Rafael has since been asked by another route."]
 
   tab.click("Poppy said yes")
   tab.click(css(".introduction:first-child [aria-label='Cancel the request to Greta']"))
-  tab.click("Restore the request to Greta")
+  expect tab.texts(css(".introduction:first-child .letter small"))
+    == ["Maya has another introduction to Rafael."]
   tab.click(css(".introduction:last-child button", text: "Cancel all that are waiting"))
+  tab.click("Restore the request to Greta")
   expect tab.texts(css(".introduction:first-child .eyebrow"))
     == ["1. Agreed", "2. Ready to send", "3. Waiting its turn"]
   expect tab.texts(css(".introduction:last-child .eyebrow"))
@@ -252,4 +252,16 @@ test "a broken chain has to be called off before it's drafted again, and then st
     "Maya has another introduction to Rafael.",
     "Rafael has since been asked by another route.",
   ]
+}
+
+test "the planner says that an introduction is broken, wherever its gap is, and not otherwise" {
+  tab = open_tab("/")
+  tab.click("Draft 3 requests")
+  planner = open_tab("/?goal=rafael-duarte")
+  for name in ["Poppy", "Greta", "Rafael"] {
+    expect planner.texts(css(".routes p")) == ["Rafael Duarte has already been asked to meet Maya."]
+    tab.click("Cancel the request to {name}")
+    expect planner.has_text(css(".routes"), "It must be restored or called off first.")
+    tab.click("Restore the request to {name}")
+  }
 }

@@ -174,14 +174,36 @@ pub fn Ledger.is_meeting(self, seeker: MemberId, target: MemberId) -> Bool {
   )
 }
 
+// Whether an introduction of the seeker to this target has a request that's waiting.
+pub fn Ledger.is_pursuing(self, seeker: MemberId, target: MemberId) -> Bool {
+  claim result == any request in @requests {
+    (request.seeker, request.target, request.status) == (seeker, target, Status.waiting)
+  }
+
+  @requests.any(
+    request => request.seeker == seeker and request.target == target and request.status == :waiting
+  )
+}
+
+// Whether such an introduction also has a gap.
+pub fn Ledger.is_broken(self, seeker: MemberId, target: MemberId) -> Bool {
+  @requests.any(request => {
+    (request.seeker, request.target, request.status) == (seeker, target, Status.waiting)
+      and @has_gap(request.introduction)
+  })
+}
+
 // A chain is the seeker, then any go-betweens, and then the target.
 pub fn Ledger.can_draft(self, chain: [MemberId]) -> Bool {
   claim result
     == (chain.size >= 2
       and not @is_meeting(chain[0], chain[chain.size - 1])
+      and not @is_pursuing(chain[0], chain[chain.size - 1])
       and every at in 1..chain.size { @can_ask(chain[at]) and not chain[..at].has(chain[at]) })
 
-  if chain.size < 2 or @is_meeting(chain[0], chain[chain.size - 1]) { return false }
+  if chain.size < 2 { return false }
+  (seeker, target) = (chain[0], chain[chain.size - 1])
+  if @is_meeting(seeker, target) or @is_pursuing(seeker, target) { return false }
   for at in 1..chain.size {
     if not @can_ask(chain[at]) or chain[..at].has(chain[at]) { return false }
   }
@@ -281,7 +303,31 @@ pub fn Ledger.call_off(edit self, introduction: Int) {
   }
 }
 
-pub type Obstacle = opted_out(MemberId) | used_up(MemberId) | already_meeting(MemberId)
+pub type Obstacle =
+  | opted_out(MemberId)
+  | used_up(MemberId)
+  | already_meeting(MemberId)
+  | twin(seeker: MemberId, target: MemberId)
+
+// Whether another introduction of this request's seeker to its target is under way, broken or made.
+// That's any but one that's called off, which has a gap and nothing waiting.
+fn Ledger.has_twin(self, request: Request) -> Bool {
+  claim result == any other in @requests {
+    is_whole = every step in @requests {
+      if step.introduction == other.introduction { stands(step) }
+    }
+
+    (other.seeker, other.target) == (request.seeker, request.target)
+      and other.introduction != request.introduction
+      and (other.status == :waiting or is_whole)
+  }
+
+  @requests.any(other => {
+    (other.seeker, other.target) == (request.seeker, request.target)
+      and other.introduction != request.introduction
+      and (other.status == :waiting or not @has_gap(other.introduction))
+  })
+}
 
 // A graduate's own opt-out is no obstacle to her first request, since she isn't doing a favor.
 spec fn is_in_the_way(obstacle: Obstacle, ledger: Ledger, request: Request) -> Bool {
@@ -292,6 +338,8 @@ spec fn is_in_the_way(obstacle: Obstacle, ledger: Ledger, request: Request) -> B
     :used_up(who) => who == request.helper and asked_of(ledger, who) == ledger.offers[who].allowance
     :already_meeting(who) =>
       who == request.helper and who == request.target and ledger.is_meeting(request.seeker, who)
+    :twin(seeker, target) =>
+      (seeker, target) == (request.seeker, request.target) and ledger.has_twin(request)
   }
 }
 
@@ -313,6 +361,7 @@ pub fn Ledger.obstacle_to(self, request: Request) -> Obstacle? {
     return :already_meeting(helper)
   }
 
+  if @has_twin(request) { return :twin(request.seeker, request.target) }
   if @can_ask(helper) { none } else { :used_up(helper) }
 }
 

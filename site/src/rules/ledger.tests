@@ -34,8 +34,48 @@ test "nobody is asked twice to meet the same seeker" {
   expect ledger.draft([0, 1, 3])
   expect not ledger.draft([0, 2, 3])
   expect ledger.draft([2, 1, 3])
-  ledger.cancel(1)
+  ledger.call_off(0)
   expect ledger.draft([0, 2, 3])
+}
+
+test "a graduate gets no second introduction to someone while the first has a waiting request" {
+  var ledger = ledger_of([3, 3, 3, 3])
+  expect ledger.draft([0, 1, 3])
+  ledger.cancel(1)
+  expect not ledger.draft([0, 2, 3]) and not ledger.draft([0, 3])
+  expect ledger.draft([2, 3]) and ledger.draft([0, 3, 2])
+  ledger.cancel(0)
+  expect ledger.draft([0, 2, 3])
+}
+
+// Member 0 has been introduced to 2 by way of 1, once for each pair of statuses. The first release
+// saved some of these that can no longer come about.
+fn twins(introductions: [(Status, Status)]) -> Ledger {
+  var requests = List<Request>()
+  for (first, last) in introductions {
+    request = Request { introduction: requests.size, seeker: 0, target: 2, sender: 0, helper: 1 }
+    requests.push(Request { ..request, status: first })
+    requests.push(Request { ..request, sender: 1, helper: 2, status: last })
+  }
+
+  Ledger { offers: List.filled(3, Offer { allowance: 3 }), requests }
+}
+
+test "a request is restored beside a twin only if that has been called off" {
+  (first, last, is_called_off) = each(
+    (Status.waiting, Status.waiting, false),
+    (Status.agreed, Status.waiting, false),
+    (Status.waiting, Status.canceled, false),
+    (Status.canceled, Status.waiting, false),
+    (Status.agreed, Status.agreed, false),
+    (Status.agreed, Status.canceled, true),
+    (Status.canceled, Status.agreed, true),
+    (Status.canceled, Status.canceled, true),
+  )
+  var ledger = twins([(:canceled, :canceled), (first, last)])
+  expect ledger.obstacle_to(ledger.requests[0])
+    == if is_called_off { none } else { some(Obstacle.twin(0, 2)) }
+  expect ledger.restore(0) == is_called_off
 }
 
 test "canceling twice gives back only one" {
@@ -81,13 +121,7 @@ test "helpers agree in order, and calling off leaves their favors counted" {
 }
 
 test "calling off one route to a person leaves the graduate's other routes to them" {
-  var ledger = ledger_of([3, 3, 3])
-  for last in [1, 3] {
-    expect ledger.draft([0, 1, 2])
-    ledger.cancel(last)
-  }
-
-  expect ledger.draft([0, 1, 2])
+  var ledger = twins([(:waiting, :canceled), (:waiting, :canceled), (:waiting, :waiting)])
   ledger.call_off(2)
   expect ledger.requests.map(request => request.status)
     == [:waiting, :canceled, :canceled, :canceled, :waiting, :waiting]

@@ -31,7 +31,10 @@ pub fn Goal.is_met_by(self, network: Network, id: MemberId) -> Bool {
 fn is_target(network: Network, ledger: Ledger, wish: Wish, id: MemberId) -> Bool {
   require id < network.members.size
 
-  id != wish.seeker and wish.goal.is_met_by(network, id) and not ledger.is_meeting(wish.seeker, id)
+  id != wish.seeker
+    and wish.goal.is_met_by(network, id)
+    and not ledger.is_meeting(wish.seeker, id)
+    and not ledger.is_pursuing(wish.seeker, id)
 }
 
 // A chain grants a wish if it leads from the seeker to someone whom they hope to meet, each helper
@@ -43,6 +46,7 @@ pub spec fn grants(network: Network, ledger: Ledger, wish: Wish, chain: [MemberI
     and chain[chain.size - 1] != wish.seeker
     and wish.goal.is_met_by(network, chain[chain.size - 1])
     and not ledger.is_meeting(wish.seeker, chain[chain.size - 1])
+    and not ledger.is_pursuing(wish.seeker, chain[chain.size - 1])
     and every at in 1..chain.size {
       were_together(network.members[chain[at - 1]].stints, network.members[chain[at]].stints)
         and ledger.can_ask(chain[at])

@@ -1,0 +1,27 @@
+import json
+import test_tabs { BrowserTab, open_blank_tab }
+import ./college/larkfield { opening_ledger }
+import ./rules/ledger { Request, Status }
+import ./rules/network { MemberId }
+
+// Maya, Poppy, Greta and Rafael.
+const first_route: List<MemberId> = [0, 64, 66, 13]
+
+// Opens the requests of a browser in which the first release drafted the first route once for each
+// row of statuses. That release allowed twins, and let a favor that was done be canceled.
+pub fn open_old_requests(introductions: [[Status; 3]]) -> BrowserTab {
+  var requests = List<Request>()
+  for statuses in introductions {
+    introduction = requests.size
+    for at, status in statuses {
+      (sender, helper) = (first_route[at], first_route[at + 1])
+      requests.push(Request { introduction, seeker: 0, target: 13, sender, helper, status })
+    }
+  }
+
+  tab = open_blank_tab()
+  offers = json.encode(opening_ledger.offers)
+  tab.store(:local, "ledger", "\{\"offers\":{offers},\"requests\":{json.encode(requests)}}")
+  tab.visit("/requests")
+  tab
+}
