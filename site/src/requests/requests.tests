@@ -265,3 +265,22 @@ test "the planner says that an introduction is broken, wherever its gap is, and 
     tab.click("Restore the request to {name}")
   }
 }
+
+test "only the last yes of a chain can be canceled, and that asks first" {
+  tab = open_tab("/")
+  tab.click("Draft 3 requests")
+  for name in ["Poppy", "Greta", "Rafael"] { tab.click("{name} said yes") }
+  expect tab.texts(css(".letter .row")) == ["Copy", "Copy", "Copy Cancel"]
+  tab.click("Cancel the request to Rafael")
+  expect tab.has_text(css("dialog"), "Restore won't bring the yes back")
+  tab.click("Keep the yes")
+  expect tab.texts(css(".stage")) == ["Introduced"]
+
+  tab.click("Cancel the request to Rafael")
+  tab.click("Cancel the request")
+  expect tab.is_visible("Cancel the request to Greta")
+  expect not tab.is_visible("Cancel the request to Poppy")
+  tab.visit("/?goal=rafael-duarte")
+  expect tab.texts(css(".open .names")) == ["Maya → Poppy → Greta → Rafael"]
+  expect tab.texts(css(".chain .allowance")) == ["2 of 3 left", "1 of 2 left", "3 of 3 left"]
+}
