@@ -117,6 +117,24 @@ pub type Ledger { pub readonly offers: List<Offer>, pub readonly requests: List<
       }
     }
   }
+  // A favor that's done stays done for the term, and only `cancel` takes back any other yes.
+  claim every method except [start_term] {
+    every id in 0..old @requests.size {
+      if was_passed_on(old @requests, id) { @requests[id].status == :agreed }
+    }
+  }
+  claim every method except [start_term, cancel] {
+    every id, was in old @requests {
+      if was.status == :agreed { @requests[id].status == :agreed }
+    }
+  }
+
+// The request has a yes, and so has a later one of its chain.
+spec fn was_passed_on(requests: [Request], id: Int) -> Bool {
+  requests[id].status == :agreed and any at, later in requests {
+    at > id and later.introduction == requests[id].introduction and later.status == :agreed
+  }
+}
 
 spec fn are_waiting_twins(one: Request, other: Request) -> Bool {
   (one.seeker, one.target) == (other.seeker, other.target)
