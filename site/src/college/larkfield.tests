@@ -126,8 +126,11 @@ test "through a long term, the ledger agrees with a countdown and can be read ba
     } else if ledger.is_next(id) and rng.below(2) == 0 {
       ledger.agree(id)
     } else {
+      yeses = ledger.requests[id..].count(
+        other => other.introduction == request.introduction and other.status == :agreed
+      )
       ledger.cancel(id)
-      left[request.helper] += 1
+      if request.status == :waiting or yeses == 1 { left[request.helper] += 1 }
     }
 
     expect alumni.ids().map(one => ledger.left(one)) == left

@@ -1,4 +1,5 @@
 import icons { Icon }
+import widgets/dialog
 import widgets/toasts
 import ../college/larkfield { alumni, member }
 import ../desk
@@ -7,6 +8,23 @@ import ../rules/introductions { Step }
 import ../rules/ledger { Obstacle }
 import ../rules/letters { letter_for }
 import ../rules/network { MemberId }
+
+action cancel(step: Step) {
+  skip if running
+
+  name = member(step.request.helper).first_name()
+  detail = "Restore won't bring the yes back, so {name} would have to be asked again."
+  if step.request.status != :agreed
+      or await dialog.confirm(
+        "Cancel a request that {name} has agreed to?",
+        detail: detail,
+        accept: "Cancel the request",
+        decline: "Keep the yes",
+        is_destructive: true,
+      ) {
+    desk.cancel(step.id)
+  }
+}
 
 pub view LetterCard(step: Step, number: Int, next: MemberId?) {
   live letter = letter_for(alumni, step.request, next)
@@ -62,13 +80,15 @@ pub view LetterCard(step: Step, number: Int, next: MemberId?) {
         } else if not @has_gap and desk.ledger.opted_out_ahead(step.id) is some(id) {
           <small class="muted">{explain(:opted_out(id))}</small>
         }
-        <button
-          class="small ghost end"
-          aria-label="Cancel the request to {@name}"
-          on.click={desk.cancel(step.id)}
-        >
-          "Cancel"
-        </button>
+        if not desk.ledger.is_favor_done(step.id) {
+          <button
+            class="small ghost end"
+            aria-label="Cancel the request to {@name}"
+            on.click={cancel(step)}
+          >
+            "Cancel"
+          </button>
+        }
       } else if desk.ledger.obstacle_to(step.request) is some(obstacle) {
         <small class="muted">{explain(obstacle)}</small>
       } else {

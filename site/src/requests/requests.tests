@@ -96,10 +96,7 @@ test "no letter can be sent toward someone who has since opted out" {
 }
 
 test "a restored letter can't be sent toward someone who opted out after saying yes" {
-  tab = open_tab("/")
-  tab.click("Draft 3 requests")
-  for name in ["Poppy", "Greta", "Rafael"] { tab.click("{name} said yes") }
-  tab.click("Cancel the request to Poppy")
+  tab = open_old_requests([[:canceled, :agreed, :agreed]])
   tab.click(css(".letter .name", text: "Greta Hoffman"))
   tab.click("Opt Greta out")
   tab.back()

@@ -280,18 +280,36 @@ spec fn differs_only_by(was: Ledger, now: Ledger, id: RequestId, status: Status)
     and every other, request in was.requests { other == id or now.requests[other] == request }
 }
 
+// A yes that has a later yes in its chain is a favor done.
+pub fn Ledger.is_favor_done(self, id: RequestId) -> Bool {
+  require id < @requests.size
+  claim result == was_passed_on(@requests, id)
+
+  request = @requests[id]
+  request.status == :agreed
+    and @requests[id + 1..].any(
+      later => later.introduction == request.introduction and later.status == :agreed
+    )
+}
+
+// Cancels a request, unless it's a favor done.
 pub fn Ledger.cancel(edit self, id: RequestId) {
   require id < @requests.size
   spec was = old @requests[id]
-  claim differs_only_by(old self, self, id, :canceled)
+  spec is_done = was_passed_on(old @requests, id)
+  claim if is_done {
+    identical(self, old self)
+  } else {
+    differs_only_by(old self, self, id, :canceled)
+  }
 
   // Its helper gets back the one that it took, unless they already have. Nobody else gets any.
   claim every member: MemberId {
-    asked_of(self, member)
-      == asked_of(old self, member) - if member == was.helper and stands(was) { 1 } else { 0 }
+    is_refunded = member == was.helper and stands(was) and not is_done
+    asked_of(self, member) == asked_of(old self, member) - if is_refunded { 1 } else { 0 }
   }
 
-  @requests[id].status = :canceled
+  if not @is_favor_done(id) { @requests[id].status = :canceled }
 }
 
 // Cancels the requests of an introduction that are still waiting. A favor that has been agreed to

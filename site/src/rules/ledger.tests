@@ -86,6 +86,16 @@ test "canceling twice gives back only one" {
   expect all_left(ledger) == [2, 1, 1, 1]
 }
 
+test "yeses can be canceled only from the end of their own chain" {
+  var ledger = ledger_of([2, 2, 2, 2])
+  expect ledger.draft([0, 1, 2, 3]) and ledger.draft([1, 0])
+  for id in 0..4 { ledger.agree(id) }
+  for id in 0..2 { ledger.cancel(id) }
+  expect all_left(ledger) == [1, 1, 1, 1]
+  for id in reverse 0..3 { ledger.cancel(id) }
+  expect all_left(ledger) == [1, 2, 2, 2]
+}
+
 test "opting out cancels the requests to and from a go-between, but not their own" {
   var ledger = ledger_of([2, 2, 2, 2])
   expect ledger.draft([0, 1, 2, 3]) and ledger.draft([1, 0])
@@ -158,7 +168,7 @@ test "a restored request is held while it leads to someone who said yes and then
   var ledger = ledger_of([2, 2, 2, 2])
   expect ledger.draft([0, 1, 2, 3])
   for id in 0..3 { ledger.agree(id) }
-  ledger.cancel(0)
+  ledger.requests[0].status = :canceled  // The first release allowed this.
   expect ledger.restore(0)
   member = each(2, 3)
   ledger.set_opted_out(member, true)
