@@ -96,3 +96,23 @@ test "it's the latest opt-outs that are kept, when the requests go bad under an 
   here.click("Routes")
   expect here.count(css("#dot-maya-okafor .slash, #dot-ingrid-vance .slash")) == 2
 }
+
+test "a question about a yes cancels nothing once another tab has begun a new term" {
+  here = open_tab("/")
+  here.click("Draft 3 requests")
+  here.click("Poppy said yes")
+  here.click("Cancel the request to Poppy")
+
+  there = open_tab("/requests")
+  there.click("Start a new term")
+  there.click("Clear and start")
+  there.visit("/?seeker=theo-lindqvist")
+  there.click(css(".names", text: "Theo → Lucía → Amara → Ingrid → Anouk"))
+  there.click("Draft 4 requests")
+
+  here.click("Cancel the request")
+  for tab in [here, there] {
+    expect tab.texts(css(".letter .eyebrow"))[0] == "1. Ready to send"
+    expect tab.texts(css(".workload li")).has("LF Lucía Ferrer 1 of 2 left")
+  }
+}
