@@ -116,3 +116,66 @@ test "a question about a yes cancels nothing once another tab has begun a new te
     expect tab.texts(css(".workload li")).has("LF Lucía Ferrer 1 of 2 left")
   }
 }
+
+// Leaves something on the screen for each button to act on.
+fn start_work(tab: BrowserTab) {
+  tab.visit("/")
+  tab.click("Draft 3 requests")
+  tab.click("Poppy said yes")
+  tab.visit("/?seeker=kenji-mori")
+  tab.click("Draft 4 requests")
+  tab.click("Cancel the request to Nico")
+}
+
+fn saved_in(tab: BrowserTab) -> Text { tab.stored(:local, "ledger") else panic("it was saved") }
+
+test "no button or question from an earlier term changes a request, even one just like its own" {
+  set_time_limit(120s)
+  ways: List<List<Text>> = [
+    ["Greta said yes"],
+    ["Cancel the request to Rafael"],
+    ["Restore the request to Nico"],
+    [css(".introduction:last-child button", text: "Cancel all that are waiting")],
+    ["Cancel the request to Poppy", "Cancel the request"],
+    ["Start a new term", "Clear and start"],
+    [css(".letter .name", text: "Greta Hoffman"), "Opt Greta out", "Opt out"],
+  ]
+  clicks = ways[each(0..ways.size)]
+  here = open_blank_tab()
+  start_work(here)
+  for target in clicks[..clicks.size - 1] { here.click(target) }
+
+  // The other tab is in a browser of its own, so that this one can be made to miss its saves.
+  there = open_blank_tab(browser: "other")
+  there.store(:local, "ledger", saved_in(here))
+  there.visit("/requests")
+  there.click("Start a new term")
+  there.click("Clear and start")
+  if each(true, false) { start_work(there) }
+  here.store(:local, "ledger", saved_in(there), is_heard: clicks.size > 1 and each(true, false))
+
+  here.click(clicks[clicks.size - 1])
+  expect read_saved(saved_in(here))?.requests == read_saved(saved_in(there))?.requests
+}
+
+test "Cancel leaves a request alone if another tab has changed it since it was shown" {
+  here = open_blank_tab()
+  start_work(here)
+  there = open_blank_tab(browser: "other")
+  start_work(there)
+
+  // A yes is never canceled unasked, and a question about a yes is about nothing else.
+  last_click = if each(true, false) {
+    there.click("Greta said yes")
+    "Cancel the request to Greta"
+  } else {
+    here.click("Cancel the request to Poppy")
+    for target in ["Cancel the request to Poppy", "Cancel the request"] { there.click(target) }
+    there.click("Restore the request to Poppy")
+    "Cancel the request"
+  }
+
+  here.store(:local, "ledger", saved_in(there), is_heard: false)
+  here.click(last_click)
+  expect saved_in(here) == saved_in(there)
+}
