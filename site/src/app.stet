@@ -15,8 +15,13 @@ import ./rules/ledger { Ledger }
 import ./scoring { ScoringDialog }
 
 // The requests are never cleared unless the officer has said yes.
-claim before desk.start_term() { dialog.confirm(title: "Start a new term?") returned true }
+claim before desk.start_term { dialog.confirm(title: "Start a new term?") returned true }
 claim before Ledger.start_term { dialog.confirm(title: "Start a new term?") returned true }
+
+// Nor is a request that was shown with a yes ever canceled unasked.
+claim before desk.cancel(step) {
+  step.request.status != :agreed or dialog.confirm(title: "Cancel this yes?") returned true
+}
 
 // Nothing else writes to storage, where it could replace the ledger and go around its rules.
 claim never uses Storage.set except [

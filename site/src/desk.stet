@@ -1,8 +1,10 @@
 // The alumni officer's desk, which holds all that the page remembers.
 import storage
+import widgets/toasts
 import ./college/larkfield { alumni, opening_ledger }
 import ./planner/wishes { read_wish, usual_go_betweens }
-import ./rules/ledger { Ledger, RequestId }
+import ./rules/introductions { Step }
+import ./rules/ledger { Ledger }
 import ./rules/network { MemberId }
 import ./rules/routes { Wish }
 import ./rules/saving { read_ledger, read_offers }
@@ -40,20 +42,48 @@ fn read_saved_offers(text: Str) -> Ledger? { read_offers(text, alumni) }
 
 pub fn draft(chain: [MemberId]) -> Bool { @saved.change(it => it.draft(chain)) }
 
-pub fn agree(id: RequestId) { @saved.change(it => it.agree(id)) }
+// A button acts only on what it was shown for, which another tab may since have changed. So that's
+// tested on the newest ledger, as part of the change.
+fn change_if(is_as_shown: pure fn(Ledger) -> Bool, make_change: pure fn(edit Ledger)) {
+  is_changed = @saved.change(it => {
+    if not is_as_shown(it) { return false }
+    make_change(edit it)
+    true
+  })
 
-pub fn cancel(id: RequestId) { @saved.change(it => it.cancel(id)) }
+  if not is_changed {
+    toasts.show("Another tab has changed the requests, so that wasn't done.", kind: :warning)
+  }
+}
 
-pub fn restore(id: RequestId) -> Bool { @saved.change(it => it.restore(id)) }
+pub fn agree(step: Step) {
+  change_if(it => step.is_current(it), it => it.agree(step.id))
+}
 
-pub fn call_off(introduction: Int) { @saved.change(it => it.call_off(introduction)) }
+pub fn cancel(step: Step) {
+  change_if(it => step.is_current(it), it => it.cancel(step.id))
+}
 
-pub fn set_opted_out(member: MemberId, is_opted_out: Bool) {
-  @saved.change(it => it.set_opted_out(member, is_opted_out))
+pub fn restore(step: Step) {
+  change_if(it => step.is_current(it), it => _ = it.restore(step.id))
+}
+
+pub fn call_off(term: Int, introduction: Int) {
+  change_if(it => it.term == term, it => it.call_off(introduction))
+}
+
+// An opt-out that would cancel no request is as good in one term as in another.
+pub fn set_opted_out(term: Int, member: MemberId, is_opted_out: Bool) {
+  change_if(
+    it => it.term == term
+      or not is_opted_out
+      or not it.requests.any(request => request.waits_on(member)),
+    it => it.set_opted_out(member, is_opted_out),
+  )
 }
 
 pub fn adjust_allowance(member: MemberId, change: Int) {
   _ = @saved.change(it => it.set_allowance(member, it.offers[member].allowance + change))
 }
 
-pub fn start_term() { @saved.change(it => it.start_term()) }
+pub fn start_term(after: Int) { change_if(it => it.term == after, it => it.start_term()) }

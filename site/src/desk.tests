@@ -1,6 +1,7 @@
 import json
 import random
 import test_tabs { BrowserTab, css, open_blank_tab, open_tab }
+import ./rules/ledger { Request }
 
 with test_tabs
 
@@ -38,10 +39,10 @@ fn ledger_from(seed: u64) -> Ledger {
   made
 }
 
-fn open_with(text: Str) -> BrowserTab {
+fn open_with(text: Str, at: Str = "/people/maya-okafor") -> BrowserTab {
   tab = open_blank_tab()
   tab.store(:local, "ledger", text)
-  tab.visit("/people/maya-okafor")
+  tab.visit(at)
   tab
 }
 
@@ -117,65 +118,79 @@ test "a question about a yes cancels nothing once another tab has begun a new te
   }
 }
 
-// Leaves something on the screen for each button to act on.
-fn start_work(tab: BrowserTab) {
-  tab.visit("/")
-  tab.click("Draft 3 requests")
-  tab.click("Poppy said yes")
-  tab.visit("/?seeker=kenji-mori")
-  tab.click("Draft 4 requests")
-  tab.click("Cancel the request to Nico")
+// Leaves something on the screen for each button to act on. Poppy has said yes to Maya, and Kenji's
+// request to Amara is canceled.
+fn at_work(take ledger: Ledger) -> Ledger {
+  expect ledger.draft([0, 64, 66, 13]) and ledger.draft([7, 4, 48])
+  ledger.agree(0)
+  ledger.cancel(4)
+  ledger
 }
 
-fn saved_in(tab: BrowserTab) -> Text { tab.stored(:local, "ledger") else panic("it was saved") }
+fn requests_in(tab: BrowserTab) -> List<Request>? {
+  read_saved(try tab.stored(:local, "ledger"))?.requests
+}
 
 test "no button or question from an earlier term changes a request, even one just like its own" {
   set_time_limit(120s)
   ways: List<List<Text>> = [
     ["Greta said yes"],
     ["Cancel the request to Rafael"],
-    ["Restore the request to Nico"],
+    ["Restore the request to Amara"],
     [css(".introduction:last-child button", text: "Cancel all that are waiting")],
     ["Cancel the request to Poppy", "Cancel the request"],
     ["Start a new term", "Clear and start"],
     [css(".letter .name", text: "Greta Hoffman"), "Opt Greta out", "Opt out"],
   ]
   clicks = ways[each(0..ways.size)]
-  here = open_blank_tab()
-  start_work(here)
-  for target in clicks[..clicks.size - 1] { here.click(target) }
+  var newest = at_work(opening_ledger)
+  tab = open_with(json.encode(newest), at: "/requests")
+  for target in clicks[..clicks.size - 1] { tab.click(target) }
 
-  // The other tab is in a browser of its own, so that this one can be made to miss its saves.
-  there = open_blank_tab(browser: "other")
-  there.store(:local, "ledger", saved_in(here))
-  there.visit("/requests")
-  there.click("Start a new term")
-  there.click("Clear and start")
-  if each(true, false) { start_work(there) }
-  here.store(:local, "ledger", saved_in(there), is_heard: clicks.size > 1 and each(true, false))
-
-  here.click(clicks[clicks.size - 1])
-  expect read_saved(saved_in(here))?.requests == read_saved(saved_in(there))?.requests
+  // A button is only out of date in a tab that missed the save. A question stays open either way.
+  newest.start_term()
+  if each(true, false) { newest = at_work(newest) }
+  tab.store(:local, "ledger", json.encode(newest), is_heard: clicks.size > 1 and each(true, false))
+  tab.click(clicks[clicks.size - 1])
+  expect requests_in(tab) == newest.requests
 }
 
 test "Cancel leaves a request alone if another tab has changed it since it was shown" {
-  here = open_blank_tab()
-  start_work(here)
-  there = open_blank_tab(browser: "other")
-  start_work(there)
+  var newest = at_work(opening_ledger)
+  tab = open_with(json.encode(newest), at: "/requests")
 
   // A yes is never canceled unasked, and a question about a yes is about nothing else.
   last_click = if each(true, false) {
-    there.click("Greta said yes")
+    newest.agree(1)
     "Cancel the request to Greta"
   } else {
-    here.click("Cancel the request to Poppy")
-    for target in ["Cancel the request to Poppy", "Cancel the request"] { there.click(target) }
-    there.click("Restore the request to Poppy")
+    tab.click("Cancel the request to Poppy")
+    newest.cancel(0)
+    expect newest.restore(0)
     "Cancel the request"
   }
 
-  here.store(:local, "ledger", saved_in(there), is_heard: false)
-  here.click(last_click)
-  expect saved_in(here) == saved_in(there)
+  tab.store(:local, "ledger", json.encode(newest), is_heard: false)
+  tab.click(last_click)
+  expect requests_in(tab) == newest.requests
+}
+
+test "an opt-out from an earlier term counts if it cancels nothing, and otherwise the page says so" {
+  here = open_tab("/")
+  here.click("Draft 3 requests")
+  here.click(css(".letter .name", text: "Greta Hoffman"))
+  here.click("Opt Greta out")
+
+  there = open_tab("/requests")
+  there.click("Start a new term")
+  there.click("Clear and start")
+  is_asked_again = each(true, false)
+  there.visit(if is_asked_again { "/" } else { "/?seeker=kenji-mori" })
+  there.click(css(".commit button"))
+
+  here.click("Opt out")
+  expect here.texts(css(".offer .allowance"))
+    == [if is_asked_again { "1 of 2 left" } else { "Opted out" }]
+  expect here.is_visible("Another tab has changed the requests, so that wasn't done.")
+    == is_asked_again
 }

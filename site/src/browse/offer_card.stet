@@ -14,6 +14,7 @@ pub view OfferCard(id: MemberId) {
   action opt_out() {
     skip if running
 
+    term = desk.ledger.term
     waiting = desk.ledger.requests.count(request => request.waits_on(id))
     detail = "This cancels {waiting.with_noun("request", "requests")} that {@name} has yet to answer or pass on."
     if waiting == 0
@@ -23,7 +24,7 @@ pub view OfferCard(id: MemberId) {
           accept: "Opt out",
           decline: "Keep helping",
         ) {
-      desk.set_opted_out(id, true)
+      desk.set_opted_out(term, id, true)
     }
   }
 
@@ -40,7 +41,7 @@ pub view OfferCard(id: MemberId) {
     }
     if desk.ledger.is_opted_out(id) {
       <p class="muted">"{@name} won't be a go-between, or be asked to meet anyone."</p>
-      <button on.click={desk.set_opted_out(id, false)}>"Opt {@name} back in"</button>
+      <button on.click={desk.set_opted_out(desk.ledger.term, id, false)}>"Opt {@name} back in"</button>
     } else {
       <div class="row">
         <span role="status">"Will take {@allowance.with_noun("request", "requests")}"</span>

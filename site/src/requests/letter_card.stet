@@ -13,16 +13,16 @@ action cancel(step: Step) {
   skip if running
 
   name = member(step.request.helper).first_name()
-  detail = "Restore won't bring the yes back, so {name} would have to be asked again."
+  detail = "{name} has agreed to this request. Restore won't bring the yes back."
   if step.request.status != :agreed
       or await dialog.confirm(
-        "Cancel a request that {name} has agreed to?",
+        "Cancel this yes?",
         detail: detail,
         accept: "Cancel the request",
         decline: "Keep the yes",
         is_destructive: true,
       ) {
-    desk.cancel(step.id)
+    desk.cancel(step)
   }
 }
 
@@ -67,7 +67,7 @@ pub view LetterCard(step: Step, number: Int, next: MemberId?) {
     <div class="row">
       if step.request.status != :canceled {
         if @is_next {
-          <button class="small primary" on.click={desk.agree(step.id)}>"{@name} said yes"</button>
+          <button class="small primary" on.click={desk.agree(step)}>"{@name} said yes"</button>
         }
         if not @is_on_hold {
           <button
@@ -95,7 +95,7 @@ pub view LetterCard(step: Step, number: Int, next: MemberId?) {
         <button
           class="small"
           aria-label="Restore the request to {@name}"
-          on.click={_ = desk.restore(step.id)}
+          on.click={desk.restore(step)}
         >
           "Restore"
         </button>

@@ -11,6 +11,7 @@ import ./workload { Workload }
 action ask_to_start_term() {
   skip if running
 
+  term = desk.ledger.term
   detail = "This clears every request and refills every allowance. Anyone who opted out stays out."
   if await dialog.confirm(
     "Start a new term?",
@@ -18,7 +19,7 @@ action ask_to_start_term() {
     accept: "Clear and start",
     is_destructive: true,
   ) {
-    desk.start_term()
+    desk.start_term(term)
   }
 }
 
@@ -66,7 +67,7 @@ view Letters(introduction: Introduction) {
       match @stage {
         :under_way | :broken => <button
           class="small end"
-          on.click={desk.call_off(introduction.number)}
+          on.click={desk.call_off(introduction.term(), introduction.number)}
         >
           "Cancel all that are waiting"
         </button>

@@ -2,7 +2,14 @@
 import ./ledger { Ledger, Request, RequestId }
 import ./network { MemberId }
 
-pub data Step { key id: RequestId, request: Request }
+// A request as it was when it was listed.
+pub data Step { key id: RequestId, term: Int, request: Request }
+
+// Whether this is still the ledger's request, with the same status. Another tab may have changed it,
+// or begun a new term in which another has its id.
+pub fn Step.is_current(self, ledger: Ledger) -> Bool {
+  ledger.term == @term and ledger.requests.get(@id) == @request
+}
 
 pub data Introduction { key number: Int, steps: List<Step> } where steps.size > 0
 
@@ -18,7 +25,7 @@ pub fn introductions_in(ledger: Ledger) -> List<Introduction> {
   // A step's id is its request's, so a button that's given the id acts on the right one.
   claim every one in result {
     every step in one.steps {
-      ledger.requests.get(step.id) == step.request and step.request.introduction == one.number
+      ledger.requests.get(step.id) == step.request and step.request.introduction == one.number and step.term == ledger.term
     }
   }
 
@@ -47,7 +54,7 @@ pub fn introductions_in(ledger: Ledger) -> List<Introduction> {
   for id, request in ledger.requests {
     invariant every number, steps in by_number {
       every step in steps {
-        ledger.requests.get(step.id) == step.request and step.request.introduction == number
+        ledger.requests.get(step.id) == step.request and step.request.introduction == number and step.term == ledger.term
       }
     }
 
@@ -61,11 +68,13 @@ pub fn introductions_in(ledger: Ledger) -> List<Introduction> {
         and any step in steps { step.id == done }
     }
 
-    by_number.get_or_insert(request.introduction, []).push(Step { id, request })
+    by_number.get_or_insert(request.introduction, []).push(Step { id, term: ledger.term, request })
   }
 
   by_number.map((number, steps) => Introduction { number, steps }).reversed()
 }
+
+pub fn Introduction.term(self) -> Int { @steps[0].term }
 
 pub fn Introduction.seeker(self) -> MemberId { @steps[0].request.seeker }
 

@@ -55,7 +55,12 @@ pub fn Request.waits_on(self, member: Int) -> Bool {
   @status == :waiting and (@helper == member or (@sender == member and @sender != @seeker))
 }
 
-pub type Ledger { pub readonly offers: List<Offer>, pub readonly requests: List<Request> = [] }
+// Each term uses the requests' positions again, so `term` counts the terms to tell them apart.
+pub type Ledger {
+  pub readonly offers: List<Offer>,
+  pub readonly requests: List<Request> = [],
+  pub readonly term: Int = 0,
+}
   // Nobody is ever asked for more than they offered.
   // allow(slow-guard): A term has a few hundred requests at most.
   claim every member in 0..@offers.size {
@@ -100,6 +105,7 @@ pub type Ledger { pub readonly offers: List<Offer>, pub readonly requests: List<
   }
   // No other method, even one that's added later, changes an offer or erases a request.
   claim every method except [set_opted_out, set_allowance] { @offers == old @offers }
+  claim every method except [start_term] { @term == old @term }
   claim every method except [start_term] {
     @requests.size >= old @requests.size and every id, was in old @requests {
       @requests[id] == Request { ..was, status: @requests[id].status }
@@ -152,10 +158,10 @@ fn follows(request: Request, previous: Request) -> Bool {
 
 pub Ledger is Json
 
-pub fn Ledger.new(take offers: List<Offer>) -> Ledger {
-  claim result.offers == offers and result.requests.is_empty()
+pub fn Ledger.new(take offers: List<Offer>, term: Int = 0) -> Ledger {
+  claim result.offers == offers and result.requests.is_empty() and result.term == term
 
-  Ledger { offers }
+  Ledger { offers, term }
 }
 
 pub fn Ledger.used(self, member: Int) -> Int {
@@ -522,8 +528,9 @@ pub fn Ledger.set_allowance(edit self, member: MemberId, allowance: Int) -> Bool
 
 // A new term clears the requests, and keeps what each member has offered.
 pub fn Ledger.start_term(edit self) {
-  claim @offers == old @offers and @requests.is_empty()
+  claim @offers == old @offers and @requests.is_empty() and @term == old @term + 1
   claim every member: MemberId { asked_of(self, member) == 0 }
 
   @requests.clear()
+  @term += 1
 }

@@ -37,19 +37,24 @@ pub fn read_ledger(text: Str, network: Network) -> Ledger? {
   if is_ours { found } else { none }
 }
 
-data SavedOffers is Json { offers: List<Offer> }
+data SavedOffers is Json { offers: List<Offer>, term: Int = 0 }
 
 // Reads just the opt-outs and allowances, as a new term would keep them. It never looks at the
 // requests, so a fault in one of those can't opt anyone back in.
 pub fn read_offers(text: Str, network: Network) -> Ledger? {
   claim match json.try_decode<SavedOffers>(text) {
-    some(decoded) if decoded.offers.size == network.members.size =>
-      result is some(kept) and kept.offers == decoded.offers and kept.requests.is_empty()
+    some(decoded)
+      if decoded.offers.size == network.members.size and decoded.term < Int.max_value() => result
+          is some(kept)
+        and kept.offers == decoded.offers
+        and kept.requests.is_empty()
+        and kept.term == decoded.term + 1
     else => result is none
   }
 
   found = try json.try_decode<SavedOffers>(text)
-  if found.offers.size == network.members.size { Ledger(found.offers) } else { none }
+  term = try found.term.checked_add(1)
+  if found.offers.size == network.members.size { Ledger(found.offers, term: term) } else { none }
 }
 
 // A Ledger knows nothing of ties, so it's the routes that keep its requests to them.

@@ -62,3 +62,7 @@ test "a ledger is refused if it names a stranger, or links two people who never 
     + `}]}`
   expect (read_ledger(text, crew_of(3)) is not none) == is_read
 }
+
+test "a term that starts over isn't taken for the one before" {
+  expect read_ledger(saved, crew_of(3))?.term == 0 and read_offers(saved, crew_of(3))?.term == 1
+}
