@@ -2,7 +2,7 @@ import json
 import random
 import ../rules/introductions { introductions_in }
 import ../rules/routes { Route, Wish, find_routes, route_forgone }
-import ../rules/saving { read_ledger }
+import ../rules/saving { read_ledger, read_offers }
 
 expect read_stint("crew 2019-2023")?.years == Years { first: 2019, last: 2023 }
 expect read_stint("econ 2021")?.years == Years { first: 2021, last: 2021 }
@@ -140,4 +140,23 @@ test "through a long term, the ledger agrees with a countdown and can be read ba
   expect read_ledger(json.encode(ledger), alumni) == ledger
   expect chains == introductions_in(ledger)
     .map(one => [one.seeker()] + one.steps.map(step => step.request.helper))
+}
+
+// What a browser that saved a ledger under one members.csv makes of it under another.
+fn reopened(ledger: Ledger, _was: [MemberRow], now: [MemberRow]) -> Ledger {
+  (text, network) = (json.encode(ledger), Network(now.map(row => read_member(row))))
+  read_ledger(text, network) else read_offers(text, network) else opening_ledger
+}
+
+fn row_of(name: Str, rows: [MemberRow] = member_rows) -> MemberId {
+  rows.find_where(row => row.name == name) else panic("there's no such member")
+}
+
+test "an opt-out stays with its member when two rows are swapped" {
+  var ledger = copy opening_ledger, rows = copy member_rows
+  ledger.set_opted_out(row_of("Poppy Lang"), true)
+  rows.swap(row_of("Poppy Lang"), row_of("Omar Siddiqui"))
+  after = reopened(ledger, member_rows, rows)
+  expect after.is_opted_out(row_of("Poppy Lang", rows: rows))
+  expect not after.is_opted_out(row_of("Omar Siddiqui", rows: rows))
 }
