@@ -1,6 +1,7 @@
 import json
 import random
 import ../rules/introductions { introductions_in }
+import ../rules/ledger { Status }
 import ../rules/routes { Route, Wish, find_routes, route_forgone }
 import ../rules/saving { read_ledger, read_offers }
 
@@ -159,4 +160,92 @@ test "an opt-out stays with its member when two rows are swapped" {
   after = reopened(ledger, member_rows, rows)
   expect after.is_opted_out(row_of("Poppy Lang", rows: rows))
   expect not after.is_opted_out(row_of("Omar Siddiqui", rows: rows))
+}
+
+// Next year's file, in a new order. A few have left, joined or been renamed, and a few have had
+// their allowance or their mark changed.
+fn next_year(rows: [MemberRow], year: Int, edit rng: random.Rng) -> List<MemberRow> {
+  var next = List<MemberRow>()
+  for row in rows {
+    match rng.below(60) {
+      0 => {}
+      1 => next.push(MemberRow { ..row, name: "{row.name} {year}" })
+      2 => next.extend([row, MemberRow { ..row, name: "{row.name} Jr. {year}" }])
+      3..=9 => next.push(MemberRow { ..row, is_opted_out: not row.is_opted_out })
+      10..=19 => next.push(MemberRow { ..row, allowance: rng.below(7) })
+      else => next.push(row)
+    }
+  }
+
+  rng.shuffle(edit next)
+  next
+}
+
+// The officer changes some offers, and takes a few introductions part of the way.
+fn work_on(edit ledger: Ledger, network: Network, edit rng: random.Rng) {
+  count = network.members.size
+  for _ in 0..10 {
+    _ = ledger.set_allowance(rng.below(count), rng.below(7))
+    ledger.set_opted_out(rng.below(count), rng.below(2) == 0)
+  }
+
+  for _ in 0..3 {
+    wish = Wish { seeker: rng.below(count), goal: :person(rng.below(count)), max_hops: 4 }
+    first = ledger.requests.size
+    route = find_routes(network, ledger, wish).first() else continue
+    expect ledger.draft(route.chain)
+    if rng.below(2) == 0 { ledger.agree(first) }
+    if rng.below(4) == 0 { ledger.cancel(ledger.requests.size - 1) }
+  }
+}
+
+data NamedRequest { seeker: Text, target: Text, sender: Text, helper: Text, status: Status }
+
+fn by_name(ledger: Ledger, rows: [MemberRow]) -> List<NamedRequest> {
+  ledger.requests.map(request => NamedRequest {
+    seeker: rows[request.seeker].name,
+    target: rows[request.target].name,
+    sender: rows[request.sender].name,
+    helper: rows[request.helper].name,
+    status: request.status,
+  })
+}
+
+test "however the file changes from year to year, each name keeps its own offer and requests" {
+  set_time_limit(120s)
+  var rng = random.new(each(1, 2, 3)), rows = copy member_rows, ledger = copy opening_ledger
+  var outcomes = Set<Bool>()
+  for year in 2027..2037 {
+    work_on(edit ledger, Network(rows.map(row => read_member(row))), edit rng)
+    next = next_year(rows, year, edit rng)
+    after = reopened(ledger, rows, next)
+
+    var requests = by_name(ledger, rows), offers = List<Offer>()
+    for row in next {
+      var offer = Offer { allowance: row.allowance, is_opted_out: row.is_opted_out }
+      if rows.find_where(was => was.name == row.name) is some(id) {
+        offer = ledger.offers[id]
+        if row.is_opted_out and not rows[id].is_opted_out {
+          offer.is_opted_out = true
+          for edit request in requests {
+            is_theirs = request.helper == row.name
+              or (request.sender == row.name and request.seeker != row.name)
+            if is_theirs and request.status == :waiting { request.status = :canceled }
+          }
+        }
+      }
+
+      offers.push(offer)
+    }
+
+    names = next.map(row => row.name)
+    is_kept = requests.all(request => names.has(request.sender) and names.has(request.helper))
+    if not is_kept { requests.clear() }
+    expect after.offers == offers and by_name(after, next) == requests
+    expect (after.term == ledger.term) == is_kept
+    outcomes.add(is_kept)
+    (rows, ledger) = (next, after)
+  }
+
+  expect outcomes.size == 2
 }
