@@ -33,6 +33,7 @@ claim never uses Storage.set except [
   desk.set_opted_out,
   desk.adjust_allowance,
   desk.start_term,
+  desk.save_roster,
 ]
 
 pub view Layout(children: view()) {
@@ -71,9 +72,14 @@ pub view Layout(children: view()) {
           "What this browser had saved couldn't be read, so the term has started over, and any opt-outs and allowances that you had set are lost. "
           "Set them again under People before you draft a request."
         </p>
-      } else if desk.has_lost_requests {
+      } else if desk.notice.has_lost_requests {
         <p class="alert warning">
           "The requests that this browser had saved couldn't be read, so the term has started over. Opt-outs and allowances have been kept."
+        </p>
+      }
+      for at, name in desk.notice.departed key at {
+        <p class="alert warning">
+          "{name} had opted out, and is no longer in the list of members. If they've been renamed, opt them out again under People."
         </p>
       }
       children()

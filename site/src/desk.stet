@@ -1,23 +1,25 @@
 // The alumni officer's desk, which holds all that the page remembers.
+import format { Flat }
 import storage
 import widgets/toasts
-import ./college/larkfield { alumni, opening_ledger }
+import ./college/larkfield { alumni, current_roster, first_roster, opening_ledger }
 import ./planner/wishes { read_wish, usual_go_betweens }
 import ./rules/introductions { Step }
 import ./rules/ledger { Ledger }
 import ./rules/network { MemberId }
 import ./rules/routes { Wish }
-import ./rules/saving { read_ledger, read_offers }
+import ./rules/saving { Notice, Saved, read_ledger, read_offers }
 
 const saved_key = "ledger"
+const opening = Saved { ledger: Flat(opening_ledger), roster: current_roster }
 
 // The first slot is never written. It reads the same text as the second, and stands in for it if
 // the requests can't be read.
-live saved_offers = storage.slot(saved_key, opening_ledger, from_text: read_saved_offers)
+live saved_offers = storage.slot(saved_key, opening, from_text: read_saved_offers)
 live saved = storage.slot(saved_key, @saved_offers.value, from_text: read_saved)
 
-pub live ledger = @saved.value
-pub live has_lost_requests = @saved.is_unreadable
+pub live ledger = @saved.value.ledger.value
+pub live notice = @saved.value.notice
 pub live has_lost_offers = @saved_offers.is_unreadable
 
 // The wish that the officer last looked at, so that browsing can lead back to it.
@@ -36,16 +38,32 @@ pub fn remember(wish: Wish) {
   if go_betweens != usual_go_betweens { choose_limit(go_betweens) }
 }
 
-fn read_saved(text: Str) -> Ledger? { read_ledger(text, alumni) }
+fn read_saved(text: Str) -> Saved? { read_ledger(text, alumni, current_roster, first_roster) }
 
-fn read_saved_offers(text: Str) -> Ledger? { read_offers(text, alumni) }
+fn read_saved_offers(text: Str) -> Saved? { read_offers(text, current_roster, first_roster) }
 
-pub fn draft(chain: [MemberId]) -> Bool { @saved.change(it => it.draft(chain)) }
+// What a new roster did is saved at once, with its notice. Otherwise taking a mark out of the file
+// again would opt someone back in.
+task keep_up { save_roster() }
+
+pub fn save_roster() {
+  if @saved.value.is_carried_over { @saved.change(it => it.is_carried_over = false) }
+}
+
+// Each of the officer's changes goes through here, and ends the notice.
+fn change_ledger<R: Owned>(make_change: pure fn(edit Ledger) -> R) -> R {
+  @saved.change(it => {
+    it.notice = Notice {}
+    make_change(edit it.ledger.value)
+  })
+}
+
+pub fn draft(chain: [MemberId]) -> Bool { change_ledger(it => it.draft(chain)) }
 
 // A button acts only on what it was shown for, which another tab may since have changed. So that's
 // tested on the newest ledger, as part of the change.
 fn change_if(is_as_shown: pure fn(Ledger) -> Bool, make_change: pure fn(edit Ledger)) {
-  is_changed = @saved.change(it => {
+  is_changed = change_ledger(it => {
     if not is_as_shown(it) { return false }
     make_change(edit it)
     true
@@ -83,7 +101,7 @@ pub fn set_opted_out(term: Int, member: MemberId, is_opted_out: Bool) {
 }
 
 pub fn adjust_allowance(member: MemberId, change: Int) {
-  _ = @saved.change(it => it.set_allowance(member, it.offers[member].allowance + change))
+  _ = change_ledger(it => it.set_allowance(member, it.offers[member].allowance + change))
 }
 
 pub fn start_term(after: Int) { change_if(it => it.term == after, it => it.start_term()) }

@@ -1,7 +1,8 @@
 import json
 import random
 import test_tabs { BrowserTab, css, open_blank_tab, open_tab }
-import ./rules/ledger { Request }
+import ./rules/ledger { Offer, Request }
+import ./rules/roster { Roster, Row }
 
 with test_tabs
 
@@ -69,7 +70,7 @@ test "whatever is wrong with the saved requests, every opt-out and allowance is 
   is_out = wanted.offers[0].is_opted_out
   tab.click(if is_out { "Opt Maya back in" } else { "Opt Maya out" })
   wanted.set_opted_out(0, not is_out)
-  expect read_saved(tab.stored(:local, "ledger") else "")?.offers == wanted.offers
+  expect read_saved(tab.stored(:local, "ledger") else "")?.ledger.value.offers == wanted.offers
   expect tab.count(css(".alert")) == 0 and tab.stored(:local, "ledger.unread") == text
 }
 
@@ -128,7 +129,7 @@ fn at_work(take ledger: Ledger) -> Ledger {
 }
 
 fn requests_in(tab: BrowserTab) -> List<Request>? {
-  read_saved(try tab.stored(:local, "ledger"))?.requests
+  read_saved(try tab.stored(:local, "ledger"))?.ledger.value.requests
 }
 
 test "no button or question from an earlier term changes a request, even one just like its own" {
@@ -193,4 +194,99 @@ test "an opt-out from an earlier term counts if it cancels nothing, and otherwis
     == [if is_asked_again { "1 of 2 left" } else { "Opted out" }]
   expect here.is_visible("Another tab has changed the requests, so that wasn't done.")
     == is_asked_again
+}
+
+// The page is built with today's members.csv, so these tests save under an earlier one.
+fn saved_under(rows: [Row], work: fn(edit Ledger)) -> Text {
+  var earlier = Ledger(rows.map(row => row.offer))
+  work(edit earlier)
+  json.encode(Saved { ledger: Flat(earlier), roster: Roster.of(rows) else panic("a name repeats") })
+}
+
+fn row_in(rows: [Row], first_name: Str) -> MemberId {
+  rows.find_where(row => row.name.starts_with("{first_name} ")) else panic("there's no such member")
+}
+
+fn helping_maya_under(rows: [Row]) -> Text {
+  saved_under(rows, it => {
+    it.set_opted_out(row_in(rows, "Poppy"), true)
+    expect it.set_allowance(row_in(rows, "Ingrid"), 3)
+    expect it.draft(["Maya", "Jonah", "Zadie", "Dev"].map(name => row_in(rows, name)))
+    it.agree(0)
+  })
+}
+
+fn with_name(name: Str, in_place_of: Str) -> List<Row> {
+  current_roster.map(row => if row.name == in_place_of { Row { ..row, name } } else { row })
+}
+
+fn left_for(tab: BrowserTab, slug: Str) -> Text {
+  tab.visit("/people/{slug}")
+  tab.texts(css(".offer .allowance"))[0]
+}
+
+test "reordering, adding and removing rows keeps everyone else's offers and requests" {
+  tab = open_with(helping_maya_under(with_name("Ada Oldman", "Stellan Berg").reversed()))
+  expect tab.count(css(".alert")) == 0
+  expect ["poppy-lang", "omar-siddiqui", "ingrid-vance", "stellan-berg"].map(
+    slug => left_for(tab, slug)
+  ) == ["Opted out", "2 of 2 left", "3 of 3 left", "1 of 1 left"]
+  tab.click("Requests 2")
+  expect tab.texts(css(".letter .name")) == ["Jonah Whitfield", "Zadie Brooks", "Dev Malhotra"]
+  expect tab.texts(css(".letter .eyebrow"))[..2] == ["1. Agreed", "2. Ready to send"]
+
+  tab.click("Cancel the request to Zadie")
+  expect tab.texts(css(".workload .name")) == ["Jonah Whitfield", "Dev Malhotra"]
+  expect left_for(tab, "zadie-brooks") == "2 of 2 left"
+}
+
+test "the term starts over if a request names someone who has left" {
+  text = helping_maya_under(with_name("Zadie Former", "Zadie Brooks"))
+  tab = open_with(text)
+  expect left_for(tab, "poppy-lang") == "Opted out"
+    and left_for(tab, "ingrid-vance") == "3 of 3 left"
+  tab.click("Requests")
+  expect tab.is_visible("Nobody has been asked for anything yet")
+  expect tab.count(css(".alert")) == 1 and tab.has_text(css(".alert"), "the term has started over")
+  expect tab.stored(:local, "ledger.unread") == text
+}
+
+test "a renamed member is new, and a notice names the one who had opted out until the next change" {
+  tab = open_with(helping_maya_under(with_name("Poppy Reyes", "Poppy Lang")))
+  expect left_for(tab, "poppy-lang") == "3 of 3 left"
+  tab.visit("/requests")
+  expect tab.count(css(".alert")) == 1 and tab.has_text(css(".alert"), "Poppy Reyes had opted out")
+  expect tab.texts(css(".stage")) == ["Under way"]
+  tab.click("Zadie said yes")
+  expect tab.count(css(".alert")) == 0
+}
+
+// Judith is marked in today's file, and wasn't in the one that Maya's route was drafted under.
+fn open_with_new_mark() -> BrowserTab {
+  rows = current_roster.map(row => Row { ..row, offer: Offer { allowance: row.offer.allowance } })
+  chain = ["Maya", "Poppy", "Nell", "Judith", "Hana"].map(name => row_in(rows, name))
+  open_with(saved_under(rows, it => { expect it.draft(chain) }), at: "/requests")
+}
+
+test "a new mark in the file acts as an opt-out, and opting back in lasts" {
+  tab = open_with_new_mark()
+  expect tab.texts(css(".letter .eyebrow"))
+    == ["1. On hold", "2. On hold", "3. Canceled", "4. Canceled"]
+  expect left_for(tab, "hana-petrov") == "2 of 2 left"
+    and left_for(tab, "judith-ashby") == "Opted out"
+  tab.click("Opt Judith back in")
+  expect left_for(tab, "judith-ashby") == "2 of 2 left"
+}
+
+test "a mark lasts once the page has opened, even if it's taken out of the file before any change" {
+  text = open_with_new_mark().stored(:local, "ledger") else panic("it was saved")
+  unmarked: Roster = current_roster.map(row => Row { ..row, offer: Offer { allowance: 6 } })
+  later = read_ledger(text, alumni, unmarked, first_roster)?.ledger.value
+  expect later?.offers[row_in(unmarked, "Judith")] == Offer { allowance: 2, is_opted_out: true }
+}
+
+test "opening the page saves nothing unless the roster has changed" {
+  expect open_tab("/groups").stored(:local, "ledger") is none
+  text = helping_maya_under(current_roster)
+  expect open_with(" {text}").stored(:local, "ledger") == " {text}"
 }

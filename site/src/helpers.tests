@@ -1,6 +1,6 @@
 import json
 import test_tabs { BrowserTab, open_blank_tab }
-import ./college/larkfield { opening_ledger }
+import ./college/larkfield { first_roster }
 import ./rules/ledger { Request, Status }
 import ./rules/network { MemberId }
 
@@ -20,7 +20,7 @@ pub fn open_old_requests(introductions: [[Status; 3]]) -> BrowserTab {
   }
 
   tab = open_blank_tab()
-  offers = json.encode(opening_ledger.offers)
+  offers = json.encode(first_roster.map(row => row.offer))
   tab.store(:local, "ledger", "\{\"offers\":{offers},\"requests\":{json.encode(requests)}}")
   tab.visit("/requests")
   tab

@@ -41,7 +41,9 @@ pub view OfferCard(id: MemberId) {
     }
     if desk.ledger.is_opted_out(id) {
       <p class="muted">"{@name} won't be a go-between, or be asked to meet anyone."</p>
-      <button on.click={desk.set_opted_out(desk.ledger.term, id, false)}>"Opt {@name} back in"</button>
+      <button on.click={desk.set_opted_out(desk.ledger.term, id, false)}>
+        "Opt {@name} back in"
+      </button>
     } else {
       <div class="row">
         <span role="status">"Will take {@allowance.with_noun("request", "requests")}"</span>

@@ -1,8 +1,9 @@
-// Larkfield College, and everyone in it, is invented. The two CSV files are read when the page is
+// Larkfield College, and everyone in it, is invented. The CSV files are read when the page is
 // built, so a mistake in one stops the build.
 import csv
 import ../rules/ledger { Allowance, Ledger, Offer }
 import ../rules/network { Field, Member, MemberId, Network }
+import ../rules/roster { Roster, Row }
 import ../rules/ties { Group, Headcount, Kind, Stint }
 import ../rules/years { Years }
 
@@ -19,8 +20,14 @@ data MemberRow is csv.Csv {
   stints: Text,
 }
 
+// The columns of members.csv that a saved ledger depends on.
+data OfferRow is csv.Csv { name: Text, allowance: Allowance, is_opted_out: Bool }
+
 const groups_csv: Str = embed "groups.csv"
 const members_csv: Str = embed "members.csv"
+
+// The first release saved no names, so what it saved means these rows. Never change this file.
+const first_members_csv: Str = embed "first_members.csv"
 
 const member_rows = csv.decode<MemberRow>(members_csv, ',')
 
@@ -29,14 +36,23 @@ pub const groups = csv.decode<GroupRow>(groups_csv, ',')
 
 pub const alumni = Network(member_rows.map(row => read_member(row)))
 
-pub const opening_ledger =
-  Ledger(member_rows.map(row => Offer { allowance: row.allowance, is_opted_out: row.is_opted_out }))
+pub const current_roster = roster_of(csv.decode<OfferRow>(members_csv, ','))
+pub const first_roster = roster_of(csv.decode<OfferRow>(first_members_csv, ','))
+
+pub const opening_ledger = Ledger(current_roster.map(row => row.offer))
 
 pub const graduates = alumni.ids().filter(id => member(id).is_graduate())
 
 pub fn member(id: MemberId) -> read Member { alumni.members[id] }
 
 pub fn find_group(id: Str) -> Group? { groups.first_where(group => group.id == id) }
+
+fn roster_of(rows: [OfferRow]) -> Roster {
+  Roster.of(rows.map(row => Row {
+    name: row.name,
+    offer: Offer { allowance: row.allowance, is_opted_out: row.is_opted_out },
+  })) else panic("two rows of members.csv have one name")
+}
 
 fn read_member(row: MemberRow) -> Member {
   stints = row.stints.split(';')

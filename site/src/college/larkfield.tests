@@ -1,9 +1,10 @@
+import format { Flat }
 import json
 import random
 import ../rules/introductions { introductions_in }
 import ../rules/ledger { Status }
 import ../rules/routes { Route, Wish, find_routes, route_forgone }
-import ../rules/saving { read_ledger, read_offers }
+import ../rules/saving { Notice, Saved, read_ledger, read_offers }
 
 expect read_stint("crew 2019-2023")?.years == Years { first: 2019, last: 2023 }
 expect read_stint("econ 2021")?.years == Years { first: 2021, last: 2021 }
@@ -138,15 +139,30 @@ test "through a long term, the ledger agrees with a countdown and can be read ba
   }
 
   expect left.count(count => count == 0) >= 20
-  expect read_ledger(json.encode(ledger), alumni) == ledger
+  expect reopened(ledger, member_rows, member_rows) == ledger
   expect chains == introductions_in(ledger)
     .map(one => [one.seeker()] + one.steps.map(step => step.request.helper))
 }
 
+fn roster_from(rows: [MemberRow]) -> Roster {
+  roster_of(rows.map(row => OfferRow {
+    name: row.name,
+    allowance: row.allowance,
+    is_opted_out: row.is_opted_out,
+  }))
+}
+
+// What a page that's built with these rows makes of a saved text.
+fn opened(text: Str, rows: [MemberRow]) -> Saved {
+  (network, roster) = (Network(rows.map(row => read_member(row))), roster_from(rows))
+  read_ledger(text, network, roster, first_roster)
+    else read_offers(text, roster, first_roster)
+    else panic("the offers can be read")
+}
+
 // What a browser that saved a ledger under one members.csv makes of it under another.
-fn reopened(ledger: Ledger, _was: [MemberRow], now: [MemberRow]) -> Ledger {
-  (text, network) = (json.encode(ledger), Network(now.map(row => read_member(row))))
-  read_ledger(text, network) else read_offers(text, network) else opening_ledger
+fn reopened(ledger: Ledger, was: [MemberRow], now: [MemberRow]) -> Ledger {
+  opened(json.encode(Saved { ledger: Flat(ledger), roster: roster_from(was) }), now).ledger.value
 }
 
 fn row_of(name: Str, rows: [MemberRow] = member_rows) -> MemberId {
@@ -160,6 +176,24 @@ test "an opt-out stays with its member when two rows are swapped" {
   after = reopened(ledger, member_rows, rows)
   expect after.is_opted_out(row_of("Poppy Lang", rows: rows))
   expect not after.is_opted_out(row_of("Omar Siddiqui", rows: rows))
+}
+
+test "what the first release saved means its own rows, whatever the file has now" {
+  var ledger = Ledger(first_roster.map(row => row.offer))
+  ledger.set_opted_out(64, true)
+  expect ledger.set_allowance(51, 3) and ledger.draft([0, 3, 16, 9])
+  ledger.agree(0)
+  text = "\{\"offers\":{json.encode(ledger.offers)},\"requests\":{json.encode(ledger.requests)}}"
+
+  var rows = member_rows.reversed().filter(row => row.name != "Stellan Berg")
+  rows.insert(9, MemberRow { ..rows[9], name: "Ada Newman" })
+  saved = opened(text, rows)
+  after = saved.ledger.value
+  expect saved.notice == Notice {} and after.is_opted_out(row_of("Poppy Lang", rows: rows))
+  expect after.offers[row_of("Omar Siddiqui", rows: rows)] == Offer { allowance: 2 }
+  expect after.offers[row_of("Ingrid Vance", rows: rows)] == Offer { allowance: 3 }
+  expect by_name(after, rows).map(request => "{request.helper} {request.status.name}")
+    == ["Jonah Whitfield agreed", "Zadie Brooks waiting", "Dev Malhotra waiting"]
 }
 
 // Next year's file, in a new order. A few have left, joined or been renamed, and a few have had

@@ -5,8 +5,8 @@ import ./network { MemberId }
 // A request as it was when it was listed.
 pub data Step { key id: RequestId, term: Int, request: Request }
 
-// Whether this is still the ledger's request, with the same status. Another tab may have changed it,
-// or begun a new term in which another has its id.
+// Whether this is still the ledger's request, with the same status. Another tab may have changed
+// it, or begun a new term in which another has its id.
 pub fn Step.is_current(self, ledger: Ledger) -> Bool {
   ledger.term == @term and ledger.requests.get(@id) == @request
 }
@@ -25,7 +25,9 @@ pub fn introductions_in(ledger: Ledger) -> List<Introduction> {
   // A step's id is its request's, so a button that's given the id acts on the right one.
   claim every one in result {
     every step in one.steps {
-      ledger.requests.get(step.id) == step.request and step.request.introduction == one.number and step.term == ledger.term
+      ledger.requests.get(step.id) == step.request
+        and step.request.introduction == one.number
+        and step.term == ledger.term
     }
   }
 
@@ -54,7 +56,9 @@ pub fn introductions_in(ledger: Ledger) -> List<Introduction> {
   for id, request in ledger.requests {
     invariant every number, steps in by_number {
       every step in steps {
-        ledger.requests.get(step.id) == step.request and step.request.introduction == number and step.term == ledger.term
+        ledger.requests.get(step.id) == step.request
+          and step.request.introduction == number
+          and step.term == ledger.term
       }
     }
 

@@ -548,14 +548,24 @@ spec fn is_renumbered(was: Request, now: Request, sources: [MemberId?]) -> Bool 
 // someone who has no position now.
 pub fn Ledger.renumbered(self, sources: [MemberId?], openings: [Offer]) -> Ledger? {
   require openings.size == sources.size
-  require every source in sources { if source is some(id) { id < @offers.size } }
+  require every source in sources {
+    if source is some(id) { id < @offers.size }
+  }
+
   claim (result is not none) == every request in @requests {
-    sources.has(request.seeker) and sources.has(request.target) and sources.has(request.sender) and sources.has(request.helper)
+    sources.has(request.seeker)
+      and sources.has(request.target)
+      and sources.has(request.sender)
+      and sources.has(request.helper)
   }
 
   claim if result is some(moved) {
-    moved.term == @term and moved.offers.size == sources.size and moved.requests.size == @requests.size
-      and (every id, source in sources { moved.offers[id] == if source is some(at) { @offers[at] } else { openings[id] } })
+    moved.term == @term
+      and moved.offers.size == sources.size
+      and moved.requests.size == @requests.size
+      and (every id, source in sources {
+        moved.offers[id] == if source is some(at) { @offers[at] } else { openings[id] }
+      })
       and every id, was in @requests { is_renumbered(was, moved.requests[id], sources) }
   }
 
@@ -570,6 +580,11 @@ pub fn Ledger.renumbered(self, sources: [MemberId?], openings: [Offer]) -> Ledge
     })
   }
 
-  offers = List.filled_by(sources.size, id => if sources[id] is some(at) { @offers[at] } else { openings[id] })
+  offers = List.filled_by(sources.size, id => if sources[id] is some(at) {
+    @offers[at]
+  } else {
+    openings[id]
+  })
+
   Ledger { offers, requests, term: @term }
 }

@@ -1,9 +1,37 @@
-// Reads a ledger back from the text that it was saved as.
+// Reads a ledger back from the text that it was saved as, and carries it over to today's roster.
+import format { Flat }
 import json { Json }
 import ./ledger { Ledger, Offer }
 import ./network { MemberId, Network }
+import ./roster { Roster, carry_over }
 import ./routes { Wish, grants }
 import ./ties { were_together }
+
+// What the officer is told until her next change. `departed` has those who had opted out and have
+// left the roster.
+pub data Notice is Json { has_lost_requests: Bool = false, departed: List<Text> = [] }
+
+// A ledger knows members by their rows, so it's saved with the roster that has those rows.
+// `is_carried_over` says that the text had another roster. It's never read back, but it has to be
+// written, since a slot doesn't save a value whose JSON is the same as before.
+pub data Saved {
+  ledger: Flat<Ledger>,
+  roster: Roster,
+  notice: Notice = Notice {},
+  is_carried_over: Bool = false,
+}
+
+pub Saved is Json { is_saved = true }
+
+// All that's saved but the requests. The first release saved no roster.
+data Heading {
+  offers: List<Offer>,
+  term: Int = 0,
+  roster: Roster? = none,
+  notice: Notice = Notice {},
+}
+
+Heading is Json { is_saved = true }
 
 // The ledger has an offer for each member, and each request is between two who were together.
 pub spec fn fits(ledger: Ledger, network: Network) -> Bool {
@@ -20,41 +48,80 @@ pub spec fn fits(ledger: Ledger, network: Network) -> Bool {
   }
 }
 
-// Reading a Ledger tests its own claims. This also turns away one that's about another roster.
-pub fn read_ledger(text: Str, network: Network) -> Ledger? {
-  claim match json.try_decode<Ledger>(text) {
-    some(decoded) if fits(decoded, network) => result == decoded
-    else => result is none
+fn bring_up_to_date(ledger: Ledger, was: Roster, now: Roster, notice: Notice) -> Saved? {
+  claim if ledger.offers.size == was.size
+      and carry_over(ledger, was, now, notice.departed) is some(carried) {
+    result is some(saved) and saved.ledger.value == carried and saved.roster == now
+  } else {
+    result is none
   }
 
-  found = try json.try_decode<Ledger>(text)
-  count = network.members.size
+  // No opt-out is dropped in silence, and nobody else is said to have left.
+  claim if result is some(saved) {
+    every name: Text {
+      was_out = notice.departed.has(name)
+        or any id, row in was { row.name == name and ledger.offers[id].is_opted_out }
+      saved.notice.departed.has(name) == (was_out and every row in now { row.name != name })
+    }
+  }
+
+  if ledger.offers.size != was.size { return none }
+  carried = try carry_over(ledger, was, now, notice.departed)
+  var departed = copy notice.departed
+  for id, row in was {
+    if ledger.offers[id].is_opted_out { departed.push(row.name) }
+  }
+
+  departed.retain(name => now.all(row => row.name != name))
+  Saved {
+    ledger: Flat(carried),
+    roster: now,
+    notice: Notice { ..notice, departed },
+    is_carried_over: was != now,
+  }
+}
+
+// Reading a Ledger tests its own claims. This also turns away one that doesn't fit the network.
+// `now` is the network's roster, and `first` is the first release's.
+pub fn read_ledger(text: Str, network: Network, now: Roster, first: Roster) -> Saved? {
+  claim if json.try_decode<Heading>(text) is some(heading)
+      and json.try_decode<Ledger>(text) is some(decoded)
+      and bring_up_to_date(decoded, heading.roster else first, now, heading.notice) is some(saved)
+      and fits(saved.ledger.value, network) {
+    result == saved
+  } else {
+    result is none
+  }
+
+  heading = try json.try_decode<Heading>(text)
+  decoded = try json.try_decode<Ledger>(text)
+  saved = try bring_up_to_date(decoded, heading.roster else first, now, heading.notice)
+  (found, count) = (saved.ledger.value, network.members.size)
   is_ours = found.offers.size == count and found.requests.all(request => {
     [request.seeker, request.target, request.sender, request.helper].all(id => id < count)
       and network.strengths[request.sender][request.helper] > 0
   })
 
-  if is_ours { found } else { none }
+  if is_ours { saved } else { none }
 }
-
-data SavedOffers is Json { offers: List<Offer>, term: Int = 0 }
 
 // Reads just the opt-outs and allowances, as a new term would keep them. It never looks at the
 // requests, so a fault in one of those can't opt anyone back in.
-pub fn read_offers(text: Str, network: Network) -> Ledger? {
-  claim match json.try_decode<SavedOffers>(text) {
-    some(decoded)
-      if decoded.offers.size == network.members.size and decoded.term < Int.max_value() => result
-          is some(kept)
-        and kept.offers == decoded.offers
-        and kept.requests.is_empty()
-        and kept.term == decoded.term + 1
-    else => result is none
+pub fn read_offers(text: Str, now: Roster, first: Roster) -> Saved? {
+  claim if json.try_decode<Heading>(text) is some(heading)
+      and heading.offers.size == (heading.roster else first).size
+      and heading.term.checked_add(1) is some(term) {
+    was = heading.roster else first
+    carried = carry_over(Ledger(heading.offers, term: term), was, now, heading.notice.departed)
+    result is some(kept) and kept.ledger.value == carried and kept.notice.has_lost_requests
+  } else {
+    result is none
   }
 
-  found = try json.try_decode<SavedOffers>(text)
-  term = try found.term.checked_add(1)
-  if found.offers.size == network.members.size { Ledger(found.offers, term: term) } else { none }
+  heading = try json.try_decode<Heading>(text)
+  ledger = Ledger(heading.offers, term: try heading.term.checked_add(1))
+  notice = Notice { ..heading.notice, has_lost_requests: true }
+  bring_up_to_date(ledger, heading.roster else first, now, notice)
 }
 
 // A Ledger knows nothing of ties, so it's the routes that keep its requests to them.

@@ -1,4 +1,5 @@
 import ./network { Member }
+import ./roster { Row }
 import ./ties { Group, Stint }
 import ./years { Years }
 
@@ -13,6 +14,14 @@ fn crew_of(count: u16) -> Network {
   Network(List.filled_by(count, id => rower(u16(2020 + id), u16(2021 + id))))
 }
 
+fn rows_of(count: u16) -> Roster {
+  List.filled_by(count, id => Row { name: "Rower {id}", offer: Offer { allowance: 2 } })
+}
+
+fn read_for_crew(text: Str, count: u16) -> Ledger? {
+  read_ledger(text, crew_of(count), rows_of(count), rows_of(count))?.ledger.value
+}
+
 // This is how the first release saved a ledger, so it has to go on being read.
 const saved = `{"offers":[`
   + `{"allowance":1,"is_opted_out":true},`
@@ -24,7 +33,7 @@ const saved = `{"offers":[`
   + `{"introduction":2,"seeker":0,"target":2,"sender":1,"helper":2,"status":"waiting"}]}`
 
 test "a saved ledger keeps its opt-outs, allowances and answers" {
-  ledger = read_ledger(saved, crew_of(3)) else panic("it should be read")
+  ledger = read_for_crew(saved, 3) else panic("it should be read")
   expect ledger.offers.map(offer => (offer.allowance, offer.is_opted_out))
     == [(1, true), (2, false), (3, false)]
   expect ledger.requests.map(request => request.status) == [:agreed, :canceled, :waiting, :waiting]
@@ -32,9 +41,9 @@ test "a saved ledger keeps its opt-outs, allowances and answers" {
 
 test "a ledger for a smaller or a larger roster is refused" {
   larger = saved.replace(`}],"requests"`, `},{"allowance":1}],"requests"`)
-  expect read_ledger(saved, crew_of(4)) is none
-  expect read_ledger(larger, crew_of(3)) is none
-  expect read_ledger(larger, crew_of(4)) is not none
+  expect read_for_crew(saved, 4) is none
+  expect read_for_crew(larger, 3) is none
+  expect read_for_crew(larger, 4) is not none
 }
 
 test "a ledger that breaks a rule is refused" {
@@ -51,7 +60,7 @@ test "a ledger that breaks a rule is refused" {
     (`0,"target":2,"sender":1`, `1,"target":2,"sender":1`),  // It changes seekers partway.
     (`]}`, ""),  // The text is cut short.
   )
-  expect read_ledger(saved.replace(sound, damaged), crew_of(3)) is none
+  expect read_for_crew(saved.replace(sound, damaged), 3) is none
 }
 
 test "a ledger is refused if it names a stranger, or links two people who never overlapped" {
@@ -60,9 +69,37 @@ test "a ledger is refused if it names a stranger, or links two people who never 
     + `"requests":[{"introduction":0,`
     + "\"seeker\":{seeker},\"target\":{target},\"sender\":{seeker},\"helper\":{target}"
     + `}]}`
-  expect (read_ledger(text, crew_of(3)) is not none) == is_read
+  expect (read_for_crew(text, 3) is not none) == is_read
 }
 
 test "a term that starts over isn't taken for the one before" {
-  expect read_ledger(saved, crew_of(3))?.term == 0 and read_offers(saved, crew_of(3))?.term == 1
+  expect read_for_crew(saved, 3)?.term == 0
+    and read_offers(saved, rows_of(3), rows_of(3))?.ledger.value.term == 1
+}
+
+// This is how a ledger is saved with its roster, so it has to go on being read too.
+const named = `{"offers":[{"allowance":5,"is_opted_out":true},{"allowance":4},{"allowance":3}],`
+  + `"requests":[{"introduction":0,"seeker":2,"target":1,"sender":2,"helper":1}],"term":7,"roster":[`
+  + `{"name":"Cox","offer":{"allowance":2}},`
+  + `{"name":"Rower 1","offer":{"allowance":2}},`
+  + `{"name":"Rower 0","offer":{"allowance":2}}],`
+  + `"notice":{"has_lost_requests":false,"departed":["Coach"]}}`
+
+test "a ledger that was saved with a roster is read by name, and saves back the same" {
+  (crew, rows) = (crew_of(3), rows_of(3))
+  found = read_ledger(named, crew, rows, rows) else panic("it should be read")
+  ledger = found.ledger.value
+  expect ledger.offers == [3, 4, 2].map(allowance => Offer { allowance }) and ledger.term == 7
+  expect ledger.requests.map(request => (request.sender, request.helper)) == [(0, 1)]
+  expect found.notice == Notice { departed: ["Coach", "Cox"] } and found.is_carried_over
+  expect read_ledger(json.encode(found), crew, rows, rows)
+    == Saved { ..found, is_carried_over: false }
+}
+
+test "a saved roster is refused if it repeats a name, or doesn't match the offers" {
+  text = named.replace(
+    `{"name":"Cox","offer":{"allowance":2}},`,
+    each("", `{"name":"Rower 0","offer":{"allowance":2}},`),
+  )
+  expect read_for_crew(text, 3) is none and read_offers(text, rows_of(3), rows_of(3)) is none
 }
