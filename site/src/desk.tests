@@ -290,3 +290,17 @@ test "opening the page saves nothing unless the roster has changed" {
   text = helping_maya_under(current_roster)
   expect open_with(" {text}").stored(:local, "ledger") == " {text}"
 }
+
+test "a lowered allowance outlasts opting out and back in, and a new term" {
+  tab = open_tab("/people/ingrid-vance")
+  for _ in 0..2 { tab.click("Lower the allowance") }
+  tab.click("Opt Ingrid out")
+  tab.click("Opt Ingrid back in")
+  expect left_for(tab, "ingrid-vance") == "2 of 2 left"
+
+  tab.click("Routes")
+  tab.click("Draft 3 requests")
+  tab.click("Start a new term")
+  tab.click("Clear and start")
+  expect tab.count(css(".letter")) == 0 and left_for(tab, "ingrid-vance") == "2 of 2 left"
+}
