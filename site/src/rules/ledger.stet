@@ -367,7 +367,8 @@ fn Ledger.has_twin(self, request: Request) -> Bool {
   @requests.any(other => {
     (other.seeker, other.target) == (request.seeker, request.target)
       and other.introduction != request.introduction
-      and (other.status == :waiting or not @has_gap(other.introduction))
+      and (other.status == :waiting
+        or (other.status == :agreed and not @has_gap(other.introduction)))
   })
 }
 
