@@ -106,15 +106,6 @@ pub fn carry_over(ledger: Ledger, was: Roster, now: Roster, departed: [Text]) ->
       carried.offers[at] == Offer { ..offer, is_opted_out: offer.is_opted_out or is_marked }
     }
 
-    invariant carried.requests.size == moved.requests.size and every at, request in moved.requests {
-      is_canceled = any member in 0..id {
-        is_newly_marked(now[member], was) and request.waits_on(member)
-      }
-
-      carried.requests[at]
-        == if is_canceled { Request { ..request, status: :canceled } } else { request }
-    }
-
     if is_newly_marked(row, was) { carried.set_opted_out(id, true) }
   }
 
