@@ -266,6 +266,11 @@ pub fn Ledger.draft(edit self, chain: [MemberId]) -> Bool {
   if not @can_draft(chain) { return false }
   (introduction, seeker, target) = (@requests.size, chain[0], chain[chain.size - 1])
   for at in 1..chain.size {
+    invariant every member in 0..@offers.size {
+      @requests.count(request => request.helper == member and request.status is :waiting | :agreed)
+        == asked_of(old self, member) + if chain[1..at].has(member) { 1 } else { 0 }
+    }
+
     @requests.push(Request {
       introduction,
       seeker,
