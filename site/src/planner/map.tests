@@ -1,4 +1,5 @@
 import test_tabs { css, open_tab }
+import ./helpers { open_each_route }
 
 with test_tabs
 
@@ -17,6 +18,15 @@ test "the map lights the open route, from dot to dot" {
 
   path = tab.attribute(css(".leg:last-of-type path"), "d") else ""
   expect path.starts_with("M {start}") and path.ends_with(end)
+}
+
+test "each route is drawn when it's opened" {
+  expect open_each_route(open_tab("/")) == [
+    "Maya → Poppy → Greta → Rafael 63",
+    "Maya → Jonah → Zadie → Dev 63",
+    "Maya → Poppy → Omar → Dev 63",
+    "Maya → Poppy → Nell 46",
+  ]
 }
 
 test "a click picks the graduate, the field or the person" {
