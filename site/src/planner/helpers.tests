@@ -4,7 +4,7 @@ import ../college/larkfield { alumni }
 import ../rules/network { Field }
 import ./rings { Point }
 
-const middle = Point { x: 0.0, y: 0.0 }
+pub const middle = Point { x: 0.0, y: 0.0 }
 
 // Reads "translate(1.5 -2.0)".
 fn translation_of(tab: BrowserTab, selector: Str) -> Point {
@@ -27,6 +27,14 @@ pub fn is_inside_rim(place: Point) -> Bool { place.distance(middle) + 21.0 < 378
 
 // The picture reaches 415 each way, and a name is up to 28 tall.
 pub fn is_in_picture(place: Point) -> Bool { place.x.abs() < 400.0 and place.y.abs() < 400.0 }
+
+pub fn expect_dots_apart(tab: BrowserTab) {
+  dots = alumni.members.map(one => place_on(tab, one.slug()))
+  for id, dot in dots {
+    expect is_inside_rim(dot)
+    for other in dots[..id] { expect dot.distance(other) > 42.0 }
+  }
+}
 
 // Opens each route that's on offer, and checks that the map has its dots, legs and names. Returns
 // each one's names and score.
