@@ -1,6 +1,5 @@
 // The lines on the map, and where a route's names go among them.
-import ../rules/network { MemberId }
-import ./rings { Point, places, rim }
+import ./rings { Point, rim }
 
 pub data Curve { start: Point, control: Point, end: Point }
 
@@ -9,8 +8,7 @@ const bends = [1.0, -1.0, 1.6, -1.6, 2.4, -2.4]
 const enough_room = 50.0
 
 // A short link bows more for its length, so that its score clears the two dots.
-pub fn curve_between(from: MemberId, to: MemberId, bend: F64 = 1.0) -> Curve {
-  (start, end) = (places[from], places[to])
+pub fn curve_between(start: Point, end: Point, bend: F64 = 1.0) -> Curve {
   (across, down) = (end.x - start.x, end.y - start.y)
   bow = bend * max(0.2, 70.0 / start.distance(end))
   control = Point { x: start.x + across / 2.0 + down * bow, y: start.y + down / 2.0 - across * bow }
@@ -41,11 +39,11 @@ fn room_between(curves: [Curve], points: [Point]) -> Int {
 }
 
 // Each leg bends away from the route's other people, or it would seem to stop at them.
-pub fn legs_of(chain: [MemberId]) -> List<Curve> {
+pub fn legs_of(stops: [Point]) -> List<Curve> {
   var legs = List<Curve>()
-  for at in 1..chain.size {
-    (from, to) = (chain[at - 1], chain[at])
-    others = chain.filter(id => id != from and id != to).map(id => places[id])
+  for at in 1..stops.size {
+    (from, to) = (stops[at - 1], stops[at])
+    others = stops.filter(stop => stop != from and stop != to)
     roomiest = bends
       .map(bend => curve_between(from, to, bend: bend))
       .filter(curve => curve.at(0.5).distance(Point { x: 0.0, y: 0.0 }) < rim)
@@ -57,10 +55,10 @@ pub fn legs_of(chain: [MemberId]) -> List<Curve> {
 }
 
 // A name goes above its dot, unless there's more room below.
-pub fn name_places(chain: [MemberId], legs: [Curve]) -> List<Point> {
-  chain.map(id => {
-    above = Point { x: places[id].x, y: places[id].y - 32.0 }
-    below = Point { x: places[id].x, y: places[id].y + 32.0 }
+pub fn name_places(stops: [Point], legs: [Curve]) -> List<Point> {
+  stops.map(stop => {
+    above = Point { x: stop.x, y: stop.y - 32.0 }
+    below = Point { x: stop.x, y: stop.y + 32.0 }
     if room_between(legs, [below]) > room_between(legs, [above]) { below } else { above }
   })
 }

@@ -1,6 +1,7 @@
 import ../college/larkfield { alumni, graduates, opening_ledger }
 import ../rules/network { Field }
 import ../rules/routes { Wish, find_routes }
+import ./rings { places }
 
 test "no leg of an opening route passes behind another of its people" {
   wish = Wish {
@@ -10,8 +11,9 @@ test "no leg of an opening route passes behind another of its people" {
   }
 
   for route in find_routes(alumni, opening_ledger, wish) {
-    for leg in legs_of(route.chain) {
-      others = route.chain.map(id => places[id]).filter(dot => dot != leg.start and dot != leg.end)
+    stops = route.chain.map(id => places[id])
+    for leg in legs_of(stops) {
+      others = stops.filter(dot => dot != leg.start and dot != leg.end)
       expect room_between([leg], others) > 24
     }
   }

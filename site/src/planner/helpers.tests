@@ -9,8 +9,13 @@ pub const middle = Point { x: 0.0, y: 0.0 }
 // Reads "translate(1.5 -2.0)".
 fn translation_of(tab: BrowserTab, selector: Str) -> Point {
   text = tab.attribute(css(selector), "transform") else panic("it has a place")
-  [x, y] = text.replace("translate(", "").replace(")", "").words().list()
-    .filter_map(word => word.to_float()) else panic("a place is two numbers")
+  [x, y] = text
+      .replace("translate(", "")
+      .replace(")", "")
+      .words()
+      .list()
+      .filter_map(word => word.to_float())
+    else panic("a place is two numbers")
   Point { x, y }
 }
 

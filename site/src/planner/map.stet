@@ -68,7 +68,7 @@ view Backdrop(goal: Goal, on.pick: Field) {
   <g class="scenery">
     for one in alumni.ids() {
       for other in 0..one if warmth(alumni.strengths[one][other]) is :warm | :close {
-        <path class="thread" d={curve_between(one, other).path()}/>
+        <path class="thread" d={curve_between(places[one], places[other]).path()}/>
       }
     }
     for year in [2020, 2010, 2000] {
@@ -84,7 +84,7 @@ view TiesOf(id: MemberId) {
       score = contact.tie.strength()
       <path
         class="tie warmth-{warmth(score).name}"
-        d={curve_between(id, contact.id).path()}
+        d={curve_between(places[id], places[contact.id]).path()}
         stroke-width={0.6 + F64(score) / 45.0}
       />
     }
@@ -92,7 +92,8 @@ view TiesOf(id: MemberId) {
 }
 
 view LitRoute(chain: [MemberId]) {
-  live legs = legs_of(chain)
+  live stops = chain.map(id => places[id])
+  live legs = legs_of(@stops)
 
   <g class="scenery">
     for at, leg in @legs key at {
@@ -105,7 +106,7 @@ view LitRoute(chain: [MemberId]) {
         </g>
       </g>
     }
-    for at, place in name_places(chain, @legs) key at {
+    for at, place in name_places(@stops, @legs) key at {
       <text class="label" transform="translate({place.text()})">
         {member(chain[at]).first_name()}
       </text>

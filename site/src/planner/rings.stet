@@ -1,7 +1,7 @@
 // Where things go on the map. It's laid out like the rings of a tree, with the recent graduates at
 // the heart, each earlier class farther out, and a wedge for each field.
-import ../college/larkfield { alumni, member }
-import ../rules/network { Field, MemberId }
+import ../college/larkfield { alumni }
+import ../rules/network { Field, Member, MemberId }
 
 pub data Point { x: F64, y: F64 }
 
@@ -14,7 +14,7 @@ const wedge = 360.0 / F64(Field.all.size)
 // A field's members zigzag by these angles, so that close classes don't cover each other.
 const zigzag = [-7.0, 11.0, -14.0, 2.0, 14.0, -11.0, 7.0, -5.0]
 
-pub const places = alumni.ids().map(id => place_of(id))
+pub const places = lay_out(alumni.members)
 
 // Angles are in degrees, clockwise from the top.
 pub fn polar(radius: F64, angle: F64) -> Point {
@@ -30,10 +30,14 @@ pub fn angle_of(field: Field) -> F64 { (F64(Int(field)) + 0.5) * wedge }
 // The square root gives more room to the recent classes, which have the most members.
 pub fn radius_of(class_year: Int) -> F64 { 75.0 + 48.0 * F64(latest_class - class_year).sqrt() }
 
-fn place_of(id: MemberId) -> Point {
-  one = member(id)
+pub fn lay_out(members: [Member]) -> List<Point> {
+  List.filled_by(members.size, id => place_of(members, id))
+}
+
+fn place_of(members: [Member], id: MemberId) -> Point {
+  one = members[id]
   if one.is_graduate() { return polar(heart, angle_of(one.field)) }
-  rank = alumni.members[..id].count(other => other.works_in(one.field))
+  rank = members[..id].count(other => other.works_in(one.field))
   polar(radius_of(one.class_year), angle_of(one.field) + zigzag[rank % zigzag.size])
 }
 
