@@ -1,7 +1,9 @@
+import random
 import ../college/larkfield { alumni, graduates, opening_ledger }
 import ../rules/network { Field }
 import ../rules/routes { Wish, find_routes }
-import ./rings { places }
+import ./helpers { draw_roster, is_in_picture }
+import ./rings { lay_out, places }
 
 test "no leg of an opening route passes behind another of its people" {
   wish = Wish {
@@ -15,6 +17,23 @@ test "no leg of an opening route passes behind another of its people" {
     for leg in legs_of(stops) {
       others = stops.filter(dot => dot != leg.start and dot != leg.end)
       expect room_between([leg], others) > 24
+    }
+  }
+}
+
+// Half of the chains keep to one field, where the dots are closest.
+test "on any roster, any chain is drawn inside the picture, with its names" (seed: u64) {
+  members = draw_roster(seed, each(3, 15), each(12, 20))
+  dots = lay_out(members)
+  var rng = random.new(seed), ids = List.filled_by(members.size, id => id)
+  for round in 0..4 {
+    rng.shuffle(edit ids)
+    chain = ids.filter(id => round % 2 == 0 or members[id].field == members[ids[0]].field)
+    stops = chain[..min(chain.size, 2 + rng.below(6))].map(id => dots[id])
+    legs = legs_of(stops)
+    expect name_places(stops, legs).all(place => is_in_picture(place))
+    for leg in legs {
+      for step in 0..=20 { expect is_in_picture(leg.at(F64(step) / 20.0)) }
     }
   }
 }

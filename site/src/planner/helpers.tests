@@ -1,10 +1,32 @@
-// Reads the map back from the page, here and in the scripts that build other rosters.
+// Helpers for testing the map, here and in the scripts that build other rosters.
+import random
 import test_tabs { BrowserTab, css }
 import ../college/larkfield { alumni }
-import ../rules/network { Field }
+import ../rules/network { Field, Member }
 import ./rings { Point }
 
 pub const middle = Point { x: 0.0, y: 0.0 }
+
+// A roster in no order, with up to so many in each field. Its classes may all be one year, or be
+// spread over every year that the file can hold.
+pub fn draw_roster(seed: u64, most_graduates: Int, most_with_jobs: Int) -> List<Member> {
+  var rng = random.new(seed), members = List<Member>()
+  (earliest, count) = [(2026, 1), (2025, 4), (1990, 40), (1900, 200), (0, 65536)][rng.below(5)]
+  kinds: List<(Text?, Int)> = [(none, most_graduates), ("Clerk", most_with_jobs)]
+  for field in Field.all {
+    for (job, most) in kinds {
+      size = if rng.below(3) == 0 { most } else { rng.below(most + 1) }
+      for _ in 0..size {
+        class_year = u16(earliest + rng.below(count))
+        name = "Member {members.size}"
+        members.push(Member { name, class_year, field, job, topic: "", stints: [] })
+      }
+    }
+  }
+
+  rng.shuffle(edit members)
+  members
+}
 
 // Reads "translate(1.5 -2.0)".
 fn translation_of(tab: BrowserTab, selector: Str) -> Point {
