@@ -8,7 +8,7 @@ import ../rules/network { Field, MemberId }
 import ../rules/routes { Goal, Wish }
 import ../rules/ties { warmth }
 import ./curves { curve_between, legs_of, name_places }
-import ./rings { places, radius_of }
+import ./rings { places }
 
 pub view NetworkMap(wish: Wish, chain: [MemberId], on.seeker: MemberId, on.goal: Goal) {
   var hovered: MemberId? = none
@@ -64,16 +64,16 @@ view Backdrop(goal: Goal, on.pick: Field) {
       <text transform={rings.label_transform(field)}>{field.label}</text>
     </g>
   }
-  <circle class="heart" r="100"/>
+  <circle class="heart" r={rings.heart}/>
   <g class="scenery">
     for one in alumni.ids() {
       for other in 0..one if warmth(alumni.strengths[one][other]) is :warm | :close {
         <path class="thread" d={curve_between(places[one], places[other]).path()}/>
       }
     }
-    for year in [2020, 2010, 2000] {
-      <circle class="year" r={radius_of(year)}/>
-      <text class="year" y={radius_of(year) + 9.0}>"{year}"</text>
+    for ring in rings.year_rings {
+      <circle class="year" r={ring.radius}/>
+      <text class="year" y={ring.radius + 9.0}>"{ring.year}"</text>
     }
   </g>
 }

@@ -43,3 +43,37 @@ test "the order of the rows moves no dot" (seed: u64) {
   members = draw_roster(seed, 4, 16)
   expect lay_out(members.reversed()) == lay_out(members).reversed()
 }
+
+// With seat_in_order's claims, this covers every roster that's within the limit.
+test "the seats of all the wedges are apart, and the heart has just the graduates' seats" {
+  expect graduates_band.zigzag.size >= 3 and jobs_band.zigzag.size >= 12
+  var seats = List<Point>()
+  for band in [graduates_band, jobs_band] {
+    for field in Field.all {
+      for seat in 0..band.zigzag.size {
+        place = band.place_of(field, seat, band.zigzag.size)
+        expect is_inside_rim(place) and field_at(place) == field
+        expect (place.distance(middle) < heart) == (band == graduates_band)
+        for other in seats { expect place.distance(other) > 42.0 }
+        seats.push(place)
+      }
+    }
+  }
+}
+
+test "a dot with room to spare is near its class's ring, and the rings follow the roster" {
+  classes: List<u16> = [2026, 2020, 2000, 1980, 1960]
+  members = classes.map(class_year => Member { ..alumni.members[8], class_year })
+  rings = rings_for(members)
+  expect rings.map(ring => ring.year) == [1960, 1980, 2000, 2020]
+  for at, dot in lay_out(members)[1..].reversed() {
+    expect (dot.distance(middle) - rings[at].radius).abs() < 10.0
+  }
+
+  expect year_rings.map(ring => ring.year) == [2000, 2010, 2020]
+}
+
+test "no roster has more than four rings, or one outside the rim" (seed: u64) {
+  rings = rings_for(draw_roster(seed, 1, 1))
+  expect rings.size <= 4 and rings.all(ring => heart < ring.radius < rim)
+}
