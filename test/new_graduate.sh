@@ -26,4 +26,12 @@ test "Ada and Maya have a dot each, which makes her the graduate" {
     expect tab.value("Graduate") == slug
   }
 }
+
+test "neither's name is hidden behind the other's dot" {
+  tab = open_tab("/?seeker=ada-quill")
+  for (name, dot) in [("Maya", "ada-quill"), ("Ada", "maya-okafor")] {
+    label = tab.bounding_box(css(".label", text: name))
+    expect not label.overlaps(tab.bounding_box(css("#dot-{dot} .disc")))
+  }
+}
 END

@@ -3,7 +3,7 @@ import ../college/larkfield { alumni, graduates, opening_ledger }
 import ../rules/network { Field }
 import ../rules/routes { Wish, find_routes }
 import ./helpers { draw_roster, is_in_picture }
-import ./rings { lay_out, places }
+import ./rings { lay_out, places, polar }
 
 test "no leg of an opening route passes behind another of its people" {
   wish = Wish {
@@ -35,5 +35,14 @@ test "on any roster, any chain is drawn inside the picture, with its names" (see
     for leg in legs {
       for step in 0..=20 { expect is_in_picture(leg.at(F64(step) / 20.0)) }
     }
+  }
+}
+
+test "a name isn't put behind a neighbor on its route, whichever side that's on" {
+  angle = F64(each(0..24)) * 15.0
+  stops = [polar(0.0, 0.0), polar(43.0, angle), polar(200.0, angle + each(-120.0, 0.0, 120.0))]
+  names = name_places(stops, legs_of(stops))
+  for (name, dot) in [(names[0], stops[1]), (names[1], stops[0])] {
+    expect (name.x - dot.x).abs() > 40.0 or (name.y - dot.y).abs() > 27.0
   }
 }
