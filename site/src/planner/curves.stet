@@ -54,11 +54,17 @@ pub fn legs_of(stops: [Point]) -> List<Curve> {
   legs
 }
 
-// A name goes above its dot, unless there's more room below.
+// A name goes above its dot, unless fewer of the route's dots would hide it below, or there's more
+// room there.
 pub fn name_places(stops: [Point], legs: [Curve]) -> List<Point> {
   stops.map(stop => {
-    above = Point { x: stop.x, y: stop.y - 32.0 }
-    below = Point { x: stop.x, y: stop.y + 32.0 }
-    if room_between(legs, [below]) > room_between(legs, [above]) { below } else { above }
+    [-32.0, 32.0]
+        .map(down => Point { x: stop.x, y: stop.y + down })
+        .min_by(name => (stops.count(dot => hides(dot, name)), -room_between(legs, [name])))
+      else panic("there are two sides")
   })
+}
+
+fn hides(dot: Point, name: Point) -> Bool {
+  (dot.x - name.x).abs() < 50.0 and (dot.y - name.y).abs() < 30.0
 }
