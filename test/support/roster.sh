@@ -14,3 +14,15 @@ run_tests() {
   cat > "$copy/site/src/this_roster.tests"
   (cd "$copy" && stet test site/src/this_roster.tests)
 }
+
+# Builds as `stet run` does, with the fewest checks, and leaves what that printed in build.log.
+builds() { (cd "$copy" && stet build --dev > build.log 2>&1); }
+
+expect_build_to_say() {
+  if builds; then
+    echo "The build didn't stop, and should have said: $1"
+    exit 1
+  fi
+
+  grep -F "$1" "$copy/build.log" || { cat "$copy/build.log"; exit 1; }
+}
