@@ -34,14 +34,18 @@ const member_rows = csv.decode<MemberRow>(members_csv, ',')
 pub const groups = csv.decode<GroupRow>(groups_csv, ',')
   .map(row => Group { id: row.id, name: row.name, kind: row.kind, size: row.size })
 
-pub const alumni = Network(member_rows.map(row => read_member(row)))
+pub const alumni = network_of(member_rows)
 
 pub const current_roster = roster_of(csv.decode<OfferRow>(members_csv, ','))
 pub const first_roster = roster_of(csv.decode<OfferRow>(first_members_csv, ','))
 
 pub const opening_ledger = Ledger(current_roster.map(row => row.offer))
 
-pub const graduates = alumni.ids().filter(id => member(id).is_graduate())
+// The planner always has a graduate to open.
+type Graduates = List<MemberId> where it.size > 0
+
+pub const graduates = Graduates.of(alumni.ids().filter(id => member(id).is_graduate()))
+  else panic("the roster needs a graduate, so members.csv has to have a row with no job")
 
 pub fn member(id: MemberId) -> read Member { alumni.members[id] }
 
@@ -52,6 +56,24 @@ fn roster_of(rows: [OfferRow]) -> Roster {
     name: row.name,
     offer: Offer { allowance: row.allowance, is_opted_out: row.is_opted_out },
   })) else panic("two rows of members.csv have one name")
+}
+
+// Links know a member by their slug, so one that's shared would lead to somebody else. The
+// planner's goal can be a field too.
+fn network_of(rows: [MemberRow]) -> Network {
+  members = rows.map(row => read_member(row))
+  var taken = Set.of(Field.all.map(field => Text(field.name)))
+  for one in members {
+    slug = one.slug()
+    profile: Href = "/people/{slug}"
+    if taken.has(slug) or not profile.is_valid() {
+      panic("each name in members.csv needs an address of its own, so change {one.name}")
+    }
+
+    taken.add(slug)
+  }
+
+  Network(members)
 }
 
 fn read_member(row: MemberRow) -> Member {
