@@ -1,8 +1,10 @@
+import format { Flat }
 import json
 import test_tabs { BrowserTab, open_blank_tab }
-import ./college/larkfield { first_roster }
-import ./rules/ledger { Request, Status }
+import ./college/larkfield { current_roster, first_roster }
+import ./rules/ledger { Ledger, Request, Status }
 import ./rules/network { MemberId }
+import ./rules/saving { Saved }
 
 // Maya, Poppy, Greta and Rafael.
 const first_route: List<MemberId> = [0, 64, 66, 13]
@@ -22,6 +24,14 @@ pub fn open_old_requests(introductions: [[Status; 3]]) -> BrowserTab {
   tab = open_blank_tab()
   offers = json.encode(first_roster.map(row => row.offer))
   tab.store(:local, "ledger", "\{\"offers\":{offers},\"requests\":{json.encode(requests)}}")
+  tab.visit("/requests")
+  tab
+}
+
+// Opens the requests of a browser that has saved this ledger.
+pub fn open_requests(ledger: Ledger) -> BrowserTab {
+  tab = open_blank_tab()
+  tab.store(:local, "ledger", json.encode(Saved { ledger: Flat(ledger), roster: current_roster }))
   tab.visit("/requests")
   tab
 }
