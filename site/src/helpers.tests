@@ -28,10 +28,15 @@ pub fn open_old_requests(introductions: [[Status; 3]]) -> BrowserTab {
   tab
 }
 
+// An open page hears this as another tab's change.
+pub fn save_in(tab: BrowserTab, ledger: Ledger) {
+  tab.store(:local, "ledger", json.encode(Saved { ledger: Flat(ledger), roster: current_roster }))
+}
+
 // Opens the requests of a browser that has saved this ledger.
 pub fn open_requests(ledger: Ledger) -> BrowserTab {
   tab = open_blank_tab()
-  tab.store(:local, "ledger", json.encode(Saved { ledger: Flat(ledger), roster: current_roster }))
+  save_in(tab, ledger)
   tab.visit("/requests")
   tab
 }

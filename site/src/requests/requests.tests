@@ -1,5 +1,8 @@
 import test_tabs { css, open_tab }
-import ../helpers { open_old_requests }
+import ../college/larkfield { alumni, opening_ledger }
+import ../helpers { open_old_requests, save_in }
+import ../rules/ledger { Ledger }
+import ../rules/network { MemberId }
 
 with test_tabs
 
@@ -280,4 +283,45 @@ test "only the last yes of a chain can be canceled, and that asks first" {
   tab.visit("/?goal=rafael-duarte")
   expect tab.texts(css(".open .names")) == ["Maya → Poppy → Greta → Rafael"]
   expect tab.texts(css(".chain .allowance")) == ["2 of 3 left", "1 of 2 left", "3 of 3 left"]
+}
+
+// A ledger with one introduction, of two hops.
+fn introduction_for(seeker: MemberId, stage: Stage) -> Ledger {
+  var ledger = copy opening_ledger, chain: List<MemberId> = [seeker]
+  for hop in 0..2 {
+    next =
+      alumni.contacts(chain[hop]).first_where(one => one.id != seeker and ledger.can_ask(one.id))
+    chain.push(next?.id else panic("everyone knows someone who can be asked"))
+  }
+
+  expect ledger.draft(chain)
+  match stage {
+    :under_way => {}
+    :broken => ledger.cancel(0)
+    :made => for id in 0..2 { ledger.agree(id) }
+    :called_off => ledger.call_off(0)
+  }
+
+  ledger
+}
+
+// Any member may have been a graduate when their introduction was drafted.
+test "whoever an introduction is for, at any stage, its links open no other graduate's routes" {
+  set_time_limit(120s)
+  stage = Stage.all[each(0..Stage.all.size)]
+  tab = open_tab("/requests")
+  for seeker, one in alumni.members {
+    save_in(tab, introduction_for(seeker, stage))
+    expect tab.has_text(css(".introduction h2"), "{one.name} → ")
+    expect tab.texts(css(".stage")) == [stage.label]
+    to_routes = css(".introduction a:not([href^='/people/'])")
+    links = tab.texts(to_routes)
+    if not links.is_empty() {
+      tab.click(to_routes)
+      expect tab.value("Graduate") == one.slug()
+      tab.back()
+    }
+
+    expect links.size == if stage == :called_off and one.is_graduate() { 1 } else { 0 }
+  }
 }
