@@ -71,6 +71,10 @@ view Letters(introduction: Introduction) {
         >
           "Cancel all that are waiting"
         </button>
+        // The planner is only for graduates, and would open somebody else's routes.
+        :called_off if not @seeker.is_graduate() => <small class="muted end">
+          "{@seeker.first_name()} now has a job."
+        </small>
         :called_off => <a
           class="button small end"
           href="/?seeker={@seeker.slug()}&goal={@target.slug()}&via={desk.last_limit}"
