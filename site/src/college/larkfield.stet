@@ -34,7 +34,10 @@ const member_rows = csv.decode<MemberRow>(members_csv, ',')
 pub const groups = csv.decode<GroupRow>(groups_csv, ',')
   .map(row => Group { id: row.id, name: row.name, kind: row.kind, size: row.size })
 
-pub const alumni = network_of(member_rows)
+// This is a constant of its own, or the prover loses track of the Network's claims.
+const all_members = read_members(member_rows)
+
+pub const alumni = Network(all_members)
 
 pub const current_roster = roster_of(csv.decode<OfferRow>(members_csv, ','))
 pub const first_roster = roster_of(csv.decode<OfferRow>(first_members_csv, ','))
@@ -60,7 +63,7 @@ fn roster_of(rows: [OfferRow]) -> Roster {
 
 // Links know a member by their slug, so one that's shared would lead to somebody else. The
 // planner's goal can be a field too.
-fn network_of(rows: [MemberRow]) -> Network {
+fn read_members(rows: [MemberRow]) -> List<Member> {
   members = rows.map(row => read_member(row))
   var taken = Set.of(Field.all.map(field => Text(field.name)))
   for one in members {
@@ -73,7 +76,7 @@ fn network_of(rows: [MemberRow]) -> Network {
     taken.add(slug)
   }
 
-  Network(members)
+  members
 }
 
 fn read_member(row: MemberRow) -> Member {
