@@ -30,7 +30,8 @@ test "each name leads to its own profile, and from there to its own routes" {
 }
 
 test "each graduate's routes are drawn, and another can be found once one is called off" {
-  (seeker, target) = (member(graduates[each(0..graduates.size)]), alumni.members[each(0..alumni.members.size)])
+  seeker = member(graduates[each(0..graduates.size)])
+  target = alumni.members[each(0..alumni.members.size)]
   address: Href = "/?seeker={seeker.slug()}&goal={target.slug()}"
   tab = open_tab(address)
   expect tab.texts(css(".backstory .name")) == [seeker.name]
@@ -57,7 +58,8 @@ write_roster "$graduate" 'Bo Reed,2027,law,,2,false,work,crew 2023'
 try_every_screen
 
 echo "The earliest and latest classes that the file can hold"
-write_roster 'Al Old,0,law,,2,false,,crew 2023' 'Zed New,65535,law,Judge,2,false,,crew 1023-3023' "$worker"
+write_roster 'Al Old,0,law,,2,false,,crew 2023' "$worker" \
+  'Zed New,65535,law,Judge,2,false,,crew 1023-3023'
 try_every_screen
 
 echo "Names that an address has to escape"
@@ -65,6 +67,7 @@ write_roster "\"Seán O'Brien, Jr.\",2027,law,,2,false,work,crew 2023" \
   '李 明,2027,law,,2,false,work,crew 2023' 'A/B & C?#%+=,2001,film,Actor,2,false,work,crew 2023'
 try_every_screen
 
+# These may stop the build instead, as no_graduate.sh and name_without_an_address.sh expect.
 echo "No graduate"
 write_roster "$worker"
 if builds; then try_every_screen; fi
