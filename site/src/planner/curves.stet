@@ -1,4 +1,4 @@
-// The lines on the map, and where a route's names go among them.
+// The lines on the map, and where a route's names and scores go among them.
 import ./rings { Point, rim }
 
 pub data Curve { start: Point, control: Point, end: Point }
@@ -6,6 +6,10 @@ pub data Curve { start: Point, control: Point, end: Point }
 // A route's leg tries these bends in order, and takes the first that's roomy enough.
 const bends = [1.0, -1.0, 1.6, -1.6, 2.4, -2.4]
 const enough_room = 50.0
+
+// How far a score and a dot reach from their middles.
+const score_reach = 11.0
+const dot_reach = 21.0
 
 // A short link bows more for its length, so that its score clears the two dots.
 pub fn curve_between(start: Point, end: Point, bend: F64 = 1.0) -> Curve {
@@ -67,4 +71,33 @@ pub fn name_places(stops: [Point], legs: [Curve]) -> List<Point> {
 
 fn hides(dot: Point, name: Point) -> Bool {
   (dot.x - name.x).abs() < 50.0 and (dot.y - name.y).abs() < 30.0
+}
+
+// A score that covers a dot makes it look like a stop. So each slides from the middle of its leg to
+// the nearest place that's clear of the dots, or else to the roomiest. Among such places, it keeps
+// away from the names and the other scores.
+pub fn score_places(legs: [Curve], dots: [Point], names: [Point]) -> List<Point> {
+  var scores = List<Point>()
+  for leg in legs {
+    best = List.filled_by(101, step => F64(step) / 100.0).min_by(along => {
+      place = leg.at(along)
+      is_hidden = names.any(name => hides(place, name))
+        or scores.any(other => other.distance(place) < 2.0 * score_reach)
+      (overlap_at(place, dots), is_hidden, (along - 0.5).abs())
+    })
+
+    scores.push(leg.at(best else panic("a leg has a middle")))
+  }
+
+  scores
+}
+
+// How far a score here would reach into the nearest dot.
+fn overlap_at(place: Point, dots: [Point]) -> F64 {
+  var overlap = 0.0
+  for dot in dots {
+    overlap = max(overlap, score_reach + dot_reach - place.distance(dot))
+  }
+
+  overlap
 }

@@ -46,3 +46,38 @@ test "a name isn't put behind a neighbor on its route, whichever side that's on"
     expect (name.x - dot.x).abs() > 40.0 or (name.y - dot.y).abs() > 27.0
   }
 }
+
+test "a score slides no farther than it has to, and keeps off the names and the other scores" {
+  middle = Point { x: 0.0, y: 0.0 }
+  line = Curve {
+    start: Point { x: -250.0, y: 0.0 },
+    control: middle,
+    end: Point { x: 250.0, y: 0.0 },
+  }
+
+  beside = Point { x: -6.0, y: 0.0 }
+  expect score_places([line], [], []) == [middle]
+  expect score_places([line], [beside], [])[0].x.round() == 30.0
+  expect score_places([line], [], [beside])[0].x.round() == 45.0
+  expect score_places([line, line], [], [])[1].x.abs().round() == 25.0
+}
+
+test "on each opening route, a score is on its line, and clears the dots if there's room" {
+  wish = Wish {
+    seeker: graduates[each(0..8)],
+    goal: :anyone_in(Field.all[each(0..8)]),
+    max_hops: 4,
+  }
+
+  for route in find_routes(alumni, opening_ledger, wish) {
+    stops = route.chain.map(id => places[id])
+    legs = legs_of(stops)
+    names = name_places(stops, legs)
+    for at, score in score_places(legs, places, names) {
+      line = List.filled_by(101, step => legs[at].at(F64(step) / 100.0))
+      clear = line.filter(place => places.all(dot => dot.distance(place) >= 32.0))
+      expect line.has(score) and (clear.is_empty() or clear.has(score))
+      expect names.all(name => (name.x - score.x).abs() > 34.0 or (name.y - score.y).abs() > 18.0)
+    }
+  }
+}

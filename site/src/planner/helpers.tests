@@ -29,7 +29,7 @@ pub fn draw_roster(seed: u64, most_graduates: Int, most_with_jobs: Int) -> List<
 }
 
 // Reads "translate(1.5 -2.0)".
-fn translation_of(tab: BrowserTab, selector: Str) -> Point {
+pub fn translation_of(tab: BrowserTab, selector: Str) -> Point {
   text = tab.attribute(css(selector), "transform") else panic("it has a place")
   [x, y] = text
       .replace("translate(", "")

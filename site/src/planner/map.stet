@@ -7,7 +7,7 @@ import ../parts { AllowanceLeft }
 import ../rules/network { Field, MemberId }
 import ../rules/routes { Goal, Wish }
 import ../rules/ties { warmth }
-import ./curves { curve_between, legs_of, name_places }
+import ./curves { curve_between, legs_of, name_places, score_places }
 import ./rings { places }
 
 pub view NetworkMap(wish: Wish, chain: [MemberId], on.seeker: MemberId, on.goal: Goal) {
@@ -94,19 +94,21 @@ view TiesOf(id: MemberId) {
 view LitRoute(chain: [MemberId]) {
   live stops = chain.map(id => places[id])
   live legs = legs_of(@stops)
+  live names = name_places(@stops, @legs)
+  live scores = score_places(@legs, places, @names)
 
   <g class="scenery">
     for at, leg in @legs key at {
       score = alumni.strengths[chain[at]][chain[at + 1]]
       <g class="leg warmth-{warmth(score).name}" style.animation-delay="{at * 180}ms">
         <path d={leg.path()} pathLength="1" stroke-width={1.5 + F64(score) / 20.0}/>
-        <g transform="translate({leg.at(0.5).text()})">
+        <g transform="translate({@scores[at].text()})">
           <circle r="11"/>
           <text>"{score}"</text>
         </g>
       </g>
     }
-    for at, place in name_places(@stops, @legs) key at {
+    for at, place in @names key at {
       <text class="label" transform="translate({place.text()})">
         {member(chain[at]).first_name()}
       </text>

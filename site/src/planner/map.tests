@@ -1,5 +1,6 @@
 import test_tabs { css, open_tab }
-import ./helpers { open_each_route }
+import ../college/larkfield { alumni }
+import ./helpers { open_each_route, place_on, translation_of }
 
 with test_tabs
 
@@ -50,4 +51,13 @@ test "a dot has an arc for each request, unless its member has opted out" {
   tab = open_tab("/")
   expect tab.count(css("#dot-ingrid-vance .arc")) == 4
   expect tab.count(css("#dot-judith-ashby .arc")) == 0 and tab.count(css(".slash")) == 6
+}
+
+// A dot reaches 21 from its middle and a score 11, and places are written to a tenth.
+test "no score on the opening map covers a dot, as 86 once covered Eli's" {
+  tab = open_tab("/")
+  for leg in 1..=3 {
+    score = translation_of(tab, ".leg:nth-of-type({leg}) g")
+    for one in alumni.members { expect place_on(tab, one.slug()).distance(score) > 31.8 }
+  }
 }
