@@ -55,6 +55,7 @@ pub view LetterCard(step: Step, number: Int, next: MemberId?) {
             :waiting => "Waiting its turn"
             :agreed => "Agreed"
             :canceled => "Canceled"
+            :declined => "Declined"
           }
         </div>
         <NameLink id={step.request.helper}/>
@@ -80,7 +81,7 @@ pub view LetterCard(step: Step, number: Int, next: MemberId?) {
         } else if not @has_gap and desk.ledger.opted_out_ahead(step.id) is some(id) {
           <small class="muted">{explain(:opted_out(id))}</small>
         }
-        if not desk.ledger.is_favor_done(step.id) {
+        if desk.ledger.can_cancel(step.id) {
           <button
             class="small ghost end"
             aria-label="Cancel the request to {@name}"
@@ -106,6 +107,8 @@ pub view LetterCard(step: Step, number: Int, next: MemberId?) {
 
 fn explain(obstacle: Obstacle) -> Text {
   match obstacle {
+    :declined => "This introduction was declined."
+    :said_no(seeker, id) => "{member(id).first_name()} said no for {member(seeker).first_name()}."
     :opted_out(id) => "{member(id).first_name()} has opted out."
     :used_up(id) => "{member(id).first_name()} has no allowance left."
     :already_meeting(id) => "{member(id).first_name()} has since been asked by another route."

@@ -81,7 +81,7 @@ view Letters(introduction: Introduction) {
         >
           "Find another route"
         </a>
-        :made => {}
+        :made | :declined => {}
       }
     </div>
     <ol class="letters">

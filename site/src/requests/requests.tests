@@ -300,6 +300,10 @@ fn introduction_for(seeker: MemberId, stage: Stage) -> Ledger {
     :broken => ledger.cancel(0)
     :made => for id in 0..2 { ledger.agree(id) }
     :called_off => ledger.call_off(0)
+    :declined => {
+      ledger.agree(0)
+      ledger.decline(1)
+    }
   }
 
   ledger

@@ -18,6 +18,7 @@ pub table Stage | label: Str {
   broken        | "Broken"
   made          | "Introduced"
   called_off    | "Called off"
+  declined      | "Declined"
 }
 
 // The newest comes first.
@@ -86,8 +87,10 @@ pub fn Introduction.target(self) -> MemberId { @steps[0].request.target }
 
 pub fn Introduction.stage(self) -> Stage {
   claim (result == :made) == every step in @steps { step.request.status == :agreed }
+  claim (result == :declined) == any step in @steps { step.request.status == :declined }
 
   statuses = @steps.map(step => step.request.status)
+  if statuses.has(:declined) { return :declined }
   stage_of(statuses.has(:waiting), statuses.has(:canceled))
 }
 

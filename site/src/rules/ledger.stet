@@ -12,7 +12,7 @@ pub type Allowance = Int where 0 <= it <= max_allowance
 
 pub data Offer is Json { allowance: Allowance, is_opted_out: Bool = false }
 
-pub type Status = waiting | agreed | canceled
+pub type Status = waiting | agreed | canceled | declined
 pub Status is Json
 
 // One hop of an introduction of `seeker` to `target`, in which `sender` asks a favor of `helper`.
@@ -30,7 +30,7 @@ pub data Request is Json {
 pub type RequestId = Size
 
 // The claims count by these two and not by the code's helpers, so that one slip can't be in both.
-pub spec fn stands(request: Request) -> Bool { request.status is :waiting | :agreed }
+pub spec fn stands(request: Request) -> Bool { request.status is :waiting | :agreed | :declined }
 
 pub spec fn asked_of(ledger: Ledger, member: Int) -> Int {
   ledger.requests.count(request => request.helper == member and stands(request))
@@ -64,8 +64,9 @@ pub type Ledger {
   // Nobody is ever asked for more than they offered.
   // allow(slow-guard): A term has a few hundred requests at most.
   claim every member in 0..@offers.size {
-    @requests.count(request => request.helper == member and request.status is :waiting | :agreed)
-      <= @offers[member].allowance
+    @requests.count(
+      request => request.helper == member and request.status is :waiting | :agreed | :declined
+    ) <= @offers[member].allowance
   }
   // Nobody who has opted out has a request to answer or to pass on.
   // allow(slow-guard): The same goes for this one.
@@ -88,6 +89,19 @@ pub type Ledger {
           or earlier.seeker != request.seeker
           or earlier.target != request.target
           or earlier.helper != request.helper
+      }
+    }
+  }
+  // Once someone has said no for a graduate, no request to them for her is waiting. Nor is any in
+  // the introduction that they declined.
+  // allow(slow-guard): And for this one.
+  claim every no in @requests {
+    if no.status == :declined {
+      every request in @requests {
+        if request.status == :waiting {
+          (request.seeker, request.helper) != (no.seeker, no.helper)
+            and request.introduction != no.introduction
+        }
       }
     }
   }
@@ -134,11 +148,25 @@ pub type Ledger {
       if was.status == :agreed { @requests[id].status == :agreed }
     }
   }
+  // A no stands for the term, and so does all else in its introduction.
+  claim every method except [start_term] {
+    every id, was in old @requests {
+      if has_a_no(old @requests, was.introduction) { @requests[id] == was }
+    }
+  }
 
-// The request has a yes, and so has a later one of its chain.
+// The request has a yes, and a later one of its chain has been answered.
 spec fn was_passed_on(requests: [Request], id: Int) -> Bool {
   requests[id].status == :agreed and any at, later in requests {
-    at > id and later.introduction == requests[id].introduction and later.status == :agreed
+    at > id
+      and later.introduction == requests[id].introduction
+      and later.status is :agreed | :declined
+  }
+}
+
+spec fn has_a_no(requests: [Request], introduction: Int) -> Bool {
+  any request in requests {
+    request.introduction == introduction and request.status == :declined
   }
 }
 
@@ -187,15 +215,34 @@ pub fn Ledger.can_ask(self, member: MemberId) -> Bool {
   member < @offers.size and not @is_opted_out(member) and @left(member) > 0
 }
 
-// Whether the target has already been asked to meet this seeker.
-pub fn Ledger.is_meeting(self, seeker: MemberId, target: MemberId) -> Bool {
+// Whether the member has said no for this seeker.
+pub fn Ledger.has_refused(self, seeker: MemberId, member: MemberId) -> Bool {
   claim result == any request in @requests {
-    (request.seeker, request.target, request.helper) == (seeker, target, target) and stands(request)
+    (request.seeker, request.helper, request.status) == (seeker, member, Status.declined)
   }
 
   @requests.any(
-    request => request.seeker == seeker and request.target == target and request.draws_on(target)
+    request => request.seeker == seeker and request.helper == member and request.status == :declined
   )
+}
+
+pub fn Ledger.can_ask_for(self, seeker: MemberId, member: MemberId) -> Bool {
+  claim result == (@can_ask(member) and not @has_refused(seeker, member))
+
+  @can_ask(member) and not @has_refused(seeker, member)
+}
+
+// Whether the target has been asked to meet this seeker, and has agreed or has yet to answer.
+pub fn Ledger.is_meeting(self, seeker: MemberId, target: MemberId) -> Bool {
+  claim result == any request in @requests {
+    (request.seeker, request.target, request.helper) == (seeker, target, target)
+      and request.status is :waiting | :agreed
+  }
+
+  @requests.any(request => {
+    (request.seeker, request.target, request.helper) == (seeker, target, target)
+      and request.status is :waiting | :agreed
+  })
 }
 
 // Whether an introduction of the seeker to this target has a request that's waiting.
@@ -223,13 +270,15 @@ pub fn Ledger.can_draft(self, chain: [MemberId]) -> Bool {
     == (chain.size >= 2
       and not @is_meeting(chain[0], chain[chain.size - 1])
       and not @is_pursuing(chain[0], chain[chain.size - 1])
-      and every at in 1..chain.size { @can_ask(chain[at]) and not chain[..at].has(chain[at]) })
+      and every at in 1..chain.size {
+        @can_ask_for(chain[0], chain[at]) and not chain[..at].has(chain[at])
+      })
 
   if chain.size < 2 { return false }
   (seeker, target) = (chain[0], chain[chain.size - 1])
   if @is_meeting(seeker, target) or @is_pursuing(seeker, target) { return false }
   for at in 1..chain.size {
-    if not @can_ask(chain[at]) or chain[..at].has(chain[at]) { return false }
+    if not @can_ask_for(seeker, chain[at]) or chain[..at].has(chain[at]) { return false }
   }
 
   true
@@ -267,8 +316,9 @@ pub fn Ledger.draft(edit self, chain: [MemberId]) -> Bool {
   (introduction, seeker, target) = (@requests.size, chain[0], chain[chain.size - 1])
   for at in 1..chain.size {
     invariant every member in 0..@offers.size {
-      @requests.count(request => request.helper == member and request.status is :waiting | :agreed)
-        == asked_of(old self, member) + if chain[1..at].has(member) { 1 } else { 0 }
+      @requests.count(
+        request => request.helper == member and request.status is :waiting | :agreed | :declined
+      ) == asked_of(old self, member) + if chain[1..at].has(member) { 1 } else { 0 }
     }
 
     @requests.push(Request {
@@ -291,7 +341,7 @@ spec fn differs_only_by(was: Ledger, now: Ledger, id: RequestId, status: Status)
     and every other, request in was.requests { other == id or now.requests[other] == request }
 }
 
-// A yes that has a later yes in its chain is a favor done.
+// A yes that has a later yes or no in its chain is a favor done.
 pub fn Ledger.is_favor_done(self, id: RequestId) -> Bool {
   require id < @requests.size
   claim result == was_passed_on(@requests, id)
@@ -299,15 +349,27 @@ pub fn Ledger.is_favor_done(self, id: RequestId) -> Bool {
   request = @requests[id]
   request.status == :agreed
     and @requests[id + 1..].any(
-      later => later.introduction == request.introduction and later.status == :agreed
+      later => later.introduction == request.introduction and later.status is :agreed | :declined
     )
 }
 
-// Cancels a request, unless it's a favor done.
+pub fn Ledger.is_declined(self, introduction: Int) -> Bool {
+  claim result == has_a_no(@requests, introduction)
+
+  @requests.any(request => request.introduction == introduction and request.status == :declined)
+}
+
+pub fn Ledger.can_cancel(self, id: RequestId) -> Bool {
+  require id < @requests.size
+
+  not @is_favor_done(id) and not @is_declined(@requests[id].introduction)
+}
+
+// Cancels a request, unless it's a favor done or its introduction has been declined.
 pub fn Ledger.cancel(edit self, id: RequestId) {
   require id < @requests.size
   spec was = old @requests[id]
-  spec is_done = was_passed_on(old @requests, id)
+  spec is_done = was_passed_on(old @requests, id) or has_a_no(old @requests, was.introduction)
   claim if is_done {
     identical(self, old self)
   } else {
@@ -320,7 +382,7 @@ pub fn Ledger.cancel(edit self, id: RequestId) {
     asked_of(self, member) == asked_of(old self, member) - if is_refunded { 1 } else { 0 }
   }
 
-  if not @is_favor_done(id) { @requests[id].status = :canceled }
+  if @can_cancel(id) { @requests[id].status = :canceled }
 }
 
 // Cancels the requests of an introduction that are still waiting. A favor that has been agreed to
@@ -351,17 +413,19 @@ pub fn Ledger.call_off(edit self, introduction: Int) {
 }
 
 pub type Obstacle =
+  | declined
+  | said_no(seeker: MemberId, helper: MemberId)
   | opted_out(MemberId)
   | used_up(MemberId)
   | already_meeting(MemberId)
   | twin(seeker: MemberId, target: MemberId)
 
 // Whether another introduction of this request's seeker to its target is under way, broken or made.
-// That's any but one that's called off, which has a gap and nothing waiting.
+// That's any but one that's called off or declined, which has a gap and nothing waiting.
 fn Ledger.has_twin(self, request: Request) -> Bool {
   claim result == any other in @requests {
     is_whole = every step in @requests {
-      if step.introduction == other.introduction { stands(step) }
+      if step.introduction == other.introduction { step.status is :waiting | :agreed }
     }
 
     (other.seeker, other.target) == (request.seeker, request.target)
@@ -380,6 +444,9 @@ fn Ledger.has_twin(self, request: Request) -> Bool {
 // A graduate's own opt-out is no obstacle to her first request, since she isn't doing a favor.
 spec fn is_in_the_way(obstacle: Obstacle, ledger: Ledger, request: Request) -> Bool {
   match obstacle {
+    :declined => has_a_no(ledger.requests, request.introduction)
+    :said_no(seeker, who) =>
+      (seeker, who) == (request.seeker, request.helper) and ledger.has_refused(seeker, who)
     :opted_out(who) => (who == request.helper or (who == request.sender and who != request.seeker))
       and who < ledger.offers.size
       and ledger.offers[who].is_opted_out
@@ -403,6 +470,8 @@ pub fn Ledger.obstacle_to(self, request: Request) -> Obstacle? {
   }
 
   (sender, helper) = (request.sender, request.helper)
+  if @has_refused(request.seeker, helper) { return :said_no(request.seeker, helper) }
+  if @is_declined(request.introduction) { return :declined }
   if @is_opted_out(helper) { return :opted_out(helper) }
   if sender != request.seeker and @is_opted_out(sender) { return :opted_out(sender) }
   if helper == request.target and @is_meeting(request.seeker, helper) {
@@ -430,7 +499,9 @@ pub fn Ledger.restore(edit self, id: RequestId) -> Bool {
 }
 
 pub fn Ledger.has_gap(self, introduction: Int) -> Bool {
-  @requests.any(request => request.introduction == introduction and request.status == :canceled)
+  @requests.any(
+    request => request.introduction == introduction and request.status is :canceled | :declined
+  )
 }
 
 // The first of this request's helper and those after them who has opted out. A yes stands after an
@@ -447,7 +518,7 @@ pub fn Ledger.is_on_hold(self, id: RequestId) -> Bool {
   claim result == any at, other in @requests {
     is_out = other.helper < @offers.size and @offers[other.helper].is_opted_out
     other.introduction == @requests[id].introduction
-      and (other.status == :canceled or (at >= id and is_out))
+      and (other.status is :canceled | :declined or (at >= id and is_out))
   }
 
   @has_gap(@requests[id].introduction) or @opted_out_ahead(id) is not none
@@ -489,6 +560,59 @@ pub fn Ledger.agree(edit self, id: RequestId) {
   claim every member: MemberId { asked_of(self, member) == asked_of(old self, member) }
 
   if @is_next(id) { @requests[id].status = :agreed }
+}
+
+// A no cancels what's waiting in its introduction, and what's waiting for the same helper to do
+// for the same graduate.
+spec fn falls_with(no: Request, other: Request) -> Bool {
+  other.status == :waiting
+    and (other.introduction == no.introduction
+      or (other.seeker == no.seeker and other.helper == no.helper))
+}
+
+// Records a no. Its helper was asked, so the request keeps the one that it took.
+pub fn Ledger.decline(edit self, id: RequestId) {
+  spec no = old @requests[id]
+  spec is_recorded = (old self).is_next(id)
+  claim is_recorded or identical(self, old self)
+  claim @offers == old @offers and @requests.size == old @requests.size
+  claim if is_recorded {
+    every at, was in old @requests {
+      @requests[at]
+        == if at == id {
+          Request { ..was, status: :declined }
+        } else if falls_with(no, was) {
+          Request { ..was, status: :canceled }
+        } else {
+          was
+        }
+    }
+  }
+
+  // Each member gets back just what the canceled requests took from them, and nobody gives more.
+  claim if is_recorded {
+    every member: MemberId {
+      refund = range_list(0, @requests.size).count(at => {
+        was = old @requests[at]
+        was.helper == member and was.status != :canceled and @requests[at].status == :canceled
+      })
+
+      asked_of(self, member) == asked_of(old self, member) - refund
+    }
+  }
+
+  // No other graduate loses anything by it.
+  claim every at, was in old @requests { was.seeker == no.seeker or @requests[at] == was }
+
+  if not @is_next(id) { return }
+  refused = copy @requests[id]
+  @requests[id].status = :declined
+  for edit request in @requests {
+    is_hers = request.seeker == refused.seeker and request.helper == refused.helper
+    if request.status == :waiting and (is_hers or request.introduction == refused.introduction) {
+      request.status = :canceled
+    }
+  }
 }
 
 // Opting out cancels the requests that the member would still have had to answer or pass on.

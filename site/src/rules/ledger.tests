@@ -61,7 +61,7 @@ fn twins(introductions: [(Status, Status)]) -> Ledger {
   Ledger { offers: List.filled(3, Offer { allowance: 3 }), requests }
 }
 
-test "a request is restored beside a twin only if that has been called off" {
+test "a request is restored beside a twin only if that has been called off or declined" {
   (first, last, is_called_off) = each(
     (Status.waiting, Status.waiting, false),
     (Status.agreed, Status.waiting, false),
@@ -71,6 +71,7 @@ test "a request is restored beside a twin only if that has been called off" {
     (Status.agreed, Status.canceled, true),
     (Status.canceled, Status.agreed, true),
     (Status.canceled, Status.canceled, true),
+    (Status.agreed, Status.declined, true),
   )
   var ledger = twins([(:canceled, :canceled), (first, last)])
   expect ledger.obstacle_to(ledger.requests[0])
@@ -185,11 +186,61 @@ test "a chain goes on if a go-between opts out after passing it on" {
   expect ledger.is_next(2)
 }
 
+fn statuses(ledger: Ledger) -> List<Status> { ledger.requests.map(request => request.status) }
+
+test "only a request that's ready to send can get a no, which settles its whole introduction" {
+  var ledger = ledger_of([2, 2, 2, 2])
+  expect ledger.draft([0, 1, 2, 3])
+  ledger.decline(1)
+  ledger.agree(0)
+  ledger.decline(0)
+  expect statuses(ledger) == [:agreed, :waiting, :waiting]
+
+  ledger.decline(1)
+  for id in 0..3 {
+    ledger.cancel(id)
+    expect not ledger.restore(id)
+  }
+
+  expect statuses(ledger) == [:agreed, :declined, :canceled] and all_left(ledger) == [2, 1, 1, 2]
+  expect ledger.draft([0, 1, 3])
+}
+
+test "a no cancels what else its helper had to answer for that graduate, and nothing more" {
+  var ledger = ledger_of([4, 4, 4, 4, 4])
+  expect ledger.draft([0, 1, 2]) and ledger.draft([0, 1, 3]) and ledger.draft([0, 1, 4])
+  expect ledger.draft([2, 1])
+  ledger.agree(0)
+  ledger.decline(2)
+  expect statuses(ledger)
+    == [:agreed, :waiting, :declined, :canceled, :canceled, :waiting, :waiting]
+  expect all_left(ledger) == [4, 1, 3, 4, 3] and ledger.is_next(1)
+  expect not ledger.restore(4) and ledger.obstacle_to(ledger.requests[4]) == :said_no(0, 1)
+}
+
+test "someone who said no can be asked for others, and for that graduate only in a new term" {
+  var ledger = ledger_of([3, 3, 3])
+  expect ledger.draft([0, 1])
+  ledger.decline(0)
+  expect not ledger.draft([0, 1]) and not ledger.draft([0, 1, 2]) and not ledger.draft([0, 2, 1])
+  expect ledger.draft([2, 1])
+  ledger.start_term()
+  expect ledger.draft([0, 1])
+}
+
+test "a later yes that the first release saved stands after a no, so nobody is asked twice" {
+  var ledger = twins([(:waiting, :agreed)])
+  ledger.decline(0)
+  ledger.cancel(1)
+  expect statuses(ledger) == [:declined, :agreed] and not ledger.draft([0, 2])
+}
+
 type Person = Size where it < 4
 
 type Deed =
   | draft(Person, Person, Person)
   | agree(u8)
+  | decline(u8)
   | cancel(u8)
   | restore(u8)
   | call_off(u8)
@@ -201,6 +252,7 @@ fn perform(edit ledger: Ledger, deed: Deed) {
   match deed {
     :draft(seeker, helper, target) => _ = ledger.draft([seeker, helper, target])
     :agree(pick) => ledger.agree(pick % count)
+    :decline(pick) => ledger.decline(pick % count)
     :cancel(pick) => ledger.cancel(pick % count)
     :restore(pick) => _ = ledger.restore(pick % count)
     :call_off(pick) => ledger.call_off(ledger.requests[pick % count].introduction)

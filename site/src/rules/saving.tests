@@ -63,6 +63,12 @@ test "a ledger that breaks a rule is refused" {
   expect read_for_crew(saved.replace(sound, damaged), 3) is none
 }
 
+test "a saved no is read, unless a request to that helper for that graduate is waiting" {
+  declined = saved.replace(`"agreed"`, `"declined"`)
+  expect read_for_crew(declined, 3) is none
+  expect read_for_crew(declined.replace(`"waiting"`, `"canceled"`), 3)?.has_refused(0, 1) == true
+}
+
 test "a ledger is refused if it names a stranger, or links two people who never overlapped" {
   (seeker, target, is_read) = each((0, 1, true), (0, 2, false), (3, 1, false), (1, 3, false))
   text = saved.cut_text(`"requests"`).0
