@@ -1,8 +1,8 @@
 import format { Flat }
 import json
 import test_tabs { BrowserTab, open_blank_tab }
-import ./college/larkfield { current_roster, first_roster }
-import ./rules/ledger { Ledger, Request, Status }
+import ./college/larkfield { current_roster, first_roster, opening_ledger }
+import ./rules/ledger { Ledger, Request, RequestId, Status }
 import ./rules/network { MemberId }
 import ./rules/saving { Saved }
 
@@ -39,4 +39,13 @@ pub fn open_requests(ledger: Ledger) -> BrowserTab {
   save_in(tab, ledger)
   tab.visit("/requests")
   tab
+}
+
+// The first route has been drafted, and has had so many yeses and then a no.
+pub fn declined_after(yeses: RequestId) -> Ledger {
+  var ledger = copy opening_ledger
+  expect ledger.draft(first_route)
+  for id in 0..yeses { ledger.agree(id) }
+  ledger.decline(yeses)
+  ledger
 }

@@ -32,7 +32,9 @@ pub view OfferCard(id: MemberId) {
     <div class="row"><h2>"This term"</h2><span class="end"><AllowanceLeft id={id}/></span></div>
     for at, request in desk.ledger.requests if request.draws_on(id) key at {
       <a href="/requests">
-        if request.target == id {
+        if request.status == :declined {
+          "Said no for {member(request.seeker).name}"
+        } else if request.target == id {
           "Meeting {member(request.seeker).name}"
         } else {
           "Helping {member(request.seeker).first_name()} reach {member(request.target).name}"

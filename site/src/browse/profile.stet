@@ -43,7 +43,7 @@ view Heading(id: MemberId) {
       <a class="button primary end" href="/?seeker={@one.slug()}&via={desk.last_limit}">
         "Find a route for {@one.first_name()}"
       </a>
-    } else if desk.ledger.can_ask(id) {
+    } else if desk.ledger.can_ask_for(desk.last_wish.seeker, id) {
       <a
         class="button primary end"
         href="/?seeker={@seeker.slug()}&goal={@one.slug()}&via={desk.last_limit}"

@@ -1,4 +1,5 @@
 import test_tabs { css, open_tab }
+import ../helpers { declined_after, open_requests }
 
 with test_tabs
 
@@ -84,4 +85,17 @@ test "opting out asks first about even one request, and ends the offer of an int
 
 test "a stranger has no profile" {
   expect open_tab("/people/nobody").is_visible("There's nothing at this address")
+}
+
+test "a profile lists a no, and offers an introduction only to other graduates" {
+  tab = open_requests(declined_after(1))
+  tab.click(css(".letter .name", text: "Greta Hoffman"))
+  expect tab.texts(css(".offer a")) == ["Said no for Maya Okafor"]
+  expect tab.count(css(".heading a")) == 0
+
+  tab.click("Routes")
+  tab.type("Graduate", "samir-haddad")
+  tab.click("Requests")
+  tab.click(css(".letter .name", text: "Greta Hoffman"))
+  expect tab.texts(css(".heading a")) == ["Introduce Samir to Greta"]
 }

@@ -2,6 +2,7 @@ import json
 import random
 import test_tabs { BrowserTab, css, open_blank_tab, open_tab }
 import ../college/larkfield { opening_ledger }
+import ../helpers { declined_after, open_requests, save_in }
 
 with test_tabs
 
@@ -195,4 +196,34 @@ test "each link from a request or a profile to the planner keeps the limit, unti
   expect limit_after(tab, links) == "2"
   tab.visit("/groups")
   expect limit_after(tab, links) == "3"
+}
+
+test "after Greta's no, Maya has no route to her and the page says why, but Samir still has" {
+  var ledger = declined_after(1)
+  ledger.set_opted_out(66, each(true, false))
+  tab = open_requests(ledger)
+  tab.visit("/?goal=greta-hoffman")
+  expect tab.count(css(".route")) == 0
+  expect tab.texts(css(".routes p")) == ["Greta Hoffman said no for Maya, and won't be asked."]
+
+  save_in(tab, declined_after(1))
+  tab.visit("/?seeker=samir-haddad&goal=greta-hoffman")
+  expect tab.texts(css(".open .names, .open .score b")) == ["Samir → Hugo → Greta", "72"]
+}
+
+test "a go-between's no is the reason for a route that was passed over" {
+  tab = open_requests(declined_after(1))
+  tab.visit("/?goal=odile-marchand&via=2")
+  expect tab.texts(css(".forgone"))
+    == ["A route with a weakest link of 63 was passed over. Greta Hoffman said no for Maya."]
+}
+
+test "so is a no from the person at the end" {
+  var ledger = copy opening_ledger
+  expect ledger.draft([0, 64])
+  ledger.decline(0)
+  tab = open_requests(ledger)
+  tab.visit("/?goal=food&via=1")
+  expect tab.texts(css(".forgone"))
+    == ["A route with a weakest link of 63 was passed over. Poppy Lang said no for Maya."]
 }

@@ -9,7 +9,7 @@ import ../rules/ties { warmth }
 import ./wishes { max_go_betweens }
 
 pub view RouteList(wish: Wish, routes: [Route], chosen: [MemberId], on.pick: List<MemberId>) {
-  live is_goal_resting = wish.goal is :person(id) and not desk.ledger.can_ask(id)
+  live is_goal_resting = wish.goal is :person(id) and not desk.ledger.can_ask_for(wish.seeker, id)
   live forgone = route_forgone(alumni, desk.ledger, wish, routes.first()?.weakest else 0)
 
   <div class="routes">
@@ -29,6 +29,8 @@ pub view RouteList(wish: Wish, routes: [Route], chosen: [MemberId], on.pick: Lis
 fn why_no_route(wish: Wish) -> Text {
   if wish.goal is :person(id) {
     (name, seeker) = (member(id).name, member(wish.seeker).first_name())
+    unasked = "{name} {excuse_of(wish.seeker, id)}, and won't be asked."
+    if desk.ledger.has_refused(wish.seeker, id) { return unasked }
     if desk.ledger.is_broken(wish.seeker, id) {
       return "{seeker}'s introduction to {name} is broken. It must be restored or called off first."
     }
@@ -37,7 +39,7 @@ fn why_no_route(wish: Wish) -> Text {
       return "{name} has already been asked to meet {seeker}."
     }
 
-    if not desk.ledger.can_ask(id) { return "{name} {excuse_of(id)}, and won't be asked." }
+    if not desk.ledger.can_ask(id) { return unasked }
   }
 
   widest = Wish { ..wish, max_hops: max_go_betweens + 1 }
@@ -109,13 +111,15 @@ view Hop(from: MemberId, to: MemberId) {
 view Forgone(route: Route) {
   <p class="forgone">
     "A route with a weakest link of {route.weakest} was passed over."
-    for id in route.chain[1..] if not desk.ledger.can_ask(id) {
-      " " <NameLink id={id}/> " {excuse_of(id)}."
+    for id in route.chain[1..] if not desk.ledger.can_ask_for(route.chain[0], id) {
+      " " <NameLink id={id}/> " {excuse_of(route.chain[0], id)}."
     }
   </p>
 }
 
-fn excuse_of(id: MemberId) -> Str {
+// A no comes first, since it's the one that the officer can't change.
+fn excuse_of(seeker: MemberId, id: MemberId) -> Text {
+  if desk.ledger.has_refused(seeker, id) { return "said no for {member(seeker).first_name()}" }
   if desk.ledger.is_opted_out(id) { "has opted out" } else { "has no allowance left" }
 }
 

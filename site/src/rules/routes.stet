@@ -38,7 +38,8 @@ fn is_target(network: Network, ledger: Ledger, wish: Wish, id: MemberId) -> Bool
 }
 
 // A chain grants a wish if it leads from the seeker to someone whom they hope to meet, each helper
-// was in a group with the person before them, and no helper has opted out or has nothing left.
+// was in a group with the person before them, and no helper has opted out, has nothing left
+// or has said no for the seeker.
 pub spec fn grants(network: Network, ledger: Ledger, wish: Wish, chain: [MemberId]) -> Bool {
   2 <= chain.size <= wish.max_hops + 1
     and (every id in chain { id < network.members.size })
@@ -49,7 +50,7 @@ pub spec fn grants(network: Network, ledger: Ledger, wish: Wish, chain: [MemberI
     and not ledger.is_pursuing(wish.seeker, chain[chain.size - 1])
     and every at in 1..chain.size {
       were_together(network.members[chain[at - 1]].stints, network.members[chain[at]].stints)
-        and ledger.can_ask(chain[at])
+        and ledger.can_ask_for(wish.seeker, chain[at])
         and wish.sparing != chain[at]
     }
 }
@@ -100,8 +101,12 @@ fn best_chain(network: Network, ledger: Ledger, wish: Wish) -> List<MemberId>? {
     }
   }
 
-  spare = network.ids()
-    .map(id => if ledger.can_ask(id) and wish.sparing != id { ledger.left(id) } else { 0 })
+  spare = network.ids().map(id => if ledger.can_ask_for(wish.seeker, id) and wish.sparing != id {
+    ledger.left(id)
+  } else {
+    0
+  })
+
   search = search_for(network, ledger, wish, spare)
   prove every other: List<MemberId> {
     if grants(network, ledger, wish, other) {
@@ -176,7 +181,7 @@ pub fn find_routes(network: Network, ledger: Ledger, wish: Wish) -> List<Route> 
 // explains a detour, and is never offered.
 pub fn route_forgone(network: Network, ledger: Ledger, wish: Wish, to_beat: Int) -> Route? {
   // Those who really can be asked get more, so that they're preferred when it makes no odds.
-  spare = network.ids().map(id => if ledger.can_ask(id) { 2 } else { 1 })
+  spare = network.ids().map(id => if ledger.can_ask_for(wish.seeker, id) { 2 } else { 1 })
   chain = try search_for(network, ledger, wish, spare).strongest_chain()
   weakest = weakest_link(network, chain)
   if weakest > to_beat { Route { chain, weakest, merit: :strongest } } else { none }

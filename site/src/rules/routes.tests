@@ -50,6 +50,17 @@ test "routes go around someone who has opted out or has nothing left" {
   expect route_forgone(town, ledger, to_law, 25)?.chain == [ann, bo, cy, di]
 }
 
+test "someone who said no is on none of that seeker's routes, but is on another's" {
+  var ledger = Ledger(List.filled(6, Offer { allowance: 2 }))
+  expect ledger.draft([ann, bo, cy, di])
+  ledger.agree(0)
+  ledger.decline(1)
+  expect find_routes(town, ledger, to_law).map(route => route.chain) == [[ann, ed, di]]
+  expect route_forgone(town, ledger, to_law, 25)?.chain == [ann, bo, cy, di]
+  expect find_routes(town, ledger, Wish { ..to_law, goal: :person(cy) }).is_empty()
+  expect find_routes(town, ledger, Wish { ..to_law, seeker: bo })[0].chain == [bo, cy, di]
+}
+
 test "there's no route to yourself, or to someone whose years never overlapped" {
   expect find_routes(town, fresh, Wish { ..to_law, goal: :person(each(ann, flo)) }).is_empty()
 }
