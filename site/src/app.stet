@@ -23,10 +23,15 @@ claim before desk.cancel(step) {
   step.request.status != :agreed or dialog.confirm(title: "Cancel this yes?") returned true
 }
 
+// A no stands until a new term, so it's never recorded unasked.
+claim before desk.decline { dialog.confirm(title: "Record this no?") returned true }
+claim before Ledger.decline { dialog.confirm(title: "Record this no?") returned true }
+
 // Nothing else writes to storage, where it could replace the ledger and go around its rules.
 claim never uses Storage.set except [
   desk.draft,
   desk.agree,
+  desk.decline,
   desk.cancel,
   desk.restore,
   desk.call_off,

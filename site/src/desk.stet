@@ -78,8 +78,16 @@ pub fn agree(step: Step) {
   change_if(it => step.is_current(it), it => it.agree(step.id))
 }
 
+// A change to another letter of its chain can put this one on hold.
+pub fn decline(step: Step) {
+  change_if(it => step.is_current(it) and it.is_next(step.id), it => it.decline(step.id))
+}
+
 pub fn cancel(step: Step) {
-  change_if(it => step.is_current(it), it => it.cancel(step.id))
+  change_if(
+    it => step.is_current(it) and not it.is_declined(step.request.introduction),
+    it => it.cancel(step.id),
+  )
 }
 
 pub fn restore(step: Step) {

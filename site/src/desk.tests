@@ -1,6 +1,7 @@
 import json
 import random
 import test_tabs { BrowserTab, css, open_blank_tab, open_tab }
+import ./helpers { record_no }
 import ./rules/ledger { Offer, Request }
 import ./rules/roster { Roster, Row }
 
@@ -136,6 +137,7 @@ test "no button or question from an earlier term changes a request, even one jus
   set_time_limit(120s)
   ways: List<List<Text>> = [
     ["Greta said yes"],
+    ["Greta said no", "Record the no"],
     ["Cancel the request to Rafael"],
     ["Restore the request to Amara"],
     [css(".introduction:last-child button", text: "Cancel all that are waiting")],
@@ -176,6 +178,32 @@ test "Cancel leaves a request alone if another tab has changed it since it was s
   expect requests_in(tab) == newest.requests
 }
 
+const not_done = "Another tab has changed the requests, so that wasn't done."
+
+test "a question about a no changes nothing once another tab has answered or held its letter" {
+  (change, last_letter) =
+    each(("Greta said yes", "3. Ready to send"), ("Cancel the request to Rafael", "3. Canceled"))
+  here = open_tab("/")
+  here.click("Draft 3 requests")
+  here.click("Poppy said yes")
+  here.click("Greta said no")
+  open_tab("/requests").click(change)
+  before = requests_in(here)
+  here.click("Record the no")
+  expect requests_in(here) == before and here.is_visible(not_done)
+  expect here.texts(css(".letter .eyebrow"))[2] == last_letter
+}
+
+test "a question about a yes cancels nothing once another tab has recorded a no after it" {
+  here = open_tab("/")
+  here.click("Draft 3 requests")
+  here.click("Poppy said yes")
+  here.click("Cancel the request to Poppy")
+  record_no(open_tab("/requests"), "Greta")
+  here.click("Cancel the request")
+  expect here.texts(css(".letter .eyebrow"))[0] == "1. Agreed" and here.is_visible(not_done)
+}
+
 test "an opt-out from an earlier term counts if it cancels nothing, and otherwise the page says so" {
   here = open_tab("/")
   here.click("Draft 3 requests")
@@ -192,8 +220,7 @@ test "an opt-out from an earlier term counts if it cancels nothing, and otherwis
   here.click("Opt out")
   expect here.texts(css(".offer .allowance"))
     == [if is_asked_again { "1 of 2 left" } else { "Opted out" }]
-  expect here.is_visible("Another tab has changed the requests, so that wasn't done.")
-    == is_asked_again
+  expect here.is_visible(not_done) == is_asked_again
 }
 
 // The page is built with today's members.csv, so these tests save under an earlier one.

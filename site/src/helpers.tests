@@ -1,6 +1,6 @@
 import format { Flat }
 import json
-import test_tabs { BrowserTab, open_blank_tab }
+import test_tabs { BrowserTab, css, open_blank_tab }
 import ./college/larkfield { current_roster, first_roster, opening_ledger }
 import ./rules/ledger { Ledger, Request, RequestId, Status }
 import ./rules/network { MemberId }
@@ -48,4 +48,18 @@ pub fn declined_after(yeses: RequestId) -> Ledger {
   for id in 0..yeses { ledger.agree(id) }
   ledger.decline(yeses)
   ledger
+}
+
+pub fn record_no(tab: BrowserTab, name: Str) {
+  tab.click("{name} said no")
+  tab.click("Record the no")
+}
+
+// What each of these helpers has left, as the requests screen shows it.
+pub fn left_of(tab: BrowserTab, names: [Str]) -> List<Text> {
+  (helpers, left) = (tab.texts(css(".workload .name")), tab.texts(css(".workload .allowance")))
+  names.map(name => match helpers.find_where(helper => helper.starts_with("{name} ")) {
+    some(at) => left[at]
+    none => "all"
+  })
 }

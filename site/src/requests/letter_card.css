@@ -17,6 +17,9 @@
 .status-agreed { --edge: linear-gradient(var(--success-mark) 0 0) }
 .status-agreed .eyebrow { color: var(--success) }
 
+.status-declined { --edge: linear-gradient(var(--destructive) 0 0) }
+.status-declined .eyebrow { color: var(--destructive) }
+
 .status-canceled { border: 1px dashed var(--input); background: none; box-shadow: none }
 .status-canceled .words { color: var(--muted-foreground) }
 .status-canceled h3 { text-decoration: line-through }

@@ -26,6 +26,24 @@ action cancel(step: Step) {
   }
 }
 
+action decline(step: Step) {
+  skip if running
+
+  name = member(step.request.helper).first_name()
+  seeker = member(step.request.seeker).first_name()
+  detail = "A no stands until a new term, so {name} won't be asked again for {seeker}. "
+    + "This cancels the rest of the introduction, and any other request to {name} for {seeker} that's waiting."
+  if await dialog.confirm(
+    "Record this no?",
+    detail: detail,
+    accept: "Record the no",
+    decline: "Keep waiting",
+    is_destructive: true,
+  ) {
+    desk.decline(step)
+  }
+}
+
 pub view LetterCard(step: Step, number: Int, next: MemberId?) {
   live letter = letter_for(alumni, step.request, next)
   live name = member(step.request.helper).first_name()
@@ -69,6 +87,7 @@ pub view LetterCard(step: Step, number: Int, next: MemberId?) {
       if step.request.status != :canceled {
         if @is_next {
           <button class="small primary" on.click={desk.agree(step)}>"{@name} said yes"</button>
+          <button class="small" on.click={decline(step)}>"{@name} said no"</button>
         }
         if not @is_on_hold {
           <button

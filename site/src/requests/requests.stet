@@ -4,7 +4,9 @@ import widgets/dialog
 import ../app { Layout }
 import ../college/larkfield { member }
 import ../desk
+import ../planner/wishes { slug_of }
 import ../rules/introductions { Introduction, Stage, introductions_in }
+import ../rules/routes { Goal }
 import ./letter_card { LetterCard }
 import ./workload { Workload }
 
@@ -57,6 +59,11 @@ view Letters(introduction: Introduction) {
   live stage = introduction.stage()
   live seeker = member(introduction.seeker())
   live target = member(introduction.target())
+  live goal: Goal = if desk.ledger.has_refused(introduction.seeker(), introduction.target()) {
+    :anyone_in(@target.field)
+  } else {
+    :person(introduction.target())
+  }
 
   <div class="introduction">
     <div class="row">
@@ -72,16 +79,16 @@ view Letters(introduction: Introduction) {
           "Cancel all that are waiting"
         </button>
         // The planner is only for graduates, and would open somebody else's routes.
-        :called_off if not @seeker.is_graduate() => <small class="muted end">
+        :called_off | :declined if not @seeker.is_graduate() => <small class="muted end">
           "{@seeker.first_name()} now has a job."
         </small>
-        :called_off => <a
+        :called_off | :declined => <a
           class="button small end"
-          href="/?seeker={@seeker.slug()}&goal={@target.slug()}&via={desk.last_limit}"
+          href="/?seeker={@seeker.slug()}&goal={slug_of(@goal)}&via={desk.last_limit}"
         >
           "Find another route"
         </a>
-        :made | :declined => {}
+        :made => {}
       }
     </div>
     <ol class="letters">

@@ -1,6 +1,6 @@
 import test_tabs { css, open_tab }
 import ../college/larkfield { alumni, opening_ledger }
-import ../helpers { open_old_requests, save_in }
+import ../helpers { declined_after, left_of, open_old_requests, record_no, save_in }
 import ../rules/ledger { Ledger }
 import ../rules/network { MemberId }
 
@@ -326,6 +326,75 @@ test "whoever an introduction is for, at any stage, its links open no other grad
       tab.back()
     }
 
-    expect links.size == if stage == :called_off and one.is_graduate() { 1 } else { 0 }
+    expect links.size == if stage is :called_off | :declined and one.is_graduate() { 1 } else { 0 }
   }
+}
+
+test "a no asks first, settles its introduction, and leads to a route without that helper" {
+  tab = open_tab("/")
+  tab.click("Draft 3 requests")
+  expect tab.texts(css(".letter button")).filter(label => label.contains("said"))
+    == ["Poppy said yes", "Poppy said no"]
+  tab.click("Poppy said yes")
+  before = tab.stored(:local, "ledger")
+  tab.click("Greta said no")
+  expect tab.has_text(css("dialog"), "A no stands until a new term")
+  tab.click("Keep waiting")
+  expect tab.stored(:local, "ledger") == before
+
+  record_no(tab, "Greta")
+  tab.reload()
+  expect tab.texts(css(".stage")) == ["Declined"]
+  expect tab.texts(css(".letter .eyebrow")) == ["1. Agreed", "2. Declined", "3. Canceled"]
+  expect tab.count(css(".introduction button")) == 0
+  expect left_of(tab, ["Poppy", "Greta", "Rafael"]) == ["2 of 3 left", "1 of 2 left", "all"]
+
+  tab.click("Find another route")
+  expect tab.texts(css(".open .names, .open .score b"))
+    == ["Maya → Jonah → Wren → Ingrid → Rafael", "63"]
+  tab.click("Draft 4 requests")
+  expect tab.texts(css(".stage")) == ["Under way", "Declined"]
+}
+
+test "a no breaks the graduate's other introduction through that helper, and nobody else's" {
+  tab = open_tab("/people/greta-hoffman")
+  tab.click("Raise the allowance")
+  for (address, names) in [
+    ("/?goal=rafael-duarte", "Maya → Poppy → Greta → Rafael"),
+    ("/?goal=odile-marchand", "Maya → Poppy → Greta → Odile"),
+    ("/?seeker=kenji-mori&goal=greta-hoffman", "Kenji → Tomás → Darius → Greta"),
+  ] {
+    tab.visit(address)
+    tab.click(css(".names", text: names))
+    tab.click("Draft 3 requests")
+  }
+
+  tab.click(css(".introduction:last-child button", text: "Poppy said yes"))
+  record_no(tab, "Greta")
+  expect tab.texts(css(".stage")) == ["Under way", "Broken", "Declined"]
+  expect tab.texts(css(".letter .eyebrow"))[..6] == [
+    "1. Ready to send", "2. Waiting its turn", "3. Waiting its turn",
+    "1. On hold", "2. Canceled", "3. On hold",
+  ]
+  expect tab.texts(css(".introduction:nth-child(2) .status-canceled .row > *"))
+    == ["Greta said no for Maya."]
+  expect left_of(tab, ["Greta", "Poppy", "Odile", "Rafael"])
+    == ["1 of 3 left", "1 of 3 left", "1 of 2 left", "all"]
+}
+
+test "another route is to the field of someone who said no, from a called-off introduction too" {
+  tab = open_tab("/?goal=greta-hoffman")
+  tab.click("Draft 2 requests")
+  tab.click("Cancel all that are waiting")
+  tab.visit("/")
+  tab.click("Draft 3 requests")
+  tab.click("Poppy said yes")
+  record_no(tab, "Greta")
+  tab.click(css(".introduction:last-child a", text: "Find another route"))
+  expect tab.value("Hopes to meet") == "someone in food"
+
+  save_in(tab, declined_after(2))
+  tab.click("Requests")
+  tab.click("Find another route")
+  expect tab.value("Hopes to meet") == "someone in publishing"
 }
