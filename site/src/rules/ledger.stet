@@ -17,6 +17,7 @@ pub Status is Json
 
 // One hop of an introduction of `seeker` to `target`, in which `sender` asks a favor of `helper`.
 // The requests of one introduction have the same number, which is the position of its first.
+// A follow-up rests on an earlier yes, where any other request rests on a tie.
 pub data Request is Json {
   introduction: Int,
   seeker: MemberId,
@@ -24,10 +25,14 @@ pub data Request is Json {
   sender: MemberId,
   helper: MemberId,
   status: Status = :waiting,
+  is_follow_up: Bool = false,
 }
 
 // A request's position in the ledger.
 pub type RequestId = Size
+
+// Names a yes to carry on from. It comes from an address, so there may be no such yes.
+pub data Yes { term: Int, id: Int }
 
 // The claims count by these two and not by the code's helpers, so that one slip can't be in both.
 pub spec fn stands(request: Request) -> Bool { request.status is :waiting | :agreed | :declined }
@@ -103,6 +108,21 @@ pub type Ledger {
             and request.introduction != no.introduction
         }
       }
+    }
+  }
+  // A follow-up goes from a graduate to a go-between who said yes in a declined introduction of
+  // hers.
+  // allow(slow-guard): And for this one.
+  claim every request in @requests {
+    if request.is_follow_up {
+      request.sender == request.seeker
+        and request.helper != request.target
+        and any yes in @requests {
+          (yes.seeker, yes.helper, yes.status) == (request.seeker, request.helper, Status.agreed)
+            and any no in @requests {
+              no.introduction == yes.introduction and no.status == :declined
+            }
+        }
     }
   }
   // Each introduction is one run of requests, with its own number, from its seeker to its target.
@@ -264,10 +284,33 @@ pub fn Ledger.is_broken(self, seeker: MemberId, target: MemberId) -> Bool {
   })
 }
 
-// A chain is the seeker, then any go-betweens, and then the target.
-pub fn Ledger.can_draft(self, chain: [MemberId]) -> Bool {
+// Who gave this yes, if it was for this seeker, in this term, and before a no in its introduction.
+pub fn Ledger.giver_of(self, yes: Yes, seeker: MemberId) -> MemberId? {
+  claim if yes.term == @term
+      and @requests.get(yes.id) is some(given)
+      and (given.seeker, given.status) == (seeker, Status.agreed)
+      and any at, no in @requests {
+        at > yes.id and no.introduction == given.introduction and no.status == :declined
+      } {
+    result == given.helper
+  } else {
+    result is none
+  }
+
+  request = try @requests.get(yes.id)
+  is_before_a_no = @requests[yes.id + 1..].any(
+    later => later.introduction == request.introduction and later.status == :declined
+  )
+  is_given = yes.term == @term and request.seeker == seeker and request.status == :agreed
+  if is_given and is_before_a_no { request.helper } else { none }
+}
+
+// A chain is the seeker, then any go-betweens, and then the target. If it carries on from a yes,
+// then whoever gave that is its first go-between.
+pub fn Ledger.can_draft(self, chain: [MemberId], from: Yes? = none) -> Bool {
   claim result
     == (chain.size >= 2
+      and (if from is some(yes) { chain.size >= 3 and @giver_of(yes, chain[0]) == chain[1] })
       and not @is_meeting(chain[0], chain[chain.size - 1])
       and not @is_pursuing(chain[0], chain[chain.size - 1])
       and every at in 1..chain.size {
@@ -277,6 +320,7 @@ pub fn Ledger.can_draft(self, chain: [MemberId]) -> Bool {
   if chain.size < 2 { return false }
   (seeker, target) = (chain[0], chain[chain.size - 1])
   if @is_meeting(seeker, target) or @is_pursuing(seeker, target) { return false }
+  if from is some(yes) and (chain.size < 3 or @giver_of(yes, seeker) != chain[1]) { return false }
   for at in 1..chain.size {
     if not @can_ask_for(seeker, chain[at]) or chain[..at].has(chain[at]) { return false }
   }
@@ -285,8 +329,8 @@ pub fn Ledger.can_draft(self, chain: [MemberId]) -> Bool {
 }
 
 // Drafts a request for every hop of a chain, or else returns false and drafts none.
-pub fn Ledger.draft(edit self, chain: [MemberId]) -> Bool {
-  claim result == (old self).can_draft(chain)
+pub fn Ledger.draft(edit self, chain: [MemberId], from: Yes? = none) -> Bool {
+  claim result == (old self).can_draft(chain, from: from)
   claim result or identical(self, old self)
   claim @offers == old @offers
   claim @requests[..old @requests.size] == old @requests
@@ -301,6 +345,7 @@ pub fn Ledger.draft(edit self, chain: [MemberId]) -> Bool {
         sender: chain[at],
         helper: chain[at + 1],
         status: :waiting,
+        is_follow_up: at == 0 and from is not none,
       }
     }
   }
@@ -312,7 +357,7 @@ pub fn Ledger.draft(edit self, chain: [MemberId]) -> Bool {
     }
   }
 
-  if not @can_draft(chain) { return false }
+  if not @can_draft(chain, from: from) { return false }
   (introduction, seeker, target) = (@requests.size, chain[0], chain[chain.size - 1])
   for at in 1..chain.size {
     invariant every member in 0..@offers.size {
@@ -327,6 +372,7 @@ pub fn Ledger.draft(edit self, chain: [MemberId]) -> Bool {
       target,
       sender: chain[at - 1],
       helper: chain[at],
+      is_follow_up: at == 1 and from is not none,
     })
   }
 
@@ -666,7 +712,8 @@ pub fn Ledger.start_term(edit self) {
 }
 
 spec fn is_renumbered(was: Request, now: Request, sources: [MemberId?]) -> Bool {
-  (now.introduction, now.status) == (was.introduction, was.status)
+  (now.introduction, now.status, now.is_follow_up)
+      == (was.introduction, was.status, was.is_follow_up)
     and sources.find(was.seeker) == now.seeker
     and sources.find(was.target) == now.target
     and sources.find(was.sender) == now.sender

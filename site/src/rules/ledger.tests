@@ -235,10 +235,29 @@ test "a later yes that the first release saved stands after a no, so nobody is a
   expect statuses(ledger) == [:declined, :agreed] and not ledger.draft([0, 2])
 }
 
+test "a follow-up is drafted only to a go-between who said yes to that graduate before a no" {
+  var ledger = ledger_of([4, 4, 4, 4, 4])
+  expect ledger.draft([0, 1, 2, 3])
+  for id in 0..2 { ledger.agree(id) }
+  yes = Yes { term: 0, id: 1 }
+  expect not ledger.draft([0, 2, 4], from: yes)
+
+  ledger.decline(2)
+  refused: List<List<MemberId>> = [[0, 2], [0, 1, 4], [1, 2, 4], [0, 2, 3]]
+  for chain in refused { expect not ledger.draft(chain, from: yes) }
+  for (term, id) in [(1, 1), (0, -1), (0, 2), (0, 3), (0, Int.max_value())] {
+    expect ledger.giver_of(Yes { term, id }, 0) is none
+  }
+
+  expect ledger.draft([0, 2, 4], from: yes) and all_left(ledger) == [4, 3, 2, 3, 3]
+  expect ledger.requests.map(request => request.is_follow_up) == [false, false, false, true, false]
+}
+
 type Person = Size where it < 4
 
 type Deed =
   | draft(Person, Person, Person)
+  | follow_up(u8, Person)
   | agree(u8)
   | decline(u8)
   | cancel(u8)
@@ -251,6 +270,11 @@ fn perform(edit ledger: Ledger, deed: Deed) {
   count = ledger.requests.size
   match deed {
     :draft(seeker, helper, target) => _ = ledger.draft([seeker, helper, target])
+    :follow_up(pick, target) => {
+      (seeker, helper) =
+        (ledger.requests[pick % count].seeker, ledger.requests[pick % count].helper)
+      _ = ledger.draft([seeker, helper, target], from: Yes { term: 0, id: pick % count })
+    }
     :agree(pick) => ledger.agree(pick % count)
     :decline(pick) => ledger.decline(pick % count)
     :cancel(pick) => ledger.cancel(pick % count)

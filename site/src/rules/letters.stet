@@ -8,11 +8,13 @@ pub data Letter { subject: Text, paragraphs: List<Text> }
 
 pub fn Letter.text(self) -> Text { "Subject: {@subject}\n\n{@paragraphs.join("\n\n")}" }
 
+// It doesn't say who refused.
+const follow_up_opening = "Thank you for helping me once already. That introduction didn't work out, so may I ask one more favor?"
+
 // `next` is whom the helper is asked to write to in turn, or none if the helper is the target.
 pub fn letter_for(network: Network, request: Request, next: MemberId?) -> Letter {
   (sender, helper) = (network.members[request.sender], network.members[request.helper])
   (seeker, target) = (network.members[request.seeker], network.members[request.target])
-  tie = network.tie(request.sender, request.helper) else panic("a request always follows a tie")
   is_from_seeker = request.sender == request.seeker
   whom = if is_from_seeker { "me" } else { seeker.first_name() }
   favor = match next {
@@ -22,6 +24,17 @@ pub fn letter_for(network: Network, request: Request, next: MemberId?) -> Letter
     some(id) => "Would you introduce {whom} to {network.members[id].name}, as a step toward meeting {target.name}?"
   }
 
+  (greeting, opening) = if request.is_follow_up {
+    ("Hi", Text(follow_up_opening))
+  } else {
+    tie = network.tie(request.sender, request.helper) else panic("any other request follows a tie")
+    is_warm = warmth(tie.strength()) is :warm | :close
+    (
+      if is_warm { "Hi" } else { "Dear" },
+      "{reminder_of(tie)} {background_of(seeker, is_from_seeker)}",
+    )
+  }
+
   Letter {
     subject: if next is none {
       "Twenty minutes for {seeker.name}?"
@@ -29,8 +42,8 @@ pub fn letter_for(network: Network, request: Request, next: MemberId?) -> Letter
       "Helping {seeker.name} meet {target.name}"
     },
     paragraphs: [
-      "{if warmth(tie.strength()) is :warm | :close { "Hi" } else { "Dear" }} {helper.first_name()},",
-      "{reminder_of(tie)} {background_of(seeker, is_from_seeker)}",
+      "{greeting} {helper.first_name()},",
+      opening,
       "{favor} It's quite all right to say no.",
       "Thank you,\n{sender.first_name()}",
     ],

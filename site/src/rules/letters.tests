@@ -55,3 +55,26 @@ test "a fellow graduate isn't said to have offered advice" {
   request = Request { introduction: 0, seeker: maya, target: theo, sender: maya, helper: theo }
   expect letter_for(alumni, request, none).paragraphs[2].starts_with("Could you spare me twenty")
 }
+
+test "a follow-up needs no tie, and names no group even if there is one" {
+  (maya, odile) = (id_of("maya-okafor"), id_of("odile-marchand"))
+  (slug, name) = each(("greta-hoffman", "Greta"), ("theo-lindqvist", "Theo"))
+  request = Request {
+    introduction: 0,
+    seeker: maya,
+    target: odile,
+    sender: maya,
+    helper: id_of(slug),
+    is_follow_up: true,
+  }
+
+  expect letter_for(alumni, request, odile) == Letter {
+    subject: "Helping Maya Okafor meet Odile Marchand",
+    paragraphs: [
+      "Hi {name},",
+      "Thank you for helping me once already. That introduction didn't work out, so may I ask one more favor?",
+      "Would you introduce me to Odile Marchand? It's quite all right to say no.",
+      "Thank you,\nMaya",
+    ],
+  }
+}

@@ -28,6 +28,7 @@ spec fn is_still_there(member: MemberId, was: Roster, now: Roster) -> Bool {
 
 spec fn has_same_people(before: Request, was: Roster, after: Request, now: Roster) -> Bool {
   after.introduction == before.introduction
+    and after.is_follow_up == before.is_follow_up
     and now[after.seeker].name == was[before.seeker].name
     and now[after.target].name == was[before.target].name
     and now[after.sender].name == was[before.sender].name

@@ -33,7 +33,8 @@ data Heading {
 
 Heading is Json { is_saved = true }
 
-// The ledger has an offer for each member, and each request is between two who were together.
+// The ledger has an offer for each member, and each request but a follow-up is between two who
+// were together.
 pub spec fn fits(ledger: Ledger, network: Network) -> Bool {
   count = network.members.size
   ledger.offers.size == count and every request in ledger.requests {
@@ -41,10 +42,11 @@ pub spec fn fits(ledger: Ledger, network: Network) -> Bool {
       and request.target < count
       and request.sender < count
       and request.helper < count
-      and were_together(
-        network.members[request.sender].stints,
-        network.members[request.helper].stints,
-      )
+      and (request.is_follow_up
+        or were_together(
+          network.members[request.sender].stints,
+          network.members[request.helper].stints,
+        ))
   }
 }
 
@@ -99,7 +101,7 @@ pub fn read_ledger(text: Str, network: Network, now: Roster, first: Roster) -> S
   (found, count) = (saved.ledger.value, network.members.size)
   is_ours = found.offers.size == count and found.requests.all(request => {
     [request.seeker, request.target, request.sender, request.helper].all(id => id < count)
-      and network.strengths[request.sender][request.helper] > 0
+      and (request.is_follow_up or network.strengths[request.sender][request.helper] > 0)
   })
 
   if is_ours { saved } else { none }

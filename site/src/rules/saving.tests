@@ -78,6 +78,26 @@ test "a ledger is refused if it names a stranger, or links two people who never 
   expect (read_for_crew(text, 3) is not none) == is_read
 }
 
+// This is how a no and a follow-up are saved. Rower 0 never overlapped with rower 2.
+const carried_on =
+  `{"offers":[{"allowance":2},{"allowance":2},{"allowance":2},{"allowance":2}],"requests":[`
+    + `{"introduction":0,"seeker":0,"target":3,"sender":0,"helper":1,"status":"agreed"},`
+    + `{"introduction":0,"seeker":0,"target":3,"sender":1,"helper":2,"status":"agreed"},`
+    + `{"introduction":0,"seeker":0,"target":3,"sender":2,"helper":3,"status":"declined"},`
+    + `{"introduction":3,"seeker":0,"target":1,"sender":0,"helper":2,"is_follow_up":true},`
+    + `{"introduction":3,"seeker":0,"target":1,"sender":2,"helper":1}]}`
+
+test "a saved follow-up needs no tie, but it does need its yes in a declined introduction" {
+  expect read_for_crew(carried_on, 4)?.requests[3].is_follow_up == true
+  (sound, damaged) = each(
+    (`"is_follow_up":true`, `"is_follow_up":false`),
+    (`"declined"`, `"canceled"`),
+    (`2,"status":"agreed"`, `2,"status":"canceled"`),
+    (`"sender":2,"helper":1`, `"sender":2,"helper":1,"is_follow_up":true`),
+  )
+  expect read_for_crew(carried_on.replace(sound, damaged), 4) is none
+}
+
 test "a term that starts over isn't taken for the one before" {
   expect read_for_crew(saved, 3)?.term == 0
     and read_offers(saved, rows_of(3), rows_of(3))?.ledger.value.term == 1
