@@ -2,7 +2,7 @@ import format { Flat }
 import json
 import random
 import ../rules/introductions { introductions_in }
-import ../rules/ledger { Status }
+import ../rules/ledger { Status, Yes }
 import ../rules/routes { Route, Wish, find_routes, route_forgone }
 import ../rules/saving { Notice, Saved, read_ledger, read_offers }
 
@@ -142,6 +142,53 @@ test "through a long term, the ledger agrees with a countdown and can be read ba
   expect reopened(ledger, member_rows, member_rows) == ledger
   expect chains == introductions_in(ledger)
     .map(one => [one.seeker()] + one.steps.map(step => step.request.helper))
+}
+
+// Tries every way to finish a chain that has reached the one whose yes it carries on from. It
+// returns the weakest link and the size of each.
+fn ways_on(
+  chain: List<MemberId>,
+  weakest: Int,
+  wish: Wish,
+  usable: [MemberId],
+) -> List<(Int, Int)> {
+  var ways = List<(Int, Int)>()
+  last = chain[chain.size - 1]
+  if chain.size > 2 and wish.goal.is_met_by(alumni, last) { ways.push((weakest, -chain.size)) }
+  for next in usable {
+    score = alumni.strengths[last][next]
+    if score > 0 and not chain.has(next) and chain.size <= wish.max_hops {
+      ways.append(ways_on(chain + [next], min(weakest, score), wish, usable))
+    }
+  }
+
+  ways
+}
+
+test "from each yes before a no, the first route is the best of every way to carry on" {
+  set_time_limit(120s)
+  seeker = graduates[each(0..graduates.size)]
+  wish = Wish { seeker, goal: :anyone_in(member(seeker).field), max_hops: 4 }
+  var ledger = copy opening_ledger
+  first = find_routes(alumni, ledger, wish)[0].chain
+  for id in first { expect ledger.set_allowance(id, 3) }
+  expect ledger.draft(first)
+  for id in 0..first.size - 2 { ledger.agree(id) }
+  ledger.decline(first.size - 2)
+
+  usable = alumni.ids().filter(id => not ledger.is_opted_out(id) and not first.has(id))
+  for id in 0..first.size - 2 {
+    for field in Field.all {
+      onward = Wish { ..wish, goal: :anyone_in(field), from: Yes { term: 0, id } }
+      start: List<MemberId> = [seeker, first[id + 1]]
+      routes = find_routes(alumni, ledger, onward)
+      expect routes.first().map(route => (route.weakest, -route.chain.size))
+        == ways_on(start, 100, onward, usable).max()
+      for route in routes {
+        expect route.chain.starts_with(start) and route.chain[2..].all(one => usable.has(one))
+      }
+    }
+  }
 }
 
 fn roster_from(rows: [MemberRow]) -> Roster {

@@ -305,6 +305,18 @@ pub fn Ledger.giver_of(self, yes: Yes, seeker: MemberId) -> MemberId? {
   if is_given and is_before_a_no { request.helper } else { none }
 }
 
+// Whether the member gave this yes, or another in its introduction.
+pub fn Ledger.has_helped_with(self, yes: Yes, member: MemberId) -> Bool {
+  claim result == (@requests.get(yes.id) is some(given) and any request in @requests {
+    (request.introduction, request.helper, request.status) == (given.introduction, member, Status.agreed)
+  })
+
+  given = @requests.get(yes.id) else return false
+  @requests.any(
+    request => request.introduction == given.introduction and request.helper == member and request.status == :agreed
+  )
+}
+
 // A chain is the seeker, then any go-betweens, and then the target. If it carries on from a yes,
 // then whoever gave that is its first go-between.
 pub fn Ledger.can_draft(self, chain: [MemberId], from: Yes? = none) -> Bool {

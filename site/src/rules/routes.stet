@@ -1,12 +1,26 @@
 // The routes that are offered for a graduate's wish.
-import ./ledger { Ledger }
+import ./ledger { Ledger, Yes }
 import ./network { Field, MemberId, Network }
 import ./search { Search, has_no_repeats }
 import ./ties { full_strength, were_together }
 
 pub type Goal = anyone_in(Field) | person(MemberId)
 
-pub data Wish { seeker: MemberId, goal: Goal, max_hops: u8, sparing: MemberId? = none }
+// `from` is the yes that the routes carry on from, if they do.
+pub data Wish {
+  seeker: MemberId,
+  goal: Goal,
+  max_hops: u8,
+  sparing: MemberId? = none,
+  from: Yes? = none,
+}
+
+// Hops count from 1. The one to someone who has already said yes needs no tie, and has no score.
+pub fn Wish.first_scored_hop(self) -> Size {
+  claim result == if @from is none { 1 } else { 2 }
+
+  if @from is none { 1 } else { 2 }
+}
 
 // Why a route is on offer. The last two compare it with the strongest.
 pub type Merit = strongest | shorter | spares(MemberId)
@@ -35,11 +49,20 @@ fn is_target(network: Network, ledger: Ledger, wish: Wish, id: MemberId) -> Bool
     and wish.goal.is_met_by(network, id)
     and not ledger.is_meeting(wish.seeker, id)
     and not ledger.is_pursuing(wish.seeker, id)
+    and not (wish.from is some(yes) and ledger.has_helped_with(yes, id))
+}
+
+// The chain goes straight to whoever gave the yes, and on to someone else. It never comes back to
+// the seeker, or to anyone who said yes in that introduction.
+spec fn carries_on(ledger: Ledger, yes: Yes, chain: [MemberId]) -> Bool {
+  chain.size >= 3 and ledger.giver_of(yes, chain[0]) == chain[1] and every at in 2..chain.size {
+    chain[at] != chain[0] and not ledger.has_helped_with(yes, chain[at])
+  }
 }
 
 // A chain grants a wish if it leads from the seeker to someone whom they hope to meet, each helper
 // was in a group with the person before them, and no helper has opted out, has nothing left
-// or has said no for the seeker.
+// or has said no for the seeker. Someone whose yes it carries on from needs no group.
 pub spec fn grants(network: Network, ledger: Ledger, wish: Wish, chain: [MemberId]) -> Bool {
   2 <= chain.size <= wish.max_hops + 1
     and (every id in chain { id < network.members.size })
@@ -48,26 +71,32 @@ pub spec fn grants(network: Network, ledger: Ledger, wish: Wish, chain: [MemberI
     and wish.goal.is_met_by(network, chain[chain.size - 1])
     and not ledger.is_meeting(wish.seeker, chain[chain.size - 1])
     and not ledger.is_pursuing(wish.seeker, chain[chain.size - 1])
+    and (if wish.from is some(yes) { carries_on(ledger, yes, chain) })
     and every at in 1..chain.size {
-      were_together(network.members[chain[at - 1]].stints, network.members[chain[at]].stints)
+      (at < wish.first_scored_hop()
+          or were_together(
+            network.members[chain[at - 1]].stints,
+            network.members[chain[at]].stints,
+          ))
         and ledger.can_ask_for(wish.seeker, chain[at])
         and wish.sparing != chain[at]
     }
 }
 
-pub fn weakest_link(network: Network, chain: [MemberId]) -> Int {
+pub fn weakest_link(network: Network, wish: Wish, chain: [MemberId]) -> Int {
   require every id in chain { id < network.members.size }
   claim result <= full_strength
-  claim every at in 1..chain.size { result <= network.strengths[chain[at - 1]][chain[at]] }
-  claim chain.size < 2
-    or any at in 1..chain.size { result == network.strengths[chain[at - 1]][chain[at]] }
+  spec first = wish.first_scored_hop()
+  claim every at in first..chain.size { result <= network.strengths[chain[at - 1]][chain[at]] }
+  claim chain.size <= first
+    or any at in first..chain.size { result == network.strengths[chain[at - 1]][chain[at]] }
 
   var weakest = full_strength
-  for at in 1..chain.size {
-    invariant if at == 1 {
+  for at in wish.first_scored_hop()..chain.size {
+    invariant if at == first {
       weakest == full_strength
     } else {
-      any done in 1..at { weakest == network.strengths[chain[done - 1]][chain[done]] }
+      any done in first..at { weakest == network.strengths[chain[done - 1]][chain[done]] }
     }
 
     weakest = min(weakest, network.strengths[chain[at - 1]][chain[at]])
@@ -76,9 +105,27 @@ pub fn weakest_link(network: Network, chain: [MemberId]) -> Int {
   weakest
 }
 
+// In carrying on, the seeker's one link is to whoever gave the yes, and is never the weakest.
+// Nobody else's leads to her, or to anyone who said yes in that introduction.
+fn strengths_for(network: Network, ledger: Ledger, wish: Wish) -> List<List<Int>> {
+  yes = wish.from else return network.strengths
+  count = network.members.size
+  giver = ledger.giver_of(yes, wish.seeker)
+  is_behind = List.filled_by(count, id => id == wish.seeker or ledger.has_helped_with(yes, id))
+  List.filled_by(count, from => List.filled_by(count, to => {
+    if from == wish.seeker {
+      if giver == to { full_strength } else { 0 }
+    } else if is_behind[to] {
+      0
+    } else {
+      network.strengths[from][to]
+    }
+  }))
+}
+
 fn search_for(network: Network, ledger: Ledger, wish: Wish, take spare: List<Int>) -> Search {
   Search {
-    strengths: network.strengths,
+    strengths: strengths_for(network, ledger, wish),
     spare,
     is_target: network.ids().map(id => is_target(network, ledger, wish, id)),
     seeker: wish.seeker,
@@ -91,13 +138,15 @@ fn best_chain(network: Network, ledger: Ledger, wish: Wish) -> List<MemberId>? {
   claim if result is some(best) { grants(network, ledger, wish, best) and has_no_repeats(best) }
   claim every other: List<MemberId> {
     if grants(network, ledger, wish, other) {
-      result is some(best) and weakest_link(network, best) >= weakest_link(network, other)
+      result is some(best)
+        and weakest_link(network, wish, best) >= weakest_link(network, wish, other)
     }
   }
 
   claim every other: List<MemberId> {
     if grants(network, ledger, wish, other) and result is some(best) {
-      weakest_link(network, best) > weakest_link(network, other) or best.size <= other.size
+      weakest_link(network, wish, best) > weakest_link(network, wish, other)
+        or best.size <= other.size
     }
   }
 
@@ -110,8 +159,8 @@ fn best_chain(network: Network, ledger: Ledger, wish: Wish) -> List<MemberId>? {
   search = search_for(network, ledger, wish, spare)
   prove every other: List<MemberId> {
     if grants(network, ledger, wish, other) {
-      1 <= weakest_link(network, other) <= full_strength
-        and search.allows(other, weakest_link(network, other))
+      1 <= weakest_link(network, wish, other) <= full_strength
+        and search.allows(other, weakest_link(network, wish, other))
     }
   }
 
@@ -131,23 +180,23 @@ pub fn find_routes(network: Network, ledger: Ledger, wish: Wish) -> List<Route> 
   require wish.seeker < network.members.size and wish.sparing is none
   claim every route in result {
     grants(network, ledger, wish, route.chain)
-      and route.weakest == weakest_link(network, route.chain)
+      and route.weakest == weakest_link(network, wish, route.chain)
   }
 
   // Nobody is offered a route that the ledger would then refuse.
-  claim every route in result { ledger.can_draft(route.chain) }
+  claim every route in result { ledger.can_draft(route.chain, from: wish.from) }
 
   // If there's any way at all then a route is offered, and no way is stronger than the first.
   claim every other: List<MemberId> {
     if grants(network, ledger, wish, other) {
-      result.size > 0 and result[0].weakest >= weakest_link(network, other)
+      result.size > 0 and result[0].weakest >= weakest_link(network, wish, other)
     }
   }
 
   // No way that's as strong as the first is shorter.
   claim every other: List<MemberId> {
     if grants(network, ledger, wish, other) {
-      result[0].weakest > weakest_link(network, other) or result[0].chain.size <= other.size
+      result[0].weakest > weakest_link(network, wish, other) or result[0].chain.size <= other.size
     }
   }
 
@@ -169,12 +218,12 @@ pub fn find_routes(network: Network, ledger: Ledger, wish: Wish) -> List<Route> 
 
     chain = best_chain(network, ledger, narrower) else continue
     if others.any(route => route.chain == chain) { continue }
-    others.push(Route { weakest: weakest_link(network, chain), chain, merit })
+    others.push(Route { weakest: weakest_link(network, wish, chain), chain, merit })
   }
 
   others.truncate(max_routes - 1)
   others.sort_by(route => (-route.weakest, route.chain.size))
-  [Route { weakest: weakest_link(network, best), chain: best, merit: :strongest }] + others
+  [Route { weakest: weakest_link(network, wish, best), chain: best, merit: :strongest }] + others
 }
 
 // The route that would beat all those on offer if everyone could be asked, if there is one. It
@@ -183,6 +232,6 @@ pub fn route_forgone(network: Network, ledger: Ledger, wish: Wish, to_beat: Int)
   // Those who really can be asked get more, so that they're preferred when it makes no odds.
   spare = network.ids().map(id => if ledger.can_ask_for(wish.seeker, id) { 2 } else { 1 })
   chain = try search_for(network, ledger, wish, spare).strongest_chain()
-  weakest = weakest_link(network, chain)
+  weakest = weakest_link(network, wish, chain)
   if weakest > to_beat { Route { chain, weakest, merit: :strongest } } else { none }
 }

@@ -100,3 +100,23 @@ test "the route that was passed over goes by someone who can be asked, where it 
   for member in [bo, di] { ledger.set_opted_out(member, true) }
   expect route_forgone(fork, ledger, to_law, 0)?.chain == [ann, cy, di]
 }
+
+// Ann's introduction to Di, by way of Bo and Cy, has had two yeses and then Di's no.
+fn declined_by_di() -> Ledger {
+  var ledger = Ledger(List.filled(6, Offer { allowance: 2 }))
+  expect ledger.draft([ann, bo, cy, di])
+  for id in 0..2 { ledger.agree(id) }
+  ledger.decline(2)
+  ledger
+}
+
+test "carrying on never goes back through the seeker, or through another yes" {
+  wish = Wish {
+    seeker: ann,
+    goal: :person(each(bo, cy, ed)),
+    max_hops: 6,
+    from: Yes { term: 0, id: each(0, 1) },
+  }
+
+  expect find_routes(town, declined_by_di(), wish).is_empty()
+}

@@ -134,10 +134,10 @@ pub proof fn drafting_a_route_keeps_the_fit(
   chain: [MemberId],
 ) {
   require fits(ledger, network) and grants(network, ledger, wish, chain)
-  claim if after_drafting(ledger, chain) is some(drafted) { fits(drafted, network) }
+  claim if after_drafting(ledger, wish, chain) is some(drafted) { fits(drafted, network) }
 }
 
-fn after_drafting(ledger: Ledger, chain: [MemberId]) -> Ledger? {
+fn after_drafting(ledger: Ledger, wish: Wish, chain: [MemberId]) -> Ledger? {
   var drafted = copy ledger
-  if drafted.draft(chain) { drafted } else { none }
+  if drafted.draft(chain, from: wish.from) { drafted } else { none }
 }
