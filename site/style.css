@@ -32,6 +32,9 @@ h2 { font-size: 1.35rem }
 .warmth-warm { --warmth: light-dark(#b85a00, #ffb04f) }
 .warmth-close { --warmth: light-dark(#c22f1d, #ff8463) }
 
+/* A hop to someone who has already said yes has no score, and takes the color of a yes. */
+.unscored { --warmth: var(--success-mark) }
+
 .face {
   flex: none;
   width: var(--face-size, 2.25rem);

@@ -51,7 +51,7 @@ pub view Layout(children: view()) {
     <header>
       <a class="brand" href="/"><Icon name={icons.flame}/>"A Warm Introduction"</a>
       <nav>
-        <a href={address_of(desk.last_wish)} aria-current={if @section == "" { "page" }}>
+        <a href={address_of(desk.wish_to_resume)} aria-current={if @section == "" { "page" }}>
           <Icon name={icons.waypoints}/>"Routes"
         </a>
         <a href="/people" aria-current={if @section == "people" { "page" }}>

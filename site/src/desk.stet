@@ -5,7 +5,7 @@ import widgets/toasts
 import ./college/larkfield { alumni, current_roster, first_roster, opening_ledger }
 import ./planner/wishes { read_wish, usual_go_betweens }
 import ./rules/introductions { Step }
-import ./rules/ledger { Ledger }
+import ./rules/ledger { Ledger, Yes }
 import ./rules/network { MemberId }
 import ./rules/routes { Wish }
 import ./rules/saving { Notice, Saved, read_ledger, read_offers }
@@ -24,6 +24,17 @@ pub live has_lost_offers = @saved_offers.is_unreadable
 
 // The wish that the officer last looked at, so that browsing can lead back to it.
 pub var last_wish = read_wish("", "", usual_go_betweens)
+
+// Browsing doesn't lead back to a yes that can't be carried on from.
+pub live wish_to_resume = if helper_of(@last_wish) is some(id)
+    and @ledger.can_ask_for(@last_wish.seeker, id) {
+  @last_wish
+} else {
+  Wish { ..@last_wish, from: none }
+}
+
+// Whom a wish carries on from, if it names a yes and there is such a yes.
+pub fn helper_of(wish: Wish) -> MemberId? { @ledger.giver_of(try wish.from, wish.seeker) }
 
 // The limit on go-betweens that she last chose, which links to the planner carry.
 pub var last_limit = usual_go_betweens
@@ -58,7 +69,11 @@ fn change_ledger<R: Owned>(make_change: pure fn(edit Ledger) -> R) -> R {
   })
 }
 
-pub fn draft(chain: [MemberId]) -> Bool { change_ledger(it => it.draft(chain)) }
+pub fn draft(chain: [MemberId], from: Yes?) -> Bool {
+  change_ledger(it => it.draft(chain, from: from))
+}
+
+pub const not_done = "Another tab has changed the requests, so that wasn't done."
 
 // A button acts only on what it was shown for, which another tab may since have changed. So that's
 // tested on the newest ledger, as part of the change.
@@ -69,9 +84,7 @@ fn change_if(is_as_shown: pure fn(Ledger) -> Bool, make_change: pure fn(edit Led
     true
   })
 
-  if not is_changed {
-    toasts.show("Another tab has changed the requests, so that wasn't done.", kind: :warning)
-  }
+  if not is_changed { toasts.show(not_done, kind: :warning) }
 }
 
 pub fn agree(step: Step) {

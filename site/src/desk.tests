@@ -178,7 +178,7 @@ test "Cancel leaves a request alone if another tab has changed it since it was s
   expect requests_in(tab) == newest.requests
 }
 
-const not_done = "Another tab has changed the requests, so that wasn't done."
+const other_tab_warning = "Another tab has changed the requests, so that wasn't done."
 
 test "a question about a no changes nothing once another tab has answered or held its letter" {
   (change, last_letter) =
@@ -190,7 +190,7 @@ test "a question about a no changes nothing once another tab has answered or hel
   open_tab("/requests").click(change)
   before = requests_in(here)
   here.click("Record the no")
-  expect requests_in(here) == before and here.is_visible(not_done)
+  expect requests_in(here) == before and here.is_visible(other_tab_warning)
   expect here.texts(css(".letter .eyebrow"))[2] == last_letter
 }
 
@@ -201,7 +201,8 @@ test "a question about a yes cancels nothing once another tab has recorded a no 
   here.click("Cancel the request to Poppy")
   record_no(open_tab("/requests"), "Greta")
   here.click("Cancel the request")
-  expect here.texts(css(".letter .eyebrow"))[0] == "1. Agreed" and here.is_visible(not_done)
+  expect here.texts(css(".letter .eyebrow"))[0] == "1. Agreed"
+    and here.is_visible(other_tab_warning)
 }
 
 test "an opt-out from an earlier term counts if it cancels nothing, and otherwise the page says so" {
@@ -220,7 +221,7 @@ test "an opt-out from an earlier term counts if it cancels nothing, and otherwis
   here.click("Opt out")
   expect here.texts(css(".offer .allowance"))
     == [if is_asked_again { "1 of 2 left" } else { "Opted out" }]
-  expect here.is_visible(not_done) == is_asked_again
+  expect here.is_visible(other_tab_warning) == is_asked_again
 }
 
 // The page is built with today's members.csv, so these tests save under an earlier one.

@@ -37,6 +37,12 @@ pub view AllowanceLeft(id: MemberId) {
   </span>
 }
 
+// Why someone can't be asked for this graduate. A no comes first, since it lasts the term.
+pub fn excuse_of(seeker: MemberId, id: MemberId) -> Text {
+  if desk.ledger.has_refused(seeker, id) { return "said no for {member(seeker).first_name()}" }
+  if desk.ledger.is_opted_out(id) { "has opted out" } else { "has no allowance left" }
+}
+
 pub view Strength(score: Int) {
   <span class="strength warmth-{warmth(score).name}">"{warmth(score).label} {score}"</span>
 }

@@ -31,7 +31,7 @@ pub view NetworkMap(wish: Wish, chain: [MemberId], on.seeker: MemberId, on.goal:
         for id in alumni.ids() if not chain.has(id) {
           <Dot id={id} on.point={@hovered = value} on.pick={choose(id)}/>
         }
-        <LitRoute key={chain} chain={chain}/>
+        <LitRoute key={chain} chain={chain} first_scored={wish.first_scored_hop()}/>
         for id in chain {
           <Dot id={id} is_lit={true} on.point={@hovered = value} on.pick={choose(id)}/>
         }
@@ -91,7 +91,7 @@ view TiesOf(id: MemberId) {
   </g>
 }
 
-view LitRoute(chain: [MemberId]) {
+view LitRoute(chain: [MemberId], first_scored: Size) {
   live stops = chain.map(id => places[id])
   live legs = legs_of(@stops)
   live names = name_places(@stops, @legs)
@@ -99,6 +99,11 @@ view LitRoute(chain: [MemberId]) {
 
   <g class="scenery">
     for at, leg in @legs key at {
+      if at + 1 < first_scored {
+        <g class="leg unscored"><path d={leg.path()} pathLength="1" stroke-width="4"/></g>
+        continue
+      }
+
       score = alumni.strengths[chain[at]][chain[at + 1]]
       <g class="leg warmth-{warmth(score).name}" style.animation-delay="{at * 180}ms">
         <path d={leg.path()} pathLength="1" stroke-width={1.5 + F64(score) / 20.0}/>

@@ -29,6 +29,8 @@
 
 .backstory { margin: 0.6rem 0 0; max-width: none }
 
+.carrying-on { margin-top: 0.6rem; padding-inline-start: 0.7rem; border-inline-start: 3px solid var(--success-mark) }
+
 .workspace { display: grid; grid-template-columns: 28rem minmax(0, 1fr); gap: 1.5rem; align-items: start }
 
 @media (max-width: 62rem) {

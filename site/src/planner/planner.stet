@@ -8,16 +8,17 @@ import ../rules/network { MemberId }
 import ../rules/routes { Goal, Wish, find_routes }
 import ./map { NetworkMap }
 import ./route_list { RouteList }
-import ./wishes { goals_matching, label_of, max_go_betweens, read_wish, slug_of, usual_go_betweens }
+import ./wishes { address_of, goals_matching, label_of, max_go_betweens, read_wish, slug_of, usual_go_betweens }
 
 view Planner(
   edit seeker: Text = "",
   edit goal: Text = "",
   edit via: Int = usual_go_betweens,
+  edit yes: Text = "",
 ) at "/" in Layout {
   var picked: List<MemberId> = []
 
-  live wish = read_wish(@seeker, @goal, @via)
+  live wish = read_wish(@seeker, @goal, @via, yes: @yes)
   live routes = find_routes(alumni, desk.ledger, @wish)
 
   // The picked route may no longer be on offer, and then the strongest takes its place.
@@ -30,7 +31,10 @@ view Planner(
     desk.remember(@wish)
   }
 
-  fn choose_seeker(slug: Str) { (@seeker, @goal, @picked) = (slug, "", []) }
+  fn choose_seeker(slug: Str) {
+    if slug != member(@wish.seeker).slug() { @yes = "" }
+    (@seeker, @goal, @picked) = (slug, "", [])
+  }
 
   fn choose_goal(wanted: Goal) { (@goal, @picked) = (slug_of(wanted), []) }
 
@@ -66,6 +70,7 @@ view Planner(
       </select>
     </div>
     <Backstory wish={@wish}/>
+    if @wish.from is not none { <CarryingOn wish={@wish}/> }
   </div>
   <div class="workspace">
     <RouteList wish={@wish} routes={@routes} chosen={@chosen} on.pick={@picked = value}/>
@@ -102,6 +107,15 @@ view GoalField(wish: Wish, on.pick: Goal) {
       if goal is :person(id) { <small class="muted">" {member(id).headline()}"</small> }
     }
   </Combobox>
+}
+
+view CarryingOn(wish: Wish) {
+  <div class="carrying-on row">
+    if desk.helper_of(wish) is some(id) {
+      <span>"Carrying on from " <NameLink id={id}/> ", who has already said yes."</span>
+    }
+    <a href={address_of(Wish { ..wish, from: none })}>"Back to ordinary routes"</a>
+  </div>
 }
 
 view Backstory(wish: Wish) {

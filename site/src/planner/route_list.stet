@@ -2,7 +2,7 @@ import router
 import widgets/toasts
 import ../college/larkfield { alumni, member }
 import ../desk
-import ../parts { AllowanceLeft, Evidence, NameLink, Person, Strength }
+import ../parts { AllowanceLeft, Evidence, NameLink, Person, Strength, excuse_of }
 import ../rules/network { MemberId }
 import ../rules/routes { Merit, Route, Wish, find_routes, route_forgone }
 import ../rules/ties { warmth }
@@ -10,20 +10,36 @@ import ./wishes { max_go_betweens }
 
 pub view RouteList(wish: Wish, routes: [Route], chosen: [MemberId], on.pick: List<MemberId>) {
   live is_goal_resting = wish.goal is :person(id) and not desk.ledger.can_ask_for(wish.seeker, id)
+  live dead_end = why_not_carry_on(wish)
   live forgone = route_forgone(alumni, desk.ledger, wish, routes.first()?.weakest else 0)
 
   <div class="routes">
     for route in routes key route.chain {
-      <RouteCard route={route} is_open={route.chain == chosen} on.open={on.pick(route.chain)}/>
+      <RouteCard wish={wish} route={route} is_open={route.chain == chosen} on.open={on.pick(route.chain)}/>
     }
     if routes.is_empty() {
       <div class="card stack">
         <h2>"There's no route for now"</h2>
-        <p class="muted">{why_no_route(wish)}</p>
+        <p class="muted">{@dead_end else why_no_route(wish)}</p>
       </div>
     }
-    if not @is_goal_resting and @forgone is some(route) { <Forgone route={route}/> }
+    if not @is_goal_resting and @dead_end is none and @forgone is some(route) { <Forgone route={route}/> }
   </div>
+}
+
+fn why_not_carry_on(wish: Wish) -> Text? {
+  yes = try wish.from
+  seeker = member(wish.seeker).first_name()
+  helper = desk.helper_of(wish) else return "{seeker} has no such yes to carry on from this term."
+  if not desk.ledger.can_ask_for(wish.seeker, helper) {
+    return "{member(helper).first_name()} {excuse_of(wish.seeker, helper)}, and won't be asked again."
+  }
+
+  if wish.goal is :person(id) and desk.ledger.has_helped_with(yes, id) and not desk.ledger.has_refused(wish.seeker, id) {
+    return "{member(id).name} said yes in that introduction, so these routes don't end there. Try someone else to meet."
+  }
+
+  none
 }
 
 fn why_no_route(wish: Wish) -> Text {
@@ -50,7 +66,7 @@ fn why_no_route(wish: Wish) -> Text {
   }
 }
 
-view RouteCard(route: Route, is_open: Bool, on.open) {
+view RouteCard(wish: Wish, route: Route, is_open: Bool, on.open) {
   live target = member(route.chain[route.chain.size - 1])
 
   <article class="route" class.open={is_open}>
@@ -70,7 +86,11 @@ view RouteCard(route: Route, is_open: Bool, on.open) {
       <ol class="chain">
         for at, id in route.chain key id {
           <li>
-            if at > 0 { <Hop from={route.chain[at - 1]} to={id}/> }
+            if at >= wish.first_scored_hop() {
+              <Hop from={route.chain[at - 1]} to={id}/>
+            } else if at > 0 {
+              <div class="hop unscored"><small>"Already said yes"</small></div>
+            }
             <div class="stop">
               <Person id={id}/>
               if at > 0 { <AllowanceLeft id={id}/> }
@@ -80,7 +100,7 @@ view RouteCard(route: Route, is_open: Bool, on.open) {
       </ol>
       <div class="commit">
         <small class="muted">"This takes one from each helper's allowance."</small>
-        <button class="primary" on.click={draft(route.chain)}>
+        <button class="primary" on.click={draft(wish, route.chain)}>
           "Draft {(route.chain.size - 1).with_noun("request", "requests")}"
         </button>
       </div>
@@ -88,9 +108,11 @@ view RouteCard(route: Route, is_open: Bool, on.open) {
   </article>
 }
 
-fn draft(chain: [MemberId]) {
-  if desk.draft(chain) {
+fn draft(wish: Wish, chain: [MemberId]) {
+  if desk.draft(chain, wish.from) {
     router.push("/requests")
+  } else if wish.from is not none and desk.helper_of(wish) is none {
+    toasts.show(desk.not_done, kind: :warning)
   } else {
     toasts.show(
       "Someone on that route can no longer be asked, so nothing was drafted.",
@@ -115,12 +137,6 @@ view Forgone(route: Route) {
       " " <NameLink id={id}/> " {excuse_of(route.chain[0], id)}."
     }
   </p>
-}
-
-// A no comes first, since it's the one that the officer can't change.
-fn excuse_of(seeker: MemberId, id: MemberId) -> Text {
-  if desk.ledger.has_refused(seeker, id) { return "said no for {member(seeker).first_name()}" }
-  if desk.ledger.is_opted_out(id) { "has opted out" } else { "has no allowance left" }
 }
 
 fn merit_label(merit: Merit) -> Text {

@@ -21,3 +21,8 @@ test "a goal that's unknown, or is the graduate himself, falls back to his own f
 test "only a graduate can be the seeker" {
   expect member(read_wish("greta-hoffman", "law", 3).seeker).name == "Maya Okafor"
 }
+
+test "a yes is read as a term and a request, and one that's garbled as none" {
+  expect read_wish("", "", 3, yes: "2-15").from == Yes { term: 2, id: 15 }
+  expect read_wish("", "", 3, yes: each("", "2", "2-", "poppy-lang")).from is none
+}

@@ -3,11 +3,13 @@ import widgets/dialog
 import widgets/toasts
 import ../college/larkfield { alumni, member }
 import ../desk
-import ../parts { Face, NameLink }
+import ../parts { Face, NameLink, excuse_of }
+import ../planner/wishes { address_of }
 import ../rules/introductions { Step }
-import ../rules/ledger { Obstacle }
+import ../rules/ledger { Obstacle, Yes }
 import ../rules/letters { letter_for }
 import ../rules/network { MemberId }
+import ../rules/routes { Wish }
 
 action cancel(step: Step) {
   skip if running
@@ -44,7 +46,8 @@ action decline(step: Step) {
   }
 }
 
-pub view LetterCard(step: Step, number: Int, next: MemberId?) {
+// `retry` is what "Find another route" asks for.
+pub view LetterCard(step: Step, number: Int, next: MemberId?, retry: Wish) {
   live letter = letter_for(alumni, step.request, next)
   live name = member(step.request.helper).first_name()
   live is_next = desk.ledger.is_next(step.id)
@@ -84,6 +87,7 @@ pub view LetterCard(step: Step, number: Int, next: MemberId?) {
       for paragraph in @letter.paragraphs { <p>{paragraph}</p> }
     </div>
     <div class="row">
+      <CarryOn wish={Wish { ..retry, from: Yes { term: step.term, id: step.id } }}/>
       if step.request.status != :canceled {
         if @is_next {
           <button class="small primary" on.click={desk.agree(step)}>"{@name} said yes"</button>
@@ -122,6 +126,18 @@ pub view LetterCard(step: Step, number: Int, next: MemberId?) {
       }
     </div>
   </li>
+}
+
+// This shows only on a yes before a no, and only for a graduate, since the planner is just for them.
+view CarryOn(wish: Wish) {
+  if member(wish.seeker).is_graduate() and desk.helper_of(wish) is some(id) {
+    name = member(id).first_name()
+    if desk.ledger.can_ask_for(wish.seeker, id) {
+      <a class="button small" href={address_of(wish)}>"Carry on from {name}"</a>
+    } else {
+      <small class="muted">"{name} {excuse_of(wish.seeker, id)}."</small>
+    }
+  }
 }
 
 fn explain(obstacle: Obstacle) -> Text {

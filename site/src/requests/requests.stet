@@ -4,9 +4,9 @@ import widgets/dialog
 import ../app { Layout }
 import ../college/larkfield { member }
 import ../desk
-import ../planner/wishes { slug_of }
+import ../planner/wishes { address_of }
 import ../rules/introductions { Introduction, Stage, introductions_in }
-import ../rules/routes { Goal }
+import ../rules/routes { Goal, Wish }
 import ./letter_card { LetterCard }
 import ./workload { Workload }
 
@@ -65,6 +65,12 @@ view Letters(introduction: Introduction) {
     :person(introduction.target())
   }
 
+  live retry = Wish {
+    seeker: introduction.seeker(),
+    goal: @goal,
+    max_hops: u8(desk.last_limit + 1),
+  }
+
   <div class="introduction">
     <div class="row">
       <h2>"{@seeker.name} → {@target.name}"</h2>
@@ -82,10 +88,7 @@ view Letters(introduction: Introduction) {
         :called_off | :declined if not @seeker.is_graduate() => <small class="muted end">
           "{@seeker.first_name()} now has a job."
         </small>
-        :called_off | :declined => <a
-          class="button small end"
-          href="/?seeker={@seeker.slug()}&goal={slug_of(@goal)}&via={desk.last_limit}"
-        >
+        :called_off | :declined => <a class="button small end" href={address_of(@retry)}>
           "Find another route"
         </a>
         :made => {}
@@ -97,6 +100,7 @@ view Letters(introduction: Introduction) {
           step={step}
           number={at + 1}
           next={introduction.steps.get(at + 1)?.request.helper}
+          retry={@retry}
         />
       }
     </ol>

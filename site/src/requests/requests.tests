@@ -301,6 +301,7 @@ fn introduction_for(seeker: MemberId, stage: Stage) -> Ledger {
     :made => for id in 0..2 { ledger.agree(id) }
     :called_off => ledger.call_off(0)
     :declined => {
+      expect ledger.set_allowance(chain[1], 2)
       ledger.agree(0)
       ledger.decline(1)
     }
@@ -320,13 +321,17 @@ test "whoever an introduction is for, at any stage, its links open no other grad
     expect tab.texts(css(".stage")) == [stage.label]
     to_routes = css(".introduction a:not([href^='/people/'])")
     links = tab.texts(to_routes)
-    if not links.is_empty() {
-      tab.click(to_routes)
+    for link in links {
+      tab.click(link)
       expect tab.value("Graduate") == one.slug()
       tab.back()
     }
 
-    expect links.size == if stage is :called_off | :declined and one.is_graduate() { 1 } else { 0 }
+    expect links.size == match stage {
+      :called_off if one.is_graduate() => 1
+      :declined if one.is_graduate() => 2
+      else => 0
+    }
   }
 }
 
