@@ -1,3 +1,4 @@
+import json
 import test_tabs { BrowserTab, css, open_tab }
 import ../helpers { declined_after, left_of, open_requests, record_no }
 
@@ -108,4 +109,102 @@ test "Jonah's link waits for his allowance, and its address says why once he has
   tab.visit(kept)
   expect routes_on(tab) == []
   expect tab.texts(css(".routes p")) == ["Jonah has opted out, and won't be asked again."]
+}
+
+fn carrying_on_from_poppy(yeses: Size = 1) -> BrowserTab {
+  tab = open_requests(declined_after(yeses))
+  tab.click("Carry on from Poppy")
+  tab
+}
+
+test "the link's address names no row, and has the limit that was last chosen" {
+  tab = carrying_on_from_poppy(yeses: 2)
+  expect tab.address() == "/?seeker=maya-okafor&goal=publishing&via=3&yes=0-0"
+  tab.type("Most go-betweens", "5")
+  tab.click("Requests")
+  tab.click("Carry on from Poppy")
+  expect tab.value("Most go-betweens") == "5"
+}
+
+test "a link, or picking another graduate, returns to ordinary routes" {
+  tab = carrying_on_from_poppy()
+  tab.click("Back to ordinary routes")
+  expect routes_on(tab)[0] == "Maya → Jonah → Wren → Ingrid → Rafael 63"
+  expect tab.count(css(".carrying-on")) == 0
+
+  tab.back()
+  tab.click(css("#dot-maya-okafor"))
+  expect tab.is_visible("Already said yes")
+  if each(true, false) {
+    tab.type("Graduate", "kenji-mori")
+  } else {
+    tab.click(css("#dot-kenji-mori"))
+  }
+
+  expect tab.count(css(".carrying-on")) == 0 and routes_on(tab)[0].starts_with("Kenji")
+}
+
+test "the menu leads back to carrying on only while the yes can be used" {
+  tab = carrying_on_from_poppy()
+  tab.click(css(".carrying-on .name"))
+  tab.click("Routes")
+  expect tab.is_visible("Already said yes")
+  tab.click(css(".carrying-on .name"))
+  tab.click("Opt Poppy out")
+  tab.click("Routes")
+  expect tab.count(css(".carrying-on")) == 0 and tab.count(css(".route")) > 0
+}
+
+test "nobody who said yes in that introduction is the end, and the page says so" {
+  tab = carrying_on_from_poppy(yeses: 2)
+  name = each("Poppy Lang", "Greta Hoffman")
+  tab.type("Hopes to meet", name)
+  tab.press("enter")
+  expect tab.texts(css(".routes p")) == [
+    "{name} said yes in that introduction, so these routes don't end there. Try someone else to meet.",
+  ]
+}
+
+test "an address offers no route for a yes that's another graduate's, another term's or no yes" {
+  (seeker, yes, name) = each(
+    ("kenji-mori", "0-0", "Kenji"),
+    ("maya-okafor", "1-0", "Maya"),
+    ("maya-okafor", "0-1", "Maya"),
+    ("maya-okafor", "0-99", "Maya"),
+    ("maya-okafor", "0--1", "Maya"),
+  )
+  tab = open_requests(declined_after(1))
+  address: Href = "/?seeker={seeker}&yes={yes}"
+  tab.visit(address)
+  expect routes_on(tab) == [] and tab.is_visible("Back to ordinary routes")
+  expect tab.texts(css(".routes p")) == ["{name} has no such yes to carry on from this term."]
+}
+
+test "a tab that missed a new term drafts no follow-up, even if the new term has the same yes" {
+  tab = carrying_on_from_poppy()
+  text = (tab.stored(:local, "ledger") else "").replace(`"term":0`, `"term":1`)
+  tab.store(:local, "ledger", text, is_heard: false)
+  tab.click("Draft 4 requests")
+  expect tab.is_visible("Another tab has changed the requests, so that wasn't done.")
+  tab.visit("/requests")
+  expect tab.texts(css(".stage")) == ["Declined"]
+}
+
+test "a tab that missed a no drafts nothing to that helper" {
+  tab = open_tab("/")
+  tab.store(:local, "ledger", json.encode(declined_after(1)), is_heard: false)
+  tab.click("Draft 3 requests")
+  expect tab.is_visible("Someone on that route can no longer be asked, so nothing was drafted.")
+  tab.visit("/requests")
+  expect tab.texts(css(".stage")) == ["Declined"]
+}
+
+test "after a no and a follow-up, each screen fits a phone, and random clicks break nothing" {
+  set_time_limit(120s)
+  tab = follow_up_to_greta()
+  tab.resize(360, 740)
+  expect not tab.overflows_horizontally(css("html"))
+  tab.click("Carry on from Poppy")
+  expect not tab.overflows_horizontally(css("html"))
+  tab.run_random_steps(40)
 }

@@ -1,0 +1,80 @@
+#!/bin/sh
+# Each test saves under today's rows, and opens a page that has them reversed, and Wren in a job.
+. test/support/roster.sh
+
+{ head -n 1 "$today"; tail -n +2 "$today" | tac; } |
+  sed 's/^Wren Calloway,2025,law,,/Wren Calloway,2025,law,Paralegal,/' > "$members"
+
+run_tests <<'END'
+import format { Flat }
+import json
+import test_tabs { BrowserTab, css, open_blank_tab }
+import ./college/larkfield { current_roster }
+import ./helpers { left_of }
+import ./rules/ledger { Ledger, Yes }
+import ./rules/network { MemberId }
+import ./rules/roster { Roster }
+import ./rules/saving { Saved }
+
+with test_tabs
+
+const earlier = Roster.of(current_roster.reversed()) else panic("no name repeats")
+
+fn chain_of(names: [Str]) -> List<MemberId> {
+  names.filter_map(name => earlier.find_where(row => row.name.starts_with("{name} ")))
+}
+
+fn open_after(work: fn(edit Ledger)) -> BrowserTab {
+  var ledger = Ledger(earlier.map(row => row.offer))
+  work(edit ledger)
+  tab = open_blank_tab()
+  tab.store(:local, "ledger", json.encode(Saved { ledger: Flat(ledger), roster: earlier }))
+  tab.visit("/requests")
+  tab
+}
+
+test "a no, a follow-up and a kept address outlast a new roster, but not a new term" {
+  tab = open_after(it => {
+    expect it.draft(chain_of(["Maya", "Poppy", "Greta", "Rafael"]))
+    for id in 0..2 { it.agree(id) }
+    it.decline(2)
+    expect it.draft(chain_of(["Maya", "Greta", "Odile"]), from: Yes { term: 0, id: 1 })
+  })
+  expect tab.count(css(".alert")) == 0 and tab.texts(css(".stage")) == ["Under way", "Declined"]
+  expect tab.texts(css(".letter .words p"))[..3] == [
+    "Hi Greta,",
+    "Thank you for helping me once already. That introduction didn't work out, so may I ask one more favor?",
+    "Would you introduce me to Odile Marchand? It's quite all right to say no.",
+  ]
+  expect left_of(tab, ["Poppy", "Greta", "Rafael", "Odile"])
+    == ["2 of 3 left", "0 of 2 left", "2 of 3 left", "1 of 2 left"]
+
+  // This is the address that "Carry on from Poppy" has under either roster.
+  kept = "/?seeker=maya-okafor&goal=publishing&via=3&yes=0-0"
+  tab.click("Carry on from Poppy")
+  expect tab.address() == kept and tab.is_visible("Already said yes")
+  to_rafael = "/?seeker=maya-okafor&goal=rafael-duarte"
+  tab.visit(to_rafael)
+  expect tab.texts(css(".routes p")) == ["Rafael Duarte said no for Maya, and won't be asked."]
+
+  for label in ["Requests 2", "Start a new term", "Clear and start"] { tab.click(label) }
+  tab.visit(to_rafael)
+  expect tab.texts(css(".open .names, .open .score b")) == ["Maya → Poppy → Greta → Rafael", "63"]
+  tab.visit(kept)
+  expect tab.count(css(".route")) == 0
+  expect tab.texts(css(".routes p")) == ["Maya has no such yes to carry on from this term."]
+}
+
+test "a graduate who now has a job gets neither link, and her kept address offers no route" {
+  tab = open_after(it => {
+    expect it.draft(chain_of(["Wren", "Ingrid", "Thandi"]))
+    it.agree(0)
+    it.decline(1)
+  })
+  expect tab.texts(css(".introduction > .row > *"))
+    == ["Wren Calloway → Thandi Mokoena", "Declined", "Wren now has a job."]
+  expect tab.count(css(".letter .row > *")) == 0
+  tab.visit("/?seeker=wren-calloway&goal=law&via=3&yes=0-0")
+  expect tab.count(css(".route")) == 0 and tab.has_text(css(".routes"), "no such yes")
+}
+END
