@@ -8,7 +8,9 @@ import ../rules/network { MemberId }
 import ../rules/routes { Goal, Wish, find_routes }
 import ./map { NetworkMap }
 import ./route_list { RouteList }
-import ./wishes { address_of, goals_matching, label_of, max_go_betweens, read_wish, slug_of, usual_go_betweens }
+import ./wishes {
+  address_of, goals_matching, label_of, max_go_betweens, read_wish, slug_of, usual_go_betweens,
+}
 
 view Planner(
   edit seeker: Text = "",

@@ -15,7 +15,12 @@ pub view RouteList(wish: Wish, routes: [Route], chosen: [MemberId], on.pick: Lis
 
   <div class="routes">
     for route in routes key route.chain {
-      <RouteCard wish={wish} route={route} is_open={route.chain == chosen} on.open={on.pick(route.chain)}/>
+      <RouteCard
+        wish={wish}
+        route={route}
+        is_open={route.chain == chosen}
+        on.open={on.pick(route.chain)}
+      />
     }
     if routes.is_empty() {
       <div class="card stack">
@@ -23,7 +28,9 @@ pub view RouteList(wish: Wish, routes: [Route], chosen: [MemberId], on.pick: Lis
         <p class="muted">{@dead_end else why_no_route(wish)}</p>
       </div>
     }
-    if not @is_goal_resting and @dead_end is none and @forgone is some(route) { <Forgone route={route}/> }
+    if not @is_goal_resting and @dead_end is none and @forgone is some(route) {
+      <Forgone route={route}/>
+    }
   </div>
 }
 
@@ -35,7 +42,9 @@ fn why_not_carry_on(wish: Wish) -> Text? {
     return "{member(helper).first_name()} {excuse_of(wish.seeker, helper)}, and won't be asked again."
   }
 
-  if wish.goal is :person(id) and desk.ledger.has_helped_with(yes, id) and not desk.ledger.has_refused(wish.seeker, id) {
+  if wish.goal is :person(id)
+      and desk.ledger.has_helped_with(yes, id)
+      and not desk.ledger.has_refused(wish.seeker, id) {
     return "{member(id).name} said yes in that introduction, so these routes don't end there. Try someone else to meet."
   }
 

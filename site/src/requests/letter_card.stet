@@ -128,7 +128,8 @@ pub view LetterCard(step: Step, number: Int, next: MemberId?, retry: Wish) {
   </li>
 }
 
-// This shows only on a yes before a no, and only for a graduate, since the planner is just for them.
+// This shows only on a yes before a no, and only for a graduate, since the planner is just for
+// them.
 view CarryOn(wish: Wish) {
   if member(wish.seeker).is_graduate() and desk.helper_of(wish) is some(id) {
     name = member(id).first_name()
