@@ -247,7 +247,10 @@ pub fn Ledger.has_refused(self, seeker: MemberId, member: MemberId) -> Bool {
 }
 
 pub fn Ledger.can_ask_for(self, seeker: MemberId, member: MemberId) -> Bool {
-  claim result == (@can_ask(member) and not @has_refused(seeker, member))
+  claim result
+    == (@can_ask(member) and every request in @requests {
+      if request.seeker == seeker and request.helper == member { request.status != :declined }
+    })
 
   @can_ask(member) and not @has_refused(seeker, member)
 }
@@ -307,13 +310,17 @@ pub fn Ledger.giver_of(self, yes: Yes, seeker: MemberId) -> MemberId? {
 
 // Whether the member gave this yes, or another in its introduction.
 pub fn Ledger.has_helped_with(self, yes: Yes, member: MemberId) -> Bool {
-  claim result == (@requests.get(yes.id) is some(given) and any request in @requests {
-    (request.introduction, request.helper, request.status) == (given.introduction, member, Status.agreed)
-  })
+  claim result
+    == (@requests.get(yes.id) is some(given) and any request in @requests {
+      (request.introduction, request.helper, request.status)
+        == (given.introduction, member, Status.agreed)
+    })
 
   given = @requests.get(yes.id) else return false
   @requests.any(
-    request => request.introduction == given.introduction and request.helper == member and request.status == :agreed
+    request => request.introduction == given.introduction
+      and request.helper == member
+      and request.status == :agreed
   )
 }
 
@@ -508,7 +515,9 @@ spec fn is_in_the_way(obstacle: Obstacle, ledger: Ledger, request: Request) -> B
     :opted_out(who) => (who == request.helper or (who == request.sender and who != request.seeker))
       and who < ledger.offers.size
       and ledger.offers[who].is_opted_out
-    :used_up(who) => who == request.helper and asked_of(ledger, who) == ledger.offers[who].allowance
+    :used_up(who) => who == request.helper
+      and who < ledger.offers.size
+      and asked_of(ledger, who) == ledger.offers[who].allowance
     :already_meeting(who) =>
       who == request.helper and who == request.target and ledger.is_meeting(request.seeker, who)
     :twin(seeker, target) =>
@@ -628,6 +637,14 @@ spec fn falls_with(no: Request, other: Request) -> Bool {
       or (other.seeker == no.seeker and other.helper == no.helper))
 }
 
+// Every request of an introduction is for the same graduate as its first.
+proof fn has_its_first_seeker(ledger: Ledger, id: RequestId) {
+  require id < ledger.requests.size
+  claim ledger.requests[id].seeker == ledger.requests[ledger.requests[id].introduction].seeker
+
+  if ledger.requests[id].introduction != id { has_its_first_seeker(ledger, id - 1) }
+}
+
 // Records a no. Its helper was asked, so the request keeps the one that it took.
 pub fn Ledger.decline(edit self, id: RequestId) {
   spec no = old @requests[id]
@@ -663,6 +680,12 @@ pub fn Ledger.decline(edit self, id: RequestId) {
   claim every at, was in old @requests { was.seeker == no.seeker or @requests[at] == was }
 
   if not @is_next(id) { return }
+  prove every at in 0..@requests.size {
+    @requests[at].seeker == @requests[@requests[at].introduction].seeker
+  } by {
+    has_its_first_seeker(self, at)
+  }
+
   refused = copy @requests[id]
   @requests[id].status = :declined
   for edit request in @requests {

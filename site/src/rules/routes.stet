@@ -17,8 +17,6 @@ pub data Wish {
 
 // Hops count from 1. The one to someone who has already said yes needs no tie, and has no score.
 pub fn Wish.first_scored_hop(self) -> Size {
-  claim result == if @from is none { 1 } else { 2 }
-
   if @from is none { 1 } else { 2 }
 }
 
@@ -55,14 +53,14 @@ fn is_target(network: Network, ledger: Ledger, wish: Wish, id: MemberId) -> Bool
 // The chain goes straight to whoever gave the yes, and on to someone else. It never comes back to
 // the seeker, or to anyone who said yes in that introduction.
 spec fn carries_on(ledger: Ledger, yes: Yes, chain: [MemberId]) -> Bool {
-  chain.size >= 3 and ledger.giver_of(yes, chain[0]) == chain[1] and every at in 2..chain.size {
-    chain[at] != chain[0] and not ledger.has_helped_with(yes, chain[at])
+  chain.size >= 3 and ledger.giver_of(yes, chain[0]) == chain[1] and every at in 1..chain.size {
+    chain[at] != chain[0] and (at == 1 or not ledger.has_helped_with(yes, chain[at]))
   }
 }
 
 // A chain grants a wish if it leads from the seeker to someone whom they hope to meet, each helper
-// was in a group with the person before them, and no helper has opted out, has nothing left
-// or has said no for the seeker. Someone whose yes it carries on from needs no group.
+// was in a group with the person before them, and no helper has opted out, has nothing left or has
+// said no for the seeker. Someone whose yes it carries on from needs no group.
 pub spec fn grants(network: Network, ledger: Ledger, wish: Wish, chain: [MemberId]) -> Bool {
   2 <= chain.size <= wish.max_hops + 1
     and (every id in chain { id < network.members.size })
@@ -73,7 +71,7 @@ pub spec fn grants(network: Network, ledger: Ledger, wish: Wish, chain: [MemberI
     and not ledger.is_pursuing(wish.seeker, chain[chain.size - 1])
     and (if wish.from is some(yes) { carries_on(ledger, yes, chain) })
     and every at in 1..chain.size {
-      (at < wish.first_scored_hop()
+      ((at == 1 and wish.from is not none)
           or were_together(
             network.members[chain[at - 1]].stints,
             network.members[chain[at]].stints,
@@ -86,7 +84,7 @@ pub spec fn grants(network: Network, ledger: Ledger, wish: Wish, chain: [MemberI
 pub fn weakest_link(network: Network, wish: Wish, chain: [MemberId]) -> Int {
   require every id in chain { id < network.members.size }
   claim result <= full_strength
-  spec first = wish.first_scored_hop()
+  spec first = if wish.from is none { 1 } else { 2 }
   claim every at in first..chain.size { result <= network.strengths[chain[at - 1]][chain[at]] }
   claim chain.size <= first
     or any at in first..chain.size { result == network.strengths[chain[at - 1]][chain[at]] }
@@ -108,6 +106,8 @@ pub fn weakest_link(network: Network, wish: Wish, chain: [MemberId]) -> Int {
 // In carrying on, the seeker's one link is to whoever gave the yes, and is never the weakest.
 // Nobody else's leads to her, or to anyone who said yes in that introduction.
 fn strengths_for(network: Network, ledger: Ledger, wish: Wish) -> List<List<Int>> {
+  claim are_strengths_for(result, network, ledger, wish)
+
   yes = wish.from else return network.strengths
   count = network.members.size
   giver = ledger.giver_of(yes, wish.seeker)
@@ -157,14 +157,114 @@ fn best_chain(network: Network, ledger: Ledger, wish: Wish) -> List<MemberId>? {
   })
 
   search = search_for(network, ledger, wish, spare)
+  prove is_search_for(search, network, ledger, wish)
   prove every other: List<MemberId> {
     if grants(network, ledger, wish, other) {
       1 <= weakest_link(network, wish, other) <= full_strength
         and search.allows(other, weakest_link(network, wish, other))
     }
+  } by {
+    what_is_granted_is_allowed(search, network, ledger, wish, other)
   }
 
-  search.strongest_chain()
+  found = try search.strongest_chain()
+  proof what_is_allowed_is_granted(search, network, ledger, wish, found)
+  found
+}
+
+spec fn are_strengths_for(
+  strengths: [List<Int>],
+  network: Network,
+  ledger: Ledger,
+  wish: Wish,
+) -> Bool {
+  count = network.members.size
+  strengths.size == count
+    and (every row in strengths { row.size == count })
+    and every from in 0..count {
+      every to in 0..count {
+        strengths[from][to] == match wish.from {
+          some(yes) if from == wish.seeker => if ledger.giver_of(yes, from) == to {
+            full_strength
+          } else {
+            0
+          }
+          some(yes) if to == wish.seeker or ledger.has_helped_with(yes, to) => 0
+          else => network.strengths[from][to]
+        }
+      }
+    }
+}
+
+spec fn is_search_for(search: Search, network: Network, ledger: Ledger, wish: Wish) -> Bool {
+  (search.seeker, search.max_hops) == (wish.seeker, wish.max_hops)
+    and are_strengths_for(search.strengths, network, ledger, wish)
+    and every id in 0..network.members.size {
+      search.is_target[id] == is_target(network, ledger, wish, id)
+        and (search.spare[id] > 0) == (ledger.can_ask_for(wish.seeker, id) and wish.sparing != id)
+    }
+}
+
+// The search misses no chain that grants the wish.
+proof fn what_is_granted_is_allowed(
+  search: Search,
+  network: Network,
+  ledger: Ledger,
+  wish: Wish,
+  chain: [MemberId],
+) {
+  require is_search_for(search, network, ledger, wish)
+  claim if grants(network, ledger, wish, chain) {
+    1 <= weakest_link(network, wish, chain) <= full_strength
+      and search.allows(chain, weakest_link(network, wish, chain))
+  }
+
+  if not grants(network, ledger, wish, chain) { return }
+  if wish.from is some(yes) {
+    prove search.strengths[chain[0]][chain[1]] == full_strength
+    prove every at in 1..chain.size { chain[at] != wish.seeker }
+    prove every at in 2..chain.size {
+      search.strengths[chain[at - 1]][chain[at]] == network.strengths[chain[at - 1]][chain[at]]
+    }
+  } else {
+    prove every at in 1..chain.size {
+      search.strengths[chain[at - 1]][chain[at]] == network.strengths[chain[at - 1]][chain[at]]
+    }
+  }
+}
+
+// What the search finds grants the wish, and is as strong as the search took it to be.
+proof fn what_is_allowed_is_granted(
+  search: Search,
+  network: Network,
+  ledger: Ledger,
+  wish: Wish,
+  chain: [MemberId],
+) {
+  require is_search_for(search, network, ledger, wish)
+  require search.allows(chain, 1) and has_no_repeats(chain)
+  claim grants(network, ledger, wish, chain)
+  claim every floor in 1..=full_strength {
+    search.allows(chain, floor) == (weakest_link(network, wish, chain) >= floor)
+  }
+
+  prove chain.size >= 2
+  prove every at in 1..chain.size {
+    chain[at] != wish.seeker and search.strengths[chain[at - 1]][chain[at]] >= 1
+  }
+
+  if wish.from is some(yes) {
+    prove ledger.giver_of(yes, wish.seeker) == chain[1] and ledger.has_helped_with(yes, chain[1])
+    prove search.strengths[chain[0]][chain[1]] == full_strength
+    prove carries_on(ledger, yes, chain)
+    prove every at in 2..chain.size {
+      search.strengths[chain[at - 1]][chain[at]] == network.strengths[chain[at - 1]][chain[at]]
+    }
+  } else {
+    prove every at in 1..chain.size {
+      search.strengths[chain[at - 1]][chain[at]] == network.strengths[chain[at - 1]][chain[at]]
+    }
+  }
 }
 
 spec fn is_alternative(route: Route, strongest: [MemberId]) -> Bool {
