@@ -163,8 +163,6 @@ fn best_chain(network: Network, ledger: Ledger, wish: Wish) -> List<MemberId>? {
       1 <= weakest_link(network, wish, other) <= full_strength
         and search.allows(other, weakest_link(network, wish, other))
     }
-  } by {
-    what_is_granted_is_allowed(search, network, ledger, wish, other)
   }
 
   found = try search.strongest_chain()
@@ -205,34 +203,6 @@ spec fn is_search_for(search: Search, network: Network, ledger: Ledger, wish: Wi
     }
 }
 
-// The search misses no chain that grants the wish.
-proof fn what_is_granted_is_allowed(
-  search: Search,
-  network: Network,
-  ledger: Ledger,
-  wish: Wish,
-  chain: [MemberId],
-) {
-  require is_search_for(search, network, ledger, wish)
-  claim if grants(network, ledger, wish, chain) {
-    1 <= weakest_link(network, wish, chain) <= full_strength
-      and search.allows(chain, weakest_link(network, wish, chain))
-  }
-
-  if not grants(network, ledger, wish, chain) { return }
-  if wish.from is some(yes) {
-    prove search.strengths[chain[0]][chain[1]] == full_strength
-    prove every at in 1..chain.size { chain[at] != wish.seeker }
-    prove every at in 2..chain.size {
-      search.strengths[chain[at - 1]][chain[at]] == network.strengths[chain[at - 1]][chain[at]]
-    }
-  } else {
-    prove every at in 1..chain.size {
-      search.strengths[chain[at - 1]][chain[at]] == network.strengths[chain[at - 1]][chain[at]]
-    }
-  }
-}
-
 // What the search finds grants the wish, and is as strong as the search took it to be.
 proof fn what_is_allowed_is_granted(
   search: Search,
@@ -248,7 +218,6 @@ proof fn what_is_allowed_is_granted(
     search.allows(chain, floor) == (weakest_link(network, wish, chain) >= floor)
   }
 
-  prove chain.size >= 2
   prove every at in 1..chain.size {
     chain[at] != wish.seeker and search.strengths[chain[at - 1]][chain[at]] >= 1
   }
