@@ -3,6 +3,7 @@ import json
 import random
 import ../rules/introductions { introductions_in }
 import ../rules/ledger { Status, Yes }
+import ../rules/letters { letter_for }
 import ../rules/routes { Route, Wish, find_routes, route_forgone }
 import ../rules/saving { Notice, Saved, read_ledger, read_offers }
 
@@ -142,6 +143,46 @@ test "through a long term, the ledger agrees with a countdown and can be read ba
   expect reopened(ledger, member_rows, member_rows) == ledger
   expect chains == introductions_in(ledger)
     .map(one => [one.seeker()] + one.steps.map(step => step.request.helper))
+}
+
+// Each round drafts a route, from an earlier yes if it can, and takes it as far as a no.
+fn term_of_nos(take ledger: Ledger, rounds: Int, edit rng: random.Rng) -> Ledger {
+  for _ in 0..rounds {
+    first = ledger.requests.size
+    seeker = graduates[rng.below(graduates.size)]
+    from = List
+      .filled_by(first, id => Yes { term: 0, id })
+      .last_where(
+        yes => ledger.giver_of(yes, seeker) is some(helper) and ledger.can_ask_for(seeker, helper)
+      )
+    wish = Wish {
+      seeker,
+      goal: :anyone_in(Field.all[rng.below(Field.all.size)]),
+      max_hops: 6,
+      from,
+    }
+
+    route = find_routes(alumni, ledger, wish).first() else continue
+    expect ledger.draft(route.chain, from: wish.from)
+    no = first + rng.below(route.chain.size)
+    for id in first..no { ledger.agree(id) }
+    if no < ledger.requests.size { ledger.decline(no) }
+  }
+
+  ledger
+}
+
+test "after a long term of nos and follow-ups, each letter can be written, and all reads back" {
+  set_time_limit(120s)
+  var rng = random.new(each(1, 2))
+  ledger = term_of_nos(opening_ledger, 80, edit rng)
+  expect ledger.requests.count(request => request.is_follow_up) >= 3
+  for request in ledger.requests {
+    expect letter_for(alumni, request, none).text().contains("once already") == request.is_follow_up
+  }
+
+  rows = member_rows.reversed()
+  expect reopened(reopened(ledger, member_rows, rows), rows, member_rows) == ledger
 }
 
 // Tries every way to finish a chain that has reached the one whose yes it carries on from. It
