@@ -352,6 +352,8 @@ test "a no asks first, settles its introduction, and leads to a route without th
   expect tab.texts(css(".stage")) == ["Declined"]
   expect tab.texts(css(".letter .eyebrow")) == ["1. Agreed", "2. Declined", "3. Canceled"]
   expect tab.count(css(".introduction button")) == 0
+  expect tab.texts(css(".letter .row > *"))
+    == ["Carry on from Poppy", "This introduction was declined."]
   expect left_of(tab, ["Poppy", "Greta", "Rafael"]) == ["2 of 3 left", "1 of 2 left", "all"]
 
   tab.click("Find another route")
