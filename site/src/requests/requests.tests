@@ -120,7 +120,7 @@ test "the workload shows each refund as it happens" {
   tab.click(css(".introduction:first-child [aria-label='Cancel the request to Poppy']"))
   expect tab.texts(css(".workload .allowance")) == ["0 of 2 left", "2 of 3 left", "2 of 3 left"]
   tab.click("Cancel the request to Rafael")
-  expect tab.texts(css(".workload h2")) == ["2 people are helping this term"]
+  expect tab.texts(css(".workload h2")) == ["2 people have been asked this term"]
 }
 
 test "a new term asks first, refills allowances, and remembers who opted out" {

@@ -13,7 +13,7 @@ pub view Workload() {
       if @helpers.is_empty() {
         "Every allowance is full"
       } else {
-        "{@helpers.size.with_noun("person is", "people are")} helping this term"
+        "{@helpers.size.with_noun("person has", "people have")} been asked this term"
       }
     </h2>
     <ul>
