@@ -150,5 +150,6 @@ fn explain(obstacle: Obstacle) -> Text {
     :already_meeting(id) => "{member(id).first_name()} has since been asked by another route."
     :twin(seeker, target) =>
       "{member(seeker).first_name()} has another introduction to {member(target).first_name()}."
+    :no_taken_back => "The no that led to this follow-up has been taken back."
   }
 }

@@ -110,19 +110,20 @@ pub type Ledger {
       }
     }
   }
-  // A follow-up goes from a graduate to a go-between who said yes in a declined introduction of
-  // hers.
+  // A follow-up goes from a graduate to a go-between who said yes in an earlier introduction of
+  // hers that's declined. Only a canceled one can outlast that no.
   // allow(slow-guard): And for this one.
   claim every request in @requests {
     if request.is_follow_up {
       request.sender == request.seeker
         and request.helper != request.target
-        and any yes in @requests {
+        and (request.status == :canceled or any yes in @requests {
           (yes.seeker, yes.helper, yes.status) == (request.seeker, request.helper, Status.agreed)
+            and yes.introduction < request.introduction
             and any no in @requests {
               no.introduction == yes.introduction and no.status == :declined
             }
-        }
+        })
     }
   }
   // Each introduction is one run of requests, with its own number, from its seeker to its target.
@@ -157,7 +158,15 @@ pub type Ledger {
       }
     }
   }
-  // A favor that's done stays done for the term, and only `cancel` takes back any other yes.
+  // No follow-up is ever drafted without such a yes, not even as a canceled one.
+  claim every method {
+    every id, request in @requests {
+      if id >= old @requests.size and request.is_follow_up {
+        any yes in old @requests { is_behind(yes, request, old @requests) }
+      }
+    }
+  }
+  // A favor that's done can't be canceled, and only `cancel` takes back any other yes.
   claim every method except [start_term] {
     every id in 0..old @requests.size {
       if was_passed_on(old @requests, id) { @requests[id].status == :agreed }
@@ -168,8 +177,8 @@ pub type Ledger {
       if was.status == :agreed { @requests[id].status == :agreed }
     }
   }
-  // A no stands for the term, and so does all else in its introduction.
-  claim every method except [start_term] {
+  // A no stands until it's taken back or the term ends, and so does all else in its introduction.
+  claim every method except [start_term, take_back] {
     every id, was in old @requests {
       if has_a_no(old @requests, was.introduction) { @requests[id] == was }
     }
@@ -188,6 +197,13 @@ spec fn has_a_no(requests: [Request], introduction: Int) -> Bool {
   any request in requests {
     request.introduction == introduction and request.status == :declined
   }
+}
+
+// The follow-up can rest on this yes.
+spec fn is_behind(yes: Request, follow_up: Request, requests: [Request]) -> Bool {
+  (yes.seeker, yes.helper, yes.status) == (follow_up.seeker, follow_up.helper, Status.agreed)
+    and yes.introduction < follow_up.introduction
+    and has_a_no(requests, yes.introduction)
 }
 
 spec fn are_waiting_twins(one: Request, other: Request) -> Bool {
@@ -484,6 +500,21 @@ pub type Obstacle =
   | used_up(MemberId)
   | already_meeting(MemberId)
   | twin(seeker: MemberId, target: MemberId)
+  | no_taken_back
+
+// Whether a follow-up has a yes to rest on, outside the introduction that's set aside.
+fn Ledger.has_yes_for(self, follow_up: Request, set_aside: Int? = none) -> Bool {
+  claim result == any yes in @requests {
+    is_behind(yes, follow_up, @requests) and set_aside != yes.introduction
+  }
+
+  @requests.any(yes => {
+    (yes.seeker, yes.helper, yes.status) == (follow_up.seeker, follow_up.helper, Status.agreed)
+      and yes.introduction < follow_up.introduction
+      and set_aside != yes.introduction
+      and @is_declined(yes.introduction)
+  })
+}
 
 // Whether another introduction of this request's seeker to its target is under way, broken or made.
 // That's any but one that's called off or declined, which has a gap and nothing waiting.
@@ -522,6 +553,7 @@ spec fn is_in_the_way(obstacle: Obstacle, ledger: Ledger, request: Request) -> B
       who == request.helper and who == request.target and ledger.is_meeting(request.seeker, who)
     :twin(seeker, target) =>
       (seeker, target) == (request.seeker, request.target) and ledger.has_twin(request)
+    :no_taken_back => request.is_follow_up and not ledger.has_yes_for(request)
   }
 }
 
@@ -539,6 +571,7 @@ pub fn Ledger.obstacle_to(self, request: Request) -> Obstacle? {
   (sender, helper) = (request.sender, request.helper)
   if @has_refused(request.seeker, helper) { return :said_no(request.seeker, helper) }
   if @is_declined(request.introduction) { return :declined }
+  if request.is_follow_up and not @has_yes_for(request) { return :no_taken_back }
   if @is_opted_out(helper) { return :opted_out(helper) }
   if sender != request.seeker and @is_opted_out(sender) { return :opted_out(sender) }
   if helper == request.target and @is_meeting(request.seeker, helper) {
@@ -693,6 +726,68 @@ pub fn Ledger.decline(edit self, id: RequestId) {
     if request.status == :waiting and (is_hers or request.introduction == refused.introduction) {
       request.status = :canceled
     }
+  }
+}
+
+// The follow-up isn't canceled, and every yes that it could rest on is in this introduction.
+spec fn rests_on(follow_up: Request, introduction: Int, requests: [Request]) -> Bool {
+  follow_up.is_follow_up and stands(follow_up) and every yes in requests {
+    if is_behind(yes, follow_up, requests) { yes.introduction == introduction }
+  }
+}
+
+// A follow-up that would have no yes to rest on, if this no were taken back.
+pub fn Ledger.follow_up_resting_on(self, id: RequestId) -> Request? {
+  require id < @requests.size
+  spec introduction = @requests[id].introduction
+  claim match result {
+    some(found) => @requests.has(found) and rests_on(found, introduction, @requests)
+    none => every request in @requests { not rests_on(request, introduction, @requests) }
+  }
+
+  no = @requests[id]
+  @requests.first_where(request => {
+    request.is_follow_up
+      and request.seeker == no.seeker
+      and request.status != :canceled
+      and not @has_yes_for(request, set_aside: no.introduction)
+  })
+}
+
+// Takes back a no, unless a follow-up rests on it. Much may have changed since the no, so its
+// request and those that it canceled wait again only if they could be restored.
+pub fn Ledger.take_back(edit self, id: RequestId) {
+  require id < @requests.size
+  spec no = old @requests[id]
+  spec is_taken_back = no.status == :declined
+    and every request in old @requests { not rests_on(request, no.introduction, old @requests) }
+
+  claim is_taken_back or identical(self, old self)
+  claim @offers == old @offers and @requests.size == old @requests.size
+
+  // No request of any other introduction changes.
+  claim every at, was in old @requests {
+    was.introduction == no.introduction or @requests[at] == was
+  }
+
+  claim if is_taken_back {
+    every at, was in old @requests {
+      now = @requests[at]
+      if at == id or (at > id and was.introduction == no.introduction and not stands(was)) {
+        now.status == :waiting or (now.status == :canceled and not is_clear(self, now))
+      } else {
+        now == was
+      }
+    }
+  }
+
+  if @requests[id].status != :declined or @follow_up_resting_on(id) is not none { return }
+  introduction = @requests[id].introduction
+  @requests[id].status = :canceled
+
+  // A chain with a gap can't get a no, so it was this no that canceled whatever is canceled here.
+  for at in id..@requests.size {
+    if @requests[at].introduction == introduction { _ = @restore(at) }
   }
 }
 
