@@ -65,7 +65,7 @@ test "a no, a follow-up and a kept address outlast a new roster, but not a new t
   expect tab.texts(css(".routes p")) == ["Maya has no such yes to carry on from this term."]
 }
 
-test "a graduate who now has a job gets neither link, and her kept address offers no route" {
+test "a graduate who now has a job gets no link or route, but her no can be taken back" {
   tab = open_after(it => {
     expect it.draft(chain_of(["Wren", "Ingrid", "Thandi"]))
     it.agree(0)
@@ -73,8 +73,11 @@ test "a graduate who now has a job gets neither link, and her kept address offer
   })
   expect tab.texts(css(".introduction > .row > *"))
     == ["Wren Calloway → Thandi Mokoena", "Declined", "Wren now has a job."]
-  expect tab.count(css(".letter .row > *")) == 0
+  expect tab.texts(css(".letter .row > *")) == ["Take back Thandi's no"]
   tab.visit("/?seeker=wren-calloway&goal=law&via=3&yes=0-0")
   expect tab.count(css(".route")) == 0 and tab.has_text(css(".routes"), "no such yes")
+
+  for label in ["Requests", "Take back Thandi's no", "Thandi said yes"] { tab.click(label) }
+  expect tab.texts(css(".stage")) == ["Introduced"]
 }
 END

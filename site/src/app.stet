@@ -23,7 +23,7 @@ claim before desk.cancel(step) {
   step.request.status != :agreed or dialog.confirm(title: "Cancel this yes?") returned true
 }
 
-// A no stands until a new term, so it's never recorded unasked.
+// A no cancels other requests, so it's never recorded unasked.
 claim before desk.decline { dialog.confirm(title: "Record this no?") returned true }
 claim before Ledger.decline { dialog.confirm(title: "Record this no?") returned true }
 
@@ -32,6 +32,7 @@ claim never uses Storage.set except [
   desk.draft,
   desk.agree,
   desk.decline,
+  desk.take_back,
   desk.cancel,
   desk.restore,
   desk.call_off,

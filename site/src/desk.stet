@@ -96,6 +96,14 @@ pub fn decline(step: Step) {
   change_if(it => step.is_current(it) and it.is_next(step.id), it => it.decline(step.id))
 }
 
+// A follow-up that another tab has drafted or restored can come to rest on this no.
+pub fn take_back(step: Step) {
+  change_if(
+    it => step.is_current(it) and it.follow_up_resting_on(step.id) is none,
+    it => it.take_back(step.id),
+  )
+}
+
 pub fn cancel(step: Step) {
   change_if(
     it => step.is_current(it) and not it.is_declined(step.request.introduction),

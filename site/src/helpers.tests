@@ -63,3 +63,9 @@ pub fn left_of(tab: BrowserTab, names: [Str]) -> List<Text> {
     none => "all"
   })
 }
+
+// Each route's names and score.
+pub fn routes_on(tab: BrowserTab) -> List<Text> {
+  scores = tab.texts(css(".score b"))
+  List.filled_by(scores.size, at => "{tab.texts(css(".names"))[at]} {scores[at]}")
+}

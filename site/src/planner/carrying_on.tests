@@ -1,13 +1,8 @@
 import json
 import test_tabs { BrowserTab, css, open_tab }
-import ../helpers { declined_after, left_of, open_requests, record_no }
+import ../helpers { declined_after, left_of, open_requests, record_no, routes_on }
 
 with test_tabs
-
-fn routes_on(tab: BrowserTab) -> List<Text> {
-  scores = tab.texts(css(".score b"))
-  List.filled_by(scores.size, at => "{tab.texts(css(".names"))[at]} {scores[at]}")
-}
 
 fn raise_allowance(tab: BrowserTab, name: Str) {
   tab.click(css(".workload .name", text: name))

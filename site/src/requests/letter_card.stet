@@ -33,7 +33,8 @@ action decline(step: Step) {
 
   name = member(step.request.helper).first_name()
   seeker = member(step.request.seeker).first_name()
-  detail = "A no stands until a new term, so {name} won't be asked again for {seeker}. "
+  detail = "A no stands until it's taken back or a new term begins. "
+    + "Until then, {name} won't be asked again for {seeker}. "
     + "This cancels the rest of the introduction, and any other request to {name} for {seeker} that's waiting."
   if await dialog.confirm(
     "Record this no?",
@@ -88,7 +89,9 @@ pub view LetterCard(step: Step, number: Int, next: MemberId?, retry: Wish) {
     </div>
     <div class="row">
       <CarryOn wish={Wish { ..retry, from: Yes { term: step.term, id: step.id } }}/>
-      if step.request.status != :canceled {
+      if step.request.status == :declined {
+        <TakeBack step={step}/>
+      } else if step.request.status != :canceled {
         if @is_next {
           <button class="small primary" on.click={desk.agree(step)}>"{@name} said yes"</button>
           <button class="small" on.click={decline(step)}>"{@name} said no"</button>
@@ -126,6 +129,19 @@ pub view LetterCard(step: Step, number: Int, next: MemberId?, retry: Wish) {
       }
     </div>
   </li>
+}
+
+view TakeBack(step: Step) {
+  if desk.ledger.follow_up_resting_on(step.id) is some(follow_up) {
+    (seeker, helper) = (member(follow_up.seeker).first_name(), member(follow_up.helper).first_name())
+    <small class="muted">
+      "This no can't be taken back while {seeker}'s follow-up to {helper} stands."
+    </small>
+  } else {
+    <button class="small" on.click={desk.take_back(step)}>
+      "Take back {member(step.request.helper).first_name()}'s no"
+    </button>
+  }
 }
 
 // This shows only on a yes before a no, and only for a graduate, since the planner is just for

@@ -343,7 +343,7 @@ test "a no asks first, settles its introduction, and leads to a route without th
   tab.click("Poppy said yes")
   before = tab.stored(:local, "ledger")
   tab.click("Greta said no")
-  expect tab.has_text(css("dialog"), "A no stands until a new term")
+  expect tab.has_text(css("dialog"), "A no stands until it's taken back or a new term begins.")
   tab.click("Keep waiting")
   expect tab.stored(:local, "ledger") == before
 
@@ -351,9 +351,9 @@ test "a no asks first, settles its introduction, and leads to a route without th
   tab.reload()
   expect tab.texts(css(".stage")) == ["Declined"]
   expect tab.texts(css(".letter .eyebrow")) == ["1. Agreed", "2. Declined", "3. Canceled"]
-  expect tab.count(css(".introduction button")) == 0
+  expect tab.texts(css(".introduction button")) == ["Take back Greta's no"]
   expect tab.texts(css(".letter .row > *"))
-    == ["Carry on from Poppy", "This introduction was declined."]
+    == ["Carry on from Poppy", "Take back Greta's no", "This introduction was declined."]
   expect left_of(tab, ["Poppy", "Greta", "Rafael"]) == ["2 of 3 left", "1 of 2 left", "all"]
 
   tab.click("Find another route")
