@@ -96,12 +96,20 @@ pub fn decline(step: Step) {
   change_if(it => step.is_current(it) and it.is_next(step.id), it => it.decline(step.id))
 }
 
+const partly_back = "The no is taken back, but not every letter could wait again. Each one that's still canceled says why."
+
 // A follow-up that another tab has drafted or restored can come to rest on this no.
 pub fn take_back(step: Step) {
-  change_if(
-    it => step.is_current(it) and it.follow_up_resting_on(step.id) is none,
-    it => it.take_back(step.id),
-  )
+  warning: Text? = change_ledger(it => {
+    if not step.is_current(it) or it.follow_up_resting_on(step.id) is not none {
+      return some(not_done)
+    }
+
+    it.take_back(step.id)
+    if it.has_gap(step.request.introduction) { some(partly_back) } else { none }
+  })
+
+  if warning is some(text) { toasts.show(text, kind: :warning) }
 }
 
 pub fn cancel(step: Step) {

@@ -1,7 +1,7 @@
 import json
 import random
 import test_tabs { BrowserTab, css, open_blank_tab, open_tab }
-import ./helpers { record_no }
+import ./helpers { declined_after, record_no }
 import ./rules/ledger { Offer, Request }
 import ./rules/roster { Roster, Row }
 
@@ -203,6 +203,38 @@ test "a question about a yes cancels nothing once another tab has recorded a no 
   here.click("Cancel the request")
   expect here.texts(css(".letter .eyebrow"))[0] == "1. Agreed"
     and here.is_visible(other_tab_warning)
+}
+
+test "a no isn't taken back once another tab has done so, begun a new term or carried on from it" {
+  var newest = declined_after(1)
+  tab = open_with(json.encode(newest), at: "/requests")
+  match each(0..5) {
+    0 => newest.take_back(1)
+    1 => newest = declined_after(2)
+    2 => newest.start_term()
+    3 => {
+      newest.start_term()
+      expect newest.draft([0, 64, 66, 13])
+      newest.agree(0)
+      newest.decline(1)
+    }
+    else =>
+      expect newest.draft([0, 64, row_in(current_roster, "Nell")], from: Yes { term: 0, id: 0 })
+  }
+
+  tab.store(:local, "ledger", json.encode(newest), is_heard: false)
+  tab.click("Take back Greta's no")
+  expect requests_in(tab) == newest.requests and tab.is_visible(other_tab_warning)
+}
+
+test "taking back a no asks nobody who has opted out in another tab" {
+  var newest = declined_after(1)
+  tab = open_with(json.encode(newest), at: "/requests")
+  newest.set_opted_out(13, true)
+  tab.store(:local, "ledger", json.encode(newest), is_heard: false)
+  tab.click("Take back Greta's no")
+  expect tab.texts(css(".letter .eyebrow")) == ["1. Agreed", "2. On hold", "3. Canceled"]
+  expect tab.is_visible(partly_back)
 }
 
 test "an opt-out from an earlier term counts if it cancels nothing, and otherwise the page says so" {

@@ -23,6 +23,7 @@ test "taking back a no doesn't ask, lasts through a reload, and lets the introdu
   tab = after_gretas_no()
   expect tab.texts(css(".workload h2")) == ["2 people have been asked this term"]
   tab.click("Take back Greta's no")
+  expect tab.count(css("[data-kind]")) == 0
   for _ in 0..2 {
     expect tab.texts(css(".introduction > .row > *"))
       == ["Maya Okafor → Rafael Duarte", "Under way", "Cancel all that are waiting"]
@@ -109,4 +110,49 @@ test "taking back a no for one graduate leaves the helper's no for another" {
   tab.visit("/people/greta-hoffman")
   expect tab.texts(css(".offer a"))
     == ["Helping Maya reach Rafael Duarte", "Said no for Samir Haddad"]
+}
+
+const warning = "The no is taken back, but not every letter could wait again. Each one that's still canceled says why."
+
+test "a letter whose helper has since run out stays canceled, and the page says why" {
+  tab = after_gretas_no()
+  tab.visit("/people/rafael-duarte")
+  for _ in 0..3 { tab.click("Lower the allowance") }
+  for label in ["Requests", "Take back Greta's no"] { tab.click(label) }
+  expect tab.texts(css("[data-kind]")) == ["{warning} ×"]
+  tab.reload()
+  expect tab.texts(css(".stage")) == ["Broken"]
+  expect letters_on(tab) == ["1. Agreed", "2. On hold", "3. Canceled"]
+  expect tab.texts(css(".status-canceled .row")) == ["Rafael has no allowance left."]
+}
+
+test "after another route to the same person, taking back the no only frees its helper" {
+  tab = after_gretas_no()
+  for label in ["Find another route", "Draft 4 requests", "Take back Greta's no"] {
+    tab.click(label)
+  }
+
+  expect tab.is_visible(warning) and tab.texts(css(".stage")) == ["Under way", "Called off"]
+  expect tab.texts(css(".status-canceled .row"))
+    == ["Maya has another introduction to Rafael.", "Rafael has since been asked by another route."]
+  expect left_of(tab, ["Greta", "Rafael"]) == ["all", "2 of 3 left"]
+  expect routes_on(open_tab("/?goal=greta-hoffman"))[0] == "Maya → Poppy → Greta 63"
+
+  tab.click("Cancel all that are waiting")
+  tab.click("Restore the request to Greta")
+  tab.click(css(".introduction:last-child [aria-label='Restore the request to Rafael']"))
+  expect tab.texts(css(".stage")) == ["Called off", "Under way"]
+}
+
+test "a follow-up replaces the button until it's canceled, and then can't be restored" {
+  tab = open_requests(declined_after(2))
+  for label in ["Carry on from Greta", "Draft 2 requests"] { tab.click(label) }
+  expect tab.texts(css(".status-declined .row"))
+    == ["This no can't be taken back while Maya's follow-up to Greta stands."]
+
+  for label in ["Cancel all that are waiting", "Take back Rafael's no"] { tab.click(label) }
+  tab.reload()
+  expect tab.texts(css(".stage")) == ["Called off", "Under way"]
+  expect tab.texts(css(".status-canceled .row"))
+    == ["The no that led to this follow-up has been taken back.", "Restore"]
 }
