@@ -185,6 +185,24 @@ test "after a long term of nos and follow-ups, each letter can be written, and a
   expect reopened(reopened(ledger, member_rows, rows), rows, member_rows) == ledger
 }
 
+test "after a long term, taking back each no changes no other introduction, and all reads back" {
+  set_time_limit(120s)
+  var rng = random.new(each(1, 2))
+  var ledger = term_of_nos(opening_ledger, 80, edit rng), outcomes = Set<Status>()
+  for id in 0..ledger.requests.size {
+    before = copy ledger.requests
+    if before[id].status != :declined { continue }
+    ledger.take_back(id)
+    outcomes.add(ledger.requests[id].status)
+    for at, was in before {
+      expect was.introduction == before[id].introduction or ledger.requests[at] == was
+    }
+  }
+
+  expect outcomes.has(:waiting) and outcomes.has(:declined)
+  expect reopened(ledger, member_rows, member_rows) == ledger
+}
+
 // Tries every way to finish a chain that has reached the one whose yes it carries on from. It
 // returns the weakest link and the size of each.
 fn ways_on(
