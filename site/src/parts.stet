@@ -37,7 +37,8 @@ pub view AllowanceLeft(id: MemberId) {
   </span>
 }
 
-// Why someone can't be asked for this graduate. A no comes first, since mending the others wouldn't help.
+// Why someone can't be asked for this graduate. A no comes first, since mending the others wouldn't
+// help.
 pub fn excuse_of(seeker: MemberId, id: MemberId) -> Text {
   if desk.ledger.has_refused(seeker, id) { return "said no for {member(seeker).first_name()}" }
   if desk.ledger.is_opted_out(id) { "has opted out" } else { "has no allowance left" }

@@ -133,7 +133,8 @@ pub view LetterCard(step: Step, number: Int, next: MemberId?, retry: Wish) {
 
 view TakeBack(step: Step) {
   if desk.ledger.follow_up_resting_on(step.id) is some(follow_up) {
-    (seeker, helper) = (member(follow_up.seeker).first_name(), member(follow_up.helper).first_name())
+    (seeker, helper) =
+      (member(follow_up.seeker).first_name(), member(follow_up.helper).first_name())
     <small class="muted">
       "This no can't be taken back while {seeker}'s follow-up to {helper} stands."
     </small>

@@ -670,12 +670,14 @@ spec fn falls_with(no: Request, other: Request) -> Bool {
       or (other.seeker == no.seeker and other.helper == no.helper))
 }
 
-// Every request of an introduction is for the same graduate as its first.
-proof fn has_its_first_seeker(ledger: Ledger, id: RequestId) {
+// Every request of an introduction is for the same graduate and target as its first.
+proof fn has_its_first_ends(ledger: Ledger, id: RequestId) {
   require id < ledger.requests.size
-  claim ledger.requests[id].seeker == ledger.requests[ledger.requests[id].introduction].seeker
 
-  if ledger.requests[id].introduction != id { has_its_first_seeker(ledger, id - 1) }
+  spec first = ledger.requests[ledger.requests[id].introduction]
+  claim ledger.requests[id].seeker == first.seeker and ledger.requests[id].target == first.target
+
+  if ledger.requests[id].introduction != id { has_its_first_ends(ledger, id - 1) }
 }
 
 // Records a no. Its helper was asked, so the request keeps the one that it took.
@@ -716,7 +718,7 @@ pub fn Ledger.decline(edit self, id: RequestId) {
   prove every at in 0..@requests.size {
     @requests[at].seeker == @requests[@requests[at].introduction].seeker
   } by {
-    has_its_first_seeker(self, at)
+    has_its_first_ends(self, at)
   }
 
   refused = copy @requests[id]
@@ -743,6 +745,12 @@ pub fn Ledger.follow_up_resting_on(self, id: RequestId) -> Request? {
   claim match result {
     some(found) => @requests.has(found) and rests_on(found, introduction, @requests)
     none => every request in @requests { not rests_on(request, introduction, @requests) }
+  }
+
+  prove every at in 0..@requests.size {
+    @requests[at].seeker == @requests[@requests[at].introduction].seeker
+  } by {
+    has_its_first_ends(self, at)
   }
 
   no = @requests[id]
@@ -787,8 +795,75 @@ pub fn Ledger.take_back(edit self, id: RequestId) {
 
   // A chain with a gap can't get a no, so it was this no that canceled whatever is canceled here.
   for at in id..@requests.size {
+    invariant every done in id..at {
+      request = @requests[done]
+      if request.introduction == introduction and request.status == :canceled {
+        not is_clear(self, request)
+      }
+    }
+
     if @requests[at].introduction == introduction { _ = @restore(at) }
   }
+}
+
+// Recording a no and taking it straight back leaves its introduction as it was. The page never
+// calls this, which is here for its claims. Only the first release could save the twin that's left
+// out.
+pub fn declined_and_taken_back(ledger: Ledger, id: RequestId) -> Ledger {
+  require id < ledger.requests.size
+  require ledger.is_next(id) and not ledger.has_twin(ledger.requests[id])
+  spec introduction = ledger.requests[id].introduction
+  claim result.offers == ledger.offers and result.requests.size == ledger.requests.size
+  claim every at, was in ledger.requests {
+    if was.introduction == introduction { result.requests[at] == was }
+  }
+
+  var after = copy ledger
+  after.decline(id)
+  spec declined = after
+  prove every request in declined.requests {
+    not rests_on(request, introduction, declined.requests)
+  }
+
+  after.take_back(id)
+  prove every at, was in ledger.requests {
+    after.requests[at] == was
+      or (was.status == :waiting and after.requests[at] == Request { ..was, status: :canceled })
+  }
+
+  prove every at, was in ledger.requests {
+    if was.introduction == introduction and after.requests[at] != was {
+      is_clear(after, after.requests[at])
+    }
+  } by {
+    if was.introduction == introduction and after.requests[at] != was {
+      has_its_first_ends(ledger, at)
+      has_its_first_ends(ledger, id)
+      is_clear_again(ledger, after, at)
+    }
+  }
+
+  after
+}
+
+// A waiting request could be restored, if all that has happened is that it and others were
+// canceled.
+proof fn is_clear_again(was: Ledger, now: Ledger, id: RequestId) {
+  require id < was.requests.size and now.requests.size == was.requests.size
+  require now.offers == was.offers
+  require every at, request in was.requests {
+    now.requests[at] == request
+      or (request.status == :waiting
+        and now.requests[at] == Request { ..request, status: :canceled })
+  }
+
+  require was.requests[id].status == :waiting and now.requests[id].status == :canceled
+  require not was.has_twin(was.requests[id])
+  claim is_clear(now, now.requests[id])
+
+  request = now.requests[id]
+  prove asked_of(now, request.helper) < asked_of(was, request.helper)
+  prove not now.has_twin(request)
 }
 
 // Opting out cancels the requests that the member would still have had to answer or pass on.
