@@ -826,6 +826,9 @@ pub fn declined_and_taken_back(ledger: Ledger, id: RequestId) -> Ledger {
   }
 
   after.take_back(id)
+
+  // At worst some waiting requests are now canceled. But nothing would be in the way of one in this
+  // introduction, and take_back leaves none canceled without an obstacle.
   prove every at, was in ledger.requests {
     after.requests[at] == was
       or (was.status == :waiting and after.requests[at] == Request { ..was, status: :canceled })
