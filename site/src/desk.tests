@@ -1,7 +1,7 @@
 import json
 import random
-import test_tabs { BrowserTab, css, open_blank_tab, open_tab }
-import ./helpers { declined_after, record_no }
+import test_tabs { BrowserTab, css, open_tab }
+import ./helpers { declined_after, left_for, open_with, record_no, row_in, saved_under }
 import ./rules/ledger { Offer, Request }
 import ./rules/roster { Roster, Row }
 
@@ -39,13 +39,6 @@ fn ledger_from(seed: u64) -> Ledger {
   }
 
   made
-}
-
-fn open_with(text: Str, at: Str = "/people/maya-okafor") -> BrowserTab {
-  tab = open_blank_tab()
-  tab.store(:local, "ledger", text)
-  tab.visit(at)
-  tab
 }
 
 type Damage = stranger | untied | misnumbered | unknown_status | no_sender | asked_twice
@@ -256,17 +249,6 @@ test "an opt-out from an earlier term counts if it cancels nothing, and otherwis
   expect here.is_visible(other_tab_warning) == is_asked_again
 }
 
-// The page is built with today's members.csv, so these tests save under an earlier one.
-fn saved_under(rows: [Row], work: fn(edit Ledger)) -> Text {
-  var earlier = Ledger(rows.map(row => row.offer))
-  work(edit earlier)
-  json.encode(Saved { ledger: Flat(earlier), roster: Roster.of(rows) else panic("a name repeats") })
-}
-
-fn row_in(rows: [Row], first_name: Str) -> MemberId {
-  rows.find_where(row => row.name.starts_with("{first_name} ")) else panic("there's no such member")
-}
-
 fn helping_maya_under(rows: [Row]) -> Text {
   saved_under(rows, it => {
     it.set_opted_out(row_in(rows, "Poppy"), true)
@@ -278,11 +260,6 @@ fn helping_maya_under(rows: [Row]) -> Text {
 
 fn with_name(name: Str, in_place_of: Str) -> List<Row> {
   current_roster.map(row => if row.name == in_place_of { Row { ..row, name } } else { row })
-}
-
-fn left_for(tab: BrowserTab, slug: Str) -> Text {
-  tab.visit("/people/{slug}")
-  tab.texts(css(".offer .allowance"))[0]
 }
 
 test "reordering, adding and removing rows keeps everyone else's offers and requests" {

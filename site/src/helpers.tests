@@ -4,6 +4,7 @@ import test_tabs { BrowserTab, css, open_blank_tab }
 import ./college/larkfield { current_roster, first_roster, opening_ledger }
 import ./rules/ledger { Ledger, Request, RequestId, Status }
 import ./rules/network { MemberId }
+import ./rules/roster { Roster, Row }
 import ./rules/saving { Saved }
 
 // Maya, Poppy, Greta and Rafael.
@@ -68,4 +69,31 @@ pub fn left_of(tab: BrowserTab, names: [Str]) -> List<Text> {
 pub fn routes_on(tab: BrowserTab) -> List<Text> {
   scores = tab.texts(css(".score b"))
   List.filled_by(scores.size, at => "{tab.texts(css(".names"))[at]} {scores[at]}")
+}
+
+pub fn open_with(text: Str, at: Str = "/people/maya-okafor") -> BrowserTab {
+  tab = open_blank_tab()
+  tab.store(:local, "ledger", text)
+  tab.visit(at)
+  tab
+}
+
+// The page is built with today's members.csv, so these tests save under an earlier one.
+pub fn saved_under(rows: [Row], work: fn(edit Ledger)) -> Text {
+  var earlier = Ledger(rows.map(row => row.offer))
+  work(edit earlier)
+  json.encode(Saved { ledger: Flat(earlier), roster: Roster.of(rows) else panic("a name repeats") })
+}
+
+pub fn row_in(rows: [Row], first_name: Str) -> MemberId {
+  rows.find_where(row => row.name.starts_with("{first_name} ")) else panic("there's no such member")
+}
+
+pub fn left_for(tab: BrowserTab, slug: Str) -> Text {
+  tab.visit("/people/{slug}")
+  tab.texts(css(".offer .allowance"))[0]
+}
+
+pub fn chain_in(rows: [Row], first_names: [Str]) -> List<MemberId> {
+  first_names.map(name => row_in(rows, name))
 }
