@@ -27,7 +27,8 @@ claim before desk.cancel(step) {
 claim before desk.decline { dialog.confirm(title: "Record this no?") returned true }
 claim before Ledger.decline { dialog.confirm(title: "Record this no?") returned true }
 
-// Nothing else writes to storage, where it could replace the ledger and go around its rules.
+// Only the officer's own changes write to storage. Anything else could go around the ledger's rules,
+// or let an old copy of the page save its roster over a newer one.
 claim never uses Storage.set except [
   desk.draft,
   desk.agree,
@@ -39,7 +40,6 @@ claim never uses Storage.set except [
   desk.set_opted_out,
   desk.adjust_allowance,
   desk.start_term,
-  desk.save_roster,
 ]
 
 pub view Layout(children: view()) {
