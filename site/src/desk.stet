@@ -53,14 +53,6 @@ fn read_saved(text: Str) -> Saved? { read_ledger(text, alumni, current_roster, f
 
 fn read_saved_offers(text: Str) -> Saved? { read_offers(text, current_roster, first_roster) }
 
-// What a new roster did is saved at once, with its notice. Otherwise taking a mark out of the file
-// again would opt someone back in.
-task keep_up { save_roster() }
-
-pub fn save_roster() {
-  if @saved.value.is_carried_over { @saved.change(it => it.is_carried_over = false) }
-}
-
 // Each of the officer's changes goes through here, and ends the notice.
 fn change_ledger<R: Owned>(make_change: pure fn(edit Ledger) -> R) -> R {
   @saved.change(it => {

@@ -285,7 +285,7 @@ test "the term starts over if a request names someone who has left" {
   tab.click("Requests")
   expect tab.is_visible("Nobody has been asked for anything yet")
   expect tab.count(css(".alert")) == 1 and tab.has_text(css(".alert"), "the term has started over")
-  expect tab.stored(:local, "ledger.unread") == text
+  expect tab.stored(:local, "ledger") == text
 }
 
 test "a renamed member is new, and a notice names the one who had opted out until the next change" {
@@ -315,14 +315,16 @@ test "a new mark in the file acts as an opt-out, and opting back in lasts" {
   expect left_for(tab, "judith-ashby") == "2 of 2 left"
 }
 
-test "a mark lasts once the page has opened, even if it's taken out of the file before any change" {
-  text = open_with_new_mark().stored(:local, "ledger") else panic("it was saved")
+test "a mark lasts once a change has been made, even if it's then taken out of the file" {
+  tab = open_with_new_mark()
+  tab.click("Cancel the request to Poppy")
+  text = tab.stored(:local, "ledger") else panic("it was saved")
   unmarked: Roster = current_roster.map(row => Row { ..row, offer: Offer { allowance: 6 } })
   later = read_ledger(text, alumni, unmarked, first_roster)?.ledger.value
   expect later?.offers[row_in(unmarked, "Judith")] == Offer { allowance: 2, is_opted_out: true }
 }
 
-test "opening the page saves nothing unless the roster has changed" {
+test "opening the page saves nothing" {
   expect open_tab("/groups").stored(:local, "ledger") is none
   text = helping_maya_under(current_roster)
   expect open_with(" {text}").stored(:local, "ledger") == " {text}"

@@ -59,7 +59,10 @@ fn any_roster(edit rng: random.Rng) -> List<Row> {
     match rng.below(40) {
       0 => {}
       1 => rows.extend([row, Row { ..row, name: "{row.name} Jr." }])
-      2..=5 => rows.push(Row { ..row, offer: Offer { ..row.offer, is_opted_out: not row.offer.is_opted_out } })
+      2..=5 => rows.push(Row {
+        ..row,
+        offer: Offer { ..row.offer, is_opted_out: not row.offer.is_opted_out },
+      })
       else => rows.push(row)
     }
   }

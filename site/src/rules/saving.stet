@@ -12,16 +12,12 @@ import ./ties { were_together }
 pub data Notice is Json { has_lost_requests: Bool = false, departed: List<Text> = [] }
 
 // A ledger knows members by their rows, so it's saved with the roster that has those rows.
-// `is_carried_over` says that the text had another roster. It's never read back, but it has to be
-// written, since a slot doesn't save a value whose JSON is the same as before.
-pub data Saved {
-  ledger: Flat<Ledger>,
-  roster: Roster,
-  notice: Notice = Notice {},
-  is_carried_over: Bool = false,
-}
+pub data Saved { ledger: Flat<Ledger>, roster: Roster, notice: Notice = Notice {} }
 
-pub Saved is Json { is_saved = true }
+pub Saved is Json {
+  is_saved = true
+  removed = ["is_carried_over"]
+}
 
 // All that's saved but the requests. The first release saved no roster.
 data Heading {
@@ -75,12 +71,7 @@ fn bring_up_to_date(ledger: Ledger, was: Roster, now: Roster, notice: Notice) ->
   }
 
   departed.retain(name => now.all(row => row.name != name))
-  Saved {
-    ledger: Flat(carried),
-    roster: now,
-    notice: Notice { ..notice, departed },
-    is_carried_over: was != now,
-  }
+  Saved { ledger: Flat(carried), roster: now, notice: Notice { ..notice, departed } }
 }
 
 // Reading a Ledger tests its own claims. This also turns away one that doesn't fit the network.

@@ -117,9 +117,8 @@ test "a ledger that was saved with a roster is read by name, and saves back the 
   ledger = found.ledger.value
   expect ledger.offers == [3, 4, 2].map(allowance => Offer { allowance }) and ledger.term == 7
   expect ledger.requests.map(request => (request.sender, request.helper)) == [(0, 1)]
-  expect found.notice == Notice { departed: ["Coach", "Cox"] } and found.is_carried_over
-  expect read_ledger(json.encode(found), crew, rows, rows)
-    == Saved { ..found, is_carried_over: false }
+  expect found.notice == Notice { departed: ["Coach", "Cox"] }
+  expect read_ledger(json.encode(found), crew, rows, rows) == found
 }
 
 test "a saved roster is refused if it repeats a name, or doesn't match the offers" {
