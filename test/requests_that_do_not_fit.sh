@@ -1,0 +1,69 @@
+#!/bin/sh
+# Each test saves under the first release's rows, which are today's, and opens an edited roster.
+. test/support/roster.sh
+
+grep -v '^Rafael Duarte,' "$today" > "$members"
+
+run_tests <<'END'
+import test_tabs { css }
+import ./college/larkfield { first_roster }
+import ./helpers { chain_in, left_for, open_with, row_in, saved_under }
+
+with test_tabs
+
+fn after_gretas_no() -> Text {
+  saved_under(first_roster, it => {
+    expect it.draft(chain_in(first_roster, ["Maya", "Poppy", "Greta", "Rafael"]))
+    it.agree(0)
+    it.decline(1)
+    it.set_opted_out(row_in(first_roster, "Rafael"), true)
+    expect it.set_allowance(row_in(first_roster, "Ingrid"), 3)
+  })
+}
+
+test "without Rafael, the page says why it offers no route, until a new term is accepted" {
+  tab = open_with(after_gretas_no(), at: "/?goal=greta-hoffman")
+  for _ in 0..2 {
+    expect tab.count(css(".route")) == 0
+    expect tab.texts(css(".misfit li"))
+      == ["Rafael Duarte is in this term's requests and has left the roster."]
+    expect tab.has_text(css(".alert"), "Rafael Duarte had opted out")
+    tab.reload()
+    tab.click("Start a new term")
+    tab.click("Cancel")
+  }
+
+  expect tab.stored(:local, "ledger") == after_gretas_no()
+  tab.click("Start a new term")
+  tab.click("Clear and start")
+  expect tab.count(css(".route")) > 0 and tab.count(css(".alert")) == 0
+  expect left_for(tab, "poppy-lang") == "3 of 3 left"
+  expect left_for(tab, "ingrid-vance") == "3 of 3 left"
+  tab.click("Requests")
+  expect tab.is_visible("Nobody has been asked for anything yet")
+}
+END
+
+sed '/^Poppy Lang,/s/buttery 2020-2024/buttery 2020-2022/' "$today" > "$members"
+
+run_tests <<'END'
+import test_tabs { css }
+import ./college/larkfield { first_roster }
+import ./helpers { chain_in, left_for, open_with, saved_under }
+
+with test_tabs
+
+test "with Poppy's years corrected, the page names her and Maya, and keeps Samir's requests" {
+  text = saved_under(first_roster, it => {
+    expect it.draft(chain_in(first_roster, ["Maya", "Poppy", "Greta", "Rafael"]))
+    it.call_off(0)
+    expect it.draft(chain_in(first_roster, ["Samir", "Hugo", "Rosa"]))
+  })
+
+  tab = open_with(text)
+  expect left_for(tab, "hugo-delacroix") == "2 of 3 left"
+  expect tab.texts(css(".misfit li"))
+    == ["Maya Okafor and Poppy Lang are no longer linked, and a request needs their tie."]
+  expect tab.count(css(".alert")) == 1 and tab.stored(:local, "ledger") == text
+}
+END
