@@ -27,8 +27,8 @@ claim before desk.cancel(step) {
 claim before desk.decline { dialog.confirm(title: "Record this no?") returned true }
 claim before Ledger.decline { dialog.confirm(title: "Record this no?") returned true }
 
-// Only the officer's own changes write to storage. Anything else could go around the ledger's rules,
-// or let an old copy of the page save its roster over a newer one.
+// Only the officer's own changes write to storage. Anything else could go around the ledger's
+// rules, or let an old copy of the page save its roster over a newer one.
 claim never uses Storage.set except [
   desk.draft,
   desk.agree,

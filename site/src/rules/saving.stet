@@ -46,6 +46,13 @@ pub spec fn fits(ledger: Ledger, network: Network) -> Bool {
   }
 }
 
+// The ledger has an offer for each row, and its requests name nobody else.
+pub spec fn is_for(ledger: Ledger, roster: Roster) -> Bool {
+  ledger.offers.size == roster.size and every request in ledger.requests {
+    max(max(request.seeker, request.target), max(request.sender, request.helper)) < roster.size
+  }
+}
+
 fn bring_up_to_date(ledger: Ledger, was: Roster, now: Roster, notice: Notice) -> Saved? {
   claim if ledger.offers.size == was.size
       and carry_over(ledger, was, now, notice.departed) is some(carried) {
@@ -84,6 +91,13 @@ pub fn read_ledger(text: Str, network: Network, now: Roster, first: Roster) -> S
     result == saved
   } else {
     result is none
+  }
+
+  // Requests that can be read are never dropped, whatever today's roster is.
+  claim if json.try_decode<Heading>(text) is some(heading)
+      and json.try_decode<Ledger>(text) is some(decoded)
+      and is_for(decoded, heading.roster else first) {
+    result?.ledger.value.requests.size == decoded.requests.size
   }
 
   heading = try json.try_decode<Heading>(text)
