@@ -7,19 +7,24 @@ import ./planner/wishes { read_wish, usual_go_betweens }
 import ./rules/introductions { Step }
 import ./rules/ledger { Ledger, Yes }
 import ./rules/network { MemberId }
+import ./rules/opening
 import ./rules/routes { Wish }
-import ./rules/saving { Notice, Saved, read_ledger, read_offers }
+import ./rules/saving { Saved, read_ledger, read_offers }
 
 const saved_key = "ledger"
-const opening = Saved { ledger: Flat(opening_ledger), roster: current_roster }
+const untouched = Saved { ledger: Flat(opening_ledger), roster: current_roster }
 
 // The first slot is never written. It reads the same text as the second, and stands in for it if
 // the requests can't be read.
-live saved_offers = storage.slot(saved_key, opening, from_text: read_saved_offers)
+live saved_offers = storage.slot(saved_key, untouched, from_text: read_saved_offers)
 live saved = storage.slot(saved_key, @saved_offers.value, from_text: read_saved)
 
-pub live ledger = @saved.value.ledger.value
-pub live notice = @saved.value.notice
+live opened = opening.open(@saved.value, alumni, current_roster)
+
+// While the saved requests don't fit this page's roster, `ledger` has none of them.
+pub live ledger = @opened.ledger
+pub live misfit = @opened.misfit
+pub live notice = @opened.notice
 pub live has_lost_offers = @saved_offers.is_unreadable
 
 // The wish that the officer last looked at, so that browsing can lead back to it.
@@ -49,20 +54,18 @@ pub fn remember(wish: Wish) {
   if go_betweens != usual_go_betweens { choose_limit(go_betweens) }
 }
 
-fn read_saved(text: Str) -> Saved? { read_ledger(text, alumni, current_roster, first_roster) }
+fn read_saved(text: Str) -> Saved? { read_ledger(text, first_roster) }
 
-fn read_saved_offers(text: Str) -> Saved? { read_offers(text, current_roster, first_roster) }
+fn read_saved_offers(text: Str) -> Saved? { read_offers(text, first_roster) }
 
-// Each of the officer's changes goes through here, and ends the notice.
-fn change_ledger<R: Owned>(make_change: pure fn(edit Ledger) -> R) -> R {
-  @saved.change(it => {
-    it.notice = Notice {}
-    make_change(edit it.ledger.value)
-  })
+// Each of the officer's changes but a new term goes through here. Returns none if the newest saved
+// requests don't fit, which this tab may not have heard yet.
+fn change_ledger<R: Owned>(make_change: pure fn(edit Ledger) -> R) -> R? {
+  @saved.change(it => opening.change(edit it, alumni, current_roster, make_change))
 }
 
 pub fn draft(chain: [MemberId], from: Yes?) -> Bool {
-  change_ledger(it => it.draft(chain, from: from))
+  change_ledger(it => it.draft(chain, from: from)) == true
 }
 
 pub const not_done = "Another tab has changed the requests, so that wasn't done."
@@ -76,7 +79,7 @@ fn change_if(is_as_shown: pure fn(Ledger) -> Bool, make_change: pure fn(edit Led
     true
   })
 
-  if not is_changed { toasts.show(not_done, kind: :warning) }
+  if is_changed != true { toasts.show(not_done, kind: :warning) }
 }
 
 pub fn agree(step: Step) {
@@ -92,14 +95,14 @@ const partly_back = "The no is taken back, but not every letter could wait again
 
 // A follow-up that another tab has drafted or restored can come to rest on this no.
 pub fn take_back(step: Step) {
-  warning: Text? = change_ledger(it => {
+  warning: Text? = change_ledger<Text?>(it => {
     if not step.is_current(it) or it.follow_up_resting_on(step.id) is not none {
       return some(not_done)
     }
 
     it.take_back(step.id)
     if it.has_gap(step.request.introduction) { some(partly_back) } else { none }
-  })
+  }) else some(not_done)
 
   if warning is some(text) { toasts.show(text, kind: :warning) }
 }
@@ -130,7 +133,10 @@ pub fn set_opted_out(term: Int, member: MemberId, is_opted_out: Bool) {
 }
 
 pub fn adjust_allowance(member: MemberId, change: Int) {
-  _ = change_ledger(it => it.set_allowance(member, it.offers[member].allowance + change))
+  change_if(_ => true, it => _ = it.set_allowance(member, it.offers[member].allowance + change))
 }
 
-pub fn start_term(after: Int) { change_if(it => it.term == after, it => it.start_term()) }
+pub fn start_term(after: Int) {
+  is_started = @saved.change(it => opening.start_term(edit it, after, alumni, current_roster))
+  if not is_started { toasts.show(not_done, kind: :warning) }
+}

@@ -1,7 +1,7 @@
 import json
 import random
 import test_tabs { BrowserTab, css, open_tab }
-import ./helpers { declined_after, left_for, open_with, record_no, row_in, saved_under }
+import ./helpers { chain_in, declined_after, left_for, open_with, record_no, row_in, saved_under }
 import ./rules/ledger { Offer, Request }
 import ./rules/roster { Roster, Row }
 
@@ -13,13 +13,8 @@ test "someone who opted out isn't a go-between after a saved request turns out t
   tab.click("Routes")
   tab.click("Draft 3 requests")
 
-  // Maya never overlapped with Walter, which is how a request looks once a year is corrected.
   text = tab.stored(:local, "ledger") else panic("it was saved")
-  tab.store(
-    :local,
-    "ledger",
-    text.replace(`"helper":3,`, `"helper":15,`).replace(`"sender":3,`, `"sender":15,`),
-  )
+  tab.store(:local, "ledger", damaged(text, :stranger))
   tab.visit("/")
   expect tab.has_text(css(".alert"), "couldn't be read")
   expect tab.texts(css(".names"))[0] == "Maya → Jonah → Zadie → Dev"
@@ -41,12 +36,11 @@ fn ledger_from(seed: u64) -> Ledger {
   made
 }
 
-type Damage = stranger | untied | misnumbered | unknown_status | no_sender | asked_twice
+type Damage = stranger | misnumbered | unknown_status | no_sender | asked_twice
 
 fn damaged(text: Str, damage: Damage) -> Text {
   match damage {
     :stranger => text.replace(`"seeker":0`, `"seeker":999`).replace(`"sender":0`, `"sender":999`)
-    :untied => text.replace(`:64,`, `:15,`)
     :misnumbered => text.replace(`"introduction":0`, `"introduction":3`)
     :unknown_status => text.replace(`"status":"`, `"status":"not_`)
     :no_sender => text.replace(`"sender"`, `"from"`)
@@ -88,7 +82,7 @@ test "it's the latest opt-outs that are kept, when the requests go bad under an 
   here.visit("/people/maya-okafor")
   here.click("Opt Maya out")
   open_tab("/people/ingrid-vance").click("Opt Ingrid out")
-  here.store(:local, "ledger", damaged(here.stored(:local, "ledger") else "", :untied))
+  here.store(:local, "ledger", damaged(here.stored(:local, "ledger") else "", :stranger))
   here.click("Routes")
   expect here.count(css("#dot-maya-okafor .slash, #dot-ingrid-vance .slash")) == 2
 }
@@ -126,9 +120,8 @@ fn requests_in(tab: BrowserTab) -> List<Request>? {
   read_saved(try tab.stored(:local, "ledger"))?.ledger.value.requests
 }
 
-test "no button or question from an earlier term changes a request, even one just like its own" {
-  set_time_limit(120s)
-  ways: List<List<Text>> = [
+fn ways_to_change_a_request() -> List<List<Text>> {
+  [
     ["Greta said yes"],
     ["Greta said no", "Record the no"],
     ["Cancel the request to Rafael"],
@@ -138,6 +131,11 @@ test "no button or question from an earlier term changes a request, even one jus
     ["Start a new term", "Clear and start"],
     [css(".letter .name", text: "Greta Hoffman"), "Opt Greta out", "Opt out"],
   ]
+}
+
+test "no button or question from an earlier term changes a request, even one just like its own" {
+  set_time_limit(120s)
+  ways = ways_to_change_a_request()
   clicks = ways[each(0..ways.size)]
   var newest = at_work(opening_ledger)
   tab = open_with(json.encode(newest), at: "/requests")
@@ -149,6 +147,30 @@ test "no button or question from an earlier term changes a request, even one jus
   tab.store(:local, "ledger", json.encode(newest), is_heard: clicks.size > 1 and each(true, false))
   tab.click(clicks[clicks.size - 1])
   expect requests_in(tab) == newest.requests
+}
+
+test "once another tab has saved requests that don't fit, no button or question changes anything" {
+  set_time_limit(120s)
+  ways = ways_to_change_a_request().filter(clicks => clicks[0] != "Start a new term") + [
+    ["Greta said no", "Record the no", "Take back Greta's no"],
+    ["Routes", css(".commit button")],
+    ["People", "Anika Bose", "Opt Anika out"],
+    ["People", "Anika Bose", "Opt Anika out", "Opt Anika back in"],
+    ["People", "Anika Bose", "Raise the allowance"],
+    ["People", "Anika Bose", "Lower the allowance"],
+  ]
+  clicks = ways[each(0..ways.size)]
+  tab = open_with(json.encode(at_work(opening_ledger)), at: "/requests")
+  for target in clicks[..clicks.size - 1] { tab.click(target) }
+
+  // The request that's on the screen is still there. Maya never overlapped with Walter.
+  var newest =
+    read_saved(tab.stored(:local, "ledger") else "")?.ledger.value else panic("it's saved")
+  expect newest.draft(chain_in(current_roster, ["Maya", "Walter"]))
+  text = json.encode(newest)
+  tab.store(:local, "ledger", text, is_heard: tab.count(css("dialog")) > 0 and each(true, false))
+  tab.click(clicks[clicks.size - 1])
+  expect tab.stored(:local, "ledger") == text
 }
 
 test "Cancel leaves a request alone if another tab has changed it since it was shown" {
@@ -277,15 +299,10 @@ test "reordering, adding and removing rows keeps everyone else's offers and requ
   expect left_for(tab, "zadie-brooks") == "2 of 2 left"
 }
 
-test "the term starts over if a request names someone who has left" {
-  text = helping_maya_under(with_name("Zadie Former", "Zadie Brooks"))
-  tab = open_with(text)
+test "if a request names someone who has left, the opt-outs and allowances still show" {
+  tab = open_with(helping_maya_under(with_name("Zadie Former", "Zadie Brooks")), at: "/requests")
   expect left_for(tab, "poppy-lang") == "Opted out"
     and left_for(tab, "ingrid-vance") == "3 of 3 left"
-  tab.click("Requests")
-  expect tab.is_visible("Nobody has been asked for anything yet")
-  expect tab.count(css(".alert")) == 1 and tab.has_text(css(".alert"), "the term has started over")
-  expect tab.stored(:local, "ledger") == text
 }
 
 test "a renamed member is new, and a notice names the one who had opted out until the next change" {
@@ -320,7 +337,7 @@ test "a mark lasts once a change has been made, even if it's then taken out of t
   tab.click("Cancel the request to Poppy")
   text = tab.stored(:local, "ledger") else panic("it was saved")
   unmarked: Roster = current_roster.map(row => Row { ..row, offer: Offer { allowance: 6 } })
-  later = read_ledger(text, alumni, unmarked, first_roster)?.ledger.value
+  later = read_saved(text).map(saved => opening.open(saved, alumni, unmarked).ledger)
   expect later?.offers[row_in(unmarked, "Judith")] == Offer { allowance: 2, is_opted_out: true }
 }
 

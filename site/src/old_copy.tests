@@ -1,6 +1,6 @@
 // The page under test is an old copy here, and what it finds was saved under a later roster.
 import random
-import test_tabs { BrowserTab }
+import test_tabs { BrowserTab, css }
 import ./college/larkfield { current_roster }
 import ./helpers { chain_in, open_with, row_in, saved_under }
 import ./rules/ledger { Offer }
@@ -96,4 +96,20 @@ test "whatever was saved, and under whatever roster, opening and browsing write 
 
   tab.visit("/requests")
   expect tab.stored_keys(:local) == ["ledger"] and tab.stored(:local, "ledger") == text
+}
+
+test "a press that does nothing in an old copy doesn't save its roster" {
+  shown = saved_under(with_ada, it => {
+    expect it.draft(chain_in(with_ada, ["Maya", "Poppy", "Greta", "Rafael"]))
+  })
+
+  tab = open_with(shown, at: "/requests")
+  newest = saved_under(with_ada, it => {
+    it.start_term()
+    expect it.set_allowance(row_in(with_ada, "Ada"), 0)
+  })
+
+  tab.store(:local, "ledger", newest, is_heard: false)
+  tab.click("Poppy said yes")
+  expect tab.stored(:local, "ledger") == newest and tab.count(css(".letter")) == 0
 }

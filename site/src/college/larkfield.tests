@@ -4,8 +4,9 @@ import random
 import ../rules/introductions { introductions_in }
 import ../rules/ledger { Status, Yes }
 import ../rules/letters { letter_for }
+import ../rules/opening { Opened, open, start_term }
 import ../rules/routes { Route, Wish, find_routes, route_forgone }
-import ../rules/saving { Notice, Saved, read_ledger, read_offers }
+import ../rules/saving { Notice, Saved, read_ledger }
 
 expect read_stint("crew 2019-2023")?.years == Years { first: 2019, last: 2023 }
 expect read_stint("econ 2021")?.years == Years { first: 2021, last: 2021 }
@@ -258,17 +259,17 @@ fn roster_from(rows: [MemberRow]) -> Roster {
   }))
 }
 
+fn network_from(rows: [MemberRow]) -> Network { Network(rows.map(row => read_member(row))) }
+
 // What a page that's built with these rows makes of a saved text.
-fn opened(text: Str, rows: [MemberRow]) -> Saved {
-  (network, roster) = (Network(rows.map(row => read_member(row))), roster_from(rows))
-  read_ledger(text, network, roster, first_roster)
-    else read_offers(text, roster, first_roster)
-    else panic("the offers can be read")
+fn opened(text: Str, rows: [MemberRow]) -> Opened {
+  saved = read_ledger(text, first_roster) else panic("it can be read")
+  open(saved, network_from(rows), roster_from(rows))
 }
 
 // What a browser that saved a ledger under one members.csv makes of it under another.
 fn reopened(ledger: Ledger, was: [MemberRow], now: [MemberRow]) -> Ledger {
-  opened(json.encode(Saved { ledger: Flat(ledger), roster: roster_from(was) }), now).ledger.value
+  opened(json.encode(Saved { ledger: Flat(ledger), roster: roster_from(was) }), now).ledger
 }
 
 fn row_of(name: Str, rows: [MemberRow] = member_rows) -> MemberId {
@@ -294,7 +295,7 @@ test "what the first release saved means its own rows, whatever the file has now
   var rows = member_rows.reversed().filter(row => row.name != "Stellan Berg")
   rows.insert(9, MemberRow { ..rows[9], name: "Ada Newman" })
   saved = opened(text, rows)
-  after = saved.ledger.value
+  after = saved.ledger
   expect saved.notice == Notice {} and after.is_opted_out(row_of("Poppy Lang", rows: rows))
   expect after.offers[row_of("Omar Siddiqui", rows: rows)] == Offer { allowance: 2 }
   expect after.offers[row_of("Ingrid Vance", rows: rows)] == Offer { allowance: 3 }
@@ -303,7 +304,7 @@ test "what the first release saved means its own rows, whatever the file has now
 }
 
 // Next year's file, in a new order. A few have left, joined or been renamed, and a few have had
-// their allowance or their mark changed.
+// their allowance, their mark or their groups changed.
 fn next_year(rows: [MemberRow], year: Int, edit rng: random.Rng) -> List<MemberRow> {
   var next = List<MemberRow>()
   for row in rows {
@@ -313,6 +314,7 @@ fn next_year(rows: [MemberRow], year: Int, edit rng: random.Rng) -> List<MemberR
       2 => next.extend([row, MemberRow { ..row, name: "{row.name} Jr. {year}" }])
       3..=9 => next.push(MemberRow { ..row, is_opted_out: not row.is_opted_out })
       10..=19 => next.push(MemberRow { ..row, allowance: rng.below(7) })
+      20..=23 => next.push(MemberRow { ..row, stints: rows[rng.below(rows.size)].stints })
       else => next.push(row)
     }
   }
@@ -354,11 +356,13 @@ fn by_name(ledger: Ledger, rows: [MemberRow]) -> List<NamedRequest> {
 test "however the file changes from year to year, each name keeps its own offer and requests" {
   set_time_limit(120s)
   var rng = random.new(each(1, 2, 3)), rows = copy member_rows, ledger = copy opening_ledger
-  var outcomes = Set<Bool>()
-  for year in 2027..2037 {
-    work_on(edit ledger, Network(rows.map(row => read_member(row))), edit rng)
+  var outcomes = Set<(Bool, Bool)>()
+  for year in 2027..2067 {
+    work_on(edit ledger, network_from(rows), edit rng)
     next = next_year(rows, year, edit rng)
-    after = reopened(ledger, rows, next)
+    (network, roster) = (network_from(next), roster_from(next))
+    var saved = Saved { ledger: Flat(ledger), roster: roster_from(rows) }
+    found = opened(json.encode(saved), next)
 
     var requests = by_name(ledger, rows), offers = List<Offer>()
     for row in next {
@@ -379,13 +383,38 @@ test "however the file changes from year to year, each name keeps its own offer 
     }
 
     names = next.map(row => row.name)
-    is_kept = requests.all(request => names.has(request.sender) and names.has(request.helper))
-    if not is_kept { requests.clear() }
+    var gone = Set<Text>(), unlinked = Set<List<Text>>()
+    for request in requests {
+      pair = [request.sender, request.helper].sorted()
+      for name in pair.filter(name => not names.has(name)) { gone.add(name) }
+      if pair.filter_map(name => names.find(name)) is [one, other]
+          and network.tie(one, other) is none {
+        unlinked.add(pair)
+      }
+    }
+
+    outcomes.add((gone.is_empty(), unlinked.is_empty()))
+    expect (found.misfit is none) == (gone.is_empty() and unlinked.is_empty())
+    expect found.ledger.term == ledger.term
+    var after = copy found.ledger
+    if found.misfit is some(misfit) {
+      expect misfit.gone.size == gone.size and misfit.gone.all(name => gone.has(name))
+      expect misfit.unlinked.size == unlinked.size
+        and misfit.unlinked.all(pair => unlinked.has([pair.0, pair.1].sorted()))
+      expect misfit.used == names.map(name => {
+        by_name(ledger, rows)
+          .count(request => request.helper == name and request.status != :canceled)
+      })
+
+      expect start_term(edit saved, ledger.term, network, roster)
+      after = saved.ledger.value
+      expect after.term == ledger.term + 1
+      requests.clear()
+    }
+
     expect after.offers == offers and by_name(after, next) == requests
-    expect (after.term == ledger.term) == is_kept
-    outcomes.add(is_kept)
     (rows, ledger) = (next, after)
   }
 
-  expect outcomes.size == 2
+  expect outcomes.has((true, true)) and outcomes.has((true, false)) and outcomes.has((false, true))
 }

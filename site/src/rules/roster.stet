@@ -11,7 +11,7 @@ pub type Roster = List<Row>
     every earlier in 0..later { it[earlier].name != it[later].name }
   }
 
-fn find(roster: [Row], name: Str) -> MemberId? { roster.find_where(row => row.name == name) }
+pub fn find(roster: [Row], name: Str) -> MemberId? { roster.find_where(row => row.name == name) }
 
 // The file marks this member as opted out, and had them without the mark before.
 fn is_newly_marked(row: Row, was: Roster) -> Bool {

@@ -1,4 +1,5 @@
-import ./network { Member }
+import ./network { Member, Network }
+import ./opening { Opened, open }
 import ./roster { Row }
 import ./ties { Group, Stint }
 import ./years { Years }
@@ -18,9 +19,11 @@ fn rows_of(count: u16) -> Roster {
   List.filled_by(count, id => Row { name: "Rower {id}", offer: Offer { allowance: 2 } })
 }
 
-fn read_for_crew(text: Str, count: u16) -> Ledger? {
-  read_ledger(text, crew_of(count), rows_of(count), rows_of(count))?.ledger.value
+fn open_for_crew(text: Str, count: u16) -> Opened? {
+  open(try read_ledger(text, rows_of(count)), crew_of(count), rows_of(count))
 }
+
+fn read_for_crew(text: Str, count: u16) -> Ledger? { open_for_crew(text, count)?.ledger }
 
 // This is how the first release saved a ledger, so it has to go on being read.
 const saved = `{"offers":[`
@@ -69,13 +72,14 @@ test "a saved no is read, unless a request to that helper for that graduate is w
   expect read_for_crew(declined.replace(`"waiting"`, `"canceled"`), 3)?.has_refused(0, 1) == true
 }
 
-test "a ledger is refused if it names a stranger, or links two people who never overlapped" {
-  (seeker, target, is_read) = each((0, 1, true), (0, 2, false), (3, 1, false), (1, 3, false))
+test "a ledger is refused if it names a stranger, and doesn't fit if its pair never overlapped" {
+  (seeker, target, is_read) = each((0, 1, true), (0, 2, true), (3, 1, false), (1, 3, false))
   text = saved.cut_text(`"requests"`).0
     + `"requests":[{"introduction":0,`
     + "\"seeker\":{seeker},\"target\":{target},\"sender\":{seeker},\"helper\":{target}"
     + `}]}`
-  expect (read_for_crew(text, 3) is not none) == is_read
+  opened = open_for_crew(text, 3)
+  expect (opened is not none) == is_read and (opened?.misfit is not none) == (target == 2)
 }
 
 // This is how a no and a follow-up are saved. Rower 0 never overlapped with rower 2.
@@ -89,8 +93,9 @@ const carried_on =
 
 test "a saved follow-up needs no tie, but it does need its yes in a declined introduction" {
   expect read_for_crew(carried_on, 4)?.requests[3].is_follow_up == true
+  expect open_for_crew(carried_on.replace(`:true`, `:false`), 4)?.misfit?.unlinked
+    == [("Rower 0", "Rower 2")]
   (sound, damaged) = each(
-    (`"is_follow_up":true`, `"is_follow_up":false`),
     (`"declined"`, `"canceled"`),
     (`2,"status":"agreed"`, `2,"status":"canceled"`),
     (`"sender":2,"helper":1`, `"sender":2,"helper":1,"is_follow_up":true`),
@@ -100,7 +105,7 @@ test "a saved follow-up needs no tie, but it does need its yes in a declined int
 
 test "a term that starts over isn't taken for the one before" {
   expect read_for_crew(saved, 3)?.term == 0
-    and read_offers(saved, rows_of(3), rows_of(3))?.ledger.value.term == 1
+    and read_offers(saved, rows_of(3))?.ledger.value.term == 1
 }
 
 // This is how a ledger is saved with its roster, so it has to go on being read too.
@@ -109,16 +114,16 @@ const named = `{"offers":[{"allowance":5,"is_opted_out":true},{"allowance":4},{"
   + `{"name":"Cox","offer":{"allowance":2}},`
   + `{"name":"Rower 1","offer":{"allowance":2}},`
   + `{"name":"Rower 0","offer":{"allowance":2}}],`
-  + `"notice":{"has_lost_requests":false,"departed":["Coach"]}}`
+  + `"notice":{"has_lost_requests":false,"departed":["Coach"]},"is_carried_over":false}`
 
 test "a ledger that was saved with a roster is read by name, and saves back the same" {
-  (crew, rows) = (crew_of(3), rows_of(3))
-  found = read_ledger(named, crew, rows, rows) else panic("it should be read")
-  ledger = found.ledger.value
+  found = open_for_crew(named, 3) else panic("it should be read")
+  ledger = found.ledger
   expect ledger.offers == [3, 4, 2].map(allowance => Offer { allowance }) and ledger.term == 7
   expect ledger.requests.map(request => (request.sender, request.helper)) == [(0, 1)]
   expect found.notice == Notice { departed: ["Coach", "Cox"] }
-  expect read_ledger(json.encode(found), crew, rows, rows) == found
+  again = Saved { ledger: Flat(ledger), roster: rows_of(3), notice: found.notice }
+  expect open_for_crew(json.encode(again), 3) == found
 }
 
 test "a saved roster is refused if it repeats a name, or doesn't match the offers" {
@@ -126,5 +131,5 @@ test "a saved roster is refused if it repeats a name, or doesn't match the offer
     `{"name":"Cox","offer":{"allowance":2}},`,
     each("", `{"name":"Rower 0","offer":{"allowance":2}},`),
   )
-  expect read_for_crew(text, 3) is none and read_offers(text, rows_of(3), rows_of(3)) is none
+  expect read_for_crew(text, 3) is none and read_offers(text, rows_of(3)) is none
 }
