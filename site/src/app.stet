@@ -13,6 +13,7 @@ import ./planner/wishes { address_of }
 import ./requests/requests
 import ./rules/ledger { Ledger }
 import ./scoring { ScoringDialog }
+import ./term { MisfitNotice }
 
 // The requests are never cleared unless the officer has said yes.
 claim before desk.start_term { dialog.confirm(title: "Start a new term?") returned true }
@@ -83,9 +84,12 @@ pub view Layout(children: view()) {
           "The requests that this browser had saved couldn't be read, so the term has started over. Opt-outs and allowances have been kept."
         </p>
       }
+      if desk.misfit is some(misfit) { <MisfitNotice misfit={misfit}/> }
       for at, name in desk.notice.departed key at {
         <p class="alert warning">
-          "{name} had opted out, and is no longer in the list of members. If they've been renamed, opt them out again under People."
+          "{name} had opted out, and is no longer in the list of members. If they've been renamed, "
+          if desk.has_misfit { "and you start a new term, " }
+          "opt them out again under People."
         </p>
       }
       children()

@@ -24,8 +24,14 @@ live opened = opening.open(@saved.value, alumni, current_roster)
 // While the saved requests don't fit this page's roster, `ledger` has none of them.
 pub live ledger = @opened.ledger
 pub live misfit = @opened.misfit
+pub live has_misfit = @misfit is not none
 pub live notice = @opened.notice
 pub live has_lost_offers = @saved_offers.is_unreadable
+
+// Requests that don't fit aren't in `ledger`, but they still count against their helpers.
+pub fn left(id: MemberId) -> Int { @ledger.left(id) - (@misfit?.used[id] else 0) }
+
+pub fn can_ask(id: MemberId) -> Bool { @ledger.can_ask(id) and left(id) > 0 }
 
 // The wish that the officer last looked at, so that browsing can lead back to it.
 pub var last_wish = read_wish("", "", usual_go_betweens)

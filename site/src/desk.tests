@@ -170,7 +170,8 @@ test "once another tab has saved requests that don't fit, no button or question 
   text = json.encode(newest)
   tab.store(:local, "ledger", text, is_heard: tab.count(css("dialog")) > 0 and each(true, false))
   tab.click(clicks[clicks.size - 1])
-  expect tab.stored(:local, "ledger") == text
+  expect tab.stored(:local, "ledger") == text and tab.is_visible(other_tab_warning)
+  expect tab.has_text(css(".misfit"), "Maya Okafor and Walter Osei are no longer linked")
 }
 
 test "Cancel leaves a request alone if another tab has changed it since it was shown" {

@@ -1,8 +1,9 @@
 // The page under test is an old copy here, and what it finds was saved under a later roster.
 import random
-import test_tabs { BrowserTab, css }
+import test_tabs { BrowserTab, css, open_tab }
 import ./college/larkfield { current_roster }
-import ./helpers { chain_in, open_with, row_in, saved_under }
+import ./desk { not_done }
+import ./helpers { chain_in, left_for, open_with, row_in, saved_under }
 import ./rules/ledger { Offer }
 import ./rules/roster { Row }
 
@@ -34,7 +35,10 @@ test "an old copy doesn't erase a term in which a new graduate has a route" {
 
 test "an old copy doesn't reset a new member's allowance" {
   text = saved_under(with_ada, it => { expect it.set_allowance(row_in(with_ada, "Ada"), 0) })
-  expect browse(text).stored(:local, "ledger") == text
+  tab = browse(text)
+  expect tab.stored(:local, "ledger") == text and tab.count(css(".alert")) == 0
+  tab.click("Routes")
+  expect tab.count(css(".route")) == 4
 }
 
 test "an old copy doesn't save a mark that has since been taken out of the file" {
@@ -112,4 +116,84 @@ test "a press that does nothing in an old copy doesn't save its roster" {
   tab.store(:local, "ledger", newest, is_heard: false)
   tab.click("Poppy said yes")
   expect tab.stored(:local, "ledger") == newest and tab.count(css(".letter")) == 0
+}
+
+const ada_has_left = "Ada Quill is in this term's requests and has left the roster."
+
+test "every screen of an old copy names Ada, gives the choices, and offers no route or letter" {
+  tab = open_with(
+    helping_ada(),
+    at: each(
+      "/",
+      "/?goal=publishing&yes=0-0",
+      "/requests",
+      "/people",
+      "/people/maya-okafor",
+      "/people/greta-hoffman",
+      "/groups",
+      "/groups/crew",
+      "/nowhere",
+    ),
+  )
+  expect tab.texts(css(".misfit li")) == [ada_has_left] and tab.count(css(".alert")) == 1
+  for choice in ["reload, in case this is an old copy", "put the roster back", "start a new term"] {
+    expect tab.has_text(css(".misfit"), choice)
+  }
+
+  expect tab.is_enabled("Start a new term")
+  expect tab.count(css(".route, .forgone, .leg, .letter, .heading a")) == 0
+  expect not tab.is_visible("Nobody has been asked for anything yet")
+}
+
+test "an old copy counts the requests that it keeps, and can't change an opt-out or an allowance" {
+  tab = open_with(helping_ada())
+  expect left_for(tab, "poppy-lang") == "1 of 3 left"
+  for label in ["Opt Poppy out", "Lower the allowance", "Raise the allowance"] {
+    expect tab.is_disabled(label)
+  }
+
+  expect left_for(tab, "judith-ashby") == "Opted out" and tab.is_disabled("Opt Judith back in")
+  tab.click("Routes")
+  expect tab.count(css("#dot-poppy-lang .spent")) == 2
+}
+
+test "each person who has left, and each pair who have lost their tie, is named once" {
+  rows = with_ada + [Row { name: "Bo Reed", offer: Offer { allowance: 2 } }]
+  tab = open_with(saved_under(rows, it => {
+    expect it.draft(chain_in(rows, ["Ada", "Maya", "Ruth", "Bo"]))
+    expect it.draft(chain_in(rows, ["Theo", "Ada", "Poppy"]))
+    it.call_off(0)
+    expect it.draft(chain_in(rows, ["Ruth", "Maya", "Walter"]))
+  }))
+
+  expect tab.texts(css(".misfit li")) == [
+    ada_has_left,
+    "Bo Reed is in this term's requests and has left the roster.",
+    "Maya Okafor and Ruth Castellan are no longer linked, and a request needs their tie.",
+    "Maya Okafor and Walter Osei are no longer linked, and a request needs their tie.",
+  ]
+}
+
+test "an open tab stops when another saves Ada's route, and is as it was once the requests fit" {
+  tab = open_tab("/")
+  for label in ["Draft 3 requests", "Poppy said yes"] { tab.click(label) }
+  tab.visit(each("/", "/requests", "/people", "/people/poppy-lang"))
+  (screen, text) = (tab.screen(), tab.stored(:local, "ledger"))
+  tab.store(:local, "ledger", helping_ada())
+  expect tab.texts(css(".misfit li")) == [ada_has_left] and tab.count(css(".route, .letter")) == 0
+  tab.store(:local, "ledger", text)
+  expect tab.screen() == screen
+}
+
+test "an old copy's question clears nothing once another tab has begun a new term" {
+  here = open_with(helping_ada())
+  here.click("Start a new term")
+  there = open_tab("/")
+  for label in ["Start a new term", "Clear and start", "Draft 3 requests"] { there.click(label) }
+
+  // The later term's requests may not fit either.
+  text = each(there.stored(:local, "ledger") else "", helping_ada().replace(`"term":0`, `"term":1`))
+  here.store(:local, "ledger", text, is_heard: each(true, false))
+  here.click("Clear and start")
+  expect here.stored(:local, "ledger") == text and here.is_visible(not_done)
 }

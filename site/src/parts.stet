@@ -23,9 +23,9 @@ pub view Person(id: MemberId) {
 // How much of someone's allowance is left, with a pip for each request.
 pub view AllowanceLeft(id: MemberId) {
   live offer = desk.ledger.offers[id]
-  live left = desk.ledger.left(id)
+  live left = desk.left(id)
 
-  <span class="allowance" class.resting={not desk.ledger.can_ask(id)}>
+  <span class="allowance" class.resting={not desk.can_ask(id)}>
     if @offer.is_opted_out {
       "Opted out"
     } else {

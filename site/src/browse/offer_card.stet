@@ -43,7 +43,7 @@ pub view OfferCard(id: MemberId) {
     }
     if desk.ledger.is_opted_out(id) {
       <p class="muted">"{@name} won't be a go-between, or be asked to meet anyone."</p>
-      <button on.click={desk.set_opted_out(desk.ledger.term, id, false)}>
+      <button disabled={desk.has_misfit} on.click={desk.set_opted_out(desk.ledger.term, id, false)}>
         "Opt {@name} back in"
       </button>
     } else {
@@ -52,7 +52,7 @@ pub view OfferCard(id: MemberId) {
         <button
           class="icon small end"
           aria-label="Lower the allowance"
-          disabled={desk.ledger.left(id) == 0}
+          disabled={desk.has_misfit or desk.left(id) == 0}
           on.click={desk.adjust_allowance(id, -1)}
         >
           <Icon name={icons.minus}/>
@@ -60,13 +60,13 @@ pub view OfferCard(id: MemberId) {
         <button
           class="icon small"
           aria-label="Raise the allowance"
-          disabled={@allowance == max_allowance}
+          disabled={desk.has_misfit or @allowance == max_allowance}
           on.click={desk.adjust_allowance(id, 1)}
         >
           <Icon name={icons.plus}/>
         </button>
       </div>
-      <button on.click={opt_out()}>"Opt {@name} out"</button>
+      <button disabled={desk.has_misfit} on.click={opt_out()}>"Opt {@name} out"</button>
     }
   </div>
 }

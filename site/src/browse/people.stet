@@ -31,14 +31,8 @@ fn row_of(id: MemberId) -> Row {
     field: if one.is_graduate() { "Still looking" } else { one.field.label },
     class_year: "{one.class_year}",
     links: link_counts[id],
-    status: if is_out {
-      "Opted out"
-    } else if desk.ledger.can_ask(id) {
-      "Can help"
-    } else {
-      "Used up"
-    },
-    left: if is_out { none } else { desk.ledger.left(id) },
+    status: if is_out { "Opted out" } else if desk.can_ask(id) { "Can help" } else { "Used up" },
+    left: if is_out { none } else { desk.left(id) },
   }
 }
 
@@ -80,7 +74,7 @@ view People(
   <hgroup>
     <h1>"People"</h1>
     <p>
-      "{alumni.ids().count(id => desk.ledger.can_ask(id))} of {@rows.size} members can be asked for help. Larkfield College and its alumni are invented."
+      "{alumni.ids().count(id => desk.can_ask(id))} of {@rows.size} members can be asked for help. Larkfield College and its alumni are invented."
     </p>
   </hgroup>
   <DataTable table={@table} label="People">

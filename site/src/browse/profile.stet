@@ -39,6 +39,7 @@ view Heading(id: MemberId) {
         }
       </p>
     </hgroup>
+    if desk.has_misfit { return }
     if @one.is_graduate() {
       <a class="button primary end" href="/?seeker={@one.slug()}&via={desk.last_limit}">
         "Find a route for {@one.first_name()}"

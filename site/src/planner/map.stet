@@ -127,7 +127,7 @@ view Dot(id: MemberId, is_lit: Bool = false, on.point: MemberId?, on.pick) {
     id="dot-{member(id).slug()}"
     class="dot field-{member(id).field.name}"
     class.lit={is_lit}
-    class.resting={not desk.ledger.can_ask(id)}
+    class.resting={not desk.can_ask(id)}
     transform="translate({places[id].text()})"
     on.pointerenter={on.point(id)}
     on.pointerleave={on.point(none)}
@@ -151,7 +151,7 @@ view Arcs(id: MemberId) {
   for arc in 0..@allowance {
     <circle
       class="arc"
-      class.spent={arc >= desk.ledger.left(id)}
+      class.spent={arc >= desk.left(id)}
       r="18"
       pathLength={@allowance}
       stroke-dasharray="0.84 {@allowance}"

@@ -5,7 +5,7 @@ import ../college/larkfield { alumni, graduates, member }
 import ../desk
 import ../parts { NameLink }
 import ../rules/network { MemberId }
-import ../rules/routes { Goal, Wish, find_routes }
+import ../rules/routes { Goal, Route, Wish, find_routes }
 import ./map { NetworkMap }
 import ./route_list { RouteList }
 import ./wishes {
@@ -21,7 +21,11 @@ view Planner(
   var picked: List<MemberId> = []
 
   live wish = read_wish(@seeker, @goal, @via, yes: @yes)
-  live routes = find_routes(alumni, desk.ledger, @wish)
+  live routes: List<Route> = if desk.has_misfit {
+    []
+  } else {
+    find_routes(alumni, desk.ledger, @wish)
+  }
 
   // The picked route may no longer be on offer, and then the strongest takes its place.
   live chosen =
@@ -75,7 +79,16 @@ view Planner(
     if @wish.from is not none { <CarryingOn wish={@wish}/> }
   </div>
   <div class="workspace">
-    <RouteList wish={@wish} routes={@routes} chosen={@chosen} on.pick={@picked = value}/>
+    if desk.has_misfit {
+      <div class="card stack">
+        <h2>"There's no route for now"</h2>
+        <p class="muted">
+          "A route depends on this term's requests, and they don't fit the roster."
+        </p>
+      </div>
+    } else {
+      <RouteList wish={@wish} routes={@routes} chosen={@chosen} on.pick={@picked = value}/>
+    }
     <NetworkMap
       wish={@wish}
       chain={@chosen}

@@ -120,7 +120,7 @@ view RouteCard(wish: Wish, route: Route, is_open: Bool, on.open) {
 fn draft(wish: Wish, chain: [MemberId]) {
   if desk.draft(chain, wish.from) {
     router.push("/requests")
-  } else if wish.from is not none and desk.helper_of(wish) is none {
+  } else if desk.has_misfit or (wish.from is not none and desk.helper_of(wish) is none) {
     toasts.show(desk.not_done, kind: :warning)
   } else {
     toasts.show(

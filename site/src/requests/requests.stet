@@ -1,29 +1,14 @@
 // The screen that has the drafted letters.
 import icons { Icon }
-import widgets/dialog
 import ../app { Layout }
 import ../college/larkfield { member }
 import ../desk
 import ../planner/wishes { address_of }
 import ../rules/introductions { Introduction, Stage, introductions_in }
 import ../rules/routes { Goal, Wish }
+import ../term { NewTermButton }
 import ./letter_card { LetterCard }
 import ./workload { Workload }
-
-action ask_to_start_term() {
-  skip if running
-
-  term = desk.ledger.term
-  detail = "This clears every request and refills every allowance. Anyone who opted out stays out."
-  if await dialog.confirm(
-    "Start a new term?",
-    detail: detail,
-    accept: "Clear and start",
-    is_destructive: true,
-  ) {
-    desk.start_term(term)
-  }
-}
 
 view Requests() at "/requests" in Layout {
   live drafted = introductions_in(desk.ledger)
@@ -36,11 +21,15 @@ view Requests() at "/requests" in Layout {
         "Each takes one from its helper's allowance, and canceling gives it back. The page sends nothing, so copy a letter when its turn comes."
       </p>
     </hgroup>
-    if not @drafted.is_empty() {
-      <button on.click={ask_to_start_term()}>"Start a new term"</button>
-    }
+    if not @drafted.is_empty() { <NewTermButton/> }
   </header>
-  if @drafted.is_empty() {
+  if desk.has_misfit {
+    <div class="empty">
+      <Icon name={icons.mail}/>
+      <h2>"The letters are put away for now"</h2>
+      <p>"They'll be here again, just as they were, once the roster fits them."</p>
+    </div>
+  } else if @drafted.is_empty() {
     <div class="empty">
       <Icon name={icons.mail}/>
       <h2>"Nobody has been asked for anything yet"</h2>

@@ -47,9 +47,10 @@ fn who_has_gone(saved: Saved, now: Roster) -> List<Text> {
 
   var gone = List<Text>()
   for id, row in saved.roster {
-    if find(now, row.name) is none and saved.ledger.value.requests.any(
-      request => [request.seeker, request.target, request.sender, request.helper].has(id)
-    ) {
+    if find(now, row.name) is none
+        and saved.ledger.value.requests.any(
+          request => [request.seeker, request.target, request.sender, request.helper].has(id)
+        ) {
       gone.push(row.name)
     }
   }
@@ -101,10 +102,11 @@ fn who_is_unlinked(saved: Saved, network: Network, now: Roster) -> List<(Text, T
 
 fn misfit_of(saved: Saved, network: Network, now: Roster) -> Misfit? {
   require is_for(saved.ledger.value, saved.roster) and network.members.size == now.size
-  claim (result is none) == ((every name: Text { not is_gone(name, saved, now) })
-    and every request in saved.ledger.value.requests {
-      not has_lost_its_tie(request, saved.roster, network, now)
-    })
+  claim (result is none)
+    == ((every name: Text { not is_gone(name, saved, now) })
+      and every request in saved.ledger.value.requests {
+        not has_lost_its_tie(request, saved.roster, network, now)
+      })
 
   (gone, unlinked) = (who_has_gone(saved, now), who_is_unlinked(saved, network, now))
   if gone.is_empty() and unlinked.is_empty() { return none }
@@ -118,8 +120,10 @@ fn notice_for(saved: Saved, now: Roster) -> Notice {
 
   // No opt-out is dropped in silence, and nobody else is said to have left.
   claim every name: Text {
-    was_out = saved.notice.departed.has(name)
-      or any id, row in saved.roster { row.name == name and saved.ledger.value.offers[id].is_opted_out }
+    was_out = saved.notice.departed.has(name) or any id, row in saved.roster {
+      row.name == name and saved.ledger.value.offers[id].is_opted_out
+    }
+
     result.departed.has(name) == (was_out and every row in now { row.name != name })
   }
 
@@ -150,8 +154,8 @@ pub fn open(saved: Saved, network: Network, now: Roster) -> Opened {
   Opened { ledger, notice: notice_for(saved, now), misfit }
 }
 
-// Makes one of the officer's changes, which saves the page's roster too and ends the notice. Returns
-// none, and doesn't try, if the requests don't fit.
+// Makes one of the officer's changes, which saves the page's roster too and ends the notice.
+// Returns none, and doesn't try, if the requests don't fit.
 pub fn change<R: Owned>(
   edit saved: Saved,
   network: Network,
