@@ -60,20 +60,23 @@ pub spec fn were_together(ours: [Stint], theirs: [Stint]) -> Bool {
   }
 }
 
-// What two stints score, for all of the years that they share.
-pub spec fn score_of(our: Stint, their: Stint) -> Int {
-  shared = Int(min(our.years.last, their.years.last)) - max(our.years.first, their.years.first) + 1
-  if our.group.id == their.group.id and shared >= 1 { strength(our.group.size, shared) } else { 0 }
+spec fn was_in(group: Group, year: Int, stints: [Stint]) -> Bool {
+  any stint in stints {
+    stint.group.id == group.id and stint.years.first <= year <= stint.years.last
+  }
 }
 
-// No two of their stints score more, and some two score just that, unless it's 0.
+// What a group scores, for every year that both people were in it. Any year fits in a u16.
+pub spec fn score_in(group: Group, ours: [Stint], theirs: [Stint]) -> Int {
+  shared =
+    range_list(0, 65536).count(year => was_in(group, year, ours) and was_in(group, year, theirs))
+  if shared >= 1 { strength(group.size, shared) } else { 0 }
+}
+
+// No group scores more, and some group scores just that, unless it's 0.
 pub spec fn is_best_score(score: Int, ours: [Stint], theirs: [Stint]) -> Bool {
-  (every our in ours {
-    every their in theirs { score_of(our, their) <= score }
-  })
-    and (score == 0 or any our in ours {
-      any their in theirs { score_of(our, their) == score }
-    })
+  (every our in ours { score_in(our.group, ours, theirs) <= score })
+    and (score == 0 or any our in ours { score_in(our.group, ours, theirs) == score })
 }
 
 // The person was in the tie's group for all of the tie's years.
@@ -104,7 +107,7 @@ pub fn ties_between(ours: [Stint], theirs: [Stint]) -> List<Tie> {
 
   claim every our in ours {
     every their in theirs {
-      if score_of(our, their) > 0 {
+      if were_together([our], [their]) {
         any tie in result { is_tie_of(tie, our, their) }
       }
     }

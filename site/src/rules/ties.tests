@@ -34,3 +34,33 @@ test "two years in a boat beat four in a lecture hall" {
   expect best_tie(ours, theirs) == expected and best_tie(theirs, ours) == expected
   expect expected.years.label() == "2017–2018"
 }
+
+// Few groups and years, so that stints often repeat, overlap, touch or leave a gap.
+data Drawn { is_crew: Bool, start: u8, length: u8 }
+
+fn stints_of(drawn: [Drawn]) -> List<Stint> {
+  drawn.map(one => {
+    first = 2010 + u16(one.start % 12)
+    stint(if one.is_crew { crew } else { lecture }, first, first + one.length % 4)
+  })
+}
+
+fn years_by_hand(group: Group, ours: [Stint], theirs: [Stint]) -> List<Int> {
+  List.filled_by(20, at => 2010 + at).filter(year => [ours, theirs].all(stints => {
+    stints.any(one => one.group == group and one.years.first <= year <= one.years.last)
+  }))
+}
+
+test "a link counts each shared year once, however the stints are cut" (
+  our_drawn: List<Drawn>,
+  their_drawn: List<Drawn>,
+) {
+  (ours, theirs) = (stints_of(our_drawn), stints_of(their_drawn))
+  scores = [crew, lecture].filter_map(group => {
+    shared = years_by_hand(group, ours, theirs).size
+    if shared > 0 { some(strength(group.size, shared)) } else { none }
+  })
+
+  expect best_tie(ours, theirs)?.strength() == scores.max()
+  expect best_tie(theirs, ours)?.strength() == scores.max()
+}
