@@ -41,6 +41,13 @@ test "the bakery has Hugo once, and the same score for him and Greta whichever i
   }
 }
 
+test "on a phone, his years in the choir leave room for his name" {
+  tab = open_tab("/groups/choir")
+  tab.resize(360, 740)
+  years = tab.bounding_box(css(".verdict small", text: "2016–2022 and 2024–2026"))
+  expect years.width < 110.0 and not years.overlaps(tab.bounding_box("Hugo Delacroix"))
+}
+
 test "carrying on from Poppy goes by Hugo and Odile, and his letter gives both runs of years" {
   tab = open_requests(declined_after(1))
   tab.click("Carry on from Poppy")

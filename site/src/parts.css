@@ -31,4 +31,4 @@
 
 .evidence { color: var(--muted-foreground) }
 .evidence a { margin-inline-end: 0.25em; color: var(--foreground) }
-.evidence span { white-space: nowrap }
+.evidence span { display: inline-block }

@@ -4,6 +4,7 @@ import ./college/larkfield { member }
 import ./desk
 import ./rules/network { MemberId }
 import ./rules/ties { Tie, warmth }
+import ./rules/years { label_of }
 
 pub view Face(id: MemberId) {
   <Avatar name={member(id).name} class="face field-{member(id).field.name}" aria-hidden="true"/>
@@ -53,6 +54,6 @@ pub view Evidence(tie: Tie) {
   <small class="evidence">
     <a href="/groups/{tie.group.id}">{tie.group.name}</a>
     " "
-    <span>"{tie.years.label()} · {Int(tie.group.size).with_commas()} people"</span>
+    <span>"{label_of(tie.years)} · {Int(tie.group.size).with_commas()} people"</span>
   </small>
 }

@@ -20,5 +20,5 @@ button.years:hover { background: var(--muted) }
 @media (max-width: 48rem) {
   .seat { grid-template: "person verdict" "years years" / minmax(0, 1fr) auto; padding-block: 0.4rem }
   button.years { min-height: 0; margin-top: 0.3rem }
-  .verdict { flex-direction: column; align-items: end }
+  .verdict { flex-direction: column; align-items: end; max-width: 6.5rem; text-align: end }
 }

@@ -3,8 +3,8 @@ import ../app { Layout, NotFound }
 import ../college/larkfield { alumni, find_group, member }
 import ../parts { Person, Strength }
 import ../rules/network { MemberId, Seat }
-import ../rules/ties { Group, Stint, strength, ties_between }
-import ../rules/years { Years, span_of }
+import ../rules/ties { Group, strength, tie_in }
+import ../rules/years { Years, label_of, runs_of, span_of }
 import ./timeline { Axis, Bar }
 
 view GroupPage(id: Text, edit who: Text = "") at "/groups/{id}" in Layout {
@@ -28,7 +28,7 @@ view GroupPage(id: Text, edit who: Text = "") at "/groups/{id}" in Layout {
 view Seats(group: Group, edit who: Text) {
   live seats = alumni.seats(group)
 
-  span = span_of(@seats.map(seat => seat.years)) else return
+  span = span_of(@seats.flat_map(seat => runs_of(seat.years))) else return
   chosen =
     @seats[@seats.find_where(seat => member(seat.id).slug() == @who) else (@seats.size - 1)].id
 
@@ -38,7 +38,7 @@ view Seats(group: Group, edit who: Text) {
       "Only the years in color count toward a tie. Pick another bar to compare with that person."
     </p>
     <div class="seat"><div class="years"><Axis span={span}/></div></div>
-    for at, seat in @seats key at {
+    for seat in @seats {
       <SeatRow
         group={group}
         seat={seat}
@@ -51,7 +51,7 @@ view Seats(group: Group, edit who: Text) {
 }
 
 view SeatRow(group: Group, seat: Seat, span: Years, chosen: MemberId, on.pick) {
-  live shared = ties_between(member(chosen).stints, [Stint { group, years: seat.years }]).first()
+  live shared = tie_in(group, member(chosen).stints, member(seat.id).stints)
 
   <div class="seat" class.chosen={seat.id == chosen}>
     <Person id={seat.id}/>
@@ -61,10 +61,10 @@ view SeatRow(group: Group, seat: Seat, span: Years, chosen: MemberId, on.pick) {
       aria-pressed={seat.id == chosen}
       on.click={on.pick()}
     >
-      <Bar span={span} years={seat.years} lit={@shared?.years}/>
+      <Bar span={span} runs={runs_of(seat.years)} lit={runs_of(@shared?.years else [])}/>
     </button>
     <div class="verdict">
-      <small>{seat.years.label()}</small>
+      <small>{label_of(seat.years)}</small>
       if seat.id != chosen {
         if @shared is some(tie) {
           <Strength score={tie.strength()}/>

@@ -68,7 +68,7 @@ view History(id: MemberId) {
           <a href="/groups/{stint.group.id}?who={member(id).slug()}">{stint.group.name}</a>
           <small class="muted">"{stint.group.kind.label} · {stint.years.label()}"</small>
         </div>
-        <Bar span={span} years={stint.years}/>
+        <Bar span={span} runs={[stint.years]}/>
       </div>
     }
   </div>

@@ -1,10 +1,10 @@
 import ../rules/years { Years }
 
-// Draws `years` as a bar on a track that's `span` wide, with any `lit` years picked out.
-pub view Bar(span: Years, years: Years, lit: Years? = none) {
+// Draws each run as a bar on a track that's `span` wide, with any `lit` runs picked out.
+pub view Bar(span: Years, runs: [Years], lit: [Years] = []) {
   <span class="track" aria-hidden="true" style.background-size="{100.0 / F64(span.count())}%">
-    <Stretch span={span} years={years} class="stay"/>
-    if lit is some(shared) { <Stretch span={span} years={shared} class="shared"/> }
+    for run in runs key run.first { <Stretch span={span} years={run} class="stay"/> }
+    for run in lit key run.first { <Stretch span={span} years={run} class="shared"/> }
   </span>
 }
 

@@ -3,6 +3,7 @@
 import ./ledger { Request }
 import ./network { Member, MemberId, Network }
 import ./ties { Tie, warmth }
+import ./years { in_words }
 
 pub data Letter { subject: Text, paragraphs: List<Text> }
 
@@ -57,8 +58,10 @@ fn reminder_of(tie: Tie) -> Text {
     :job => "we both worked at {tie.group.name}"
   }
 
-  (first, last) = (tie.years.first, tie.years.last)
-  when = if first == last { "in {first}" } else { "from {first} to {last}" }
+  when = in_words(tie.years, run => {
+    if run.first == run.last { "in {run.first}" } else { "from {run.first} to {run.last}" }
+  })
+
   match warmth(tie.strength()) {
     :close => "I thought of you at once, since {deed} {when}."
     :warm => "I have good memories of when {deed}, {when}."

@@ -1,9 +1,9 @@
 // The members, and the strength of the link between each pair of them.
 import text_search
 import ./ties {
-  Group, Stint, Tie, best_tie, full_strength, is_best_score, was_there_for, were_together,
+  Group, Stint, Tie, best_tie, full_strength, is_best_score, is_tie_of, score_in, tie_in, was_in,
+  were_together,
 }
-import ./years { Years }
 
 pub table Field | label: Str {
   publishing    | "Publishing"
@@ -85,7 +85,8 @@ pub fn Network.tie(self, one: MemberId, other: MemberId) -> Tie? {
   // The tie that a letter or a screen gives is the one that the search counted, and it's true.
   claim (result?.strength() else 0) == @strengths[one][other]
   claim if result is some(tie) {
-    was_there_for(tie, @members[one].stints) and was_there_for(tie, @members[other].stints)
+    is_tie_of(tie, @members[one].stints, @members[other].stints)
+      and tie.strength() == score_in(tie.group, @members[one].stints, @members[other].stints)
   }
 
   best_tie(@members[one].stints, @members[other].stints)
@@ -101,16 +102,34 @@ pub fn Network.contacts(self, member: MemberId) -> List<Contact> {
     .sorted_by(contact => -contact.tie.strength())
 }
 
-pub data Seat { id: MemberId, years: Years }
+// Each year that a member was in a group, in order.
+pub data Seat { key id: MemberId, years: List<u16> } where years.size > 0
 
-// Who was in a group and when, in the order that they joined.
+// Who was in a group and when, in the order that they first joined.
 pub fn Network.seats(self, group: Group) -> List<Seat> {
-  var seats = List<Seat>()
-  for id, member in @members {
-    for stint in member.stints {
-      if stint.group.id == group.id { seats.push(Seat { id, years: stint.years }) }
+  // A group counts each of its members once, and nobody else.
+  claim every id, member in @members {
+    is_in = any stint in member.stints { stint.group.id == group.id }
+    result.count(seat => seat.id == id) == if is_in { 1 } else { 0 }
+  }
+
+  claim every seat in result {
+    every year: u16 {
+      seat.years.has(year) == was_in(group, year, @members[seat.id].stints)
     }
   }
 
-  seats.sorted_by(seat => (seat.years.first, seat.years.last))
+  var seats = List<Seat>()
+  for id, member in @members {
+    invariant every at, one in @members {
+      is_in = at < id and any stint in one.stints { stint.group.id == group.id }
+      seats.count(seat => seat.id == at) == if is_in { 1 } else { 0 }
+    }
+
+    if tie_in(group, member.stints, member.stints) is some(stay) {
+      seats.push(Seat { id, years: stay.years })
+    }
+  }
+
+  seats.sorted_by(seat => (seat.years[0], seat.years[seat.years.size - 1]))
 }

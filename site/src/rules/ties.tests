@@ -1,3 +1,5 @@
+import ./years { label_of }
+
 const crew = Group { id: "crew", name: "Crew", kind: :club, size: 10 }
 const lecture = Group { id: "lecture", name: "Lecture", kind: :class, size: 300 }
 
@@ -14,8 +16,8 @@ expect [24, 25, 49, 50, 69, 70].map(score => warmth(score))
   == [:faint, :familiar, :familiar, :warm, :warm, :close]
 
 test "one year in common is a tie" {
-  ties = ties_between([stint(crew, 2015, 2018)], [stint(crew, 2018, 2021)])
-  expect ties.map(tie => (tie.years.label(), tie.strength())) == [("2018", 50)]
+  tie = tie_in(crew, [stint(crew, 2015, 2018)], [stint(crew, 2018, 2021)])
+  expect tie.map(found => (label_of(found.years), found.strength())) == ("2018", 50)
 }
 
 test "someone who joined the year after another left isn't tied to them" {
@@ -30,9 +32,26 @@ test "the same years in different groups are no tie" {
 test "two years in a boat beat four in a lecture hall" {
   ours = [stint(lecture, 2015, 2018), stint(crew, 2015, 2018)]
   theirs = [stint(crew, 2017, 2020), stint(lecture, 2015, 2018)]
-  expected = Tie { group: crew, years: Years { first: 2017, last: 2018 } }
+  expected = Tie { group: crew, years: [2017, 2018] }
   expect best_tie(ours, theirs) == expected and best_tie(theirs, ours) == expected
-  expect expected.years.label() == "2017–2018"
+  expect label_of(expected.years) == "2017–2018"
+}
+
+test "stints that touch make one run, and a gap begins another" {
+  ours = [
+    stint(crew, 2021, 2030),
+    stint(crew, 2010, 2012),
+    stint(crew, 2013, 2015),
+    stint(crew, 2018, 2018),
+  ]
+  tie = tie_in(crew, ours, [stint(crew, 2011, 2022)]) else panic("they overlap")
+  expect label_of(tie.years) == "2011–2015, 2018 and 2021–2022" and tie.strength() == 89
+}
+
+test "the first and last years that the file can hold count too" {
+  ends = [stint(crew, 0, 0), stint(crew, 65534, 65535)]
+  expect tie_in(crew, ends, [stint(crew, 0, 65535)]).map(tie => label_of(tie.years))
+    == "0 and 65534–65535"
 }
 
 // Few groups and years, so that stints often repeat, overlap, touch or leave a gap.
@@ -63,4 +82,6 @@ test "a link counts each shared year once, however the stints are cut" (
 
   expect best_tie(ours, theirs)?.strength() == scores.max()
   expect best_tie(theirs, ours)?.strength() == scores.max()
+  expect (tie_in(crew, ours, theirs)?.years else []).map(year => Int(year))
+    == years_by_hand(crew, ours, theirs)
 }
