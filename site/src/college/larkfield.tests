@@ -301,6 +301,31 @@ test "what the first release saved means its own rows, whatever the file has now
     == ["Jonah Whitfield agreed", "Zadie Brooks waiting", "Dev Malhotra waiting"]
 }
 
+// A spreadsheet can leave any of these at either end of a cell.
+fn padded(text: Str, edit rng: random.Rng) -> Text {
+  spaces = ["", " ", "  ", "\t", "\u{a0}"]
+  "{spaces[rng.below(spaces.size)]}{text}{spaces[rng.below(spaces.size)]}"
+}
+
+test "spaces at either end of a name or a job change no member" (seed: u64) {
+  var rng = random.new(seed), rows = copy member_rows
+  for edit row in rows {
+    row.name = padded(row.name, edit rng)
+    row.job = padded(row.job else "", edit rng)
+  }
+
+  expect read_members(rows) == alumni.members and roster_from(rows) == current_roster
+}
+
+test "nor does it matter if an earlier release saved the names with such spaces" {
+  var rng = random.new(each(1, 2, 3)), ledger = copy opening_ledger
+  var rows: List<Row> = copy current_roster
+  work_on(edit ledger, alumni, edit rng)
+  for edit row in rows { row.name = padded(row.name, edit rng) }
+  text = json.encode(Saved { ledger: Flat(ledger), roster: rows })
+  expect opened(text, member_rows) == Opened { ledger, notice: Notice {}, misfit: none }
+}
+
 // Next year's file, in a new order. A few have left, joined or been renamed, and a few have had
 // their allowance, their mark or their groups changed.
 fn next_year(rows: [MemberRow], year: Int, edit rng: random.Rng) -> List<MemberRow> {
