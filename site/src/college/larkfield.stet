@@ -1,6 +1,7 @@
 // Larkfield College, and everyone in it, is invented. The CSV files are read when the page is
 // built, so a mistake in one stops the build.
 import csv
+import unicode
 import ../rules/ledger { Allowance, Ledger, Offer }
 import ../rules/network { Field, Member, MemberId, Network }
 import ../rules/roster { Roster, Row }
@@ -32,7 +33,7 @@ const first_members_csv: Str = embed "first_members.csv"
 const member_rows = csv.decode<MemberRow>(members_csv, ',')
 
 pub const groups = csv.decode<GroupRow>(groups_csv, ',')
-  .map(row => Group { id: row.id, name: row.name, kind: row.kind, size: row.size })
+  .map(row => Group { id: row.id, name: unicode.trim(row.name), kind: row.kind, size: row.size })
 
 // This is a constant of its own, or the prover loses track of the Network's claims.
 const all_members = read_members(member_rows)
@@ -56,7 +57,7 @@ pub fn find_group(id: Str) -> Group? { groups.first_where(group => group.id == i
 
 fn roster_of(rows: [OfferRow]) -> Roster {
   Roster.of(rows.map(row => Row {
-    name: row.name,
+    name: unicode.trim(row.name),
     offer: Offer { allowance: row.allowance, is_opted_out: row.is_opted_out },
   })) else panic("two rows of members.csv have one name")
 }
@@ -83,11 +84,12 @@ fn read_member(row: MemberRow) -> Member {
   stints = row.stints.split(';')
     .list()
     .map(text => read_stint(text.trim()) else panic("a stint in members.csv can't be read"))
+  job = unicode.trim(row.job else "")
   Member {
-    name: row.name,
+    name: unicode.trim(row.name),
     class_year: row.class_year,
     field: row.field,
-    job: row.job,
+    job: if job.is_empty() { none } else { Text(job) },
     topic: row.topic,
     stints,
   }

@@ -133,3 +133,17 @@ test "a saved roster is refused if it repeats a name, or doesn't match the offer
   )
   expect read_for_crew(text, 3) is none and read_offers(text, rows_of(3)) is none
 }
+
+test "an opt-out that an earlier release lost to a space comes back, if its notice still has it" {
+  (row, notice) = each((`"Rower 1 "`, `"Rower 1"`), (`"Rower 1"`, `"Rower 1 "`))
+  text = named.replace(`"Rower 1"`, row).replace(`"Coach"`, notice)
+  found = open_for_crew(text, 3) else panic("it should be read")
+  expect found.ledger.offers.map(offer => offer.is_opted_out) == [false, true, false]
+  expect found.notice.departed == ["Cox"] and found.misfit is none
+}
+
+test "two saved names that differ only by a space are still read, and the plain one is the member" {
+  found = open_for_crew(named.replace("Cox", "Rower 1 "), 3) else panic("it should be read")
+  expect found.ledger.offers[1] == Offer { allowance: 4 } and found.ledger.requests.size == 1
+  expect found.notice.departed == ["Coach", "Rower 1 "]
+}
