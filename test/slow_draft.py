@@ -1,0 +1,50 @@
+#!/usr/bin/env python3
+"""Presses Draft before the code of Requests has come, as happens on a slow first visit."""
+import os
+import sys
+import time
+
+sys.dont_write_bytecode = True
+from support.browser import Host, fresh_tab
+
+# Stet ignores a second press that comes sooner than this.
+PAUSE = 0.7
+
+
+def slow_host():
+    return Host(os.environ["SITE"], held="Nobody has been asked for anything yet")
+
+
+def expect(found, wanted):
+    assert found == wanted, f"found {found}, and not {wanted}"
+
+
+def a_second_press_drafts_nothing():
+    host = slow_host()
+    with fresh_tab() as tab:
+        tab.send("Network.enable")
+        speed = {"downloadThroughput": 50_000, "uploadThroughput": 50_000}
+        tab.send("Network.emulateNetworkConditions", offline=False, latency=2000, **speed)
+        tab.send("Page.navigate", url=host.url)
+        spot = tab.click(".commit button")
+        time.sleep(PAUSE)
+        tab.press(spot)
+        said = tab.texts(".drafted h2")
+
+        host.released.set()
+        expect(tab.wait_for(".letter .name"), ["Poppy Lang", "Greta Hoffman", "Rafael Duarte"])
+        expect(tab.texts(".workload .allowance"), ["1 of 2 left", "2 of 3 left", "2 of 3 left"])
+        expect(said, ["Drafted 3 requests"])
+
+        tab.click("nav a")
+        expect(tab.wait_for(".open .names"), ["Maya → Poppy → Omar → Dev"])
+        expect(tab.texts(".chain .allowance"), ["2 of 3 left", "2 of 2 left", "2 of 2 left"])
+        time.sleep(PAUSE)
+        tab.click(".commit button")
+        expect(
+            tab.wait_for(".introduction h2"),
+            ["Maya Okafor → Dev Malhotra", "Maya Okafor → Rafael Duarte"],
+        )
+
+
+a_second_press_drafts_nothing()
