@@ -47,4 +47,26 @@ def a_second_press_drafts_nothing():
         )
 
 
+def nothing_on_routes_drafts_again(address, letters):
+    host = slow_host()
+    with fresh_tab() as tab:
+        tab.send("Page.navigate", url=host.url + address)
+        tab.click(".commit button")
+        saved = tab.run("localStorage.ledger")
+
+        # Each round presses every button, and then makes the page look for other routes.
+        for other in [".wedge.field-law .rim", "#dot-hugo-delacroix", "#dot-kenji-mori", None]:
+            time.sleep(PAUSE)
+            tab.run("document.querySelectorAll('main button').forEach(one => one.click())")
+            assert tab.run("localStorage.ledger") == saved, f"{address} drafted again"
+            expect(tab.texts(".drafted h2"), [f"Drafted {letters}"])
+            if other:
+                tab.click(other)
+
+        host.released.set()
+        expect(len(tab.wait_for(".introduction")), 1)
+
+
 a_second_press_drafts_nothing()
+nothing_on_routes_drafts_again("/", "3 requests")
+nothing_on_routes_drafts_again("/?seeker=samir-haddad&goal=poppy-lang", "1 request")
