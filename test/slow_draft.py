@@ -67,6 +67,18 @@ def nothing_on_routes_drafts_again(address, letters):
         expect(len(tab.wait_for(".introduction")), 1)
 
 
+def going_back_offers_the_routes_again():
+    host = slow_host()
+    with fresh_tab() as tab:
+        tab.send("Page.navigate", url=host.url)
+        tab.click(".commit button")
+        tab.wait_for(".drafted")
+        tab.run("history.back()")
+        expect(tab.wait_for(".open .names"), ["Maya → Poppy → Omar → Dev"])
+        expect(tab.texts(".drafted"), [])
+
+
 a_second_press_drafts_nothing()
 nothing_on_routes_drafts_again("/", "3 requests")
 nothing_on_routes_drafts_again("/?seeker=samir-haddad&goal=poppy-lang", "1 request")
+going_back_offers_the_routes_again()

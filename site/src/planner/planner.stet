@@ -1,5 +1,7 @@
 // The first screen, where the officer says whom a graduate hopes to meet and picks a route.
+import router
 import widgets/combobox { Combobox }
+import widgets/toasts
 import ../app { Layout }
 import ../college/larkfield { alumni, graduates, member }
 import ../desk
@@ -7,7 +9,7 @@ import ../parts { NameLink }
 import ../rules/network { MemberId }
 import ../rules/routes { Goal, Route, Wish, find_routes }
 import ./map { NetworkMap }
-import ./route_list { RouteList }
+import ./route_list { Drafted, RouteList }
 import ./wishes {
   address_of, goals_matching, label_of, max_go_betweens, read_wish, slug_of, usual_go_betweens,
 }
@@ -20,6 +22,9 @@ view Planner(
 ) at "/" in Layout {
   var picked: List<MemberId> = []
 
+  // On a slow connection, this screen stays up after Draft until the code of Requests has come.
+  var drafted: List<MemberId>? = none
+
   live wish = read_wish(@seeker, @goal, @via, yes: @yes)
   live routes: List<Route> = if desk.has_misfit {
     []
@@ -28,13 +33,35 @@ view Planner(
   }
 
   // The picked route may no longer be on offer, and then the strongest takes its place.
-  live chosen =
-    @routes.get(@routes.find_where(route => route.chain == @picked) else 0)?.chain else []
+  live chosen = @drafted
+    else @routes.get(@routes.find_where(route => route.chain == @picked) else 0)?.chain
+    else []
 
   task remember_wish {
     restart on @wish
 
     desk.remember(@wish)
+  }
+
+  // Going Back before the letters show leaves her here, where she can draft again.
+  task offer_routes_again {
+    restart on router.segments()
+
+    if router.segments().is_empty() { @drafted = none }
+  }
+
+  fn draft(chain: List<MemberId>) {
+    if desk.draft(chain, @wish.from) {
+      @drafted = chain
+      router.push("/requests")
+    } else if desk.has_misfit or (@wish.from is not none and desk.helper_of(@wish) is none) {
+      toasts.show(desk.not_done, kind: :warning)
+    } else {
+      toasts.show(
+        "Someone on that route can no longer be asked, so nothing was drafted.",
+        kind: :warning,
+      )
+    }
   }
 
   fn choose_seeker(slug: Str) {
@@ -86,8 +113,16 @@ view Planner(
           "A route depends on this term's requests, and they don't fit the roster."
         </p>
       </div>
+    } else if @drafted is some(chain) {
+      <Drafted chain={chain}/>
     } else {
-      <RouteList wish={@wish} routes={@routes} chosen={@chosen} on.pick={@picked = value}/>
+      <RouteList
+        wish={@wish}
+        routes={@routes}
+        chosen={@chosen}
+        on.pick={@picked = value}
+        on.draft={draft(value)}
+      />
     }
     <NetworkMap
       wish={@wish}

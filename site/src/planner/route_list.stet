@@ -1,5 +1,3 @@
-import router
-import widgets/toasts
 import ../college/larkfield { alumni, member }
 import ../desk
 import ../parts { AllowanceLeft, Evidence, NameLink, Person, Strength, excuse_of }
@@ -8,7 +6,13 @@ import ../rules/routes { Merit, Route, Wish, find_routes, route_forgone }
 import ../rules/ties { warmth }
 import ./wishes { max_go_betweens }
 
-pub view RouteList(wish: Wish, routes: [Route], chosen: [MemberId], on.pick: List<MemberId>) {
+pub view RouteList(
+  wish: Wish,
+  routes: [Route],
+  chosen: [MemberId],
+  on.pick: List<MemberId>,
+  on.draft: List<MemberId>,
+) {
   live is_goal_resting = wish.goal is :person(id) and not desk.ledger.can_ask_for(wish.seeker, id)
   live dead_end = why_not_carry_on(wish)
   live forgone = route_forgone(alumni, desk.ledger, wish, routes.first()?.weakest else 0)
@@ -20,6 +24,7 @@ pub view RouteList(wish: Wish, routes: [Route], chosen: [MemberId], on.pick: Lis
         route={route}
         is_open={route.chain == chosen}
         on.open={on.pick(route.chain)}
+        on.draft={on.draft(route.chain)}
       />
     }
     if routes.is_empty() {
@@ -75,14 +80,14 @@ fn why_no_route(wish: Wish) -> Text {
   }
 }
 
-view RouteCard(wish: Wish, route: Route, is_open: Bool, on.open) {
+view RouteCard(wish: Wish, route: Route, is_open: Bool, on.open, on.draft) {
   live target = member(route.chain[route.chain.size - 1])
 
   <article class="route" class.open={is_open}>
     <button class="plain summary" aria-expanded={is_open} on.click={on.open()}>
       <span class="words">
         <span class="eyebrow">{merit_label(route.merit)}</span>
-        <span class="names">{route.chain.map(id => member(id).first_name()).join(" → ")}</span>
+        <span class="names">{names_in(route.chain)}</span>
         if not is_open {
           <small class="muted">"{@target.name}, {@target.headline().lower_ascii()}"</small>
         }
@@ -109,7 +114,7 @@ view RouteCard(wish: Wish, route: Route, is_open: Bool, on.open) {
       </ol>
       <div class="commit">
         <small class="muted">"This takes one from each helper's allowance."</small>
-        <button class="primary" on.click={draft(wish, route.chain)}>
+        <button class="primary" on.click={on.draft()}>
           "Draft {(route.chain.size - 1).with_noun("request", "requests")}"
         </button>
       </div>
@@ -117,18 +122,15 @@ view RouteCard(wish: Wish, route: Route, is_open: Bool, on.open) {
   </article>
 }
 
-fn draft(wish: Wish, chain: [MemberId]) {
-  if desk.draft(chain, wish.from) {
-    router.push("/requests")
-  } else if desk.has_misfit or (wish.from is not none and desk.helper_of(wish) is none) {
-    toasts.show(desk.not_done, kind: :warning)
-  } else {
-    toasts.show(
-      "Someone on that route can no longer be asked, so nothing was drafted.",
-      kind: :warning,
-    )
-  }
+// This takes the routes' place from the press of Draft until the letters show.
+pub view Drafted(chain: [MemberId]) {
+  <div class="card stack drafted" role="status">
+    <h2>"Drafted {(chain.size - 1).with_noun("request", "requests")}"</h2>
+    <p class="muted">"Opening the letters for {names_in(chain)}…"</p>
+  </div>
 }
+
+fn names_in(chain: [MemberId]) -> Text { chain.map(id => member(id).first_name()).join(" → ") }
 
 view Hop(from: MemberId, to: MemberId) {
   tie = alumni.tie(from, to) else return
