@@ -300,8 +300,13 @@ test "reordering, adding and removing rows keeps everyone else's offers and requ
   expect left_for(tab, "zadie-brooks") == "2 of 2 left"
 }
 
-test "if a request names someone who has left, the opt-outs and allowances still show" {
-  tab = open_with(helping_maya_under(with_name("Zadie Former", "Zadie Brooks")), at: "/requests")
+test "if a request names someone who has left, a new term keeps the opt-outs and allowances" {
+  text = helping_maya_under(with_name("Zadie Former", "Zadie Brooks"))
+  tab = open_with(text, at: "/requests")
+  expect tab.count(css(".alert")) == 1 and tab.has_text(css(".alert"), "Zadie Former")
+  expect tab.stored(:local, "ledger") == text
+  for label in ["Start a new term", "Clear and start"] { tab.click(label) }
+  expect tab.is_visible("Nobody has been asked for anything yet") and tab.count(css(".alert")) == 0
   expect left_for(tab, "poppy-lang") == "Opted out"
     and left_for(tab, "ingrid-vance") == "3 of 3 left"
 }

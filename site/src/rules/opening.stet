@@ -166,6 +166,10 @@ pub fn change<R: Owned>(
   claim (result is none) == (misfit_of(old saved, network, now) is not none)
   claim if result is none { identical(saved, old saved) }
 
+  // None of the page's changes, even one that's added later, loses a request or ends the term.
+  claim saved.ledger.value.requests.size >= (old saved).ledger.value.requests.size
+  claim saved.ledger.value.term == (old saved).ledger.value.term
+
   opened = open(saved, network, now)
   if opened.misfit is not none { return none }
   var ledger = copy opened.ledger
@@ -191,6 +195,12 @@ pub fn start_term(edit saved: Saved, after: Int, network: Network, now: Roster) 
   ledger.start_term()
   saved = Saved { ledger: Flat(ledger), roster: now }
   true
+}
+
+// The page never stops over requests that it saved itself, so long as they follow ties.
+pub proof fn what_fits_is_no_misfit(ledger: Ledger, network: Network, now: Roster) {
+  require fits(ledger, network) and network.members.size == now.size
+  claim misfit_of(Saved { ledger: Flat(ledger), roster: now }, network, now) is none
 }
 
 // A Ledger knows nothing of ties, so it's the routes that keep its requests to them.
