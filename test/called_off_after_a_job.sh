@@ -5,16 +5,15 @@ sed 's/^Wren Calloway,2025,law,,/Wren Calloway,2025,law,Paralegal,/' "$today" > 
 
 run_tests <<'END'
 import test_tabs { BrowserTab, css }
-import ./college/larkfield { alumni, opening_ledger }
-import ./helpers { open_requests }
+import ./college/larkfield { opening_ledger }
+import ./helpers { chain_of, open_requests }
 
 with test_tabs
 
 // Nobody's job is saved, so this is what the page saved before Wren had hers.
 fn open_called_off() -> BrowserTab {
   var ledger = copy opening_ledger
-  slugs = ["wren-calloway", "ingrid-vance", "thandi-mokoena"]
-  expect ledger.draft(slugs.filter_map(slug => alumni.find(slug)))
+  expect ledger.draft(chain_of(["Wren", "Ingrid", "Thandi"]))
   ledger.call_off(0)
   open_requests(ledger)
 }

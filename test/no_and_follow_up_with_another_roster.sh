@@ -6,47 +6,30 @@
   sed 's/^Wren Calloway,2025,law,,/Wren Calloway,2025,law,Paralegal,/' > "$members"
 
 run_tests <<'END'
-import format { Flat }
-import json
-import test_tabs { BrowserTab, css, open_blank_tab }
-import ./college/larkfield { current_roster }
-import ./helpers { left_of }
-import ./rules/ledger { Ledger, Yes }
-import ./rules/network { MemberId }
-import ./rules/roster { Roster }
-import ./rules/saving { Saved }
+import test_tabs { css }
+import ./helpers { chain_of, first_chain, left_on_requests, open_with, saved_under }
+import ./rules/ledger { Yes }
+import ./unedited { unedited_roster }
 
 with test_tabs
 
-const earlier = Roster.of(current_roster.reversed()) else panic("no name repeats")
-
-fn chain_of(names: [Str]) -> List<MemberId> {
-  names.filter_map(name => earlier.find_where(row => row.name.starts_with("{name} ")))
-}
-
-fn open_after(work: fn(edit Ledger)) -> BrowserTab {
-  var ledger = Ledger(earlier.map(row => row.offer))
-  work(edit ledger)
-  tab = open_blank_tab()
-  tab.store(:local, "ledger", json.encode(Saved { ledger: Flat(ledger), roster: earlier }))
-  tab.visit("/requests")
-  tab
-}
-
 test "a no, a follow-up and a kept address outlast a new roster, but not a new term" {
-  tab = open_after(it => {
-    expect it.draft(chain_of(["Maya", "Poppy", "Greta", "Rafael"]))
+  text = saved_under(unedited_roster, it => {
+    expect it.draft(first_chain(unedited_roster))
     for id in 0..2 { it.agree(id) }
     it.decline(2)
-    expect it.draft(chain_of(["Maya", "Greta", "Odile"]), from: Yes { term: 0, id: 1 })
+    onward = chain_of(["Maya", "Greta", "Odile"], unedited_roster)
+    expect it.draft(onward, from: Yes { term: 0, id: 1 })
   })
+
+  tab = open_with(text, at: "/requests")
   expect tab.count(css(".alert")) == 0 and tab.texts(css(".stage")) == ["Under way", "Declined"]
   expect tab.texts(css(".letter .words p"))[..3] == [
     "Hi Greta,",
     "Thank you for helping me once already. That introduction didn't work out, so may I ask one more favor?",
     "Would you introduce me to Odile Marchand? It's quite all right to say no.",
   ]
-  expect left_of(tab, ["Poppy", "Greta", "Rafael", "Odile"])
+  expect left_on_requests(tab, ["Poppy", "Greta", "Rafael", "Odile"])
     == ["2 of 3 left", "0 of 2 left", "2 of 3 left", "1 of 2 left"]
 
   // This is the address that "Carry on from Poppy" has under either roster.
@@ -66,11 +49,13 @@ test "a no, a follow-up and a kept address outlast a new roster, but not a new t
 }
 
 test "a graduate who now has a job gets no link or route, but her no can be taken back" {
-  tab = open_after(it => {
-    expect it.draft(chain_of(["Wren", "Ingrid", "Thandi"]))
+  text = saved_under(unedited_roster, it => {
+    expect it.draft(chain_of(["Wren", "Ingrid", "Thandi"], unedited_roster))
     it.agree(0)
     it.decline(1)
   })
+
+  tab = open_with(text, at: "/requests")
   expect tab.texts(css(".introduction > .row > *"))
     == ["Wren Calloway → Thandi Mokoena", "Declined", "Wren now has a job."]
   expect tab.texts(css(".letter .row > *")) == ["Take back Thandi's no"]

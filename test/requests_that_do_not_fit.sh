@@ -1,23 +1,23 @@
 #!/bin/sh
-# Each test saves under the first release's rows, which are today's, and opens an edited roster.
+# Each test saves under today's rows, and opens an edited roster.
 . test/support/roster.sh
 
 grep -v '^Rafael Duarte,' "$today" > "$members"
 
 run_tests <<'END'
 import test_tabs { css }
-import ./college/larkfield { first_roster }
-import ./helpers { chain_in, left_for, open_with, row_in, saved_under }
+import ./helpers { first_chain, left_on_profile, open_with, row_of, saved_under }
+import ./unedited { unedited_roster }
 
 with test_tabs
 
 fn after_gretas_no() -> Text {
-  saved_under(first_roster, it => {
-    expect it.draft(chain_in(first_roster, ["Maya", "Poppy", "Greta", "Rafael"]))
+  saved_under(unedited_roster, it => {
+    expect it.draft(first_chain(unedited_roster))
     it.agree(0)
     it.decline(1)
-    it.set_opted_out(row_in(first_roster, "Rafael"), true)
-    expect it.set_allowance(row_in(first_roster, "Ingrid"), 3)
+    it.set_opted_out(row_of("Rafael", unedited_roster), true)
+    expect it.set_allowance(row_of("Ingrid", unedited_roster), 3)
   })
 }
 
@@ -37,8 +37,8 @@ test "without Rafael, the page says why it offers no route, until a new term is 
   tab.click("Start a new term")
   tab.click("Clear and start")
   expect tab.count(css(".route")) > 0 and tab.count(css(".alert")) == 0
-  expect left_for(tab, "poppy-lang") == "3 of 3 left"
-  expect left_for(tab, "ingrid-vance") == "3 of 3 left"
+  expect left_on_profile(tab, "poppy-lang") == "3 of 3 left"
+  expect left_on_profile(tab, "ingrid-vance") == "3 of 3 left"
   tab.click("Requests")
   expect tab.is_visible("Nobody has been asked for anything yet")
 }
@@ -48,20 +48,20 @@ sed '/^Poppy Lang,/s/buttery 2020-2024/buttery 2020-2022/' "$today" > "$members"
 
 run_tests <<'END'
 import test_tabs { css }
-import ./college/larkfield { first_roster }
-import ./helpers { chain_in, left_for, open_with, saved_under }
+import ./helpers { chain_of, first_chain, left_on_profile, open_with, saved_under }
+import ./unedited { unedited_roster }
 
 with test_tabs
 
 test "with Poppy's years corrected, the page names her and Maya, and keeps Samir's requests" {
-  text = saved_under(first_roster, it => {
-    expect it.draft(chain_in(first_roster, ["Maya", "Poppy", "Greta", "Rafael"]))
+  text = saved_under(unedited_roster, it => {
+    expect it.draft(first_chain(unedited_roster))
     it.call_off(0)
-    expect it.draft(chain_in(first_roster, ["Samir", "Hugo", "Rosa"]))
+    expect it.draft(chain_of(["Samir", "Hugo", "Rosa"], unedited_roster))
   })
 
   tab = open_with(text)
-  expect left_for(tab, "hugo-delacroix") == "2 of 3 left"
+  expect left_on_profile(tab, "hugo-delacroix") == "2 of 3 left"
   expect tab.texts(css(".misfit li"))
     == ["Maya Okafor and Poppy Lang are no longer linked, and a request needs their tie."]
   expect tab.count(css(".alert")) == 1 and tab.stored(:local, "ledger") == text

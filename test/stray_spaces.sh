@@ -6,18 +6,18 @@ sed -e 's/^Hugo Delacroix,/Hugo Delacroix ,/' \
 
 run_tests <<'END'
 import test_tabs { css, open_tab }
-import ./college/larkfield { first_roster }
-import ./helpers { left_for, open_with, row_in, saved_under }
+import ./helpers { left_on_profile, open_with, row_of, saved_under }
+import ./unedited { unedited_roster }
 
 with test_tabs
 
 test "with a space after his name, Hugo is still opted out" {
   tab = open_with(
-    saved_under(first_roster, it => it.set_opted_out(row_in(first_roster, "Hugo"), true)),
+    saved_under(unedited_roster, it => it.set_opted_out(row_of("Hugo", unedited_roster), true)),
     at: "/?seeker=samir-haddad&goal=medicine",
   )
   expect tab.texts(css(".names"))[0] == "Samir → Poppy → Greta → Rafael → Ingrid"
-  expect tab.count(css(".alert")) == 0 and left_for(tab, "hugo-delacroix") == "Opted out"
+  expect tab.count(css(".alert")) == 0 and left_on_profile(tab, "hugo-delacroix") == "Opted out"
 }
 
 test "with a space for her job, Maya is still the first graduate" {

@@ -1,7 +1,9 @@
-import json
 import random
 import test_tabs { BrowserTab, css, open_tab }
-import ./helpers { chain_in, declined_after, left_for, open_with, record_no, row_in, saved_under }
+import ./helpers {
+  chain_of, declined_after, first_chain, first_release_text, open_requests, save_in, saved_text,
+  left_on_profile, open_with, record_no, row_of, saved_under,
+}
 import ./rules/ledger { Offer, Request }
 import ./rules/roster { Roster, Row }
 
@@ -27,7 +29,7 @@ test "someone who opted out isn't a go-between after a saved request turns out t
 // Maya's first route has been drafted, and then the officer has changed every offer at random.
 fn ledger_from(seed: u64) -> Ledger {
   var made = copy opening_ledger, rng = random.new(seed)
-  expect made.draft([0, 64, 66, 13])
+  expect made.draft(first_chain())
   for id in alumni.ids() {
     _ = made.set_allowance(id, rng.below(7))
     made.set_opted_out(id, rng.below(2) == 0)
@@ -39,31 +41,34 @@ fn ledger_from(seed: u64) -> Ledger {
 type Damage = stranger | misnumbered | unknown_status | no_sender | asked_twice
 
 fn damaged(text: Str, damage: Damage) -> Text {
+  (maya, greta, rafael) = (row_of("Maya"), row_of("Greta"), row_of("Rafael"))
   match damage {
-    :stranger => text.replace(`"seeker":0`, `"seeker":999`).replace(`"sender":0`, `"sender":999`)
+    :stranger => text
+      .replace("\"seeker\":{maya},", `"seeker":999,`)
+      .replace("\"sender\":{maya},", `"sender":999,`)
     :misnumbered => text.replace(`"introduction":0`, `"introduction":3`)
     :unknown_status => text.replace(`"status":"`, `"status":"not_`)
     :no_sender => text.replace(`"sender"`, `"from"`)
-    :asked_twice => text.replace(`"helper":66`, `"helper":13`)
+    :asked_twice => text.replace("\"helper\":{greta},", "\"helper\":{rafael},")
   }
 }
 
 test "whatever is wrong with the saved requests, every opt-out and allowance is kept" {
   var wanted = ledger_from(each(1, 2, 3))
-  text = damaged(json.encode(wanted), Damage.all[each(0..Damage.all.size)])
+  text = damaged(saved_text(wanted), Damage.all[each(0..Damage.all.size)])
   tab = open_with(text)
   expect tab.has_text(css(".alert"), "Opt-outs and allowances have been kept.")
 
   // The next change is saved on top of them.
-  is_out = wanted.offers[0].is_opted_out
+  is_out = wanted.is_opted_out(row_of("Maya"))
   tab.click(if is_out { "Opt Maya back in" } else { "Opt Maya out" })
-  wanted.set_opted_out(0, not is_out)
+  wanted.set_opted_out(row_of("Maya"), not is_out)
   expect read_saved(tab.stored(:local, "ledger") else "")?.ledger.value.offers == wanted.offers
   expect tab.count(css(".alert")) == 0 and tab.stored(:local, "ledger.unread") == text
 }
 
 test "when the saved offers can't be read either, the page says that the opt-outs are lost" {
-  text = json.encode(ledger_from(1))
+  text = saved_text(ledger_from(1))
   tab = open_with(
     each(
       "",
@@ -110,7 +115,7 @@ test "a question about a yes cancels nothing once another tab has begun a new te
 // Leaves something on the screen for each button to act on. Poppy has said yes to Maya, and Kenji's
 // request to Amara is canceled.
 fn at_work(take ledger: Ledger) -> Ledger {
-  expect ledger.draft([0, 64, 66, 13]) and ledger.draft([7, 4, 48])
+  expect ledger.draft(first_chain()) and ledger.draft(chain_of(["Kenji", "Lucía", "Amara"]))
   ledger.agree(0)
   ledger.cancel(4)
   ledger
@@ -138,13 +143,13 @@ test "no button or question from an earlier term changes a request, even one jus
   ways = ways_to_change_a_request()
   clicks = ways[each(0..ways.size)]
   var newest = at_work(opening_ledger)
-  tab = open_with(json.encode(newest), at: "/requests")
+  tab = open_requests(newest)
   for target in clicks[..clicks.size - 1] { tab.click(target) }
 
   // A button is only out of date in a tab that missed the save. A question stays open either way.
   newest.start_term()
   if each(true, false) { newest = at_work(newest) }
-  tab.store(:local, "ledger", json.encode(newest), is_heard: clicks.size > 1 and each(true, false))
+  save_in(tab, newest, is_heard: clicks.size > 1 and each(true, false))
   tab.click(clicks[clicks.size - 1])
   expect requests_in(tab) == newest.requests
 }
@@ -160,14 +165,14 @@ test "once another tab has saved requests that don't fit, no button or question 
     ["People", "Anika Bose", "Lower the allowance"],
   ]
   clicks = ways[each(0..ways.size)]
-  tab = open_with(json.encode(at_work(opening_ledger)), at: "/requests")
+  tab = open_requests(at_work(opening_ledger))
   for target in clicks[..clicks.size - 1] { tab.click(target) }
 
   // The request that's on the screen is still there. Maya never overlapped with Walter.
   var newest =
     read_saved(tab.stored(:local, "ledger") else "")?.ledger.value else panic("it's saved")
-  expect newest.draft(chain_in(current_roster, ["Maya", "Walter"]))
-  text = json.encode(newest)
+  expect newest.draft(chain_of(["Maya", "Walter"]))
+  text = saved_text(newest)
   tab.store(:local, "ledger", text, is_heard: tab.count(css("dialog")) > 0 and each(true, false))
   tab.click(clicks[clicks.size - 1])
   expect tab.stored(:local, "ledger") == text and tab.is_visible(other_tab_warning)
@@ -176,7 +181,7 @@ test "once another tab has saved requests that don't fit, no button or question 
 
 test "Cancel leaves a request alone if another tab has changed it since it was shown" {
   var newest = at_work(opening_ledger)
-  tab = open_with(json.encode(newest), at: "/requests")
+  tab = open_requests(newest)
 
   // A yes is never canceled unasked, and a question about a yes is about nothing else.
   last_click = if each(true, false) {
@@ -189,7 +194,7 @@ test "Cancel leaves a request alone if another tab has changed it since it was s
     "Cancel the request"
   }
 
-  tab.store(:local, "ledger", json.encode(newest), is_heard: false)
+  save_in(tab, newest, is_heard: false)
   tab.click(last_click)
   expect requests_in(tab) == newest.requests
 }
@@ -223,31 +228,30 @@ test "a question about a yes cancels nothing once another tab has recorded a no 
 
 test "a no isn't taken back once another tab has done so, begun a new term or carried on from it" {
   var newest = declined_after(1)
-  tab = open_with(json.encode(newest), at: "/requests")
+  tab = open_requests(newest)
   match each(0..5) {
     0 => newest.take_back(1)
     1 => newest = declined_after(2)
     2 => newest.start_term()
     3 => {
       newest.start_term()
-      expect newest.draft([0, 64, 66, 13])
+      expect newest.draft(first_chain())
       newest.agree(0)
       newest.decline(1)
     }
-    else =>
-      expect newest.draft([0, 64, row_in(current_roster, "Nell")], from: Yes { term: 0, id: 0 })
+    else => expect newest.draft(chain_of(["Maya", "Poppy", "Nell"]), from: Yes { term: 0, id: 0 })
   }
 
-  tab.store(:local, "ledger", json.encode(newest), is_heard: false)
+  save_in(tab, newest, is_heard: false)
   tab.click("Take back Greta's no")
   expect requests_in(tab) == newest.requests and tab.is_visible(other_tab_warning)
 }
 
 test "taking back a no asks nobody who has opted out in another tab" {
   var newest = declined_after(1)
-  tab = open_with(json.encode(newest), at: "/requests")
-  newest.set_opted_out(13, true)
-  tab.store(:local, "ledger", json.encode(newest), is_heard: false)
+  tab = open_requests(newest)
+  newest.set_opted_out(row_of("Rafael"), true)
+  save_in(tab, newest, is_heard: false)
   tab.click("Take back Greta's no")
   expect tab.texts(css(".letter .eyebrow")) == ["1. Agreed", "2. On hold", "3. Canceled"]
   expect tab.is_visible(partly_back)
@@ -274,9 +278,9 @@ test "an opt-out from an earlier term counts if it cancels nothing, and otherwis
 
 fn helping_maya_under(rows: [Row]) -> Text {
   saved_under(rows, it => {
-    it.set_opted_out(row_in(rows, "Poppy"), true)
-    expect it.set_allowance(row_in(rows, "Ingrid"), 3)
-    expect it.draft(["Maya", "Jonah", "Zadie", "Dev"].map(name => row_in(rows, name)))
+    it.set_opted_out(row_of("Poppy", rows), true)
+    expect it.set_allowance(row_of("Ingrid", rows), 3)
+    expect it.draft(chain_of(["Maya", "Jonah", "Zadie", "Dev"], rows))
     it.agree(0)
   })
 }
@@ -289,7 +293,7 @@ test "reordering, adding and removing rows keeps everyone else's offers and requ
   tab = open_with(helping_maya_under(with_name("Ada Oldman", "Stellan Berg").reversed()))
   expect tab.count(css(".alert")) == 0
   expect ["poppy-lang", "omar-siddiqui", "ingrid-vance", "stellan-berg"].map(
-    slug => left_for(tab, slug)
+    slug => left_on_profile(tab, slug)
   ) == ["Opted out", "2 of 2 left", "3 of 3 left", "1 of 1 left"]
   tab.click("Requests 2")
   expect tab.texts(css(".letter .name")) == ["Jonah Whitfield", "Zadie Brooks", "Dev Malhotra"]
@@ -297,7 +301,7 @@ test "reordering, adding and removing rows keeps everyone else's offers and requ
 
   tab.click("Cancel the request to Zadie")
   expect tab.texts(css(".workload .name")) == ["Jonah Whitfield", "Dev Malhotra"]
-  expect left_for(tab, "zadie-brooks") == "2 of 2 left"
+  expect left_on_profile(tab, "zadie-brooks") == "2 of 2 left"
 }
 
 test "if a request names someone who has left, a new term keeps the opt-outs and allowances" {
@@ -307,13 +311,13 @@ test "if a request names someone who has left, a new term keeps the opt-outs and
   expect tab.stored(:local, "ledger") == text
   for label in ["Start a new term", "Clear and start"] { tab.click(label) }
   expect tab.is_visible("Nobody has been asked for anything yet") and tab.count(css(".alert")) == 0
-  expect left_for(tab, "poppy-lang") == "Opted out"
-    and left_for(tab, "ingrid-vance") == "3 of 3 left"
+  expect left_on_profile(tab, "poppy-lang") == "Opted out"
+    and left_on_profile(tab, "ingrid-vance") == "3 of 3 left"
 }
 
 test "a renamed member is new, and a notice names the one who had opted out until the next change" {
   tab = open_with(helping_maya_under(with_name("Poppy Reyes", "Poppy Lang")))
-  expect left_for(tab, "poppy-lang") == "3 of 3 left"
+  expect left_on_profile(tab, "poppy-lang") == "3 of 3 left"
   tab.visit("/requests")
   expect tab.count(css(".alert")) == 1 and tab.has_text(css(".alert"), "Poppy Reyes had opted out")
   expect tab.texts(css(".stage")) == ["Under way"]
@@ -324,7 +328,7 @@ test "a renamed member is new, and a notice names the one who had opted out unti
 // Judith is marked in today's file, and wasn't in the one that Maya's route was drafted under.
 fn open_with_new_mark() -> BrowserTab {
   rows = current_roster.map(row => Row { ..row, offer: Offer { allowance: row.offer.allowance } })
-  chain = ["Maya", "Poppy", "Nell", "Judith", "Hana"].map(name => row_in(rows, name))
+  chain = chain_of(["Maya", "Poppy", "Nell", "Judith", "Hana"], rows)
   open_with(saved_under(rows, it => { expect it.draft(chain) }), at: "/requests")
 }
 
@@ -332,10 +336,10 @@ test "a new mark in the file acts as an opt-out, and opting back in lasts" {
   tab = open_with_new_mark()
   expect tab.texts(css(".letter .eyebrow"))
     == ["1. On hold", "2. On hold", "3. Canceled", "4. Canceled"]
-  expect left_for(tab, "hana-petrov") == "2 of 2 left"
-    and left_for(tab, "judith-ashby") == "Opted out"
+  expect left_on_profile(tab, "hana-petrov") == "2 of 2 left"
+    and left_on_profile(tab, "judith-ashby") == "Opted out"
   tab.click("Opt Judith back in")
-  expect left_for(tab, "judith-ashby") == "2 of 2 left"
+  expect left_on_profile(tab, "judith-ashby") == "2 of 2 left"
 }
 
 test "a mark lasts once a change has been made, even if it's then taken out of the file" {
@@ -344,7 +348,7 @@ test "a mark lasts once a change has been made, even if it's then taken out of t
   text = tab.stored(:local, "ledger") else panic("it was saved")
   unmarked: Roster = current_roster.map(row => Row { ..row, offer: Offer { allowance: 6 } })
   later = read_saved(text).map(saved => opening.open(saved, alumni, unmarked).ledger)
-  expect later?.offers[row_in(unmarked, "Judith")] == Offer { allowance: 2, is_opted_out: true }
+  expect later?.offers[row_of("Judith", unmarked)] == Offer { allowance: 2, is_opted_out: true }
 }
 
 test "opening the page saves nothing" {
@@ -358,11 +362,25 @@ test "a lowered allowance outlasts opting out and back in, and a new term" {
   for _ in 0..2 { tab.click("Lower the allowance") }
   tab.click("Opt Ingrid out")
   tab.click("Opt Ingrid back in")
-  expect left_for(tab, "ingrid-vance") == "2 of 2 left"
+  expect left_on_profile(tab, "ingrid-vance") == "2 of 2 left"
 
   tab.click("Routes")
   tab.click("Draft 3 requests")
   tab.click("Start a new term")
   tab.click("Clear and start")
-  expect tab.count(css(".letter")) == 0 and left_for(tab, "ingrid-vance") == "2 of 2 left"
+  expect tab.count(css(".letter")) == 0 and left_on_profile(tab, "ingrid-vance") == "2 of 2 left"
+}
+
+test "the first release's offers are kept when its requests can't be read, or are said to be lost" {
+  var first = Ledger(first_roster.map(row => row.offer))
+  expect first.draft(first_chain(first_roster))
+  first.set_opted_out(row_of("Hugo", first_roster), true)
+  text = first_release_text(first.offers, first.requests)
+
+  tab = open_with(text.replace("waiting", "lost"))
+  expect tab.has_text(css(".alert"), "Opt-outs and allowances have been kept.")
+  expect left_on_profile(tab, "hugo-delacroix") == "Opted out"
+
+  other = open_with(text.replace(`}],"requests"`, `},{"allowance":1}],"requests"`))
+  expect other.has_text(css(".alert"), "opt-outs and allowances that you had set are lost")
 }

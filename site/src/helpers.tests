@@ -1,76 +1,53 @@
+// Helpers for the tests of the whole page. Those for the map are in planner/helpers.tests.
 import format { Flat }
 import json
 import test_tabs { BrowserTab, css, open_blank_tab }
 import ./college/larkfield { current_roster, first_roster, opening_ledger }
-import ./rules/ledger { Ledger, Request, RequestId, Status }
+import ./rules/ledger { Ledger, Offer, Request, RequestId, Status }
 import ./rules/network { MemberId }
 import ./rules/roster { Roster, Row }
 import ./rules/saving { Saved }
 
-// Maya, Poppy, Greta and Rafael.
-const first_route: List<MemberId> = [0, 64, 66, 13]
-
-// Opens the requests of a browser in which the first release drafted the first route once for each
-// row of statuses. That release allowed twins, and let a favor that was done be canceled.
-pub fn open_old_requests(introductions: [[Status; 3]]) -> BrowserTab {
-  var requests = List<Request>()
-  for statuses in introductions {
-    introduction = requests.size
-    for at, status in statuses {
-      (sender, helper) = (first_route[at], first_route[at + 1])
-      requests.push(Request { introduction, seeker: 0, target: 13, sender, helper, status })
-    }
-  }
-
-  tab = open_blank_tab()
-  offers = json.encode(first_roster.map(row => row.offer))
-  tab.store(:local, "ledger", "\{\"offers\":{offers},\"requests\":{json.encode(requests)}}")
-  tab.visit("/requests")
-  tab
+pub fn row_of(first_name: Str, rows: [Row] = current_roster) -> MemberId {
+  rows.find_where(row => row.name.starts_with("{first_name} ")) else panic("there's no such member")
 }
 
-// An open page hears this as another tab's change.
-pub fn save_in(tab: BrowserTab, ledger: Ledger) {
-  tab.store(:local, "ledger", json.encode(Saved { ledger: Flat(ledger), roster: current_roster }))
+pub fn chain_of(first_names: [Str], rows: [Row] = current_roster) -> List<MemberId> {
+  first_names.map(name => row_of(name, rows))
 }
 
-// Opens the requests of a browser that has saved this ledger.
-pub fn open_requests(ledger: Ledger) -> BrowserTab {
-  tab = open_blank_tab()
-  save_in(tab, ledger)
-  tab.visit("/requests")
-  tab
+// The route that's open on the first screen.
+pub fn first_chain(rows: [Row] = current_roster) -> List<MemberId> {
+  chain_of(["Maya", "Poppy", "Greta", "Rafael"], rows)
 }
 
-// The first route has been drafted, and has had so many yeses and then a no.
+// The first chain has been drafted, and has had so many yeses and then a no.
 pub fn declined_after(yeses: RequestId) -> Ledger {
   var ledger = copy opening_ledger
-  expect ledger.draft(first_route)
+  expect ledger.draft(first_chain())
   for id in 0..yeses { ledger.agree(id) }
   ledger.decline(yeses)
   ledger
 }
 
-pub fn record_no(tab: BrowserTab, name: Str) {
-  tab.click("{name} said no")
-  tab.click("Record the no")
+// What a page that's built with these rows saves for this ledger.
+pub fn saved_text(ledger: Ledger, rows: [Row] = current_roster) -> Text {
+  json.encode(Saved { ledger: Flat(ledger), roster: Roster.of(rows) else panic("a name repeats") })
 }
 
-// What each of these helpers has left, as the requests screen shows it.
-pub fn left_of(tab: BrowserTab, names: [Str]) -> List<Text> {
-  (helpers, left) = (tab.texts(css(".workload .name")), tab.texts(css(".workload .allowance")))
-  names.map(name => match helpers.find_where(helper => helper.starts_with("{name} ")) {
-    some(at) => left[at]
-    none => "all"
-  })
+// What a page that's built with these rows saves, once this work is done in a fresh browser.
+pub fn saved_under(rows: [Row], work: fn(edit Ledger)) -> Text {
+  var ledger = Ledger(rows.map(row => row.offer))
+  work(edit ledger)
+  saved_text(ledger, rows)
 }
 
-// Each route's names and score.
-pub fn routes_on(tab: BrowserTab) -> List<Text> {
-  scores = tab.texts(css(".score b"))
-  List.filled_by(scores.size, at => "{tab.texts(css(".names"))[at]} {scores[at]}")
+// An open page takes this for another tab's change, which it may not have heard of yet.
+pub fn save_in(tab: BrowserTab, ledger: Ledger, is_heard: Bool = true) {
+  tab.store(:local, "ledger", saved_text(ledger), is_heard: is_heard)
 }
 
+// Opens the page in a browser that has saved this text.
 pub fn open_with(text: Str, at: Str = "/people/maya-okafor") -> BrowserTab {
   tab = open_blank_tab()
   tab.store(:local, "ledger", text)
@@ -78,22 +55,53 @@ pub fn open_with(text: Str, at: Str = "/people/maya-okafor") -> BrowserTab {
   tab
 }
 
-// The page is built with today's members.csv, so these tests save under an earlier one.
-pub fn saved_under(rows: [Row], work: fn(edit Ledger)) -> Text {
-  var earlier = Ledger(rows.map(row => row.offer))
-  work(edit earlier)
-  json.encode(Saved { ledger: Flat(earlier), roster: Roster.of(rows) else panic("a name repeats") })
+pub fn open_requests(ledger: Ledger) -> BrowserTab {
+  open_with(saved_text(ledger), at: "/requests")
 }
 
-pub fn row_in(rows: [Row], first_name: Str) -> MemberId {
-  rows.find_where(row => row.name.starts_with("{first_name} ")) else panic("there's no such member")
+// The first release saved no roster and no term, so this text means the rows of first_members.csv.
+pub fn first_release_text(offers: [Offer], requests: [Request]) -> Text {
+  "\{\"offers\":{json.encode(offers)},\"requests\":{json.encode(requests)}}"
 }
 
-pub fn left_for(tab: BrowserTab, slug: Str) -> Text {
+// Opens the requests of a browser in which the first release drafted the first chain once for each
+// row of statuses. That release allowed twins, and let a favor that was done be canceled.
+pub fn open_first_release_requests(introductions: [[Status; 3]]) -> BrowserTab {
+  chain = first_chain(first_roster)
+  var requests = List<Request>()
+  for statuses in introductions {
+    (introduction, seeker, target) = (requests.size, chain[0], chain[3])
+    for at, status in statuses {
+      (sender, helper) = (chain[at], chain[at + 1])
+      requests.push(Request { introduction, seeker, target, sender, helper, status })
+    }
+  }
+
+  open_with(first_release_text(first_roster.map(row => row.offer), requests), at: "/requests")
+}
+
+pub fn record_no(tab: BrowserTab, name: Str) {
+  tab.click("{name} said no")
+  tab.click("Record the no")
+}
+
+// What each of these helpers has left, as Requests shows it. Anyone who isn't listed has "all".
+pub fn left_on_requests(tab: BrowserTab, first_names: [Str]) -> List<Text> {
+  (helpers, left) = (tab.texts(css(".workload .name")), tab.texts(css(".workload .allowance")))
+  first_names.map(name => match helpers.find_where(helper => helper.starts_with("{name} ")) {
+    some(at) => left[at]
+    none => "all"
+  })
+}
+
+// Goes to someone's profile, and reads what they have left.
+pub fn left_on_profile(tab: BrowserTab, slug: Str) -> Text {
   tab.visit("/people/{slug}")
   tab.texts(css(".offer .allowance"))[0]
 }
 
-pub fn chain_in(rows: [Row], first_names: [Str]) -> List<MemberId> {
-  first_names.map(name => row_in(rows, name))
+// Each route's names and score.
+pub fn routes_on(tab: BrowserTab) -> List<Text> {
+  scores = tab.texts(css(".score b"))
+  List.filled_by(scores.size, at => "{tab.texts(css(".names"))[at]} {scores[at]}")
 }

@@ -3,7 +3,7 @@ import random
 import test_tabs { BrowserTab, css, open_tab }
 import ./college/larkfield { current_roster }
 import ./desk { not_done }
-import ./helpers { chain_in, left_for, open_with, row_in, saved_under }
+import ./helpers { chain_of, first_chain, left_on_profile, open_with, row_of, saved_under }
 import ./rules/ledger { Offer }
 import ./rules/roster { Row }
 
@@ -15,10 +15,10 @@ const with_ada: List<Row> =
 // Greta has said no for Maya, and Ada's introduction is under way.
 fn helping_ada() -> Text {
   saved_under(with_ada, it => {
-    expect it.draft(chain_in(with_ada, ["Maya", "Poppy", "Greta", "Rafael"]))
+    expect it.draft(first_chain(with_ada))
     it.agree(0)
     it.decline(1)
-    expect it.draft(chain_in(with_ada, ["Ada", "Maya", "Poppy", "Eli"]))
+    expect it.draft(chain_of(["Ada", "Maya", "Poppy", "Eli"], with_ada))
   })
 }
 
@@ -34,7 +34,7 @@ test "an old copy doesn't erase a term in which a new graduate has a route" {
 }
 
 test "an old copy doesn't reset a new member's allowance" {
-  text = saved_under(with_ada, it => { expect it.set_allowance(row_in(with_ada, "Ada"), 0) })
+  text = saved_under(with_ada, it => { expect it.set_allowance(row_of("Ada", with_ada), 0) })
   tab = browse(text)
   expect tab.stored(:local, "ledger") == text and tab.count(css(".alert")) == 0
   tab.click("Routes")
@@ -49,7 +49,7 @@ test "an old copy doesn't save a mark that has since been taken out of the file"
   })
 
   text = saved_under(rows, it => {
-    expect it.draft(chain_in(rows, ["Maya", "Poppy", "Hugo", "Stellan", "Judith"]))
+    expect it.draft(chain_of(["Maya", "Poppy", "Hugo", "Stellan", "Judith"], rows))
     it.agree(0)
   })
 
@@ -103,14 +103,12 @@ test "whatever was saved, and under whatever roster, opening and browsing write 
 }
 
 test "a press that does nothing in an old copy doesn't save its roster" {
-  shown = saved_under(with_ada, it => {
-    expect it.draft(chain_in(with_ada, ["Maya", "Poppy", "Greta", "Rafael"]))
-  })
+  shown = saved_under(with_ada, it => { expect it.draft(first_chain(with_ada)) })
 
   tab = open_with(shown, at: "/requests")
   newest = saved_under(with_ada, it => {
     it.start_term()
-    expect it.set_allowance(row_in(with_ada, "Ada"), 0)
+    expect it.set_allowance(row_of("Ada", with_ada), 0)
   })
 
   tab.store(:local, "ledger", newest, is_heard: false)
@@ -147,12 +145,13 @@ test "every screen of an old copy names Ada, gives the choices, and offers no ro
 
 test "an old copy counts the requests that it keeps, and can't change an opt-out or an allowance" {
   tab = open_with(helping_ada())
-  expect left_for(tab, "poppy-lang") == "1 of 3 left"
+  expect left_on_profile(tab, "poppy-lang") == "1 of 3 left"
   for label in ["Opt Poppy out", "Lower the allowance", "Raise the allowance"] {
     expect tab.is_disabled(label)
   }
 
-  expect left_for(tab, "judith-ashby") == "Opted out" and tab.is_disabled("Opt Judith back in")
+  expect left_on_profile(tab, "judith-ashby") == "Opted out"
+    and tab.is_disabled("Opt Judith back in")
   tab.click("Routes")
   expect tab.count(css("#dot-poppy-lang .spent")) == 2
 }
@@ -160,10 +159,10 @@ test "an old copy counts the requests that it keeps, and can't change an opt-out
 test "each person who has left, and each pair who have lost their tie, is named once" {
   rows = with_ada + [Row { name: "Bo Reed", offer: Offer { allowance: 2 } }]
   tab = open_with(saved_under(rows, it => {
-    expect it.draft(chain_in(rows, ["Ada", "Maya", "Ruth", "Bo"]))
-    expect it.draft(chain_in(rows, ["Theo", "Ada", "Poppy"]))
+    expect it.draft(chain_of(["Ada", "Maya", "Ruth", "Bo"], rows))
+    expect it.draft(chain_of(["Theo", "Ada", "Poppy"], rows))
     it.call_off(0)
-    expect it.draft(chain_in(rows, ["Ruth", "Maya", "Walter"]))
+    expect it.draft(chain_of(["Ruth", "Maya", "Walter"], rows))
   }))
 
   expect tab.texts(css(".misfit li")) == [

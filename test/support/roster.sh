@@ -10,6 +10,16 @@ cp -R package.stet saved "$copy"
 cp -R site/src site/index.html site/style.css "$copy/site"
 members=$copy/site/src/college/members.csv
 
+# In the copy, current_roster has the script's changes. A test saves under this one to begin without
+# them.
+cp "$today" "$copy/site/src/unedited_members.csv"
+cat > "$copy/site/src/unedited.tests" <<'END'
+import ./college/larkfield { read_roster }
+
+const file: Str = embed "unedited_members.csv"
+pub const unedited_roster = read_roster(file)
+END
+
 run_tests() {
   cat > "$copy/site/src/this_roster.tests"
   (cd "$copy" && stet test site/src/this_roster.tests)

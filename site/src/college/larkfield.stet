@@ -40,8 +40,8 @@ const all_members = read_members(member_rows)
 
 pub const alumni = Network(all_members)
 
-pub const current_roster = roster_of(csv.decode<OfferRow>(members_csv, ','))
-pub const first_roster = roster_of(csv.decode<OfferRow>(first_members_csv, ','))
+pub const current_roster = read_roster(members_csv)
+pub const first_roster = read_roster(first_members_csv)
 
 pub const opening_ledger = Ledger(current_roster.map(row => row.offer))
 
@@ -54,6 +54,8 @@ pub const graduates = Graduates.of(alumni.ids().filter(id => member(id).is_gradu
 pub fn member(id: MemberId) -> read Member { alumni.members[id] }
 
 pub fn find_group(id: Str) -> Group? { groups.first_where(group => group.id == id) }
+
+pub fn read_roster(file: Str) -> Roster { roster_of(csv.decode<OfferRow>(file, ',')) }
 
 fn roster_of(rows: [OfferRow]) -> Roster {
   Roster.of(rows.map(row => Row {

@@ -1,6 +1,7 @@
 import format { Flat }
 import json
 import random
+import ../helpers { chain_of, first_release_text, row_of, saved_text }
 import ../rules/introductions { introductions_in }
 import ../rules/ledger { Status, Yes }
 import ../rules/letters { letter_for }
@@ -15,7 +16,7 @@ expect read_stint(each("crew", "crew 2023-2019", "chess 2020", "crew soon")) is 
 test "every member and group has an address of their own" {
   for id, one in alumni.members { expect alumni.find(one.slug()) == id }
   for group in groups { expect find_group(group.id) == group }
-  expect alumni.find("lucia-ferrer") == 4
+  expect alumni.find("lucia-ferrer") == row_of("Lucía")
 }
 
 test "no graduate knows anybody in the field that they hope to enter" {
@@ -43,7 +44,7 @@ test "a link is as strong both ways" {
 }
 
 test "contacts come strongest first, each by their best tie" {
-  contacts = alumni.contacts(0)
+  contacts = alumni.contacts(row_of("Maya"))
     .map(contact => "{member(contact.id).name} {contact.tie.group.id} {contact.tie.strength()}")
   expect contacts == [
     "Jonah Whitfield buttery 63",
@@ -267,36 +268,33 @@ fn opened(text: Str, rows: [MemberRow]) -> Opened {
 
 // What a browser that saved a ledger under one members.csv makes of it under another.
 fn reopened(ledger: Ledger, was: [MemberRow], now: [MemberRow]) -> Ledger {
-  opened(json.encode(Saved { ledger: Flat(ledger), roster: roster_from(was) }), now).ledger
-}
-
-fn row_of(name: Str, rows: [MemberRow] = member_rows) -> MemberId {
-  rows.find_where(row => row.name == name) else panic("there's no such member")
+  opened(saved_text(ledger, roster_from(was)), now).ledger
 }
 
 test "an opt-out stays with its member when two rows are swapped" {
   var ledger = copy opening_ledger, rows = copy member_rows
-  ledger.set_opted_out(row_of("Poppy Lang"), true)
-  rows.swap(row_of("Poppy Lang"), row_of("Omar Siddiqui"))
+  ledger.set_opted_out(row_of("Poppy"), true)
+  rows.swap(row_of("Poppy"), row_of("Omar"))
   after = reopened(ledger, member_rows, rows)
-  expect after.is_opted_out(row_of("Poppy Lang", rows: rows))
-  expect not after.is_opted_out(row_of("Omar Siddiqui", rows: rows))
+  expect after.is_opted_out(row_of("Poppy", roster_from(rows)))
+  expect not after.is_opted_out(row_of("Omar", roster_from(rows)))
 }
 
 test "what the first release saved means its own rows, whatever the file has now" {
   var ledger = Ledger(first_roster.map(row => row.offer))
-  ledger.set_opted_out(64, true)
-  expect ledger.set_allowance(51, 3) and ledger.draft([0, 3, 16, 9])
+  ledger.set_opted_out(row_of("Poppy", first_roster), true)
+  expect ledger.set_allowance(row_of("Ingrid", first_roster), 3)
+  expect ledger.draft(chain_of(["Maya", "Jonah", "Zadie", "Dev"], first_roster))
   ledger.agree(0)
-  text = "\{\"offers\":{json.encode(ledger.offers)},\"requests\":{json.encode(ledger.requests)}}"
+  text = first_release_text(ledger.offers, ledger.requests)
 
   var rows = member_rows.reversed().filter(row => row.name != "Stellan Berg")
   rows.insert(9, MemberRow { ..rows[9], name: "Ada Newman" })
   saved = opened(text, rows)
   after = saved.ledger
-  expect saved.notice == Notice {} and after.is_opted_out(row_of("Poppy Lang", rows: rows))
-  expect after.offers[row_of("Omar Siddiqui", rows: rows)] == Offer { allowance: 2 }
-  expect after.offers[row_of("Ingrid Vance", rows: rows)] == Offer { allowance: 3 }
+  expect saved.notice == Notice {} and after.is_opted_out(row_of("Poppy", roster_from(rows)))
+  expect after.offers[row_of("Omar", roster_from(rows))] == Offer { allowance: 2 }
+  expect after.offers[row_of("Ingrid", roster_from(rows))] == Offer { allowance: 3 }
   expect by_name(after, rows).map(request => "{request.helper} {request.status.name}")
     == ["Jonah Whitfield agreed", "Zadie Brooks waiting", "Dev Malhotra waiting"]
 }
@@ -322,7 +320,7 @@ test "nor does it matter if an earlier release saved the names with such spaces"
   var rows: List<Row> = copy current_roster
   work_on(edit ledger, alumni, edit rng)
   for edit row in rows { row.name = padded(row.name, edit rng) }
-  text = json.encode(Saved { ledger: Flat(ledger), roster: rows })
+  text = saved_text(ledger, rows)
   expect opened(text, member_rows) == Opened { ledger, notice: Notice {}, misfit: none }
 }
 

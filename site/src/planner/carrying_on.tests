@@ -1,6 +1,5 @@
-import json
 import test_tabs { BrowserTab, css, open_tab }
-import ../helpers { declined_after, left_of, open_requests, record_no, routes_on }
+import ../helpers { declined_after, left_on_requests, open_requests, record_no, routes_on, save_in }
 
 with test_tabs
 
@@ -40,7 +39,7 @@ fn follow_up_to_greta() -> BrowserTab {
   tab = open_tab("/")
   for label in ["Draft 3 requests", "Poppy said yes", "Greta said yes"] { tab.click(label) }
   record_no(tab, "Rafael")
-  expect left_of(tab, ["Rafael"]) == ["2 of 3 left"]
+  expect left_on_requests(tab, ["Rafael"]) == ["2 of 3 left"]
   tab.click("Carry on from Greta")
   expect tab.value("Hopes to meet") == "someone in publishing"
   expect routes_on(tab) == ["Maya → Greta → Odile 86", "Maya → Greta → Hugo → Rosa → Hana 72"]
@@ -51,7 +50,8 @@ fn follow_up_to_greta() -> BrowserTab {
 test "carrying on from Greta needs no tie, and drafts a follow-up that takes one from her" {
   tab = follow_up_to_greta()
   tab.reload()
-  expect left_of(tab, ["Greta", "Odile", "Poppy"]) == ["0 of 2 left", "1 of 2 left", "2 of 3 left"]
+  expect left_on_requests(tab, ["Greta", "Odile", "Poppy"])
+    == ["0 of 2 left", "1 of 2 left", "2 of 3 left"]
   expect tab.texts(css(".status-agreed .row"))
     == ["Carry on from Poppy", "Greta has no allowance left."]
   expect tab.texts(css(".letter .eyebrow"))[0] == "1. Ready to send"
@@ -76,12 +76,12 @@ test "carrying on from Greta needs no tie, and drafts a follow-up that takes one
 test "a follow-up can be canceled, restored and refused, and the first yes still stands" {
   tab = follow_up_to_greta()
   tab.click("Cancel all that are waiting")
-  expect left_of(tab, ["Greta", "Odile"]) == ["1 of 2 left", "all"]
+  expect left_on_requests(tab, ["Greta", "Odile"]) == ["1 of 2 left", "all"]
   expect tab.is_visible("Carry on from Greta")
 
   for name in ["Greta", "Odile"] { tab.click("Restore the request to {name}") }
   record_no(tab, "Greta")
-  expect left_of(tab, ["Greta", "Odile"]) == ["0 of 2 left", "all"]
+  expect left_on_requests(tab, ["Greta", "Odile"]) == ["0 of 2 left", "all"]
   raise_allowance(tab, "Greta Hoffman")
   expect tab.texts(css(".introduction:last-child .eyebrow"))
     == ["1. Agreed", "2. Agreed", "3. Declined"]
@@ -187,7 +187,7 @@ test "a tab that missed a new term drafts no follow-up, even if the new term has
 
 test "a tab that missed a no drafts nothing to that helper" {
   tab = open_tab("/")
-  tab.store(:local, "ledger", json.encode(declined_after(1)), is_heard: false)
+  save_in(tab, declined_after(1), is_heard: false)
   tab.click("Draft 3 requests")
   expect tab.is_visible("Someone on that route can no longer be asked, so nothing was drafted.")
   tab.visit("/requests")

@@ -11,14 +11,9 @@ test "the map lights the open route, from dot to dot" {
   tab.click(css(".names", text: "Maya → Poppy → Nell"))
   expect tab.texts(css(".leg text")) == ["63", "46"]
 
-  [start, end] = ["poppy-lang", "nell-abernathy"].map(slug => {
-    (tab.attribute(css("#dot-{slug}"), "transform") else "?")
-      .replace("translate(", "")
-      .replace(")", "")
-  }) else panic("there are two")
-
+  (start, end) = (place_on(tab, "poppy-lang"), place_on(tab, "nell-abernathy"))
   path = tab.attribute(css(".leg:last-of-type path"), "d") else ""
-  expect path.starts_with("M {start}") and path.ends_with(end)
+  expect path.starts_with("M {start.text()}") and path.ends_with(end.text())
 }
 
 test "each route is drawn when it's opened" {

@@ -1,8 +1,7 @@
-import json
 import random
 import test_tabs { BrowserTab, css, open_blank_tab, open_tab }
 import ../college/larkfield { opening_ledger }
-import ../helpers { declined_after, open_requests, save_in }
+import ../helpers { chain_of, declined_after, open_requests, row_of, save_in }
 
 with test_tabs
 
@@ -136,7 +135,7 @@ test "more go-betweens are advised just when choosing more would find a route" {
   for seed in [1, 2, 3] {
     var worn = copy opening_ledger, rng = random.new(u64(seed))
     for id in alumni.ids() { worn.set_opted_out(id, rng.below(3) > 0) }
-    tab.store(:local, "ledger", json.encode(worn))
+    save_in(tab, worn)
 
     for seeker in graduates {
       tab.visit("/?seeker={member(seeker).slug()}&via=5")
@@ -200,7 +199,7 @@ test "each link from a request or a profile to the planner keeps the limit, unti
 
 test "after Greta's no, Maya has no route to her and the page says why, but Samir still has" {
   var ledger = declined_after(1)
-  ledger.set_opted_out(66, each(true, false))
+  ledger.set_opted_out(row_of("Greta"), each(true, false))
   tab = open_requests(ledger)
   tab.visit("/?goal=greta-hoffman")
   expect tab.count(css(".route")) == 0
@@ -220,7 +219,7 @@ test "a go-between's no is the reason for a route that was passed over" {
 
 test "so is a no from the person at the end" {
   var ledger = copy opening_ledger
-  expect ledger.draft([0, 64])
+  expect ledger.draft(chain_of(["Maya", "Poppy"]))
   ledger.decline(0)
   tab = open_requests(ledger)
   tab.visit("/?goal=food&via=1")

@@ -1,3 +1,4 @@
+import ../helpers as page_helpers { row_of }
 import ./helpers { draw_roster, field_at, is_inside_rim, middle }
 
 test "everyone is inside the rim, and nobody covers anyone else" {
@@ -63,7 +64,7 @@ test "the seats of all the wedges are apart, and the heart has just the graduate
 
 test "a dot with room to spare is near its class's ring, and the rings follow the roster" {
   classes: List<u16> = [2026, 2020, 2000, 1980, 1960]
-  members = classes.map(class_year => Member { ..alumni.members[8], class_year })
+  members = classes.map(class_year => Member { ..alumni.members[row_of("Nell")], class_year })
   rings = rings_for(members)
   expect rings.map(ring => ring.year) == [1960, 1980, 2000, 2020]
   for at, dot in lay_out(members)[1..].reversed() {

@@ -1,6 +1,8 @@
 import test_tabs { css, open_tab }
 import ../college/larkfield { alumni, opening_ledger }
-import ../helpers { declined_after, left_of, open_old_requests, record_no, save_in }
+import ../helpers {
+  declined_after, left_on_requests, open_first_release_requests, record_no, row_of, save_in,
+}
 import ../rules/ledger { Ledger }
 import ../rules/network { MemberId }
 
@@ -71,9 +73,10 @@ test "when another tab uses up a helper, this one routes around them and says wh
 }
 
 test "a saved ledger that breaks a rule or names a stranger is set aside" {
+  to_poppy = "\"helper\":{row_of("Poppy")}"
   (sound, damaged) = each(
-    (`"helper":64`, `"helper":999`),
-    (`"helper":64`, `"helper":15`),
+    (to_poppy, `"helper":999`),
+    (to_poppy, "\"helper\":{row_of("Walter")}"),
     (`"allowance":3`, `"allowance":0`),
     (`"introduction":0`, `"introduction":3`),
     (`}],"requests"`, `},{"allowance":1}],"requests"`),
@@ -99,7 +102,7 @@ test "no letter can be sent toward someone who has since opted out" {
 }
 
 test "a restored letter can't be sent toward someone who opted out after saying yes" {
-  tab = open_old_requests([[:canceled, :agreed, :agreed]])
+  tab = open_first_release_requests([[:canceled, :agreed, :agreed]])
   tab.click(css(".letter .name", text: "Greta Hoffman"))
   tab.click("Opt Greta out")
   tab.back()
@@ -161,7 +164,10 @@ test "a helper who is used up looks so on every screen, until one introduction i
 }
 
 test "each button acts on its own request, when two introductions have the same people" {
-  tab = open_old_requests([[:waiting, :waiting, :canceled], [:waiting, :waiting, :waiting]])
+  tab = open_first_release_requests([
+    [:waiting, :waiting, :canceled],
+    [:waiting, :waiting, :waiting],
+  ])
   expect tab.count(css("main > .alert")) == 0
   expect tab.texts(css(".letter .name"))[..3] == tab.texts(css(".letter .name"))[3..]
   expect tab.texts(css(".letter small")) == ["Rafael has since been asked by another route."]
@@ -354,7 +360,8 @@ test "a no asks first, settles its introduction, and leads to a route without th
   expect tab.texts(css(".introduction button")) == ["Take back Greta's no"]
   expect tab.texts(css(".letter .row > *"))
     == ["Carry on from Poppy", "Take back Greta's no", "This introduction was declined."]
-  expect left_of(tab, ["Poppy", "Greta", "Rafael"]) == ["2 of 3 left", "1 of 2 left", "all"]
+  expect left_on_requests(tab, ["Poppy", "Greta", "Rafael"])
+    == ["2 of 3 left", "1 of 2 left", "all"]
 
   tab.click("Find another route")
   expect tab.texts(css(".open .names, .open .score b"))
@@ -385,7 +392,7 @@ test "a no breaks the graduate's other introduction through that helper, and nob
   ]
   expect tab.texts(css(".introduction:nth-child(2) .status-canceled .row > *"))
     == ["Greta said no for Maya."]
-  expect left_of(tab, ["Greta", "Poppy", "Odile", "Rafael"])
+  expect left_on_requests(tab, ["Greta", "Poppy", "Odile", "Rafael"])
     == ["1 of 3 left", "1 of 3 left", "1 of 2 left", "all"]
 }
 

@@ -1,5 +1,5 @@
 import test_tabs { BrowserTab, css, open_tab }
-import ../helpers { declined_after, left_of, open_requests, record_no, routes_on }
+import ../helpers { declined_after, left_on_requests, open_requests, record_no, routes_on }
 
 with test_tabs
 
@@ -30,7 +30,7 @@ test "taking back a no doesn't ask, lasts through a reload, and lets the introdu
     expect letters_on(tab) == ["1. Agreed", "2. Ready to send", "3. Waiting its turn"]
     expect tab.texts(css(".letter .row"))
       == ["Copy Cancel", "Greta said yes Greta said no Copy Cancel", "Copy Cancel"]
-    expect left_of(tab, ["Poppy", "Greta", "Rafael"])
+    expect left_on_requests(tab, ["Poppy", "Greta", "Rafael"])
       == ["2 of 3 left", "1 of 2 left", "2 of 3 left"]
     expect tab.texts(css(".workload h2")) == ["3 people have been asked this term"]
     tab.reload()
@@ -59,16 +59,16 @@ test "a no that's taken back is gone from routes, from the profile and from a ke
 
 test "the last helper's no can be taken back and recorded again, and always takes just one" {
   tab = open_requests(declined_after(2))
-  expect left_of(tab, ["Rafael"]) == ["2 of 3 left"]
+  expect left_on_requests(tab, ["Rafael"]) == ["2 of 3 left"]
   tab.click("Take back Rafael's no")
   expect letters_on(tab) == ["1. Agreed", "2. Agreed", "3. Ready to send"]
   expect tab.texts(css(".letter .row"))
     == ["Copy", "Copy Cancel", "Rafael said yes Rafael said no Copy Cancel"]
-  expect left_of(tab, ["Rafael"]) == ["2 of 3 left"]
+  expect left_on_requests(tab, ["Rafael"]) == ["2 of 3 left"]
 
   record_no(tab, "Rafael")
   expect tab.texts(css(".stage")) == ["Declined"] and tab.is_visible("Carry on from Greta")
-  expect left_of(tab, ["Rafael"]) == ["2 of 3 left"]
+  expect left_on_requests(tab, ["Rafael"]) == ["2 of 3 left"]
 }
 
 test "what a no canceled in another introduction stays canceled, and can then be restored" {
@@ -80,23 +80,24 @@ test "what a no canceled in another introduction stays canceled, and can then be
   tab.click("Take back Greta's no")
   expect tab.texts(css(".stage")) == ["Broken", "Under way"]
   expect letters_on(tab)[..3] == ["1. On hold", "2. Canceled", "3. On hold"]
-  expect left_of(tab, ["Greta"]) == ["1 of 2 left"]
+  expect left_on_requests(tab, ["Greta"]) == ["1 of 2 left"]
 
   tab.click("Restore the request to Greta")
   expect tab.texts(css(".stage")) == ["Under way", "Under way"]
-  expect left_of(tab, ["Greta"]) == ["0 of 2 left"]
+  expect left_on_requests(tab, ["Greta"]) == ["0 of 2 left"]
 }
 
 test "a no that took its helper's last allowance can be taken back" {
   tab = open_tab("/")
   draft(tab, "/", "Maya → Jonah → Zadie → Dev")
   record_no(tab, "Jonah")
-  expect left_of(tab, ["Jonah"]) == ["0 of 1 left"]
+  expect left_on_requests(tab, ["Jonah"]) == ["0 of 1 left"]
   expect tab.texts(css(".workload h2")) == ["1 person has been asked this term"]
 
   tab.click("Take back Jonah's no")
   expect letters_on(tab) == ["1. Ready to send", "2. Waiting its turn", "3. Waiting its turn"]
-  expect left_of(tab, ["Jonah", "Zadie", "Dev"]) == ["0 of 1 left", "1 of 2 left", "1 of 2 left"]
+  expect left_on_requests(tab, ["Jonah", "Zadie", "Dev"])
+    == ["0 of 1 left", "1 of 2 left", "1 of 2 left"]
 }
 
 test "taking back a no for one graduate leaves the helper's no for another" {
@@ -106,7 +107,7 @@ test "taking back a no for one graduate leaves the helper's no for another" {
   record_no(tab, "Greta")
   tab.click(css(".introduction:last-child button", text: "Take back Greta's no"))
   expect tab.texts(css(".stage")) == ["Declined", "Under way"]
-  expect left_of(tab, ["Greta"]) == ["0 of 2 left"]
+  expect left_on_requests(tab, ["Greta"]) == ["0 of 2 left"]
   tab.visit("/people/greta-hoffman")
   expect tab.texts(css(".offer a"))
     == ["Helping Maya reach Rafael Duarte", "Said no for Samir Haddad"]
@@ -135,7 +136,7 @@ test "after another route to the same person, taking back the no only frees its 
   expect tab.is_visible(warning) and tab.texts(css(".stage")) == ["Under way", "Called off"]
   expect tab.texts(css(".status-canceled .row"))
     == ["Maya has another introduction to Rafael.", "Rafael has since been asked by another route."]
-  expect left_of(tab, ["Greta", "Rafael"]) == ["all", "2 of 3 left"]
+  expect left_on_requests(tab, ["Greta", "Rafael"]) == ["all", "2 of 3 left"]
   expect routes_on(open_tab("/?goal=greta-hoffman"))[0] == "Maya → Poppy → Greta 63"
 
   tab.click("Cancel all that are waiting")

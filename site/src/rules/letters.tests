@@ -1,21 +1,20 @@
 import ../college/larkfield { alumni }
-
-fn id_of(slug: Str) -> MemberId { alumni.find(slug) else panic("there's no such member") }
+import ../helpers { row_of }
 
 fn toward_rafael(sender: Str, helper: Str, next: Str?) -> Letter {
   request = Request {
     introduction: 0,
-    seeker: id_of("maya-okafor"),
-    target: id_of("rafael-duarte"),
-    sender: id_of(sender),
-    helper: id_of(helper),
+    seeker: row_of("Maya"),
+    target: row_of("Rafael"),
+    sender: row_of(sender),
+    helper: row_of(helper),
   }
 
-  letter_for(alumni, request, next.map(slug => id_of(slug)))
+  letter_for(alumni, request, next.map(name => row_of(name)))
 }
 
 test "the seeker writes the first letter herself" {
-  expect toward_rafael("maya-okafor", "poppy-lang", "greta-hoffman").paragraphs == [
+  expect toward_rafael("Maya", "Poppy", "Greta").paragraphs == [
     "Hi Poppy,",
     "I have good memories of when we both worked at The Buttery Café, from 2023 to 2024. "
       + "I graduated in 2026, and I hope to learn how a manuscript becomes a book.",
@@ -26,45 +25,45 @@ test "the seeker writes the first letter herself" {
 }
 
 test "the last go-between is asked for the introduction itself" {
-  text = toward_rafael("poppy-lang", "greta-hoffman", "rafael-duarte").text()
+  text = toward_rafael("Poppy", "Greta", "Rafael").text()
   expect text.contains("Would you introduce Maya to Rafael Duarte?") and text.ends_with("Poppy")
 }
 
 test "a go-between recalls their own tie to the helper, and tells the graduate's story" {
-  expect toward_rafael("poppy-lang", "greta-hoffman", "rafael-duarte").paragraphs[1]
+  expect toward_rafael("Poppy", "Greta", "Rafael").paragraphs[1]
     == "I thought of you at once, since we both worked at Old Mill Bakery from 2024 to 2025. "
       + "I'm writing for Maya Okafor, who graduated in 2026 "
       + "and hopes to learn how a manuscript becomes a book."
 }
 
 test "the target is asked for their time" {
-  text = toward_rafael("greta-hoffman", "rafael-duarte", none).text()
+  text = toward_rafael("Greta", "Rafael", none).text()
   expect text.starts_with("Subject: Twenty minutes for Maya Okafor?\n\nHi Rafael,")
   expect text.contains("running a small magazine. Could you spare Maya twenty minutes?")
 }
 
 test "a faint tie doesn't pose as a friendship" {
-  text = toward_rafael("maya-okafor", "theo-lindqvist", "rafael-duarte").text()
+  text = toward_rafael("Maya", "Theo", "Rafael").text()
   expect text.contains(
     "Dear Theo,\n\nWe may never have spoken, but we took Economics 101 together in 2023."
   )
 }
 
 test "a fellow graduate isn't said to have offered advice" {
-  (maya, theo) = (id_of("maya-okafor"), id_of("theo-lindqvist"))
+  (maya, theo) = (row_of("Maya"), row_of("Theo"))
   request = Request { introduction: 0, seeker: maya, target: theo, sender: maya, helper: theo }
   expect letter_for(alumni, request, none).paragraphs[2].starts_with("Could you spare me twenty")
 }
 
 test "a follow-up needs no tie, and names no group even if there is one" {
-  (maya, odile) = (id_of("maya-okafor"), id_of("odile-marchand"))
-  (slug, name) = each(("greta-hoffman", "Greta"), ("theo-lindqvist", "Theo"))
+  (maya, odile) = (row_of("Maya"), row_of("Odile"))
+  name = each("Greta", "Theo")
   request = Request {
     introduction: 0,
     seeker: maya,
     target: odile,
     sender: maya,
-    helper: id_of(slug),
+    helper: row_of(name),
     is_follow_up: true,
   }
 
