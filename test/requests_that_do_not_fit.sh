@@ -67,3 +67,29 @@ test "with Poppy's years corrected, the page names her and Maya, and keeps Samir
   expect tab.count(css(".alert")) == 1 and tab.stored(:local, "ledger") == text
 }
 END
+
+grep -v '^Dev Malhotra,' "$today" > "$members"
+
+run_tests <<'END'
+import test_tabs { css }
+import ./helpers { chain_of, left_on_profile, open_with, saved_under }
+import ./unedited { unedited_roster }
+
+with test_tabs
+
+test "without Dev, the letters are put away, but every screen still counts them" {
+  text = saved_under(unedited_roster, it => {
+    expect it.draft(chain_of(["Maya", "Jonah", "Zadie", "Dev"], unedited_roster))
+  })
+
+  tab = open_with(text, at: "/people?search=jonah")
+  expect tab.has_text(css("hgroup"), "64 of 71 members can be asked for help")
+  expect tab.texts(css("tbody td")).ends_with(["Used up", "0 of 1 left"])
+  expect left_on_profile(tab, "zadie-brooks") == "1 of 2 left"
+  tab.click("Requests")
+  expect tab.is_visible("The letters are put away for now")
+  tab.click("Routes")
+  expect tab.count(css("#dot-jonah-whitfield.resting")) == 1
+  expect tab.is_visible("A route depends on this term's requests, and they don't fit the roster.")
+}
+END

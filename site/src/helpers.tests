@@ -1,7 +1,7 @@
 // Helpers for the tests of the whole page. Those for the map are in planner/helpers.tests.
 import format { Flat }
 import json
-import test_tabs { BrowserTab, css, open_blank_tab }
+import test_tabs { BrowserTab, css, open_blank_tab, open_tab }
 import ./college/larkfield { current_roster, first_roster, opening_ledger }
 import ./rules/ledger { Ledger, Offer, Request, RequestId, Status }
 import ./rules/network { MemberId }
@@ -83,6 +83,20 @@ pub fn open_first_release_requests(introductions: [[Status; 3]]) -> BrowserTab {
 pub fn record_no(tab: BrowserTab, name: Str) {
   tab.click("{name} said no")
   tab.click("Record the no")
+}
+
+// The first chain has been drafted on the page, and Poppy has said yes and Greta no.
+pub fn after_gretas_no() -> BrowserTab {
+  tab = open_tab("/")
+  for label in ["Draft 3 requests", "Poppy said yes"] { tab.click(label) }
+  record_no(tab, "Greta")
+  tab
+}
+
+// Goes to someone's profile, and presses each of these in turn.
+pub fn press_on_profile(tab: BrowserTab, slug: Str, labels: [Str]) {
+  tab.visit("/people/{slug}")
+  for label in labels { tab.click(label) }
 }
 
 // What each of these helpers has left, as Requests shows it. Anyone who isn't listed has "all".

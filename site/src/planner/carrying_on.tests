@@ -1,5 +1,8 @@
 import test_tabs { BrowserTab, css, open_tab }
-import ../helpers { declined_after, left_on_requests, open_requests, record_no, routes_on, save_in }
+import ../helpers {
+  after_gretas_no, declined_after, left_on_requests, open_requests, press_on_profile, record_no,
+  routes_on, save_in,
+}
 
 with test_tabs
 
@@ -104,6 +107,30 @@ test "Jonah's link waits for his allowance, and its address says why once he has
   tab.visit(kept)
   expect routes_on(tab) == []
   expect tab.texts(css(".routes p")) == ["Jonah has opted out, and won't be asked again."]
+}
+
+test "Poppy's kept address gives her opt-out as the reason, ahead of her spent allowance" {
+  tab = after_gretas_no()
+  tab.click("Carry on from Poppy")
+  kept = tab.address()
+  press_on_profile(tab, "poppy-lang", ["Lower the allowance", "Lower the allowance"])
+  tab.visit(kept)
+  expect tab.texts(css(".routes p")) == ["Poppy has no allowance left, and won't be asked again."]
+
+  press_on_profile(tab, "poppy-lang", ["Opt Poppy out"])
+  tab.visit(kept)
+  expect tab.texts(css(".routes p")) == ["Poppy has opted out, and won't be asked again."]
+}
+
+test "Poppy's kept address gives her no as the reason, ahead of her opt-out" {
+  tab = after_gretas_no()
+  tab.click("Carry on from Poppy")
+  kept = tab.address()
+  tab.click("Draft 4 requests")
+  record_no(tab, "Poppy")
+  press_on_profile(tab, "poppy-lang", ["Opt Poppy out"])
+  tab.visit(kept)
+  expect tab.texts(css(".routes p")) == ["Poppy said no for Maya, and won't be asked again."]
 }
 
 fn carrying_on_from_poppy(yeses: Size = 1) -> BrowserTab {

@@ -1,7 +1,7 @@
 import random
 import test_tabs { BrowserTab, css, open_blank_tab, open_tab }
 import ../college/larkfield { opening_ledger }
-import ../helpers { chain_of, declined_after, open_requests, row_of, save_in }
+import ../helpers { chain_of, declined_after, open_requests, press_on_profile, row_of, save_in }
 
 with test_tabs
 
@@ -126,6 +126,23 @@ test "the page doesn't advise more go-betweens when the limit is already the hig
   // Maya has asked everyone in publishing but Judith, who has opted out.
   expect tab.has_text(css(".routes"), "There's no route for now")
   expect not tab.has_text(css(".routes"), "Try more go-betweens")
+}
+
+test "more go-betweens are advised for Dev, until everyone whom Maya knows has opted out" {
+  to_dev = "/?goal=dev-malhotra&via=1"
+  tab = open_tab(to_dev)
+  expect tab.texts(css(".routes .card p")) == [
+    "No chain this short has only people who can be asked. Try more go-betweens, or someone else to meet.",
+  ]
+
+  for id in chain_of(["Jonah", "Poppy", "Arlo", "Tess", "Eli", "Theo"]) {
+    press_on_profile(tab, member(id).slug(), ["Opt {member(id).first_name()} out"])
+  }
+
+  tab.visit(to_dev)
+  expect tab.texts(css(".routes .card p")) == [
+    "Even with 5 go-betweens, no chain has only people who can be asked. Try someone else to meet.",
+  ]
 }
 
 test "more go-betweens are advised just when choosing more would find a route" {

@@ -1,7 +1,8 @@
 import test_tabs { css, open_tab }
 import ../college/larkfield { alumni, opening_ledger }
 import ../helpers {
-  declined_after, left_on_requests, open_first_release_requests, record_no, row_of, save_in,
+  declined_after, left_on_requests, open_first_release_requests, press_on_profile, record_no,
+  row_of, save_in,
 }
 import ../rules/ledger { Ledger }
 import ../rules/network { MemberId }
@@ -30,6 +31,11 @@ test "it's the open route that's drafted" {
   tab.click(css(".names", text: "Maya → Poppy → Nell"))
   tab.click("Draft 2 requests")
   expect tab.texts(css(".letter .name")) == ["Poppy Lang", "Nell Abernathy"]
+
+  // Poppy's tie to Nell is only familiar.
+  words = tab.texts(css(".letter:last-child .words p"))
+  expect words[0] == "Dear Nell,"
+  expect words[1].starts_with("You may remember that we took Advanced Poetry together in 2020.")
 }
 
 test "each helper agrees in turn, until the introduction is made" {
@@ -270,6 +276,27 @@ test "the planner says that an introduction is broken, wherever its gap is, and 
     expect planner.has_text(css(".routes"), "It must be restored or called off first.")
     tab.click("Restore the request to {name}")
   }
+}
+
+test "Maya is told of her own introduction to Rafael, and Samir of his spent allowance" {
+  tab = open_tab("/")
+  tab.click("Draft 3 requests")
+  press_on_profile(tab, "rafael-duarte", ["Lower the allowance", "Lower the allowance"])
+  (mayas, samirs) =
+    (open_tab("/?goal=rafael-duarte"), open_tab("/?seeker=samir-haddad&goal=rafael-duarte"))
+  used_up = "Rafael Duarte has no allowance left, and won't be asked."
+  expect mayas.texts(css(".routes p")) == ["Rafael Duarte has already been asked to meet Maya."]
+  expect samirs.texts(css(".routes p")) == [used_up]
+
+  tab.visit("/requests")
+  tab.click("Cancel the request to Greta")
+  expect mayas.texts(css(".routes p"))
+    == ["Maya's introduction to Rafael Duarte is broken. It must be restored or called off first."]
+  expect samirs.texts(css(".routes p")) == [used_up]
+  expect tab.has_text(css(".alert"), "A canceled request has left a gap in this chain.")
+
+  tab.click("Cancel all that are waiting")
+  expect tab.texts(css(".workload h2")) == ["Every allowance is full"]
 }
 
 test "only the last yes of a chain can be canceled, and that asks first" {

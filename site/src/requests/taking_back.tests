@@ -1,5 +1,8 @@
 import test_tabs { BrowserTab, css, open_tab }
-import ../helpers { declined_after, left_on_requests, open_requests, record_no, routes_on }
+import ../helpers {
+  after_gretas_no, declined_after, left_on_profile, left_on_requests, open_requests,
+  press_on_profile, record_no, routes_on,
+}
 
 with test_tabs
 
@@ -7,14 +10,6 @@ fn draft(tab: BrowserTab, address: Href, names: Str) {
   tab.visit(address)
   tab.click(css(".names", text: names))
   tab.click(css(".commit button"))
-}
-
-// The first route has been drafted, and Poppy has said yes and Greta no.
-fn after_gretas_no() -> BrowserTab {
-  tab = open_tab("/")
-  for label in ["Draft 3 requests", "Poppy said yes"] { tab.click(label) }
-  record_no(tab, "Greta")
-  tab
 }
 
 fn letters_on(tab: BrowserTab) -> List<Text> { tab.texts(css(".letter .eyebrow")) }
@@ -156,4 +151,22 @@ test "a follow-up replaces the button until it's canceled, and then can't be res
   expect tab.texts(css(".stage")) == ["Called off", "Under way"]
   expect tab.texts(css(".status-canceled .row"))
     == ["The no that led to this follow-up has been taken back.", "Restore"]
+}
+
+test "taking back the no of someone who has since opted out calls the introduction off" {
+  tab = after_gretas_no()
+  press_on_profile(tab, "greta-hoffman", ["Opt Greta out"])
+  for label in ["Requests", "Take back Greta's no"] { tab.click(label) }
+  expect tab.texts(css(".stage")) == ["Called off"]
+  expect letters_on(tab) == ["1. Agreed", "2. Canceled", "3. Canceled"]
+  expect tab.texts(css(".status-canceled .row")) == ["Greta has opted out.", "Greta has opted out."]
+  expect left_on_profile(tab, "greta-hoffman") == "Opted out"
+}
+
+test "a no can be taken back after its helper's allowance is lowered to the one that it took" {
+  tab = after_gretas_no()
+  press_on_profile(tab, "greta-hoffman", ["Lower the allowance"])
+  for label in ["Requests", "Take back Greta's no"] { tab.click(label) }
+  expect tab.texts(css(".stage")) == ["Under way"]
+  expect left_on_requests(tab, ["Greta"]) == ["0 of 1 left"]
 }
