@@ -1,96 +1,11 @@
-import random
-import test_tabs { BrowserTab, css, open_tab }
+// These are mostly about two tabs, since it's the desk that keeps a button from acting out of date.
+import test_tabs { css, open_tab }
 import ./helpers {
-  chain_of, declined_after, first_chain, first_release_text, open_requests, save_in, saved_text,
-  left_on_profile, open_with, record_no, row_of, saved_under,
+  chain_of, declined_after, first_chain, ledger_in, open_requests, record_no, row_of, save_in,
+  saved_text,
 }
-import ./rules/ledger { Offer, Request }
-import ./rules/roster { Roster, Row }
 
 with test_tabs
-
-test "someone who opted out isn't a go-between after a saved request turns out to be unreadable" {
-  tab = open_tab("/people/poppy-lang")
-  tab.click("Opt Poppy out")
-  tab.click("Routes")
-  tab.click("Draft 3 requests")
-
-  text = tab.stored(:local, "ledger") else panic("it was saved")
-  tab.store(:local, "ledger", damaged(text, :stranger))
-  tab.visit("/")
-  expect tab.has_text(css(".alert"), "couldn't be read")
-  expect tab.texts(css(".names"))[0] == "Maya → Jonah → Zadie → Dev"
-
-  tab.click("Draft 3 requests")
-  tab.visit("/people/poppy-lang")
-  expect tab.texts(css(".offer .allowance")) == ["Opted out"]
-}
-
-// Maya's first route has been drafted, and then the officer has changed every offer at random.
-fn ledger_from(seed: u64) -> Ledger {
-  var made = copy opening_ledger, rng = random.new(seed)
-  expect made.draft(first_chain())
-  for id in alumni.ids() {
-    _ = made.set_allowance(id, rng.below(7))
-    made.set_opted_out(id, rng.below(2) == 0)
-  }
-
-  made
-}
-
-type Damage = stranger | misnumbered | unknown_status | no_sender | asked_twice
-
-fn damaged(text: Str, damage: Damage) -> Text {
-  (maya, greta, rafael) = (row_of("Maya"), row_of("Greta"), row_of("Rafael"))
-  match damage {
-    :stranger => text
-      .replace("\"seeker\":{maya},", `"seeker":999,`)
-      .replace("\"sender\":{maya},", `"sender":999,`)
-    :misnumbered => text.replace(`"introduction":0`, `"introduction":3`)
-    :unknown_status => text.replace(`"status":"`, `"status":"not_`)
-    :no_sender => text.replace(`"sender"`, `"from"`)
-    :asked_twice => text.replace("\"helper\":{greta},", "\"helper\":{rafael},")
-  }
-}
-
-test "whatever is wrong with the saved requests, every opt-out and allowance is kept" {
-  var wanted = ledger_from(each(1, 2, 3))
-  text = damaged(saved_text(wanted), Damage.all[each(0..Damage.all.size)])
-  tab = open_with(text)
-  expect tab.has_text(css(".alert"), "Opt-outs and allowances have been kept.")
-
-  // The next change is saved on top of them.
-  is_out = wanted.is_opted_out(row_of("Maya"))
-  tab.click(if is_out { "Opt Maya back in" } else { "Opt Maya out" })
-  wanted.set_opted_out(row_of("Maya"), not is_out)
-  expect read_saved(tab.stored(:local, "ledger") else "")?.ledger.value.offers == wanted.offers
-  expect tab.count(css(".alert")) == 0 and tab.stored(:local, "ledger.unread") == text
-}
-
-test "when the saved offers can't be read either, the page says that the opt-outs are lost" {
-  text = saved_text(ledger_from(1))
-  tab = open_with(
-    each(
-      "",
-      text.first_bytes(text.size / 2),
-      text.first_bytes(text.size - 1),
-      text.replace(`}],"requests"`, `},{"allowance":1}],"requests"`),
-      text.replace(`"allowance":`, `"allowance":9`),
-    )
-  )
-  expect tab.has_text(css(".alert"), "opt-outs and allowances that you had set are lost")
-}
-
-test "it's the latest opt-outs that are kept, when the requests go bad under an open tab" {
-  here = open_tab("/")
-  here.click("Draft 3 requests")
-  here.visit("/people/maya-okafor")
-  here.click("Opt Maya out")
-  open_tab("/people/ingrid-vance").click("Opt Ingrid out")
-  here.store(:local, "ledger", damaged(here.stored(:local, "ledger") else "", :stranger))
-  here.click("Routes")
-  expect here.count(css("#dot-maya-okafor .slash, #dot-ingrid-vance .slash")) == 2
-}
 
 test "a question about a yes cancels nothing once another tab has begun a new term" {
   here = open_tab("/")
@@ -121,10 +36,6 @@ fn at_work(take ledger: Ledger) -> Ledger {
   ledger
 }
 
-fn requests_in(tab: BrowserTab) -> List<Request>? {
-  read_saved(try tab.stored(:local, "ledger"))?.ledger.value.requests
-}
-
 fn ways_to_change_a_request() -> List<List<Text>> {
   [
     ["Greta said yes"],
@@ -151,7 +62,7 @@ test "no button or question from an earlier term changes a request, even one jus
   if each(true, false) { newest = at_work(newest) }
   save_in(tab, newest, is_heard: clicks.size > 1 and each(true, false))
   tab.click(clicks[clicks.size - 1])
-  expect requests_in(tab) == newest.requests
+  expect ledger_in(tab).requests == newest.requests
 }
 
 test "once another tab has saved requests that don't fit, no button or question changes anything" {
@@ -169,8 +80,7 @@ test "once another tab has saved requests that don't fit, no button or question 
   for target in clicks[..clicks.size - 1] { tab.click(target) }
 
   // The request that's on the screen is still there. Maya never overlapped with Walter.
-  var newest =
-    read_saved(tab.stored(:local, "ledger") else "")?.ledger.value else panic("it's saved")
+  var newest = ledger_in(tab)
   expect newest.draft(chain_of(["Maya", "Walter"]))
   text = saved_text(newest)
   tab.store(:local, "ledger", text, is_heard: tab.count(css("dialog")) > 0 and each(true, false))
@@ -196,7 +106,7 @@ test "Cancel leaves a request alone if another tab has changed it since it was s
 
   save_in(tab, newest, is_heard: false)
   tab.click(last_click)
-  expect requests_in(tab) == newest.requests
+  expect ledger_in(tab).requests == newest.requests
 }
 
 const other_tab_warning = "Another tab has changed the requests, so that wasn't done."
@@ -209,9 +119,9 @@ test "a question about a no changes nothing once another tab has answered or hel
   here.click("Poppy said yes")
   here.click("Greta said no")
   open_tab("/requests").click(change)
-  before = requests_in(here)
+  before = ledger_in(here).requests
   here.click("Record the no")
-  expect requests_in(here) == before and here.is_visible(other_tab_warning)
+  expect ledger_in(here).requests == before and here.is_visible(other_tab_warning)
   expect here.texts(css(".letter .eyebrow"))[2] == last_letter
 }
 
@@ -244,7 +154,7 @@ test "a no isn't taken back once another tab has done so, begun a new term or ca
 
   save_in(tab, newest, is_heard: false)
   tab.click("Take back Greta's no")
-  expect requests_in(tab) == newest.requests and tab.is_visible(other_tab_warning)
+  expect ledger_in(tab).requests == newest.requests and tab.is_visible(other_tab_warning)
 }
 
 test "taking back a no asks nobody who has opted out in another tab" {
@@ -274,113 +184,4 @@ test "an opt-out from an earlier term counts if it cancels nothing, and otherwis
   expect here.texts(css(".offer .allowance"))
     == [if is_asked_again { "1 of 2 left" } else { "Opted out" }]
   expect here.is_visible(other_tab_warning) == is_asked_again
-}
-
-fn helping_maya_under(rows: [Row]) -> Text {
-  saved_under(rows, it => {
-    it.set_opted_out(row_of("Poppy", rows), true)
-    expect it.set_allowance(row_of("Ingrid", rows), 3)
-    expect it.draft(chain_of(["Maya", "Jonah", "Zadie", "Dev"], rows))
-    it.agree(0)
-  })
-}
-
-fn with_name(name: Str, in_place_of: Str) -> List<Row> {
-  current_roster.map(row => if row.name == in_place_of { Row { ..row, name } } else { row })
-}
-
-test "reordering, adding and removing rows keeps everyone else's offers and requests" {
-  tab = open_with(helping_maya_under(with_name("Ada Oldman", "Stellan Berg").reversed()))
-  expect tab.count(css(".alert")) == 0
-  expect ["poppy-lang", "omar-siddiqui", "ingrid-vance", "stellan-berg"].map(
-    slug => left_on_profile(tab, slug)
-  ) == ["Opted out", "2 of 2 left", "3 of 3 left", "1 of 1 left"]
-  tab.click("Requests 2")
-  expect tab.texts(css(".letter .name")) == ["Jonah Whitfield", "Zadie Brooks", "Dev Malhotra"]
-  expect tab.texts(css(".letter .eyebrow"))[..2] == ["1. Agreed", "2. Ready to send"]
-
-  tab.click("Cancel the request to Zadie")
-  expect tab.texts(css(".workload .name")) == ["Jonah Whitfield", "Dev Malhotra"]
-  expect left_on_profile(tab, "zadie-brooks") == "2 of 2 left"
-}
-
-test "if a request names someone who has left, a new term keeps the opt-outs and allowances" {
-  text = helping_maya_under(with_name("Zadie Former", "Zadie Brooks"))
-  tab = open_with(text, at: "/requests")
-  expect tab.count(css(".alert")) == 1 and tab.has_text(css(".alert"), "Zadie Former")
-  expect tab.stored(:local, "ledger") == text
-  for label in ["Start a new term", "Clear and start"] { tab.click(label) }
-  expect tab.is_visible("Nobody has been asked for anything yet") and tab.count(css(".alert")) == 0
-  expect left_on_profile(tab, "poppy-lang") == "Opted out"
-    and left_on_profile(tab, "ingrid-vance") == "3 of 3 left"
-}
-
-test "a renamed member is new, and a notice names the one who had opted out until the next change" {
-  tab = open_with(helping_maya_under(with_name("Poppy Reyes", "Poppy Lang")))
-  expect left_on_profile(tab, "poppy-lang") == "3 of 3 left"
-  tab.visit("/requests")
-  expect tab.count(css(".alert")) == 1 and tab.has_text(css(".alert"), "Poppy Reyes had opted out")
-  expect tab.texts(css(".stage")) == ["Under way"]
-  tab.click("Zadie said yes")
-  expect tab.count(css(".alert")) == 0
-}
-
-// Judith is marked in today's file, and wasn't in the one that Maya's route was drafted under.
-fn open_with_new_mark() -> BrowserTab {
-  rows = current_roster.map(row => Row { ..row, offer: Offer { allowance: row.offer.allowance } })
-  chain = chain_of(["Maya", "Poppy", "Nell", "Judith", "Hana"], rows)
-  open_with(saved_under(rows, it => { expect it.draft(chain) }), at: "/requests")
-}
-
-test "a new mark in the file acts as an opt-out, and opting back in lasts" {
-  tab = open_with_new_mark()
-  expect tab.texts(css(".letter .eyebrow"))
-    == ["1. On hold", "2. On hold", "3. Canceled", "4. Canceled"]
-  expect left_on_profile(tab, "hana-petrov") == "2 of 2 left"
-    and left_on_profile(tab, "judith-ashby") == "Opted out"
-  tab.click("Opt Judith back in")
-  expect left_on_profile(tab, "judith-ashby") == "2 of 2 left"
-}
-
-test "a mark lasts once a change has been made, even if it's then taken out of the file" {
-  tab = open_with_new_mark()
-  tab.click("Cancel the request to Poppy")
-  text = tab.stored(:local, "ledger") else panic("it was saved")
-  unmarked: Roster = current_roster.map(row => Row { ..row, offer: Offer { allowance: 6 } })
-  later = read_saved(text).map(saved => opening.open(saved, alumni, unmarked).ledger)
-  expect later?.offers[row_of("Judith", unmarked)] == Offer { allowance: 2, is_opted_out: true }
-}
-
-test "opening the page saves nothing" {
-  expect open_tab("/groups").stored(:local, "ledger") is none
-  text = helping_maya_under(current_roster)
-  expect open_with(" {text}").stored(:local, "ledger") == " {text}"
-}
-
-test "a lowered allowance outlasts opting out and back in, and a new term" {
-  tab = open_tab("/people/ingrid-vance")
-  for _ in 0..2 { tab.click("Lower the allowance") }
-  tab.click("Opt Ingrid out")
-  tab.click("Opt Ingrid back in")
-  expect left_on_profile(tab, "ingrid-vance") == "2 of 2 left"
-
-  tab.click("Routes")
-  tab.click("Draft 3 requests")
-  tab.click("Start a new term")
-  tab.click("Clear and start")
-  expect tab.count(css(".letter")) == 0 and left_on_profile(tab, "ingrid-vance") == "2 of 2 left"
-}
-
-test "the first release's offers are kept when its requests can't be read, or are said to be lost" {
-  var first = Ledger(first_roster.map(row => row.offer))
-  expect first.draft(first_chain(first_roster))
-  first.set_opted_out(row_of("Hugo", first_roster), true)
-  text = first_release_text(first.offers, first.requests)
-
-  tab = open_with(text.replace("waiting", "lost"))
-  expect tab.has_text(css(".alert"), "Opt-outs and allowances have been kept.")
-  expect left_on_profile(tab, "hugo-delacroix") == "Opted out"
-
-  other = open_with(text.replace(`}],"requests"`, `},{"allowance":1}],"requests"`))
-  expect other.has_text(css(".alert"), "opt-outs and allowances that you had set are lost")
 }

@@ -6,7 +6,7 @@ import ./college/larkfield { current_roster, first_roster, opening_ledger }
 import ./rules/ledger { Ledger, Offer, Request, RequestId, Status }
 import ./rules/network { MemberId }
 import ./rules/roster { Roster, Row }
-import ./rules/saving { Saved }
+import ./rules/saving { Saved, read_ledger }
 
 pub fn row_of(first_name: Str, rows: [Row] = current_roster) -> MemberId {
   rows.find_where(row => row.name.starts_with("{first_name} ")) else panic("there's no such member")
@@ -45,6 +45,12 @@ pub fn saved_under(rows: [Row], work: fn(edit Ledger)) -> Text {
 // An open page takes this for another tab's change, which it may not have heard of yet.
 pub fn save_in(tab: BrowserTab, ledger: Ledger, is_heard: Bool = true) {
   tab.store(:local, "ledger", saved_text(ledger), is_heard: is_heard)
+}
+
+// The ledger that a tab's browser has saved.
+pub fn ledger_in(tab: BrowserTab) -> Ledger {
+  text = tab.stored(:local, "ledger") else panic("it has saved")
+  read_ledger(text, first_roster)?.ledger.value else panic("it can be read")
 }
 
 // Opens the page in a browser that has saved this text.

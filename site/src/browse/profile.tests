@@ -1,5 +1,5 @@
 import test_tabs { css, open_tab }
-import ../helpers { declined_after, open_requests }
+import ../helpers { declined_after, left_on_profile, open_requests }
 
 with test_tabs
 
@@ -98,4 +98,18 @@ test "a profile lists a no, and offers an introduction only to other graduates" 
   tab.click("Requests")
   tab.click(css(".letter .name", text: "Greta Hoffman"))
   expect tab.texts(css(".heading a")) == ["Introduce Samir to Greta"]
+}
+
+test "a lowered allowance outlasts opting out and back in, and a new term" {
+  tab = open_tab("/people/ingrid-vance")
+  for _ in 0..2 { tab.click("Lower the allowance") }
+  tab.click("Opt Ingrid out")
+  tab.click("Opt Ingrid back in")
+  expect left_on_profile(tab, "ingrid-vance") == "2 of 2 left"
+
+  tab.click("Routes")
+  tab.click("Draft 3 requests")
+  tab.click("Start a new term")
+  tab.click("Clear and start")
+  expect tab.count(css(".letter")) == 0 and left_on_profile(tab, "ingrid-vance") == "2 of 2 left"
 }

@@ -2,7 +2,7 @@ import test_tabs { css, open_tab }
 import ../college/larkfield { alumni, opening_ledger }
 import ../helpers {
   declined_after, left_on_requests, open_first_release_requests, press_on_profile, record_no,
-  row_of, save_in,
+  save_in,
 }
 import ../rules/ledger { Ledger }
 import ../rules/network { MemberId }
@@ -76,23 +76,6 @@ test "when another tab uses up a helper, this one routes around them and says wh
   expect not here.texts(css(".names")).any(names => names.contains("Greta"))
   expect here.texts(css(".forgone"))
     == ["A route with a weakest link of 63 was passed over. Greta Hoffman has no allowance left."]
-}
-
-test "a saved ledger that breaks a rule or names a stranger is set aside" {
-  to_poppy = "\"helper\":{row_of("Poppy")}"
-  (sound, damaged) = each(
-    (to_poppy, `"helper":999`),
-    (to_poppy, "\"helper\":{row_of("Walter")}"),
-    (`"allowance":3`, `"allowance":0`),
-    (`"introduction":0`, `"introduction":3`),
-    (`}],"requests"`, `},{"allowance":1}],"requests"`),
-  )
-  tab = open_tab("/")
-  tab.click("Draft 3 requests")
-  tab.store(:local, "ledger", (tab.stored(:local, "ledger") else "").replace(sound, damaged))
-  tab.reload()
-  expect tab.is_visible("Nobody has been asked for anything yet")
-  expect tab.has_text(css(".alert"), "couldn't be read")
 }
 
 test "no letter can be sent toward someone who has since opted out" {

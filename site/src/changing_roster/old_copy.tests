@@ -1,11 +1,11 @@
 // The page under test is an old copy here, and what it finds was saved under a later roster.
 import random
 import test_tabs { BrowserTab, css, open_tab }
-import ./college/larkfield { current_roster }
-import ./desk { not_done }
-import ./helpers { chain_of, first_chain, left_on_profile, open_with, row_of, saved_under }
-import ./rules/ledger { Offer }
-import ./rules/roster { Row }
+import ../college/larkfield { current_roster }
+import ../desk { not_done }
+import ../helpers { chain_of, first_chain, left_on_profile, open_with, row_of, saved_under }
+import ../rules/ledger { Offer }
+import ../rules/roster { Row }
 
 with test_tabs
 
