@@ -1,7 +1,8 @@
-// Small views that every screen uses.
+// Small views and phrases that the screens share.
 import avatar { Avatar }
 import ./college/larkfield { member }
 import ./desk
+import ./rules/ledger { Excuse }
 import ./rules/network { MemberId }
 import ./rules/ties { Tie, warmth }
 import ./rules/years { label_of }
@@ -38,11 +39,13 @@ pub view AllowanceLeft(id: MemberId) {
   </span>
 }
 
-// Why someone can't be asked for this graduate. A no comes first, since mending the others wouldn't
-// help.
-pub fn excuse_of(seeker: MemberId, id: MemberId) -> Text {
-  if desk.ledger.has_refused(seeker, id) { return "said no for {member(seeker).first_name()}" }
-  if desk.ledger.is_opted_out(id) { "has opted out" } else { "has no allowance left" }
+// These words follow the name of whoever can't be asked.
+pub fn describe_excuse(excuse: Excuse) -> Text {
+  match excuse {
+    :said_no(seeker) => "said no for {member(seeker).first_name()}"
+    :opted_out => "has opted out"
+    :used_up => "has no allowance left"
+  }
 }
 
 pub view Strength(score: Int) {

@@ -1,6 +1,6 @@
 import ../college/larkfield { alumni, member }
 import ../desk
-import ../parts { AllowanceLeft, Evidence, NameLink, Person, Strength, excuse_of }
+import ../parts { AllowanceLeft, Evidence, NameLink, Person, Strength, describe_excuse }
 import ../rules/network { MemberId }
 import ../rules/routes { Merit, Route, Wish, find_routes, route_forgone }
 import ../rules/ties { warmth }
@@ -43,8 +43,8 @@ fn why_not_carry_on(wish: Wish) -> Text? {
   yes = try wish.from
   seeker = member(wish.seeker).first_name()
   helper = desk.helper_of(wish) else return "{seeker} has no such yes to carry on from this term."
-  if not desk.ledger.can_ask_for(wish.seeker, helper) {
-    return "{member(helper).first_name()} {excuse_of(wish.seeker, helper)}, and won't be asked again."
+  if desk.ledger.excuse_of(wish.seeker, helper) is some(excuse) {
+    return "{member(helper).first_name()} {describe_excuse(excuse)}, and won't be asked again."
   }
 
   if wish.goal is :person(id)
@@ -56,21 +56,26 @@ fn why_not_carry_on(wish: Wish) -> Text? {
   none
 }
 
-fn why_no_route(wish: Wish) -> Text {
-  if wish.goal is :person(id) {
-    (name, seeker) = (member(id).name, member(wish.seeker).first_name())
-    unasked = "{name} {excuse_of(wish.seeker, id)}, and won't be asked."
-    if desk.ledger.has_refused(wish.seeker, id) { return unasked }
-    if desk.ledger.is_broken(wish.seeker, id) {
-      return "{seeker}'s introduction to {name} is broken. It must be restored or called off first."
+fn why_not_meet(seeker: MemberId, target: MemberId) -> Text? {
+  (name, graduate) = (member(target).name, member(seeker).first_name())
+  excuse = desk.ledger.excuse_of(seeker, target)
+
+  // Her own introduction to them matters more than any excuse but a no.
+  if excuse != :said_no(seeker) {
+    if desk.ledger.is_broken(seeker, target) {
+      return "{graduate}'s introduction to {name} is broken. It must be restored or called off first."
     }
 
-    if desk.ledger.is_meeting(wish.seeker, id) {
-      return "{name} has already been asked to meet {seeker}."
+    if desk.ledger.is_meeting(seeker, target) {
+      return "{name} has already been asked to meet {graduate}."
     }
-
-    if not desk.ledger.can_ask(id) { return unasked }
   }
+
+  excuse.map(found => "{name} {describe_excuse(found)}, and won't be asked.")
+}
+
+fn why_no_route(wish: Wish) -> Text {
+  if wish.goal is :person(id) and why_not_meet(wish.seeker, id) is some(reason) { return reason }
 
   widest = Wish { ..wish, max_hops: max_go_betweens + 1 }
   if find_routes(alumni, desk.ledger, widest).is_empty() {
@@ -144,8 +149,9 @@ view Hop(from: MemberId, to: MemberId) {
 view Forgone(route: Route) {
   <p class="forgone">
     "A route with a weakest link of {route.weakest} was passed over."
-    for id in route.chain[1..] if not desk.ledger.can_ask_for(route.chain[0], id) {
-      " " <NameLink id={id}/> " {excuse_of(route.chain[0], id)}."
+    for id in route.chain[1..] {
+      excuse = desk.ledger.excuse_of(route.chain[0], id) else continue
+      " " <NameLink id={id}/> " {describe_excuse(excuse)}."
     }
   </p>
 }

@@ -3,7 +3,7 @@ import widgets/dialog
 import widgets/toasts
 import ../college/larkfield { alumni, member }
 import ../desk
-import ../parts { Face, NameLink, excuse_of }
+import ../parts { Face, NameLink, describe_excuse }
 import ../planner/wishes { address_of }
 import ../rules/introductions { Step }
 import ../rules/ledger { Obstacle, Yes }
@@ -105,7 +105,7 @@ pub view LetterCard(step: Step, number: Int, next: MemberId?, retry: Wish) {
             <Icon name={icons.clipboard}/>"Copy"
           </button>
         } else if not @has_gap and desk.ledger.opted_out_ahead(step.id) is some(id) {
-          <small class="muted">{explain(:opted_out(id))}</small>
+          <small class="muted">{explain(:cannot_ask(id, :opted_out))}</small>
         }
         if desk.ledger.can_cancel(step.id) {
           <button
@@ -149,11 +149,10 @@ view TakeBack(step: Step) {
 // them.
 view CarryOn(wish: Wish) {
   if member(wish.seeker).is_graduate() and desk.helper_of(wish) is some(id) {
-    name = member(id).first_name()
-    if desk.ledger.can_ask_for(wish.seeker, id) {
-      <a class="button small" href={address_of(wish)}>"Carry on from {name}"</a>
+    if desk.ledger.excuse_of(wish.seeker, id) is some(excuse) {
+      <small class="muted">{explain(:cannot_ask(id, excuse))}</small>
     } else {
-      <small class="muted">"{name} {excuse_of(wish.seeker, id)}."</small>
+      <a class="button small" href={address_of(wish)}>"Carry on from {member(id).first_name()}"</a>
     }
   }
 }
@@ -161,9 +160,7 @@ view CarryOn(wish: Wish) {
 fn explain(obstacle: Obstacle) -> Text {
   match obstacle {
     :declined => "This introduction was declined."
-    :said_no(seeker, id) => "{member(id).first_name()} said no for {member(seeker).first_name()}."
-    :opted_out(id) => "{member(id).first_name()} has opted out."
-    :used_up(id) => "{member(id).first_name()} has no allowance left."
+    :cannot_ask(id, excuse) => "{member(id).first_name()} {describe_excuse(excuse)}."
     :already_meeting(id) => "{member(id).first_name()} has since been asked by another route."
     :twin(seeker, target) =>
       "{member(seeker).first_name()} has another introduction to {member(target).first_name()}."

@@ -25,7 +25,8 @@ test "a no cancels what else its helper had to answer for that graduate, and not
   expect statuses(ledger)
     == [:agreed, :waiting, :declined, :canceled, :canceled, :waiting, :waiting]
   expect all_left(ledger) == [4, 1, 3, 4, 3] and ledger.is_next(1)
-  expect not ledger.restore(4) and ledger.obstacle_to(ledger.requests[4]) == :said_no(0, 1)
+  expect not ledger.restore(4)
+    and ledger.obstacle_to(ledger.requests[4]) == :cannot_ask(1, :said_no(0))
 }
 
 test "someone who said no can be asked for others, and for that graduate only in a new term" {

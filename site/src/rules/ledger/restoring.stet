@@ -3,9 +3,7 @@ part of ledger
 
 pub type Obstacle =
   | declined
-  | said_no(seeker: MemberId, helper: MemberId)
-  | opted_out(MemberId)
-  | used_up(MemberId)
+  | cannot_ask(MemberId, Excuse)
   | already_meeting(MemberId)
   | twin(seeker: MemberId, target: MemberId)
   | no_taken_back
@@ -14,12 +12,13 @@ pub type Obstacle =
 spec fn is_in_the_way(obstacle: Obstacle, ledger: Ledger, request: Request) -> Bool {
   match obstacle {
     :declined => has_a_no(ledger.requests, request.introduction)
-    :said_no(seeker, who) =>
+    :cannot_ask(who, :said_no(seeker)) =>
       (seeker, who) == (request.seeker, request.helper) and ledger.has_refused(seeker, who)
-    :opted_out(who) => (who == request.helper or (who == request.sender and who != request.seeker))
+    :cannot_ask(who, :opted_out) => (who == request.helper
+        or (who == request.sender and who != request.seeker))
       and who < ledger.offers.size
       and ledger.offers[who].is_opted_out
-    :used_up(who) => who == request.helper
+    :cannot_ask(who, :used_up) => who == request.helper
       and who < ledger.offers.size
       and asked_of(ledger, who) == ledger.offers[who].allowance
     :already_meeting(who) =>
@@ -41,18 +40,16 @@ pub fn Ledger.obstacle_to(self, request: Request) -> Obstacle? {
     none => is_clear(self, request)
   }
 
-  (sender, helper) = (request.sender, request.helper)
-  if @has_refused(request.seeker, helper) { return :said_no(request.seeker, helper) }
+  (seeker, sender, helper) = (request.seeker, request.sender, request.helper)
+  if @has_refused(seeker, helper) { return :cannot_ask(helper, :said_no(seeker)) }
   if @is_declined(request.introduction) { return :declined }
   if request.is_follow_up and not @has_yes_for(request) { return :no_taken_back }
-  if @is_opted_out(helper) { return :opted_out(helper) }
-  if sender != request.seeker and @is_opted_out(sender) { return :opted_out(sender) }
-  if helper == request.target and @is_meeting(request.seeker, helper) {
-    return :already_meeting(helper)
-  }
+  if @is_opted_out(helper) { return :cannot_ask(helper, :opted_out) }
+  if sender != seeker and @is_opted_out(sender) { return :cannot_ask(sender, :opted_out) }
+  if helper == request.target and @is_meeting(seeker, helper) { return :already_meeting(helper) }
 
-  if @has_twin(request) { return :twin(request.seeker, request.target) }
-  if @can_ask(helper) { none } else { :used_up(helper) }
+  if @has_twin(request) { return :twin(seeker, request.target) }
+  if @can_ask(helper) { none } else { :cannot_ask(helper, :used_up) }
 }
 
 pub fn Ledger.restore(edit self, id: RequestId) -> Bool {

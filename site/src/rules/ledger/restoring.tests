@@ -21,7 +21,8 @@ test "a request can't be restored once its allowance has gone to another" {
   expect ledger.draft([0, 1])
   ledger.cancel(0)
   expect ledger.draft([2, 1])
-  expect not ledger.restore(0) and ledger.obstacle_to(ledger.requests[0]) == :used_up(1)
+  expect not ledger.restore(0)
+    and ledger.obstacle_to(ledger.requests[0]) == :cannot_ask(1, :used_up)
   ledger.cancel(1)
   expect ledger.restore(0) and not ledger.restore(0)
 }
