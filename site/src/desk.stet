@@ -3,7 +3,7 @@ import format { Flat }
 import storage
 import widgets/toasts
 import ./college/larkfield { alumni, current_roster, first_roster, opening_ledger }
-import ./planner/wishes { read_wish, usual_go_betweens }
+import ./planner/wishes { read_wish, usual_limit }
 import ./rules/introductions { Step }
 import ./rules/ledger { Ledger, Yes }
 import ./rules/network { MemberId }
@@ -34,7 +34,7 @@ pub fn left(id: MemberId) -> Int { @ledger.left(id) - (@misfit?.used[id] else 0)
 pub fn can_ask(id: MemberId) -> Bool { @ledger.can_ask(id) and left(id) > 0 }
 
 // The wish that the officer last looked at, so that browsing can lead back to it.
-pub var last_wish = read_wish("", "", usual_go_betweens)
+pub var last_wish = read_wish("", "", usual_limit)
 
 // Browsing doesn't lead back to a yes that can't be carried on from.
 pub live wish_to_resume = if helper_of(@last_wish) is some(id)
@@ -48,16 +48,15 @@ pub live wish_to_resume = if helper_of(@last_wish) is some(id)
 pub fn helper_of(wish: Wish) -> MemberId? { @ledger.giver_of(try wish.from, wish.seeker) }
 
 // The limit on go-betweens that she last chose, which links to the planner carry.
-pub var last_limit = usual_go_betweens
+pub var last_limit = usual_limit
 
-pub fn choose_limit(go_betweens: Int) { @last_limit = go_betweens }
+pub fn choose_limit(limit: u8) { @last_limit = limit }
 
 pub fn remember(wish: Wish) {
   @last_wish = wish
 
   // An address can choose a limit too. One that gives none has the usual limit, which is no choice.
-  go_betweens = Int(wish.max_hops) - 1
-  if go_betweens != usual_go_betweens { choose_limit(go_betweens) }
+  if wish.max_go_betweens != usual_limit { choose_limit(wish.max_go_betweens) }
 }
 
 fn read_saved(text: Str) -> Saved? { read_ledger(text, first_roster) }

@@ -13,7 +13,7 @@ fn any_route(ledger: Ledger, edit rng: random.Rng) -> List<MemberId>? {
   wish = Wish {
     seeker: graduates[rng.below(graduates.size)],
     goal: :anyone_in(Field.all[rng.below(Field.all.size)]),
-    max_hops: u8(2 + rng.below(5)),
+    max_go_betweens: u8(1 + rng.below(5)),
   }
 
   routes = find_routes(alumni, ledger, wish)
@@ -77,7 +77,7 @@ fn term_of_nos(take ledger: Ledger, rounds: Int, edit rng: random.Rng) -> Ledger
     wish = Wish {
       seeker,
       goal: :anyone_in(Field.all[rng.below(Field.all.size)]),
-      max_hops: 6,
+      max_go_betweens: 5,
       from,
     }
 

@@ -3,7 +3,9 @@ import ../app { Layout, NotFound }
 import ../college/larkfield { alumni, member }
 import ../desk
 import ../parts { Evidence, Face, Person, Strength }
+import ../planner/wishes { address_of, address_of_graduate }
 import ../rules/network { MemberId }
+import ../rules/routes { Wish }
 import ../rules/years { span_of }
 import ./offer_card { OfferCard }
 import ./timeline { Axis, Bar }
@@ -24,7 +26,11 @@ view Profile(slug: Text) at "/people/{slug}" in Layout {
 
 view Heading(id: MemberId) {
   live one = member(id)
-  live seeker = member(desk.last_wish.seeker)
+  live to_meet = Wish {
+    seeker: desk.last_wish.seeker,
+    goal: :person(id),
+    max_go_betweens: desk.last_limit,
+  }
 
   <div class="row heading">
     <Face id={id}/>
@@ -41,15 +47,12 @@ view Heading(id: MemberId) {
     </hgroup>
     if desk.has_misfit { return }
     if @one.is_graduate() {
-      <a class="button primary end" href="/?seeker={@one.slug()}&via={desk.last_limit}">
+      <a class="button primary end" href={address_of_graduate(id, desk.last_limit)}>
         "Find a route for {@one.first_name()}"
       </a>
-    } else if desk.ledger.can_ask_for(desk.last_wish.seeker, id) {
-      <a
-        class="button primary end"
-        href="/?seeker={@seeker.slug()}&goal={@one.slug()}&via={desk.last_limit}"
-      >
-        "Introduce {@seeker.first_name()} to {@one.first_name()}"
+    } else if desk.ledger.can_ask_for(@to_meet.seeker, id) {
+      <a class="button primary end" href={address_of(@to_meet)}>
+        "Introduce {member(@to_meet.seeker).first_name()} to {@one.first_name()}"
       </a>
     }
   </div>

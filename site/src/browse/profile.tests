@@ -63,8 +63,10 @@ test "browsing doesn't lose track of the graduate who's being helped" {
 test "each link to the planner is for the graduate whom it names" {
   tab = open_tab("/people/kenji-mori")
   tab.click("Find a route for Kenji")
+  expect tab.address() == "/?seeker=kenji-mori&via=3"
   tab.click(css(".chain .name", text: "Amara Diallo"))
   tab.click("Introduce Kenji to Amara")
+  expect tab.address() == "/?seeker=kenji-mori&goal=amara-diallo&via=3"
   tab.click("Draft 2 requests")
   expect tab.texts(css(".introduction h2")) == ["Kenji Mori → Amara Diallo"]
   tab.click("Cancel all that are waiting")

@@ -59,7 +59,7 @@ pub fn work_on(edit ledger: Ledger, network: Network, edit rng: random.Rng) {
   }
 
   for _ in 0..3 {
-    wish = Wish { seeker: rng.below(count), goal: :person(rng.below(count)), max_hops: 4 }
+    wish = Wish { seeker: rng.below(count), goal: :person(rng.below(count)), max_go_betweens: 3 }
     first = ledger.requests.size
     route = find_routes(network, ledger, wish).first() else continue
     expect ledger.draft(route.chain)

@@ -53,7 +53,7 @@ test "contacts come strongest first, each by their best tie" {
 
 test "every graduate begins with a choice of routes" {
   for seeker in graduates {
-    wish = Wish { seeker, goal: :anyone_in(member(seeker).field), max_hops: 4 }
+    wish = Wish { seeker, goal: :anyone_in(member(seeker).field), max_go_betweens: 3 }
     routes = find_routes(alumni, opening_ledger, wish)
     expect routes.size >= 2
   }
@@ -61,12 +61,15 @@ test "every graduate begins with a choice of routes" {
 
 test "the other routes are the best with one hop fewer, and the best without each helper" {
   seeker = graduates[each(0..graduates.size)]
-  wish = Wish { seeker, goal: :anyone_in(Field.all[each(0..Field.all.size)]), max_hops: 5 }
+  wish = Wish { seeker, goal: :anyone_in(Field.all[each(0..Field.all.size)]), max_go_betweens: 4 }
   routes = find_routes(alumni, opening_ledger, wish)
   best = routes[0].chain
 
-  shorter = Wish { ..wish, max_hops: u8(best.size - 2) }
-  var searches: List<List<Route>> = [find_routes(alumni, opening_ledger, shorter)]
+  var searches = List<List<Route>>()
+  if u8.of(best.size - 3) is some(fewer) {
+    searches.push(find_routes(alumni, opening_ledger, Wish { ..wish, max_go_betweens: fewer }))
+  }
+
   for helper in best[1..] {
     var without = copy opening_ledger
     without.set_opted_out(helper, true)
@@ -97,7 +100,7 @@ fn ways_on(
   if chain.size > 2 and wish.goal.is_met_by(alumni, last) { ways.push((weakest, -chain.size)) }
   for next in usable {
     score = alumni.strengths[last][next]
-    if score > 0 and not chain.has(next) and chain.size <= wish.max_hops {
+    if score > 0 and not chain.has(next) and chain[1..].size <= wish.max_go_betweens {
       ways.append(ways_on(chain + [next], min(weakest, score), wish, usable))
     }
   }
@@ -108,7 +111,7 @@ fn ways_on(
 test "from each yes before a no, the first route is the best of every way to carry on" {
   set_time_limit(120s)
   seeker = graduates[each(0..graduates.size)]
-  wish = Wish { seeker, goal: :anyone_in(member(seeker).field), max_hops: 4 }
+  wish = Wish { seeker, goal: :anyone_in(member(seeker).field), max_go_betweens: 3 }
   var ledger = copy opening_ledger
   first = find_routes(alumni, ledger, wish)[0].chain
   for id in first { expect ledger.set_allowance(id, 3) }

@@ -9,7 +9,7 @@ test "no leg of an opening route passes behind another of its people" {
   wish = Wish {
     seeker: graduates[each(0..8)],
     goal: :anyone_in(Field.all[each(0..8)]),
-    max_hops: 4,
+    max_go_betweens: 3,
   }
 
   for route in find_routes(alumni, opening_ledger, wish) {
@@ -66,7 +66,7 @@ test "on each opening route, a score is on its line, and clears the dots if ther
   wish = Wish {
     seeker: graduates[each(0..8)],
     goal: :anyone_in(Field.all[each(0..8)]),
-    max_hops: 4,
+    max_go_betweens: 3,
   }
 
   for route in find_routes(alumni, opening_ledger, wish) {

@@ -11,13 +11,13 @@ import ../rules/routes { Goal, Route, Wish, find_routes }
 import ./map { NetworkMap }
 import ./route_list { Drafted, RouteList }
 import ./wishes {
-  address_of, goals_matching, label_of, max_go_betweens, read_wish, slug_of, usual_go_betweens,
+  address_of, goals_matching, label_of, highest_limit, read_wish, slug_of, usual_limit,
 }
 
 view Planner(
   edit seeker: Text = "",
   edit goal: Text = "",
-  edit via: Int = usual_go_betweens,
+  edit via: Int = usual_limit,
   edit yes: Text = "",
 ) at "/" in Layout {
   var picked: List<MemberId> = []
@@ -71,9 +71,9 @@ view Planner(
 
   fn choose_goal(wanted: Goal) { (@goal, @picked) = (slug_of(wanted), []) }
 
-  fn choose_limit(go_betweens: Int) {
-    @via = go_betweens
-    desk.choose_limit(go_betweens)
+  fn choose_limit(limit: u8) {
+    @via = limit
+    desk.choose_limit(limit)
   }
 
   <title>"A Warm Introduction"</title>
@@ -94,10 +94,10 @@ view Planner(
       <span>"through up to"</span>
       <select
         aria-label="Most go-betweens"
-        value={Int(@wish.max_hops) - 1}
+        value={@wish.max_go_betweens}
         on.change={choose_limit(value)}
       >
-        for count in 1..=max_go_betweens {
+        for count in 1..=Int(highest_limit) {
           <option value="{count}">{count.with_noun("go-between", "go-betweens")}</option>
         }
       </select>

@@ -4,7 +4,7 @@ import ../parts { AllowanceLeft, Evidence, NameLink, Person, Strength, describe_
 import ../rules/network { MemberId }
 import ../rules/routes { Merit, Route, Wish, find_routes, route_forgone }
 import ../rules/ties { warmth }
-import ./wishes { max_go_betweens }
+import ./wishes { highest_limit }
 
 pub view RouteList(
   wish: Wish,
@@ -77,9 +77,9 @@ fn why_not_meet(seeker: MemberId, target: MemberId) -> Text? {
 fn why_no_route(wish: Wish) -> Text {
   if wish.goal is :person(id) and why_not_meet(wish.seeker, id) is some(reason) { return reason }
 
-  widest = Wish { ..wish, max_hops: max_go_betweens + 1 }
+  widest = Wish { ..wish, max_go_betweens: highest_limit }
   if find_routes(alumni, desk.ledger, widest).is_empty() {
-    "Even with {max_go_betweens} go-betweens, no chain has only people who can be asked. Try someone else to meet."
+    "Even with {highest_limit} go-betweens, no chain has only people who can be asked. Try someone else to meet."
   } else {
     "No chain this short has only people who can be asked. Try more go-betweens, or someone else to meet."
   }

@@ -5,20 +5,20 @@ import ../rules/ledger { Yes }
 import ../rules/network { Field, MemberId }
 import ../rules/routes { Goal, Wish }
 
-pub const usual_go_betweens = 3
-pub const max_go_betweens = 5
+// A limit is the most go-betweens that a route may have.
+pub const usual_limit: u8 = 3
+pub const highest_limit: u8 = 5
 
 // Anyone can edit an address, so a part that makes no sense falls back to its default.
-pub fn read_wish(seeker_slug: Str, goal_slug: Str, go_betweens: Int, yes: Str = "") -> Wish {
-  // A chain has one more hop than it has go-betweens.
-  claim result.max_hops == 1 + if 1 <= go_betweens <= 5 { go_betweens } else { 3 }
+pub fn read_wish(seeker_slug: Str, goal_slug: Str, via: Int, yes: Str = "") -> Wish {
+  claim result.max_go_betweens == if 1 <= via <= 5 { via } else { 3 }
   claim result.sparing is none
 
   seeker = graduates.first_where(id => member(id).slug() == seeker_slug) else graduates[0]
   goal = goals_for(seeker).first_where(choice => slug_of(choice) == goal_slug)
     else Goal.anyone_in(member(seeker).field)
-  limit = if 1 <= go_betweens <= max_go_betweens { go_betweens } else { usual_go_betweens }
-  Wish { seeker, goal, max_hops: u8(limit + 1), from: read_yes(yes) }
+  max_go_betweens = if 1 <= via <= highest_limit { u8(via) } else { usual_limit }
+  Wish { seeker, goal, max_go_betweens, from: read_yes(yes) }
 }
 
 // Reads "2-5", which is the yes to request 5 in term 2. A new roster changes neither number.
@@ -28,11 +28,16 @@ fn read_yes(text: Str) -> Yes? {
 }
 
 pub fn address_of(wish: Wish) -> Href {
-  (seeker, goal, via) = (member(wish.seeker).slug(), slug_of(wish.goal), wish.max_hops - 1)
+  (seeker, goal, via) = (member(wish.seeker).slug(), slug_of(wish.goal), wish.max_go_betweens)
   match wish.from {
     none => "/?seeker={seeker}&goal={goal}&via={via}"
     some(yes) => "/?seeker={seeker}&goal={goal}&via={via}&yes={yes.term}-{yes.id}"
   }
+}
+
+// This names no goal, so it opens the graduate's routes to their own field.
+pub fn address_of_graduate(seeker: MemberId, limit: u8) -> Href {
+  "/?seeker={member(seeker).slug()}&via={limit}"
 }
 
 fn goals_for(seeker: MemberId) -> List<Goal> {

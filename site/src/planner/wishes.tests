@@ -1,16 +1,17 @@
-expect [-1, 0, 1, 2, 3, 4, 5, 6, 255, 257].map(via => Int(read_wish("", "", via).max_hops) - 1)
+expect [-1, 0, 1, 2, 3, 4, 5, 6, 255, 257].map(via => read_wish("", "", via).max_go_betweens)
   == [3, 3, 1, 2, 3, 4, 5, 3, 3, 3]
 
 test "each graduate's wish for any field or any other person reads back from its slugs" {
   seeker = graduates[each(0..graduates.size)]
   slug = member(seeker).slug()
   for field in Field.all {
-    expect read_wish(slug, field.name, 2) == Wish { seeker, goal: :anyone_in(field), max_hops: 3 }
+    expect read_wish(slug, field.name, 2)
+      == Wish { seeker, goal: :anyone_in(field), max_go_betweens: 2 }
   }
 
   for id, one in alumni.members {
     if id == seeker { continue }
-    expect read_wish(slug, one.slug(), 5) == Wish { seeker, goal: :person(id), max_hops: 6 }
+    expect read_wish(slug, one.slug(), 5) == Wish { seeker, goal: :person(id), max_go_betweens: 5 }
   }
 }
 

@@ -54,11 +54,7 @@ view Letters(introduction: Introduction) {
     :person(introduction.target())
   }
 
-  live retry = Wish {
-    seeker: introduction.seeker(),
-    goal: @goal,
-    max_hops: u8(desk.last_limit + 1),
-  }
+  live retry = Wish { seeker: introduction.seeker(), goal: @goal, max_go_betweens: desk.last_limit }
 
   <div class="introduction">
     <div class="row">

@@ -10,7 +10,7 @@ pub type Goal = anyone_in(Field) | person(MemberId)
 pub data Wish {
   seeker: MemberId,
   goal: Goal,
-  max_hops: u8,
+  max_go_betweens: u8,
   sparing: MemberId? = none,
   from: Yes? = none,
 }
@@ -62,7 +62,7 @@ spec fn carries_on(ledger: Ledger, yes: Yes, chain: [MemberId]) -> Bool {
 // was in a group with the person before them, and no helper has opted out, has nothing left or has
 // said no for the seeker. Someone whose yes it carries on from needs no group.
 pub spec fn grants(network: Network, ledger: Ledger, wish: Wish, chain: [MemberId]) -> Bool {
-  2 <= chain.size <= wish.max_hops + 1
+  2 <= chain.size <= wish.max_go_betweens + 2
     and (every id in chain { id < network.members.size })
     and chain[0] == wish.seeker
     and chain[chain.size - 1] != wish.seeker
@@ -129,7 +129,7 @@ fn search_for(network: Network, ledger: Ledger, wish: Wish, take spare: List<Int
     spare,
     is_target: network.ids().map(id => is_target(network, ledger, wish, id)),
     seeker: wish.seeker,
-    max_hops: wish.max_hops,
+    max_go_betweens: wish.max_go_betweens,
   }
 }
 
@@ -195,7 +195,7 @@ spec fn are_strengths_for(
 }
 
 spec fn is_search_for(search: Search, network: Network, ledger: Ledger, wish: Wish) -> Bool {
-  (search.seeker, search.max_hops) == (wish.seeker, wish.max_hops)
+  (search.seeker, search.max_go_betweens) == (wish.seeker, wish.max_go_betweens)
     and are_strengths_for(search.strengths, network, ledger, wish)
     and every id in 0..network.members.size {
       search.is_target[id] == is_target(network, ledger, wish, id)
@@ -276,13 +276,15 @@ pub fn find_routes(network: Network, ledger: Ledger, wish: Wish) -> List<Route> 
   }
 
   best = best_chain(network, ledger, wish) else return []
+  go_betweens = best.size - 2
   var others = List<Route>()
   for merit in [Merit.shorter] + best[1..].map(helper => Merit.spares(helper)) {
     invariant every route in others { is_alternative(route, best) }
 
     narrower = match merit {
       :spares(helper) => Wish { ..wish, sparing: helper }
-      else => Wish { ..wish, max_hops: u8(best.size - 2) }
+      _ if go_betweens == 0 => continue
+      else => Wish { ..wish, max_go_betweens: u8(go_betweens - 1) }
     }
 
     chain = best_chain(network, ledger, narrower) else continue

@@ -33,7 +33,7 @@ const town = Network([
 ])
 
 const fresh = Ledger(List.filled(6, Offer { allowance: 1 }))
-const to_law = Wish { seeker: ann, goal: :anyone_in(:law), max_hops: 4 }
+const to_law = Wish { seeker: ann, goal: :anyone_in(:law), max_go_betweens: 3 }
 
 test "the strongest route comes first, and no route comes twice" {
   expect find_routes(town, fresh, to_law) == [
@@ -66,7 +66,7 @@ test "there's no route to yourself, or to someone whose years never overlapped" 
 }
 
 test "someone whom the seeker knows is asked directly" {
-  expect find_routes(town, fresh, Wish { ..to_law, goal: :person(bo), max_hops: 1 })
+  expect find_routes(town, fresh, Wish { ..to_law, goal: :person(bo), max_go_betweens: 0 })
     == [Route { chain: [ann, bo], weakest: 50, merit: :strongest }]
 }
 
@@ -114,7 +114,7 @@ test "carrying on never goes back through the seeker, or through another yes" {
   wish = Wish {
     seeker: ann,
     goal: :person(each(bo, cy, ed)),
-    max_hops: 6,
+    max_go_betweens: 5,
     from: Yes { term: 0, id: each(0, 1) },
   }
 

@@ -11,12 +11,15 @@ pub data Search {
   spare: List<Int>,
   is_target: List<Bool>,
   seeker: MemberId,
-  max_hops: u8,
+  max_go_betweens: u8,
 }
   where seeker < spare.size
     and is_target.size == spare.size
     and strengths.size == spare.size
     and every row in strengths { row.size == spare.size }
+
+// How far a target may be. A chain has a hop to each go-between, and one more to its target.
+fn Search.reach(self) -> Int { Int(@max_go_betweens) + 1 }
 
 fn Search.can_hop(self, from: MemberId, to: MemberId, floor: Int) -> Bool {
   @spare[to] > 0 and @strengths[from][to] >= floor
@@ -31,7 +34,7 @@ pub spec fn Search.leads_to_target(self, chain: [MemberId], floor: Int) -> Bool 
 }
 
 pub spec fn Search.allows(self, chain: [MemberId], floor: Int) -> Bool {
-  @leads_to_target(chain, floor) and chain[0] == @seeker and chain.size <= @max_hops + 1
+  @leads_to_target(chain, floor) and chain[0] == @seeker and chain.size <= @max_go_betweens + 2
 }
 
 pub fn Search.strongest_chain(self) -> List<MemberId>? {
@@ -97,7 +100,7 @@ fn Search.shortest_chain(self, floor: Int) -> List<MemberId>? {
     no_walk_is_shorter(self, hops, other, floor)
   }
 
-  if hops[@seeker] > @max_hops { return none }
+  if hops[@seeker] > @reach() { return none }
   var chain: List<MemberId> = [@seeker], last = @seeker
   while hops[last] > 0 {
     invariant chain.size >= 1 and chain[0] == @seeker and chain[chain.size - 1] == last
@@ -153,10 +156,10 @@ spec fn Search.is_measured(self, hops: [Int], floor: Int, depth: Int) -> Bool {
 }
 
 fn Search.hops_to_target(self, floor: Int) -> List<Int> {
-  claim @is_measured(result, floor, @max_hops)
+  claim @is_measured(result, floor, @reach())
 
   var hops = @is_target.map(is_target => if is_target { 0 } else { 1 })
-  for depth in 0..Int(@max_hops) { hops = @measure_to(depth + 1, hops, floor) }
+  for depth in 0..@reach() { hops = @measure_to(depth + 1, hops, floor) }
 
   hops
 }
@@ -172,7 +175,7 @@ fn Search.measure_to(self, depth: Int, hops: [Int], floor: Int) -> List<Int> {
 }
 
 proof fn no_walk_is_shorter(search: Search, hops: [Int], chain: [MemberId], floor: Int) {
-  require search.is_measured(hops, floor, search.max_hops)
+  require search.is_measured(hops, floor, search.reach())
   claim if search.leads_to_target(chain, floor) { hops[chain[0]] < chain.size }
 
   if chain.size > 1 { no_walk_is_shorter(search, hops, chain[1..], floor) }
