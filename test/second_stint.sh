@@ -25,7 +25,7 @@ test "the bakery has Hugo once, and the same score for him and Greta whichever i
   tab = open_tab("/groups")
   expect tab.texts(css("[href='/groups/mill'] > small")) == ["8 people at a time · 4 in the network"]
   tab.visit("/groups/mill?who=hugo-delacroix")
-  expect tab.texts(css(".seat .name"))
+  expect tab.texts(css(".membership .name"))
     == ["Hugo Delacroix", "Greta Hoffman", "Poppy Lang", "Samir Haddad"]
   expect tab.texts(css(".verdict > :last-child"))
     == ["2014–2022 and 2024–2026", "Close 79", "Close 79", "Close 72"]

@@ -5,7 +5,7 @@ import ./desk
 import ./rules/ledger { Excuse }
 import ./rules/network { MemberId }
 import ./rules/ties { Tie, warmth }
-import ./rules/years { label_of }
+import ./rules/years { describe_years }
 
 pub view Face(id: MemberId) {
   <Avatar name={member(id).name} class="face field-{member(id).field.name}" aria-hidden="true"/>
@@ -57,6 +57,6 @@ pub view Evidence(tie: Tie) {
   <small class="evidence">
     <a href="/groups/{tie.group.id}">{tie.group.name}</a>
     " "
-    <span>"{label_of(tie.years)} · {Int(tie.group.size).with_commas()} people"</span>
+    <span>"{describe_years(tie.years)} · {Int(tie.group.size).with_commas()} people"</span>
   </small>
 }

@@ -2,9 +2,9 @@
 import ../app { Layout, NotFound }
 import ../college/larkfield { alumni, find_group, member }
 import ../parts { Person, Strength }
-import ../rules/network { MemberId, Seat }
+import ../rules/network { MemberId, Membership }
 import ../rules/ties { Group, strength, tie_in }
-import ../rules/years { Years, label_of, runs_of, span_of }
+import ../rules/years { Years, describe_years, runs_of, span_of }
 import ./timeline { Axis, Bar }
 
 view GroupPage(id: Text, edit who: Text = "") at "/groups/{id}" in Layout {
@@ -19,53 +19,53 @@ view GroupPage(id: Text, edit who: Text = "") at "/groups/{id}" in Layout {
         <Strength score={strength(group.size, 4)}/>
       </p>
     </hgroup>
-    <Seats group={group} who={edit @who}/>
+    <Overlaps group={group} who={edit @who}/>
   } else {
     <NotFound/>
   }
 }
 
-view Seats(group: Group, edit who: Text) {
-  live seats = alumni.seats(group)
+view Overlaps(group: Group, edit who: Text) {
+  live memberships = alumni.memberships(group)
 
-  span = span_of(@seats.flat_map(seat => runs_of(seat.years))) else return
-  chosen =
-    @seats[@seats.find_where(seat => member(seat.id).slug() == @who) else (@seats.size - 1)].id
+  span = span_of(@memberships.flat_map(one => runs_of(one.years))) else return
+  named = @memberships.find_where(one => member(one.id).slug() == @who)
+  chosen = @memberships[named else (@memberships.size - 1)].id
 
   <div class="card">
     <h2>"Who overlapped with {member(chosen).name}?"</h2>
     <p class="muted">
       "Only the years in color count toward a tie. Pick another bar to compare with that person."
     </p>
-    <div class="seat"><div class="years"><Axis span={span}/></div></div>
-    for seat in @seats {
-      <SeatRow
+    <div class="membership"><div class="years"><Axis span={span}/></div></div>
+    for membership in @memberships {
+      <MembershipRow
         group={group}
-        seat={seat}
+        membership={membership}
         span={span}
         chosen={chosen}
-        on.pick={@who = member(seat.id).slug()}
+        on.pick={@who = member(membership.id).slug()}
       />
     }
   </div>
 }
 
-view SeatRow(group: Group, seat: Seat, span: Years, chosen: MemberId, on.pick) {
-  live shared = tie_in(group, member(chosen).stints, member(seat.id).stints)
+view MembershipRow(group: Group, membership: Membership, span: Years, chosen: MemberId, on.pick) {
+  live shared = tie_in(group, member(chosen).stints, member(membership.id).stints)
 
-  <div class="seat" class.chosen={seat.id == chosen}>
-    <Person id={seat.id}/>
+  <div class="membership" class.chosen={membership.id == chosen}>
+    <Person id={membership.id}/>
     <button
       class="plain years"
-      aria-label="Compare with {member(seat.id).name}"
-      aria-pressed={seat.id == chosen}
+      aria-label="Compare with {member(membership.id).name}"
+      aria-pressed={membership.id == chosen}
       on.click={on.pick()}
     >
-      <Bar span={span} runs={runs_of(seat.years)} lit={runs_of(@shared?.years else [])}/>
+      <Bar span={span} runs={runs_of(membership.years)} lit={runs_of(@shared?.years else [])}/>
     </button>
     <div class="verdict">
-      <small>{label_of(seat.years)}</small>
-      if seat.id != chosen {
+      <small>{describe_years(membership.years)}</small>
+      if membership.id != chosen {
         if @shared is some(tie) {
           <Strength score={tie.strength()}/>
         } else {

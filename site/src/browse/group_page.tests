@@ -6,7 +6,7 @@ test "a group ties only those whose years overlap" {
   tab = open_tab("/people/greta-hoffman")
   tab.click(css(".stint a", text: "Margin Quarterly"))
   expect tab.texts(css("hgroup .strength")) == ["Warm 59", "Close 86"]
-  expect tab.texts(css(".seat .name"))
+  expect tab.texts(css(".membership .name"))
     == ["Walter Osei", "Winnie Achebe", "Rafael Duarte", "Odile Marchand", "Greta Hoffman"]
   expect tab.texts(css(".verdict > :last-child"))
     == ["Warm 59", "No overlap", "Close 86", "Close 86", "2019–2022"]

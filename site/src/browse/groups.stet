@@ -22,16 +22,18 @@ view Groups() at "/groups" in Layout {
 }
 
 view Tile(group: Group) {
-  live seats = alumni.seats(group)
+  live memberships = alumni.memberships(group)
 
   <a class="card group" href="/groups/{group.id}">
     <h3>{group.name}</h3>
     <small class="muted">
-      "{Int(group.size).with_commas()} people at a time · {@seats.size} in the network"
+      "{Int(group.size).with_commas()} people at a time · {@memberships.size} in the network"
     </small>
     <span class="faces">
-      for at, seat in @seats if at < faces_shown key at { <Face id={seat.id}/> }
-      if @seats.size > faces_shown { <small class="muted">"+{@seats.size - faces_shown}"</small> }
+      for at, membership in @memberships if at < faces_shown key at { <Face id={membership.id}/> }
+      if @memberships.size > faces_shown {
+        <small class="muted">"+{@memberships.size - faces_shown}"</small>
+      }
     </span>
   </a>
 }

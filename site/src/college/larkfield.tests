@@ -24,10 +24,10 @@ test "no graduate knows anybody in the field that they hope to enter" {
 
 test "no group ever holds more members than its size" {
   for group in groups {
-    seats = alumni.seats(group)
-    expect seats.size >= 2
+    memberships = alumni.memberships(group)
+    expect memberships.size >= 2
     for year in 1985..=2026 {
-      expect seats.count(seat => seat.years.has(u16(year))) <= group.size
+      expect memberships.count(one => one.years.has(u16(year))) <= group.size
     }
   }
 }

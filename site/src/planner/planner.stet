@@ -11,7 +11,7 @@ import ../rules/routes { Goal, Route, Wish, find_routes }
 import ./map { NetworkMap }
 import ./route_list { Drafted, RouteList }
 import ./wishes {
-  address_of, goals_matching, label_of, highest_limit, read_wish, slug_of, usual_limit,
+  address_of, goals_matching, describe_goal, highest_limit, read_wish, slug_of, usual_limit,
 }
 
 view Planner(
@@ -142,7 +142,7 @@ view GoalField(wish: Wish, on.pick: Goal) {
     aria-label="Hopes to meet"
     placeholder="a field, a name or a job"
     mode={:auto_highlight}
-    text={@typed else label_of(wish.goal)}
+    text={@typed else describe_goal(wish.goal)}
     options={goals_matching(wish.seeker, @typed else "")}
     on.click={if @typed is none { @typed = "" }}
     on.input={@typed = value}
@@ -153,7 +153,7 @@ view GoalField(wish: Wish, on.pick: Goal) {
     }
   >
     view row(goal) {
-      {label_of(goal)}
+      {describe_goal(goal)}
       if goal is :person(id) { <small class="muted">" {member(id).headline()}"</small> }
     }
   </Combobox>

@@ -56,7 +56,7 @@ pub fn slug_of(goal: Goal) -> Text {
   }
 }
 
-pub fn label_of(goal: Goal) -> Text {
+pub fn describe_goal(goal: Goal) -> Text {
   match goal {
     :anyone_in(field) => "someone in {field.label.lower_ascii()}"
     :person(id) => member(id).name
@@ -65,7 +65,7 @@ pub fn label_of(goal: Goal) -> Text {
 
 fn keywords_of(goal: Goal) -> Text {
   match goal {
-    :anyone_in(_) => label_of(goal)
+    :anyone_in(_) => describe_goal(goal)
     :person(id) => "{member(id).name} {member(id).headline()} {member(id).field.label}"
   }
 }

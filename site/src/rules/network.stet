@@ -1,8 +1,8 @@
 // The members, and the strength of the link between each pair of them.
 import text_search
 import ./ties {
-  Group, Stint, Tie, best_tie, full_strength, is_best_score, is_tie_of, score_in, tie_in, was_in,
-  were_together,
+  Group, Stint, Tie, best_tie, full_strength, is_best_score, is_tie_of, score_in, was_in,
+  were_together, years_in,
 }
 
 pub table Field | label: Str {
@@ -103,33 +103,32 @@ pub fn Network.contacts(self, member: MemberId) -> List<Contact> {
 }
 
 // Each year that a member was in a group, in order.
-pub data Seat { key id: MemberId, years: List<u16> } where years.size > 0
+pub data Membership { key id: MemberId, years: List<u16> } where years.size > 0
 
 // Who was in a group and when, in the order that they first joined.
-pub fn Network.seats(self, group: Group) -> List<Seat> {
+pub fn Network.memberships(self, group: Group) -> List<Membership> {
   // A group counts each of its members once, and nobody else.
   claim every id, member in @members {
     is_in = any stint in member.stints { stint.group.id == group.id }
-    result.count(seat => seat.id == id) == if is_in { 1 } else { 0 }
+    result.count(one => one.id == id) == if is_in { 1 } else { 0 }
   }
 
-  claim every seat in result {
+  claim every membership in result {
     every year: u16 {
-      seat.years.has(year) == was_in(group, year, @members[seat.id].stints)
+      membership.years.has(year) == was_in(group, year, @members[membership.id].stints)
     }
   }
 
-  var seats = List<Seat>()
+  var memberships = List<Membership>()
   for id, member in @members {
-    invariant every at, one in @members {
-      is_in = at < id and any stint in one.stints { stint.group.id == group.id }
-      seats.count(seat => seat.id == at) == if is_in { 1 } else { 0 }
+    invariant every at, other in @members {
+      is_in = at < id and any stint in other.stints { stint.group.id == group.id }
+      memberships.count(one => one.id == at) == if is_in { 1 } else { 0 }
     }
 
-    if tie_in(group, member.stints, member.stints) is some(stay) {
-      seats.push(Seat { id, years: stay.years })
-    }
+    years = years_in(group, member.stints)
+    if not years.is_empty() { memberships.push(Membership { id, years }) }
   }
 
-  seats.sorted_by(seat => (seat.years[0], seat.years[seat.years.size - 1]))
+  memberships.sorted_by(one => (one.years[0], one.years[one.years.size - 1]))
 }

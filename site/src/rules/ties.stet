@@ -138,6 +138,15 @@ pub fn tie_in(group: Group, ours: [Stint], theirs: [Stint]) -> Tie? {
   if years.is_empty() { none } else { Tie { group, years } }
 }
 
+// Each year that someone was in a group, once and in order, however their stints overlap. Those are
+// just the years that they shared with themselves, so a tie's rule does the counting.
+pub fn years_in(group: Group, stints: [Stint]) -> List<u16> {
+  claim every year: u16 { result.has(year) == was_in(group, year, stints) }
+  claim result.is_empty() == every stint in stints { stint.group.id != group.id }
+
+  tie_in(group, stints, stints)?.years else []
+}
+
 // Two people's link is as strong as their best tie, so a heap of lecture halls never adds up to a
 // friendship.
 pub fn best_tie(ours: [Stint], theirs: [Stint]) -> Tie? {

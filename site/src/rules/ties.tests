@@ -1,4 +1,4 @@
-import ./years { label_of }
+import ./years { describe_years }
 
 const crew = Group { id: "crew", name: "Crew", kind: :club, size: 10 }
 const lecture = Group { id: "lecture", name: "Lecture", kind: :class, size: 300 }
@@ -17,7 +17,7 @@ expect [24, 25, 49, 50, 69, 70].map(score => warmth(score))
 
 test "one year in common is a tie" {
   tie = tie_in(crew, [stint(crew, 2015, 2018)], [stint(crew, 2018, 2021)])
-  expect tie.map(found => (label_of(found.years), found.strength())) == ("2018", 50)
+  expect tie.map(found => (describe_years(found.years), found.strength())) == ("2018", 50)
 }
 
 test "someone who joined the year after another left isn't tied to them" {
@@ -34,7 +34,7 @@ test "two years in a boat beat four in a lecture hall" {
   theirs = [stint(crew, 2017, 2020), stint(lecture, 2015, 2018)]
   expected = Tie { group: crew, years: [2017, 2018] }
   expect best_tie(ours, theirs) == expected and best_tie(theirs, ours) == expected
-  expect label_of(expected.years) == "2017–2018"
+  expect describe_years(expected.years) == "2017–2018"
 }
 
 test "stints that touch make one run, and a gap begins another" {
@@ -45,12 +45,12 @@ test "stints that touch make one run, and a gap begins another" {
     stint(crew, 2018, 2018),
   ]
   tie = tie_in(crew, ours, [stint(crew, 2011, 2022)]) else panic("they overlap")
-  expect label_of(tie.years) == "2011–2015, 2018 and 2021–2022" and tie.strength() == 89
+  expect describe_years(tie.years) == "2011–2015, 2018 and 2021–2022" and tie.strength() == 89
 }
 
 test "the first and last years that the file can hold count too" {
   ends = [stint(crew, 0, 0), stint(crew, 65534, 65535)]
-  expect tie_in(crew, ends, [stint(crew, 0, 65535)]).map(tie => label_of(tie.years))
+  expect tie_in(crew, ends, [stint(crew, 0, 65535)]).map(tie => describe_years(tie.years))
     == "0 and 65534–65535"
 }
 

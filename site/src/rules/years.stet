@@ -54,4 +54,4 @@ pub fn in_words(years: [u16], describe: fn(Years) -> Text) -> Text {
   if words.is_empty() { last } else { "{words.join(", ")} and {last}" }
 }
 
-pub fn label_of(years: [u16]) -> Text { in_words(years, run => run.label()) }
+pub fn describe_years(years: [u16]) -> Text { in_words(years, run => run.label()) }
