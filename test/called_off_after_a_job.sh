@@ -5,14 +5,14 @@ sed 's/^Wren Calloway,2025,law,,/Wren Calloway,2025,law,Paralegal,/' "$today" > 
 
 run_tests <<'END'
 import test_tabs { BrowserTab, css }
-import ./college/larkfield { opening_ledger }
+import ./college/larkfield { fresh_ledger }
 import ./helpers { chain_of, open_requests }
 
 with test_tabs
 
 // Nobody's job is saved, so this is what the page saved before Wren had hers.
 fn open_called_off() -> BrowserTab {
-  var ledger = copy opening_ledger
+  var ledger = copy fresh_ledger
   expect ledger.draft(chain_of(["Wren", "Ingrid", "Thandi"]))
   ledger.call_off(0)
   open_requests(ledger)

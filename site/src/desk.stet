@@ -2,7 +2,7 @@
 import format { Flat }
 import storage
 import widgets/toasts
-import ./college/larkfield { alumni, current_roster, first_roster, opening_ledger }
+import ./college/larkfield { alumni, current_roster, first_release_roster, fresh_ledger }
 import ./planner/wishes { read_wish, usual_limit }
 import ./rules/introductions { Step }
 import ./rules/ledger { Ledger, Yes }
@@ -12,7 +12,7 @@ import ./rules/routes { Wish }
 import ./rules/saving { Saved, read_ledger, read_offers }
 
 const saved_key = "ledger"
-const untouched = Saved { ledger: Flat(opening_ledger), roster: current_roster }
+const untouched = Saved { ledger: Flat(fresh_ledger), roster: current_roster }
 
 // The first slot is never written. It reads the same text as the second, and stands in for it if
 // the requests can't be read.
@@ -59,9 +59,9 @@ pub fn remember(wish: Wish) {
   if wish.max_go_betweens != usual_limit { choose_limit(wish.max_go_betweens) }
 }
 
-fn read_saved(text: Str) -> Saved? { read_ledger(text, first_roster) }
+fn read_saved(text: Str) -> Saved? { read_ledger(text, first_release_roster) }
 
-fn read_saved_offers(text: Str) -> Saved? { read_offers(text, first_roster) }
+fn read_saved_offers(text: Str) -> Saved? { read_offers(text, first_release_roster) }
 
 // Each of the officer's changes but a new term goes through here. Returns none if the newest saved
 // requests don't fit, which this tab may not have heard yet.

@@ -53,7 +53,7 @@ test "no button or question from an earlier term changes a request, even one jus
   set_time_limit(120s)
   ways = ways_to_change_a_request()
   clicks = ways[each(0..ways.size)]
-  var newest = at_work(opening_ledger)
+  var newest = at_work(fresh_ledger)
   tab = open_requests(newest)
   for target in clicks[..clicks.size - 1] { tab.click(target) }
 
@@ -76,7 +76,7 @@ test "once another tab has saved requests that don't fit, no button or question 
     ["People", "Anika Bose", "Lower the allowance"],
   ]
   clicks = ways[each(0..ways.size)]
-  tab = open_requests(at_work(opening_ledger))
+  tab = open_requests(at_work(fresh_ledger))
   for target in clicks[..clicks.size - 1] { tab.click(target) }
 
   // The request that's on the screen is still there. Maya never overlapped with Walter.
@@ -90,7 +90,7 @@ test "once another tab has saved requests that don't fit, no button or question 
 }
 
 test "Cancel leaves a request alone if another tab has changed it since it was shown" {
-  var newest = at_work(opening_ledger)
+  var newest = at_work(fresh_ledger)
   tab = open_requests(newest)
 
   // A yes is never canceled unasked, and a question about a yes is about nothing else.

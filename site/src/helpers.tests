@@ -2,7 +2,7 @@
 import format { Flat }
 import json
 import test_tabs { BrowserTab, css, open_blank_tab, open_tab }
-import ./college/larkfield { current_roster, first_roster, opening_ledger }
+import ./college/larkfield { current_roster, first_release_roster, fresh_ledger }
 import ./rules/ledger { Ledger, Offer, Request, RequestId, Status }
 import ./rules/network { MemberId }
 import ./rules/roster { Roster, Row }
@@ -23,7 +23,7 @@ pub fn first_chain(rows: [Row] = current_roster) -> List<MemberId> {
 
 // The first chain has been drafted, and has had so many yeses and then a no.
 pub fn declined_after(yeses: RequestId) -> Ledger {
-  var ledger = copy opening_ledger
+  var ledger = copy fresh_ledger
   expect ledger.draft(first_chain())
   for id in 0..yeses { ledger.agree(id) }
   ledger.decline(yeses)
@@ -50,7 +50,7 @@ pub fn save_in(tab: BrowserTab, ledger: Ledger, is_heard: Bool = true) {
 // The ledger that a tab's browser has saved.
 pub fn ledger_in(tab: BrowserTab) -> Ledger {
   text = tab.stored(:local, "ledger") else panic("it has saved")
-  read_ledger(text, first_roster)?.ledger.value else panic("it can be read")
+  read_ledger(text, first_release_roster)?.ledger.value else panic("it can be read")
 }
 
 // Opens the page in a browser that has saved this text.
@@ -73,7 +73,7 @@ pub fn first_release_text(offers: [Offer], requests: [Request]) -> Text {
 // Opens the requests of a browser in which the first release drafted the first chain once for each
 // row of statuses. That release allowed twins, and let a favor that was done be canceled.
 pub fn open_first_release_requests(introductions: [[Status; 3]]) -> BrowserTab {
-  chain = first_chain(first_roster)
+  chain = first_chain(first_release_roster)
   var requests = List<Request>()
   for statuses in introductions {
     (introduction, seeker, target) = (requests.size, chain[0], chain[3])
@@ -83,7 +83,10 @@ pub fn open_first_release_requests(introductions: [[Status; 3]]) -> BrowserTab {
     }
   }
 
-  open_with(first_release_text(first_roster.map(row => row.offer), requests), at: "/requests")
+  open_with(
+    first_release_text(first_release_roster.map(row => row.offer), requests),
+    at: "/requests",
+  )
 }
 
 pub fn record_no(tab: BrowserTab, name: Str) {

@@ -1,7 +1,7 @@
 // Whole terms of random work, on today's roster.
 import random
 import ./changing_roster/rosters { reopened, todays_entries }
-import ./college/larkfield { alumni, graduates, opening_ledger }
+import ./college/larkfield { alumni, graduates, fresh_ledger }
 import ./rules/introductions { introductions_in }
 import ./rules/ledger { Ledger, Status, Yes }
 import ./rules/letters { letter_for }
@@ -30,7 +30,7 @@ fn any_route(ledger: Ledger, edit rng: random.Rng) -> List<MemberId>? {
 // The claims say nothing of a call that panics, and small tests never wear a network out.
 test "through a long term, the ledger agrees with a countdown and can be read back" {
   set_time_limit(120s)
-  var rng = random.new(each(1, 2)), ledger = copy opening_ledger
+  var rng = random.new(each(1, 2)), ledger = copy fresh_ledger
   var left = ledger.offers.map(offer => Int(offer.allowance))
   var chains = List<List<MemberId>>()
   for _ in 0..120 {
@@ -94,7 +94,7 @@ fn term_of_nos(take ledger: Ledger, rounds: Int, edit rng: random.Rng) -> Ledger
 test "after a long term of nos and follow-ups, each letter can be written, and all reads back" {
   set_time_limit(120s)
   var rng = random.new(each(1, 2))
-  ledger = term_of_nos(opening_ledger, 80, edit rng)
+  ledger = term_of_nos(fresh_ledger, 80, edit rng)
   expect ledger.requests.count(request => request.is_follow_up) >= 3
   for request in ledger.requests {
     expect letter_for(alumni, request, none).text().contains("once already") == request.is_follow_up
@@ -107,7 +107,7 @@ test "after a long term of nos and follow-ups, each letter can be written, and a
 test "after a long term, taking back each no changes no other introduction, and all reads back" {
   set_time_limit(120s)
   var rng = random.new(each(1, 2))
-  var ledger = term_of_nos(opening_ledger, 80, edit rng), outcomes = Set<Status>()
+  var ledger = term_of_nos(fresh_ledger, 80, edit rng), outcomes = Set<Status>()
   for id in 0..ledger.requests.size {
     before = copy ledger.requests
     if before[id].status != :declined { continue }

@@ -1,7 +1,7 @@
 // What the page keeps, and what it says, when the saved text has been damaged.
 import random
 import test_tabs { css, open_tab }
-import ./college/larkfield { alumni, opening_ledger }
+import ./college/larkfield { alumni, fresh_ledger }
 import ./helpers { first_chain, ledger_in, open_with, row_of, saved_text }
 import ./rules/ledger { Ledger }
 
@@ -26,7 +26,7 @@ test "someone who opted out isn't a go-between after a saved request turns out t
 
 // Maya's first route has been drafted, and then the officer has changed every offer at random.
 fn ledger_from(seed: u64) -> Ledger {
-  var made = copy opening_ledger, rng = random.new(seed)
+  var made = copy fresh_ledger, rng = random.new(seed)
   expect made.draft(first_chain())
   for id in alumni.ids() {
     _ = made.set_allowance(id, rng.below(7))

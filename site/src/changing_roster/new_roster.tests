@@ -1,6 +1,6 @@
 // The page under test has the new roster here, and what it finds was saved under an earlier one.
 import test_tabs { BrowserTab, css, open_tab }
-import ../college/larkfield { alumni, current_roster, first_roster }
+import ../college/larkfield { alumni, current_roster, first_release_roster }
 import ../helpers { chain_of, left_on_profile, open_with, row_of, saved_under }
 import ../rules/ledger { Offer }
 import ../rules/opening
@@ -80,7 +80,8 @@ test "a mark lasts once a change has been made, even if it's then taken out of t
   tab.click("Cancel the request to Poppy")
   text = tab.stored(:local, "ledger") else panic("it was saved")
   unmarked: Roster = current_roster.map(row => Row { ..row, offer: Offer { allowance: 6 } })
-  later = read_ledger(text, first_roster).map(saved => opening.open(saved, alumni, unmarked).ledger)
+  later = read_ledger(text, first_release_roster)
+    .map(saved => opening.open(saved, alumni, unmarked).ledger)
   expect later?.offers[row_of("Judith", unmarked)] == Offer { allowance: 2, is_opted_out: true }
 }
 

@@ -1,7 +1,7 @@
 // The tests in this folder save under one roster and open under another. Those that need the page
 // itself to be built with another roster are the scripts in test/.
 import random
-import ../college/larkfield { alumni, current_roster, first_roster }
+import ../college/larkfield { alumni, current_roster, first_release_roster }
 import ../helpers { saved_text }
 import ../rules/ledger { Ledger, Offer, Status }
 import ../rules/network { Member, Network }
@@ -29,7 +29,7 @@ pub fn network_from(entries: [Entry]) -> Network { Network(entries.map(entry => 
 
 // What a page that's built with these entries makes of a saved text.
 pub fn opened(text: Str, entries: [Entry]) -> Opened {
-  saved = read_ledger(text, first_roster) else panic("it can be read")
+  saved = read_ledger(text, first_release_roster) else panic("it can be read")
   open(saved, network_from(entries), roster_from(entries))
 }
 

@@ -1,7 +1,7 @@
 // These call the rules without a page, so both rosters can be anything.
 import format { Flat }
 import random
-import ../college/larkfield { opening_ledger }
+import ../college/larkfield { fresh_ledger }
 import ../helpers { row_of, saved_text }
 import ../rules/ledger { Offer }
 import ../rules/opening { start_term }
@@ -11,7 +11,7 @@ import ./rosters {
 }
 
 test "an opt-out stays with its member when two rows are swapped" {
-  var ledger = copy opening_ledger, entries = copy todays_entries
+  var ledger = copy fresh_ledger, entries = copy todays_entries
   ledger.set_opted_out(row_of("Poppy"), true)
   entries.swap(row_of("Poppy"), row_of("Omar"))
   (after, rows) = (reopened(ledger, todays_entries, entries), roster_from(entries))
@@ -46,7 +46,7 @@ fn next_year(entries: [Entry], year: Int, edit rng: random.Rng) -> List<Entry> {
 
 test "however the file changes from year to year, each name keeps its own offer and requests" {
   set_time_limit(120s)
-  var rng = random.new(each(1, 2, 3)), entries = copy todays_entries, ledger = copy opening_ledger
+  var rng = random.new(each(1, 2, 3)), entries = copy todays_entries, ledger = copy fresh_ledger
   var outcomes = Set<(Bool, Bool)>()
   for year in 2027..2067 {
     work_on(edit ledger, network_from(entries), edit rng)

@@ -41,9 +41,10 @@ const all_members = read_members(member_rows)
 pub const alumni = Network(all_members)
 
 pub const current_roster = read_roster(members_csv)
-pub const first_roster = read_roster(first_members_csv)
+pub const first_release_roster = read_roster(first_members_csv)
 
-pub const opening_ledger = Ledger(current_roster.map(row => row.offer))
+// What a browser that has saved nothing starts with.
+pub const fresh_ledger = Ledger(current_roster.map(row => row.offer))
 
 // The planner always has a graduate to open.
 type Graduates = List<MemberId> where it.size > 0

@@ -54,7 +54,7 @@ test "contacts come strongest first, each by their best tie" {
 test "every graduate begins with a choice of routes" {
   for seeker in graduates {
     wish = Wish { seeker, goal: :anyone_in(member(seeker).field), max_go_betweens: 3 }
-    routes = find_routes(alumni, opening_ledger, wish)
+    routes = find_routes(alumni, fresh_ledger, wish)
     expect routes.size >= 2
   }
 }
@@ -62,16 +62,16 @@ test "every graduate begins with a choice of routes" {
 test "the other routes are the best with one hop fewer, and the best without each helper" {
   seeker = graduates[each(0..graduates.size)]
   wish = Wish { seeker, goal: :anyone_in(Field.all[each(0..Field.all.size)]), max_go_betweens: 4 }
-  routes = find_routes(alumni, opening_ledger, wish)
+  routes = find_routes(alumni, fresh_ledger, wish)
   best = routes[0].chain
 
   var searches = List<List<Route>>()
   if u8.of(best.size - 3) is some(fewer) {
-    searches.push(find_routes(alumni, opening_ledger, Wish { ..wish, max_go_betweens: fewer }))
+    searches.push(find_routes(alumni, fresh_ledger, Wish { ..wish, max_go_betweens: fewer }))
   }
 
   for helper in best[1..] {
-    var without = copy opening_ledger
+    var without = copy fresh_ledger
     without.set_opted_out(helper, true)
     searches.push(find_routes(alumni, without, wish))
   }
@@ -112,7 +112,7 @@ test "from each yes before a no, the first route is the best of every way to car
   set_time_limit(120s)
   seeker = graduates[each(0..graduates.size)]
   wish = Wish { seeker, goal: :anyone_in(member(seeker).field), max_go_betweens: 3 }
-  var ledger = copy opening_ledger
+  var ledger = copy fresh_ledger
   first = find_routes(alumni, ledger, wish)[0].chain
   for id in first { expect ledger.set_allowance(id, 3) }
   expect ledger.draft(first)

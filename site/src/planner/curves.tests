@@ -1,18 +1,18 @@
 import random
-import ../college/larkfield { alumni, graduates, opening_ledger }
+import ../college/larkfield { alumni, graduates, fresh_ledger }
 import ../rules/network { Field }
 import ../rules/routes { Wish, find_routes }
 import ./helpers { draw_roster, is_in_picture }
 import ./rings { lay_out, places, polar }
 
-test "no leg of an opening route passes behind another of its people" {
+test "no leg of a route in a fresh term passes behind another of its people" {
   wish = Wish {
     seeker: graduates[each(0..8)],
     goal: :anyone_in(Field.all[each(0..8)]),
     max_go_betweens: 3,
   }
 
-  for route in find_routes(alumni, opening_ledger, wish) {
+  for route in find_routes(alumni, fresh_ledger, wish) {
     stops = route.chain.map(id => places[id])
     for leg in legs_of(stops) {
       others = stops.filter(dot => dot != leg.start and dot != leg.end)
@@ -62,14 +62,14 @@ test "a score slides no farther than it has to, and keeps off the names and the 
   expect score_places([line, line], [], [])[1].x.abs().round() == 25.0
 }
 
-test "on each opening route, a score is on its line, and clears the dots if there's room" {
+test "on each route in a fresh term, a score is on its line, and clears the dots if there's room" {
   wish = Wish {
     seeker: graduates[each(0..8)],
     goal: :anyone_in(Field.all[each(0..8)]),
     max_go_betweens: 3,
   }
 
-  for route in find_routes(alumni, opening_ledger, wish) {
+  for route in find_routes(alumni, fresh_ledger, wish) {
     stops = route.chain.map(id => places[id])
     legs = legs_of(stops)
     names = name_places(stops, legs)

@@ -49,7 +49,7 @@ test "a dot has an arc for each request, unless its member has opted out" {
 }
 
 // A dot reaches 21 from its middle and a score 11, and places are written to a tenth.
-test "no score on the opening map covers a dot, as 86 once covered Eli's" {
+test "no score on the first screen covers a dot, as 86 once covered Eli's" {
   tab = open_tab("/")
   for leg in 1..=3 {
     score = translation_of(tab, ".leg:nth-of-type({leg}) g")

@@ -1,6 +1,6 @@
 import random
 import test_tabs { BrowserTab, css, open_blank_tab, open_tab }
-import ../college/larkfield { opening_ledger }
+import ../college/larkfield { fresh_ledger }
 import ../helpers { chain_of, declined_after, open_requests, press_on_profile, row_of, save_in }
 
 with test_tabs
@@ -150,7 +150,7 @@ test "more go-betweens are advised just when choosing more would find a route" {
   tab = open_blank_tab()
   var advice_seen = Set<Bool>()
   for seed in [1, 2, 3] {
-    var worn = copy opening_ledger, rng = random.new(u64(seed))
+    var worn = copy fresh_ledger, rng = random.new(u64(seed))
     for id in alumni.ids() { worn.set_opted_out(id, rng.below(3) > 0) }
     save_in(tab, worn)
 
@@ -235,7 +235,7 @@ test "a go-between's no is the reason for a route that was passed over" {
 }
 
 test "so is a no from the person at the end" {
-  var ledger = copy opening_ledger
+  var ledger = copy fresh_ledger
   expect ledger.draft(chain_of(["Maya", "Poppy"]))
   ledger.decline(0)
   tab = open_requests(ledger)

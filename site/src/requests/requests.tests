@@ -1,5 +1,5 @@
 import test_tabs { css, open_tab }
-import ../college/larkfield { alumni, opening_ledger }
+import ../college/larkfield { alumni, fresh_ledger }
 import ../helpers {
   declined_after, left_on_requests, open_first_release_requests, press_on_profile, record_no,
   save_in,
@@ -303,7 +303,7 @@ test "only the last yes of a chain can be canceled, and that asks first" {
 
 // A ledger with one introduction, of two hops.
 fn introduction_for(seeker: MemberId, stage: Stage) -> Ledger {
-  var ledger = copy opening_ledger, chain: List<MemberId> = [seeker]
+  var ledger = copy fresh_ledger, chain: List<MemberId> = [seeker]
   for hop in 0..2 {
     next =
       alumni.contacts(chain[hop]).first_where(one => one.id != seeker and ledger.can_ask(one.id))

@@ -1,7 +1,7 @@
 import random
 import test_tabs { css }
 import ../changing_roster/rosters { by_name, opened, padded, roster_from, todays_entries, work_on }
-import ../college/larkfield { alumni, current_roster, first_roster, opening_ledger }
+import ../college/larkfield { alumni, current_roster, first_release_roster, fresh_ledger }
 import ../helpers {
   chain_of, first_chain, first_release_text, left_on_profile, open_with, row_of, saved_text,
 }
@@ -11,10 +11,10 @@ import ./roster { Row }
 import ./saving { Notice }
 
 test "what the first release saved means its own rows, whatever the file has now" {
-  var ledger = Ledger(first_roster.map(row => row.offer))
-  ledger.set_opted_out(row_of("Poppy", first_roster), true)
-  expect ledger.set_allowance(row_of("Ingrid", first_roster), 3)
-  expect ledger.draft(chain_of(["Maya", "Jonah", "Zadie", "Dev"], first_roster))
+  var ledger = Ledger(first_release_roster.map(row => row.offer))
+  ledger.set_opted_out(row_of("Poppy", first_release_roster), true)
+  expect ledger.set_allowance(row_of("Ingrid", first_release_roster), 3)
+  expect ledger.draft(chain_of(["Maya", "Jonah", "Zadie", "Dev"], first_release_roster))
   ledger.agree(0)
 
   var entries = todays_entries.reversed().filter(entry => entry.member.name != "Stellan Berg")
@@ -30,9 +30,9 @@ test "what the first release saved means its own rows, whatever the file has now
 
 test "the first release's offers are kept when its requests can't be read, or are said to be lost"
     with test_tabs {
-  var first = Ledger(first_roster.map(row => row.offer))
-  expect first.draft(first_chain(first_roster))
-  first.set_opted_out(row_of("Hugo", first_roster), true)
+  var first = Ledger(first_release_roster.map(row => row.offer))
+  expect first.draft(first_chain(first_release_roster))
+  first.set_opted_out(row_of("Hugo", first_release_roster), true)
   text = first_release_text(first.offers, first.requests)
 
   tab = open_with(text.replace("waiting", "lost"))
@@ -44,7 +44,7 @@ test "the first release's offers are kept when its requests can't be read, or ar
 }
 
 test "spaces at either end of the names that an earlier release saved don't count" {
-  var rng = random.new(each(1, 2, 3)), ledger = copy opening_ledger
+  var rng = random.new(each(1, 2, 3)), ledger = copy fresh_ledger
   var rows: List<Row> = copy current_roster
   work_on(edit ledger, alumni, edit rng)
   for edit row in rows { row.name = padded(row.name, edit rng) }

@@ -10,7 +10,7 @@ pub data Letter { subject: Text, paragraphs: List<Text> }
 pub fn Letter.text(self) -> Text { "Subject: {@subject}\n\n{@paragraphs.join("\n\n")}" }
 
 // It doesn't say who refused.
-const follow_up_opening = "Thank you for helping me once already. That introduction didn't work out, so may I ask one more favor?"
+const follow_up_thanks = "Thank you for helping me once already. That introduction didn't work out, so may I ask one more favor?"
 
 // `next` is whom the helper is asked to write to in turn, or none if the helper is the target.
 pub fn letter_for(network: Network, request: Request, next: MemberId?) -> Letter {
@@ -25,8 +25,8 @@ pub fn letter_for(network: Network, request: Request, next: MemberId?) -> Letter
     some(id) => "Would you introduce {whom} to {network.members[id].name}, as a step toward meeting {target.name}?"
   }
 
-  (greeting, opening) = if request.is_follow_up {
-    ("Hi", Text(follow_up_opening))
+  (greeting, first_paragraph) = if request.is_follow_up {
+    ("Hi", Text(follow_up_thanks))
   } else {
     tie = network.tie(request.sender, request.helper) else panic("any other request follows a tie")
     is_warm = warmth(tie.strength()) is :warm | :close
@@ -44,7 +44,7 @@ pub fn letter_for(network: Network, request: Request, next: MemberId?) -> Letter
     },
     paragraphs: [
       "{greeting} {helper.first_name()},",
-      opening,
+      first_paragraph,
       "{favor} It's quite all right to say no.",
       "Thank you,\n{sender.first_name()}",
     ],

@@ -5,7 +5,7 @@ import ./ledger { Ledger, Request }
 import ./network { MemberId, Network }
 import ./roster { Roster, carry_over, find }
 import ./routes { Wish, grants }
-import ./saving { Notice, Saved, is_for }
+import ./saving { Notice, Saved, has_just_the_rows_of }
 import ./ties { were_together }
 
 // Why the saved requests don't fit a roster. `used` is what they take from each of its rows.
@@ -42,7 +42,7 @@ spec fn is_gone(name: Text, saved: Saved, now: Roster) -> Bool {
 }
 
 fn who_has_gone(saved: Saved, now: Roster) -> List<Text> {
-  require is_for(saved.ledger.value, saved.roster)
+  require has_just_the_rows_of(saved.ledger.value, saved.roster)
   claim every name: Text { result.has(name) == is_gone(name, saved, now) }
 
   var gone = List<Text>()
@@ -71,7 +71,8 @@ spec fn has_lost_its_tie(request: Request, was: Roster, network: Network, now: R
 
 // Each pair is given once, whichever of them wrote to the other.
 fn who_is_unlinked(saved: Saved, network: Network, now: Roster) -> List<(Text, Text)> {
-  require is_for(saved.ledger.value, saved.roster) and network.members.size == now.size
+  require has_just_the_rows_of(saved.ledger.value, saved.roster)
+    and network.members.size == now.size
   spec was = saved.roster
   claim every request in saved.ledger.value.requests {
     (one, other) = (was[request.sender].name, was[request.helper].name)
@@ -101,7 +102,8 @@ fn who_is_unlinked(saved: Saved, network: Network, now: Roster) -> List<(Text, T
 }
 
 fn misfit_of(saved: Saved, network: Network, now: Roster) -> Misfit? {
-  require is_for(saved.ledger.value, saved.roster) and network.members.size == now.size
+  require has_just_the_rows_of(saved.ledger.value, saved.roster)
+    and network.members.size == now.size
   claim (result is none)
     == ((every name: Text { not is_gone(name, saved, now) })
       and every request in saved.ledger.value.requests {
@@ -115,7 +117,7 @@ fn misfit_of(saved: Saved, network: Network, now: Roster) -> Misfit? {
 }
 
 fn notice_for(saved: Saved, now: Roster) -> Notice {
-  require is_for(saved.ledger.value, saved.roster)
+  require has_just_the_rows_of(saved.ledger.value, saved.roster)
   claim result.has_lost_requests == saved.notice.has_lost_requests
 
   // No opt-out is dropped in silence, and nobody else is said to have left.
@@ -138,7 +140,8 @@ fn notice_for(saved: Saved, now: Roster) -> Notice {
 
 // `now` is the network's roster.
 pub fn open(saved: Saved, network: Network, now: Roster) -> Opened {
-  require is_for(saved.ledger.value, saved.roster) and network.members.size == now.size
+  require has_just_the_rows_of(saved.ledger.value, saved.roster)
+    and network.members.size == now.size
   claim result.misfit == misfit_of(saved, network, now) and result.notice == notice_for(saved, now)
   claim fits(result.ledger, network) and result.ledger.term == saved.ledger.value.term
 
@@ -162,7 +165,8 @@ pub fn change<R: Owned>(
   now: Roster,
   make_change: pure fn(edit Ledger) -> R,
 ) -> R? {
-  require is_for(saved.ledger.value, saved.roster) and network.members.size == now.size
+  require has_just_the_rows_of(saved.ledger.value, saved.roster)
+    and network.members.size == now.size
   claim (result is none) == (misfit_of(old saved, network, now) is not none)
   claim if result is none { identical(saved, old saved) }
 
@@ -182,7 +186,8 @@ pub fn change<R: Owned>(
 
 // Clears the requests, whether or not they fit, unless a later term has already begun.
 pub fn start_term(edit saved: Saved, after: Int, network: Network, now: Roster) -> Bool {
-  require is_for(saved.ledger.value, saved.roster) and network.members.size == now.size
+  require has_just_the_rows_of(saved.ledger.value, saved.roster)
+    and network.members.size == now.size
   claim result == ((old saved).ledger.value.term == after)
   claim result or identical(saved, old saved)
   claim if result {

@@ -94,12 +94,12 @@ pub fn carry_over(ledger: Ledger, was: Roster, now: Roster, departed: [Text]) ->
   }
 
   sources = now.map(row => find(was, row.name))
-  openings = now.map(row => Offer {
+  starting_offers = now.map(row => Offer {
     ..row.offer,
     is_opted_out: row.offer.is_opted_out or departed.has(row.name),
   })
 
-  var carried = try ledger.renumbered(sources, openings)
+  var carried = try ledger.renumbered(sources, starting_offers)
   spec moved = carried
   for id, row in now {
     invariant carried.offers.size == now.size and every at, offer in moved.offers {

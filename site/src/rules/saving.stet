@@ -29,7 +29,7 @@ data Heading {
 Heading is Json { is_saved = true }
 
 // The ledger has an offer for each row, and its requests name nobody else.
-pub fn is_for(ledger: Ledger, roster: Roster) -> Bool {
+pub fn has_just_the_rows_of(ledger: Ledger, roster: Roster) -> Bool {
   claim result
     == (ledger.offers.size == roster.size and every request in ledger.requests {
       max(max(request.seeker, request.target), max(request.sender, request.helper)) < roster.size
@@ -44,10 +44,10 @@ pub fn is_for(ledger: Ledger, roster: Roster) -> Bool {
 // for a new member, its notice may still have them, and then they're opted out again. A name keeps
 // its spaces only if that's all that tells it from another row's.
 fn trimmed(saved: Saved) -> Saved {
-  require is_for(saved.ledger.value, saved.roster)
+  require has_just_the_rows_of(saved.ledger.value, saved.roster)
   spec was = saved.ledger.value
   spec now = result.ledger.value
-  claim is_for(now, result.roster)
+  claim has_just_the_rows_of(now, result.roster)
     and now.requests.size == was.requests.size
     and now.term == was.term
   claim result.notice.has_lost_requests == saved.notice.has_lost_requests
@@ -79,7 +79,7 @@ pub fn read_ledger(text: Str, first: Roster) -> Saved? {
   // Requests that can be read are never dropped.
   claim if json.try_decode<Heading>(text) is some(heading)
       and json.try_decode<Ledger>(text) is some(decoded)
-      and is_for(decoded, heading.roster else first) {
+      and has_just_the_rows_of(decoded, heading.roster else first) {
     roster = heading.roster else first
     result == trimmed(Saved { ledger: Flat(decoded), roster, notice: heading.notice })
       and result?.ledger.value.requests.size == decoded.requests.size
@@ -89,7 +89,7 @@ pub fn read_ledger(text: Str, first: Roster) -> Saved? {
 
   heading = try json.try_decode<Heading>(text)
   (ledger, roster) = (try json.try_decode<Ledger>(text), heading.roster else first)
-  if not is_for(ledger, roster) { return none }
+  if not has_just_the_rows_of(ledger, roster) { return none }
   trimmed(Saved { ledger: Flat(ledger), roster, notice: heading.notice })
 }
 
@@ -111,7 +111,7 @@ pub fn read_offers(text: Str, first: Roster) -> Saved? {
   heading = try json.try_decode<Heading>(text)
   ledger = Ledger(heading.offers, term: try heading.term.checked_add(1))
   roster = heading.roster else first
-  if not is_for(ledger, roster) { return none }
+  if not has_just_the_rows_of(ledger, roster) { return none }
   notice = Notice { ..heading.notice, has_lost_requests: true }
   trimmed(Saved { ledger: Flat(ledger), roster, notice })
 }

@@ -11,10 +11,10 @@ spec fn is_renumbered(was: Request, now: Request, sources: [MemberId?]) -> Bool 
 }
 
 // The same ledger, with its members in other positions. `sources` has the old position of each, or
-// none for a new member, who gets their offer from `openings`. Returns none if a request names
-// someone who has no position now.
-pub fn Ledger.renumbered(self, sources: [MemberId?], openings: [Offer]) -> Ledger? {
-  require openings.size == sources.size
+// none for a new member, who gets their offer from `starting_offers`. Returns none if a request
+// names someone who has no position now.
+pub fn Ledger.renumbered(self, sources: [MemberId?], starting_offers: [Offer]) -> Ledger? {
+  require starting_offers.size == sources.size
   require every source in sources {
     if source is some(id) { id < @offers.size }
   }
@@ -31,7 +31,7 @@ pub fn Ledger.renumbered(self, sources: [MemberId?], openings: [Offer]) -> Ledge
       and moved.offers.size == sources.size
       and moved.requests.size == @requests.size
       and (every id, source in sources {
-        moved.offers[id] == if source is some(at) { @offers[at] } else { openings[id] }
+        moved.offers[id] == if source is some(at) { @offers[at] } else { starting_offers[id] }
       })
       and every id, was in @requests { is_renumbered(was, moved.requests[id], sources) }
   }
@@ -50,7 +50,7 @@ pub fn Ledger.renumbered(self, sources: [MemberId?], openings: [Offer]) -> Ledge
   offers = List.filled_by(sources.size, id => if sources[id] is some(at) {
     @offers[at]
   } else {
-    openings[id]
+    starting_offers[id]
   })
 
   Ledger { offers, requests, term: @term }
