@@ -5,10 +5,31 @@ import ../college/larkfield { alumni, current_roster, first_release_roster, fres
 import ../helpers {
   chain_of, first_chain, first_release_text, left_on_profile, open_with, row_of, saved_text,
 }
-import ./ledger { Ledger, Offer }
 import ./opening { Opened }
 import ./roster { Row }
-import ./saving { Notice }
+
+// This is how the first release saved a ledger, so it has to go on being read.
+const by_first_release = `{"offers":[`
+  + `{"allowance":1,"is_opted_out":true},`
+  + `{"allowance":2,"is_opted_out":false},`
+  + `{"allowance":3,"is_opted_out":false}],"requests":[`
+  + `{"introduction":0,"seeker":0,"target":2,"sender":0,"helper":1,"status":"agreed"},`
+  + `{"introduction":0,"seeker":0,"target":2,"sender":1,"helper":2,"status":"canceled"},`
+  + `{"introduction":2,"seeker":0,"target":2,"sender":0,"helper":1,"status":"waiting"},`
+  + `{"introduction":2,"seeker":0,"target":2,"sender":1,"helper":2,"status":"waiting"}]}`
+
+test "the first release's text has the same ledger as today's, in the first term" {
+  found = open_for_crew(by_first_release, 3, first: rows_of(3))
+  expect found is not none and found == open_for_crew(saved, 3)
+  expect read_offers(by_first_release, rows_of(3))?.ledger.value.term == 1
+}
+
+test "the first release's text is refused if it's for a smaller or a larger roster" {
+  larger = by_first_release.replace(`}],"requests"`, `},{"allowance":1}],"requests"`)
+  expect read_ledger(by_first_release, rows_of(4)) is none
+  expect read_ledger(larger, rows_of(3)) is none
+  expect read_ledger(larger, rows_of(4)) is not none
+}
 
 test "what the first release saved means its own rows, whatever the file has now" {
   var ledger = Ledger(first_release_roster.map(row => row.offer))
@@ -50,4 +71,37 @@ test "spaces at either end of the names that an earlier release saved don't coun
   for edit row in rows { row.name = padded(row.name, edit rng) }
   text = saved_text(ledger, rows)
   expect opened(text, todays_entries) == Opened { ledger, notice: Notice {}, misfit: none }
+}
+
+// This is how later releases saved a roster, a notice and a flag, so it has to go on being read
+// too.
+const named = `{"offers":[{"allowance":5,"is_opted_out":true},{"allowance":4},{"allowance":3}],`
+  + `"requests":[{"introduction":0,"seeker":2,"target":1,"sender":2,"helper":1}],"term":7,"roster":[`
+  + `{"name":"Cox","offer":{"allowance":2}},`
+  + `{"name":"Rower 1","offer":{"allowance":2}},`
+  + `{"name":"Rower 0","offer":{"allowance":2}}],`
+  + `"notice":{"has_lost_requests":false,"departed":["Coach"]},"is_carried_over":false}`
+
+test "a ledger that was saved with a notice is read by name, and saves back the same" {
+  found = open_for_crew(named, 3) else panic("it should be read")
+  ledger = found.ledger
+  expect ledger.offers == [3, 4, 2].map(allowance => Offer { allowance }) and ledger.term == 7
+  expect ledger.requests.map(request => (request.sender, request.helper)) == [(0, 1)]
+  expect found.notice == Notice { departed: ["Coach", "Cox"] }
+  again = Saved { ledger: Flat(ledger), roster: rows_of(3), notice: found.notice }
+  expect open_for_crew(json.encode(again), 3) == found
+}
+
+test "an opt-out that an earlier release lost to a space comes back, if its notice still has it" {
+  (row, notice) = each((`"Rower 1 "`, `"Rower 1"`), (`"Rower 1"`, `"Rower 1 "`))
+  text = named.replace(`"Rower 1"`, row).replace(`"Coach"`, notice)
+  found = open_for_crew(text, 3) else panic("it should be read")
+  expect found.ledger.offers.map(offer => offer.is_opted_out) == [false, true, false]
+  expect found.notice.departed == ["Cox"] and found.misfit is none
+}
+
+test "two saved names that differ only by a space are still read, and the plain one is the member" {
+  found = open_for_crew(named.replace("Cox", "Rower 1 "), 3) else panic("it should be read")
+  expect found.ledger.offers[1] == Offer { allowance: 4 } and found.ledger.requests.size == 1
+  expect found.notice.departed == ["Coach", "Rower 1 "]
 }

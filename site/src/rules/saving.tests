@@ -19,13 +19,20 @@ fn rows_of(count: u16) -> Roster {
   List.filled_by(count, id => Row { name: "Rower {id}", offer: Offer { allowance: 2 } })
 }
 
-fn open_for_crew(text: Str, count: u16) -> Opened? {
-  open(try read_ledger(text, rows_of(count)), crew_of(count), rows_of(count))
+// Today's text has its own roster, so it needs no `first`.
+fn open_for_crew(text: Str, count: u16, first: Roster = []) -> Opened? {
+  open(try read_ledger(text, first), crew_of(count), rows_of(count))
 }
 
 fn read_for_crew(text: Str, count: u16) -> Ledger? { open_for_crew(text, count)?.ledger }
 
-// This is how the first release saved a ledger, so it has to go on being read.
+// How today's text ends, after the requests.
+fn ending_for(count: u16) -> Text {
+  `"term":0,"roster":`
+    + json.encode(rows_of(count))
+    + `,"notice":{"has_lost_requests":false,"departed":[]}}`
+}
+
 const saved = `{"offers":[`
   + `{"allowance":1,"is_opted_out":true},`
   + `{"allowance":2,"is_opted_out":false},`
@@ -33,7 +40,8 @@ const saved = `{"offers":[`
   + `{"introduction":0,"seeker":0,"target":2,"sender":0,"helper":1,"status":"agreed"},`
   + `{"introduction":0,"seeker":0,"target":2,"sender":1,"helper":2,"status":"canceled"},`
   + `{"introduction":2,"seeker":0,"target":2,"sender":0,"helper":1,"status":"waiting"},`
-  + `{"introduction":2,"seeker":0,"target":2,"sender":1,"helper":2,"status":"waiting"}]}`
+  + `{"introduction":2,"seeker":0,"target":2,"sender":1,"helper":2,"status":"waiting"}],`
+  + ending_for(3)
 
 test "a saved ledger keeps its opt-outs, allowances and answers" {
   ledger = read_for_crew(saved, 3) else panic("it should be read")
@@ -42,11 +50,10 @@ test "a saved ledger keeps its opt-outs, allowances and answers" {
   expect ledger.requests.map(request => request.status) == [:agreed, :canceled, :waiting, :waiting]
 }
 
-test "a ledger for a smaller or a larger roster is refused" {
-  larger = saved.replace(`}],"requests"`, `},{"allowance":1}],"requests"`)
-  expect read_for_crew(saved, 4) is none
-  expect read_for_crew(larger, 3) is none
-  expect read_for_crew(larger, 4) is not none
+test "a ledger is saved with its roster, and with an empty notice" {
+  ledger = read_for_crew(saved, 3) else panic("it should be read")
+  text = json.encode(Saved { ledger: Flat(ledger), roster: rows_of(3) })
+  expect text.replace(`,"is_follow_up":false`, "") == saved
 }
 
 test "a ledger that breaks a rule is refused" {
@@ -77,7 +84,8 @@ test "a ledger is refused if it names a stranger, and doesn't fit if its pair ne
   text = saved.cut_text(`"requests"`).0
     + `"requests":[{"introduction":0,`
     + "\"seeker\":{seeker},\"target\":{target},\"sender\":{seeker},\"helper\":{target}"
-    + `}]}`
+    + `}],`
+    + ending_for(3)
   opened = open_for_crew(text, 3)
   expect (opened is not none) == is_read and (opened?.misfit is not none) == (target == 2)
 }
@@ -89,7 +97,8 @@ const carried_on =
     + `{"introduction":0,"seeker":0,"target":3,"sender":1,"helper":2,"status":"agreed"},`
     + `{"introduction":0,"seeker":0,"target":3,"sender":2,"helper":3,"status":"declined"},`
     + `{"introduction":3,"seeker":0,"target":1,"sender":0,"helper":2,"is_follow_up":true},`
-    + `{"introduction":3,"seeker":0,"target":1,"sender":2,"helper":1}]}`
+    + `{"introduction":3,"seeker":0,"target":1,"sender":2,"helper":1}],`
+    + ending_for(4)
 
 test "a saved follow-up needs no tie, but it does need its yes in a declined introduction" {
   expect read_for_crew(carried_on, 4)?.requests[3].is_follow_up == true
@@ -104,46 +113,10 @@ test "a saved follow-up needs no tie, but it does need its yes in a declined int
 }
 
 test "a term that starts over isn't taken for the one before" {
-  expect read_for_crew(saved, 3)?.term == 0
-    and read_offers(saved, rows_of(3))?.ledger.value.term == 1
-}
-
-// This is how a ledger is saved with its roster, so it has to go on being read too.
-const named = `{"offers":[{"allowance":5,"is_opted_out":true},{"allowance":4},{"allowance":3}],`
-  + `"requests":[{"introduction":0,"seeker":2,"target":1,"sender":2,"helper":1}],"term":7,"roster":[`
-  + `{"name":"Cox","offer":{"allowance":2}},`
-  + `{"name":"Rower 1","offer":{"allowance":2}},`
-  + `{"name":"Rower 0","offer":{"allowance":2}}],`
-  + `"notice":{"has_lost_requests":false,"departed":["Coach"]},"is_carried_over":false}`
-
-test "a ledger that was saved with a roster is read by name, and saves back the same" {
-  found = open_for_crew(named, 3) else panic("it should be read")
-  ledger = found.ledger
-  expect ledger.offers == [3, 4, 2].map(allowance => Offer { allowance }) and ledger.term == 7
-  expect ledger.requests.map(request => (request.sender, request.helper)) == [(0, 1)]
-  expect found.notice == Notice { departed: ["Coach", "Cox"] }
-  again = Saved { ledger: Flat(ledger), roster: rows_of(3), notice: found.notice }
-  expect open_for_crew(json.encode(again), 3) == found
+  expect read_for_crew(saved, 3)?.term == 0 and read_offers(saved, [])?.ledger.value.term == 1
 }
 
 test "a saved roster is refused if it repeats a name, or doesn't match the offers" {
-  text = named.replace(
-    `{"name":"Cox","offer":{"allowance":2}},`,
-    each("", `{"name":"Rower 0","offer":{"allowance":2}},`),
-  )
+  text = saved.replace(json.encode(rows_of(3)[1]) + ",", each("", json.encode(rows_of(3)[0]) + ","))
   expect read_for_crew(text, 3) is none and read_offers(text, rows_of(3)) is none
-}
-
-test "an opt-out that an earlier release lost to a space comes back, if its notice still has it" {
-  (row, notice) = each((`"Rower 1 "`, `"Rower 1"`), (`"Rower 1"`, `"Rower 1 "`))
-  text = named.replace(`"Rower 1"`, row).replace(`"Coach"`, notice)
-  found = open_for_crew(text, 3) else panic("it should be read")
-  expect found.ledger.offers.map(offer => offer.is_opted_out) == [false, true, false]
-  expect found.notice.departed == ["Cox"] and found.misfit is none
-}
-
-test "two saved names that differ only by a space are still read, and the plain one is the member" {
-  found = open_for_crew(named.replace("Cox", "Rower 1 "), 3) else panic("it should be read")
-  expect found.ledger.offers[1] == Offer { allowance: 4 } and found.ledger.requests.size == 1
-  expect found.notice.departed == ["Coach", "Rower 1 "]
 }
