@@ -8,12 +8,12 @@ import ./browse/groups
 import ./browse/people
 import ./browse/profile
 import ./desk
+import ./notices { Notices }
 import ./planner/planner
 import ./planner/wishes { address_of }
 import ./requests/requests
 import ./rules/ledger { Ledger }
 import ./scoring { ScoringDialog }
-import ./term { MisfitNotice }
 
 // The requests are never cleared unless the officer has said yes.
 claim before desk.start_term { dialog.confirm(title: "Start a new term?") returned true }
@@ -74,24 +74,7 @@ pub view Layout(children: view()) {
       </div>
     </header>
     <main class="flow">
-      if desk.has_lost_offers {
-        <p class="alert warning">
-          "What this browser had saved couldn't be read, so the term has started over, and any opt-outs and allowances that you had set are lost. "
-          "Set them again under People before you draft a request."
-        </p>
-      } else if desk.notice.has_lost_requests {
-        <p class="alert warning">
-          "The requests that this browser had saved couldn't be read, so the term has started over. Opt-outs and allowances have been kept."
-        </p>
-      }
-      if desk.misfit is some(misfit) { <MisfitNotice misfit={misfit}/> }
-      for at, name in desk.notice.departed key at {
-        <p class="alert warning">
-          "{name} had opted out, and is no longer in the list of members. If they've been renamed, "
-          if desk.has_misfit { "and you start a new term, " }
-          "opt them out again under People."
-        </p>
-      }
+      <Notices/>
       children()
     </main>
     if @is_explaining { <ScoringDialog on.close={@is_explaining = false}/> }

@@ -9,7 +9,7 @@ import ../parts { NameLink }
 import ../rules/network { MemberId }
 import ../rules/routes { Goal, Route, Wish, find_routes }
 import ./map { NetworkMap }
-import ./route_list { Drafted, RouteList }
+import ./route_list { Drafted, NoRoute, RouteList }
 import ./wishes {
   address_of, goals_matching, describe_goal, highest_limit, read_wish, slug_of, usual_limit,
 }
@@ -107,12 +107,7 @@ view Planner(
   </div>
   <div class="workspace">
     if desk.has_misfit {
-      <div class="card stack">
-        <h2>"There's no route for now"</h2>
-        <p class="muted">
-          "A route depends on this term's requests, and they don't fit the roster."
-        </p>
-      </div>
+      <NoRoute reason="A route depends on this term's requests, and they don't fit the roster."/>
     } else if @drafted is some(chain) {
       <Drafted chain={chain}/>
     } else {

@@ -27,15 +27,17 @@ pub view RouteList(
         on.draft={on.draft(route.chain)}
       />
     }
-    if routes.is_empty() {
-      <div class="card stack">
-        <h2>"There's no route for now"</h2>
-        <p class="muted">{@dead_end else why_no_route(wish)}</p>
-      </div>
-    }
+    if routes.is_empty() { <NoRoute reason={@dead_end else why_no_route(wish)}/> }
     if not @is_goal_resting and @dead_end is none and @forgone is some(route) {
       <Forgone route={route}/>
     }
+  </div>
+}
+
+pub view NoRoute(reason: Str) {
+  <div class="card stack">
+    <h2>"There's no route for now"</h2>
+    <p class="muted">{reason}</p>
   </div>
 }
 

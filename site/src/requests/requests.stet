@@ -3,10 +3,10 @@ import icons { Icon }
 import ../app { Layout }
 import ../college/larkfield { member }
 import ../desk
+import ../new_term { NewTermButton }
 import ../planner/wishes { address_of }
 import ../rules/introductions { Introduction, Stage, introductions_in }
 import ../rules/routes { Goal, Wish }
-import ../term { NewTermButton }
 import ./letter_card { LetterCard }
 import ./workload { Workload }
 
