@@ -47,7 +47,7 @@ pub view Layout(children: view()) {
   var is_explaining = false
 
   live section = router.segments().first() else ""
-  live waiting = desk.ledger.requests.count(request => request.status == :waiting)
+  live waiting = desk.ledger?.requests.count(request => request.status == :waiting) else 0
 
   <div class="shell">
     <header>

@@ -7,7 +7,7 @@ import ./planner/wishes { read_wish, usual_limit }
 import ./rules/introductions { Step }
 import ./rules/ledger { Ledger, Yes }
 import ./rules/network { MemberId }
-import ./rules/opening
+import ./rules/opening { Availability }
 import ./rules/routes { Wish }
 import ./rules/saving { Saved, read_ledger, read_offers }
 
@@ -21,31 +21,29 @@ live saved = storage.slot(saved_key, @saved_offers.value, from_text: read_saved)
 
 live opened = opening.open(@saved.value, alumni, current_roster)
 
-// While the saved requests don't fit this page's roster, `ledger` has none of them.
-pub live ledger = @opened.ledger
-pub live misfit = @opened.misfit
+// There's either a ledger or a misfit. A view that needs the requests takes the ledger as a
+// parameter, so it can't be drawn while they don't fit.
+pub live ledger = @opened.ledger()
+pub live misfit = @opened.misfit()
 pub live has_misfit = @misfit is not none
+
+pub live term = @opened.term()
 pub live notice = @opened.notice
 pub live has_lost_offers = @saved_offers.is_unreadable
 
-// Requests that don't fit aren't in `ledger`, but they still count against their helpers.
-pub fn left(id: MemberId) -> Int { @ledger.left(id) - (@misfit?.used[id] else 0) }
-
-pub fn can_ask(id: MemberId) -> Bool { @ledger.can_ask(id) and left(id) > 0 }
+pub fn availability_of(id: MemberId) -> Availability { @opened.availability_of(id) }
 
 // The wish that the officer last looked at, so that browsing can lead back to it.
 pub var last_wish = read_wish("", "", usual_limit)
 
 // Browsing doesn't lead back to a yes that can't be carried on from.
-pub live wish_to_resume = if helper_of(@last_wish) is some(id)
-    and @ledger.can_ask_for(@last_wish.seeker, id) {
+pub live wish_to_resume = if @ledger is some(ledger)
+    and @last_wish.helper_in(ledger) is some(id)
+    and ledger.can_ask_for(@last_wish.seeker, id) {
   @last_wish
 } else {
   Wish { ..@last_wish, from: none }
 }
-
-// Whom a wish carries on from, if it names a yes and there is such a yes.
-pub fn helper_of(wish: Wish) -> MemberId? { @ledger.giver_of(try wish.from, wish.seeker) }
 
 // The limit on go-betweens that she last chose, which links to the planner carry.
 pub var last_limit = usual_limit
@@ -123,14 +121,14 @@ pub fn restore(step: Step) {
   change_if(it => step.is_current(it), it => _ = it.restore(step.id))
 }
 
-pub fn call_off(term: Int, introduction: Int) {
-  change_if(it => it.term == term, it => it.call_off(introduction))
+pub fn call_off(shown_term: Int, introduction: Int) {
+  change_if(it => it.term == shown_term, it => it.call_off(introduction))
 }
 
 // An opt-out that would cancel no request is as good in one term as in another.
-pub fn set_opted_out(term: Int, member: MemberId, is_opted_out: Bool) {
+pub fn set_opted_out(shown_term: Int, member: MemberId, is_opted_out: Bool) {
   change_if(
-    it => it.term == term
+    it => it.term == shown_term
       or not is_opted_out
       or not it.requests.any(request => request.waits_on(member)),
     it => it.set_opted_out(member, is_opted_out),

@@ -5,7 +5,7 @@ import ./desk
 action ask_to_start_term() {
   skip if running
 
-  term = desk.ledger.term
+  term = desk.term
   detail = "This clears every request and refills every allowance. Anyone who opted out stays out."
   if await dialog.confirm(
     "Start a new term?",

@@ -24,10 +24,11 @@ pub view Person(id: MemberId) {
 
 // How much of someone's allowance is left, with a pip for each request.
 pub view AllowanceLeft(id: MemberId) {
-  live offer = desk.ledger.offers[id]
-  live left = desk.left(id)
+  live availability = desk.availability_of(id)
+  live offer = @availability.offer
+  live left = @availability.left
 
-  <span class="allowance" class.resting={not desk.can_ask(id)}>
+  <span class="allowance" class.resting={not @availability.can_be_asked()}>
     if @offer.is_opted_out {
       "Opted out"
     } else {

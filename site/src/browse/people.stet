@@ -23,7 +23,8 @@ const link_counts = alumni.ids().map(id => alumni.contacts(id).size)
 
 fn row_of(id: MemberId) -> Row {
   one = member(id)
-  is_out = desk.ledger.is_opted_out(id)
+  availability = desk.availability_of(id)
+  is_out = availability.offer.is_opted_out
   Row {
     id,
     name: one.name,
@@ -31,8 +32,14 @@ fn row_of(id: MemberId) -> Row {
     field: if one.is_graduate() { "Still looking" } else { one.field.label },
     class_year: "{one.class_year}",
     links: link_counts[id],
-    status: if is_out { "Opted out" } else if desk.can_ask(id) { "Can help" } else { "Used up" },
-    left: if is_out { none } else { desk.left(id) },
+    status: if is_out {
+      "Opted out"
+    } else if availability.can_be_asked() {
+      "Can help"
+    } else {
+      "Used up"
+    },
+    left: if is_out { none } else { availability.left },
   }
 }
 
@@ -61,6 +68,7 @@ view People(
     data_table.column("left", "Allowance"),
   ]
   live rows = alumni.ids().map(id => row_of(id))
+  live helper_count = alumni.ids().count(id => desk.availability_of(id).can_be_asked())
   live table = data_table.table(
     @rows,
     row => row.name,
@@ -74,7 +82,7 @@ view People(
   <hgroup>
     <h1>"People"</h1>
     <p>
-      "{alumni.ids().count(id => desk.can_ask(id))} of {@rows.size} members can be asked for help. Larkfield College and its alumni are invented."
+      "{@helper_count} of {@rows.size} members can be asked for help. Larkfield College and its alumni are invented."
     </p>
   </hgroup>
   <DataTable table={@table} label="People">

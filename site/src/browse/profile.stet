@@ -45,12 +45,12 @@ view Heading(id: MemberId) {
         }
       </p>
     </hgroup>
-    if desk.has_misfit { return }
+    ledger = desk.ledger else return
     if @one.is_graduate() {
       <a class="button primary end" href={address_of_graduate(id, desk.last_limit)}>
         "Find a route for {@one.first_name()}"
       </a>
-    } else if desk.ledger.can_ask_for(@to_meet.seeker, id) {
+    } else if ledger.can_ask_for(@to_meet.seeker, id) {
       <a class="button primary end" href={address_of(@to_meet)}>
         "Introduce {member(@to_meet.seeker).first_name()} to {@one.first_name()}"
       </a>

@@ -80,9 +80,9 @@ test "a mark lasts once a change has been made, even if it's then taken out of t
   tab.click("Cancel the request to Poppy")
   text = tab.stored(:local, "ledger") else panic("it was saved")
   unmarked: Roster = current_roster.map(row => Row { ..row, offer: Offer { allowance: 6 } })
-  later = read_ledger(text, first_release_roster)
-    .map(saved => opening.open(saved, alumni, unmarked).ledger)
-  expect later?.offers[row_of("Judith", unmarked)] == Offer { allowance: 2, is_opted_out: true }
+  later =
+    read_ledger(text, first_release_roster).map(saved => opening.open(saved, alumni, unmarked))
+  expect later?.offers()[row_of("Judith", unmarked)] == Offer { allowance: 2, is_opted_out: true }
 }
 
 test "opening the page saves nothing" {

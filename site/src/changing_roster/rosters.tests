@@ -35,7 +35,7 @@ pub fn opened(text: Str, entries: [Entry]) -> Opened {
 
 // What a browser that saved a ledger under one members.csv makes of it under another.
 pub fn reopened(ledger: Ledger, was: [Entry], now: [Entry]) -> Ledger {
-  opened(saved_text(ledger, roster_from(was)), now).ledger
+  opened(saved_text(ledger, roster_from(was)), now).ledger() else panic("the requests fit")
 }
 
 pub data NamedRequest { seeker: Text, target: Text, sender: Text, helper: Text, status: Status }

@@ -85,10 +85,10 @@ test "however the file changes from year to year, each name keeps its own offer 
     }
 
     outcomes.add((gone.is_empty(), unlinked.is_empty()))
-    expect (found.misfit is none) == (gone.is_empty() and unlinked.is_empty())
-    expect found.ledger.term == ledger.term
-    var after = copy found.ledger
-    if found.misfit is some(misfit) {
+    expect (found.misfit() is none) == (gone.is_empty() and unlinked.is_empty())
+    expect found.term() == ledger.term
+    var after = found.ledger() else fresh_ledger
+    if found.misfit() is some(misfit) {
       expect misfit.gone.size == gone.size and misfit.gone.all(name => gone.has(name))
       expect misfit.unlinked.size == unlinked.size
         and misfit.unlinked.all(pair => unlinked.has([pair.0, pair.1].sorted()))
@@ -97,6 +97,7 @@ test "however the file changes from year to year, each name keeps its own offer 
           .count(request => request.helper == name and request.status != :canceled)
       })
 
+      expect misfit.offers == offers
       expect start_term(edit saved, ledger.term, network, roster)
       after = saved.ledger.value
       expect after.term == ledger.term + 1

@@ -122,12 +122,14 @@ view LitRoute(chain: [MemberId], first_scored: Size) {
 }
 
 view Dot(id: MemberId, is_lit: Bool = false, on.point: MemberId?, on.pick) {
+  live availability = desk.availability_of(id)
+
   <g
     role="presentation"
     id="dot-{member(id).slug()}"
     class="dot field-{member(id).field.name}"
     class.lit={is_lit}
-    class.resting={not desk.can_ask(id)}
+    class.resting={not @availability.can_be_asked()}
     transform="translate({places[id].text()})"
     on.pointerenter={on.point(id)}
     on.pointerleave={on.point(none)}
@@ -135,26 +137,24 @@ view Dot(id: MemberId, is_lit: Bool = false, on.point: MemberId?, on.pick) {
   >
     <circle class="reach" r="21"/>
     <circle class="disc" r="14"/>
-    if desk.ledger.is_opted_out(id) {
+    if @availability.offer.is_opted_out {
       <path class="slash" d="M -14 14 L 14 -14"/>
     } else {
-      <Arcs id={id}/>
+      <Arcs allowance={@availability.offer.allowance} left={@availability.left}/>
     }
     <text class="initials">{member(id).initials()}</text>
   </g>
 }
 
 // The circle's length is counted in requests, so each dash is one request.
-view Arcs(id: MemberId) {
-  live allowance = desk.ledger.offers[id].allowance
-
-  for arc in 0..@allowance {
+view Arcs(allowance: Int, left: Int) {
+  for arc in 0..allowance {
     <circle
       class="arc"
-      class.spent={arc >= desk.left(id)}
+      class.spent={arc >= left}
       r="18"
-      pathLength={@allowance}
-      stroke-dasharray="0.84 {@allowance}"
+      pathLength={allowance}
+      stroke-dasharray="0.84 {allowance}"
       stroke-dashoffset={-0.08 - F64(arc)}
     />
   }

@@ -26,10 +26,9 @@ view Planner(
   var drafted: List<MemberId>? = none
 
   live wish = read_wish(@seeker, @goal, @via, yes: @yes)
-  live routes: List<Route> = if desk.has_misfit {
-    []
-  } else {
-    find_routes(alumni, desk.ledger, @wish)
+  live routes: List<Route> = match desk.ledger {
+    some(ledger) => find_routes(alumni, ledger, @wish)
+    none => []
   }
 
   // The picked route may no longer be on offer, and then the strongest takes its place.
@@ -54,7 +53,8 @@ view Planner(
     if desk.draft(chain, @wish.from) {
       @drafted = chain
       router.push("/requests")
-    } else if desk.has_misfit or (@wish.from is not none and desk.helper_of(@wish) is none) {
+    } else if desk.ledger is not some(ledger)
+        or (@wish.from is not none and @wish.helper_in(ledger) is none) {
       toasts.show(desk.not_done, kind: :warning)
     } else {
       toasts.show(
@@ -106,12 +106,14 @@ view Planner(
     if @wish.from is not none { <CarryingOn wish={@wish}/> }
   </div>
   <div class="workspace">
-    if desk.has_misfit {
-      <NoRoute reason="A route depends on this term's requests, and they don't fit the roster."/>
-    } else if @drafted is some(chain) {
-      <Drafted chain={chain}/>
-    } else {
-      <RouteList
+    match (desk.ledger, @drafted) {
+      (
+        none,
+        _,
+      ) => <NoRoute reason="A route depends on this term's requests, and they don't fit the roster."/>
+      (some(_), some(chain)) => <Drafted chain={chain}/>
+      (some(ledger), none) => <RouteList
+        ledger={ledger}
         wish={@wish}
         routes={@routes}
         chosen={@chosen}
@@ -156,7 +158,7 @@ view GoalField(wish: Wish, on.pick: Goal) {
 
 view CarryingOn(wish: Wish) {
   <div class="carrying-on row">
-    if desk.helper_of(wish) is some(id) {
+    if desk.ledger is some(ledger) and wish.helper_in(ledger) is some(id) {
       <span>"Carrying on from " <NameLink id={id}/> ", who has already said yes."</span>
     }
     <a href={address_of(Wish { ..wish, from: none })}>"Back to ordinary routes"</a>

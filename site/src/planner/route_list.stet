@@ -1,21 +1,22 @@
 import ../college/larkfield { alumni, member }
-import ../desk
 import ../parts { AllowanceLeft, Evidence, NameLink, Person, Strength, describe_excuse }
+import ../rules/ledger { Ledger }
 import ../rules/network { MemberId }
 import ../rules/routes { Merit, Route, Wish, find_routes, route_forgone }
 import ../rules/ties { warmth }
 import ./wishes { highest_limit }
 
 pub view RouteList(
+  ledger: Ledger,
   wish: Wish,
   routes: [Route],
   chosen: [MemberId],
   on.pick: List<MemberId>,
   on.draft: List<MemberId>,
 ) {
-  live is_goal_resting = wish.goal is :person(id) and not desk.ledger.can_ask_for(wish.seeker, id)
-  live dead_end = why_not_carry_on(wish)
-  live forgone = route_forgone(alumni, desk.ledger, wish, routes.first()?.weakest else 0)
+  live is_goal_resting = wish.goal is :person(id) and not ledger.can_ask_for(wish.seeker, id)
+  live dead_end = why_not_carry_on(ledger, wish)
+  live forgone = route_forgone(alumni, ledger, wish, routes.first()?.weakest else 0)
 
   <div class="routes">
     for route in routes key route.chain {
@@ -27,9 +28,11 @@ pub view RouteList(
         on.draft={on.draft(route.chain)}
       />
     }
-    if routes.is_empty() { <NoRoute reason={@dead_end else why_no_route(wish)}/> }
+    if routes.is_empty() {
+      <NoRoute reason={@dead_end else why_no_route(ledger, wish)}/>
+    }
     if not @is_goal_resting and @dead_end is none and @forgone is some(route) {
-      <Forgone route={route}/>
+      <Forgone ledger={ledger} route={route}/>
     }
   </div>
 }
@@ -41,34 +44,34 @@ pub view NoRoute(reason: Str) {
   </div>
 }
 
-fn why_not_carry_on(wish: Wish) -> Text? {
+fn why_not_carry_on(ledger: Ledger, wish: Wish) -> Text? {
   yes = try wish.from
   seeker = member(wish.seeker).first_name()
-  helper = desk.helper_of(wish) else return "{seeker} has no such yes to carry on from this term."
-  if desk.ledger.excuse_of(wish.seeker, helper) is some(excuse) {
+  helper = wish.helper_in(ledger) else return "{seeker} has no such yes to carry on from this term."
+  if ledger.excuse_of(wish.seeker, helper) is some(excuse) {
     return "{member(helper).first_name()} {describe_excuse(excuse)}, and won't be asked again."
   }
 
   if wish.goal is :person(id)
-      and desk.ledger.has_helped_with(yes, id)
-      and not desk.ledger.has_refused(wish.seeker, id) {
+      and ledger.has_helped_with(yes, id)
+      and not ledger.has_refused(wish.seeker, id) {
     return "{member(id).name} said yes in that introduction, so these routes don't end there. Try someone else to meet."
   }
 
   none
 }
 
-fn why_not_meet(seeker: MemberId, target: MemberId) -> Text? {
+fn why_not_meet(ledger: Ledger, seeker: MemberId, target: MemberId) -> Text? {
   (name, graduate) = (member(target).name, member(seeker).first_name())
-  excuse = desk.ledger.excuse_of(seeker, target)
+  excuse = ledger.excuse_of(seeker, target)
 
   // Her own introduction to them matters more than any excuse but a no.
   if excuse != :said_no(seeker) {
-    if desk.ledger.is_broken(seeker, target) {
+    if ledger.is_broken(seeker, target) {
       return "{graduate}'s introduction to {name} is broken. It must be restored or called off first."
     }
 
-    if desk.ledger.is_meeting(seeker, target) {
+    if ledger.is_meeting(seeker, target) {
       return "{name} has already been asked to meet {graduate}."
     }
   }
@@ -76,11 +79,13 @@ fn why_not_meet(seeker: MemberId, target: MemberId) -> Text? {
   excuse.map(found => "{name} {describe_excuse(found)}, and won't be asked.")
 }
 
-fn why_no_route(wish: Wish) -> Text {
-  if wish.goal is :person(id) and why_not_meet(wish.seeker, id) is some(reason) { return reason }
+fn why_no_route(ledger: Ledger, wish: Wish) -> Text {
+  if wish.goal is :person(id) and why_not_meet(ledger, wish.seeker, id) is some(reason) {
+    return reason
+  }
 
   widest = Wish { ..wish, max_go_betweens: highest_limit }
-  if find_routes(alumni, desk.ledger, widest).is_empty() {
+  if find_routes(alumni, ledger, widest).is_empty() {
     "Even with {highest_limit} go-betweens, no chain has only people who can be asked. Try someone else to meet."
   } else {
     "No chain this short has only people who can be asked. Try more go-betweens, or someone else to meet."
@@ -148,11 +153,11 @@ view Hop(from: MemberId, to: MemberId) {
   </div>
 }
 
-view Forgone(route: Route) {
+view Forgone(ledger: Ledger, route: Route) {
   <p class="forgone">
     "A route with a weakest link of {route.weakest} was passed over."
     for id in route.chain[1..] {
-      excuse = desk.ledger.excuse_of(route.chain[0], id) else continue
+      excuse = ledger.excuse_of(route.chain[0], id) else continue
       " " <NameLink id={id}/> " {describe_excuse(excuse)}."
     }
   </p>

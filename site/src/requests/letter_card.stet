@@ -6,7 +6,7 @@ import ../desk
 import ../parts { Face, NameLink, describe_excuse }
 import ../planner/wishes { address_of }
 import ../rules/introductions { Step }
-import ../rules/ledger { Obstacle, Yes }
+import ../rules/ledger { Ledger, Obstacle, Yes }
 import ../rules/letters { letter_for }
 import ../rules/network { MemberId }
 import ../rules/routes { Wish }
@@ -48,12 +48,12 @@ action decline(step: Step) {
 }
 
 // `retry` is what "Find another route" asks for.
-pub view LetterCard(step: Step, number: Int, next: MemberId?, retry: Wish) {
+pub view LetterCard(ledger: Ledger, step: Step, number: Int, next: MemberId?, retry: Wish) {
   live letter = letter_for(alumni, step.request, next)
   live name = member(step.request.helper).first_name()
-  live is_next = desk.ledger.is_next(step.id)
-  live is_on_hold = desk.ledger.is_on_hold(step.id)
-  live has_gap = desk.ledger.has_gap(step.request.introduction)
+  live is_next = ledger.is_next(step.id)
+  live is_on_hold = ledger.is_on_hold(step.id)
+  live has_gap = ledger.has_gap(step.request.introduction)
 
   action copy_letter() {
     skip if running
@@ -88,9 +88,9 @@ pub view LetterCard(step: Step, number: Int, next: MemberId?, retry: Wish) {
       for paragraph in @letter.paragraphs { <p>{paragraph}</p> }
     </div>
     <div class="row">
-      <CarryOn wish={Wish { ..retry, from: Yes { term: step.term, id: step.id } }}/>
+      <CarryOn ledger={ledger} wish={Wish { ..retry, from: Yes { term: step.term, id: step.id } }}/>
       if step.request.status == :declined {
-        <TakeBack step={step}/>
+        <TakeBack ledger={ledger} step={step}/>
       } else if step.request.status != :canceled {
         if @is_next {
           <button class="small primary" on.click={desk.agree(step)}>"{@name} said yes"</button>
@@ -104,10 +104,10 @@ pub view LetterCard(step: Step, number: Int, next: MemberId?, retry: Wish) {
           >
             <Icon name={icons.clipboard}/>"Copy"
           </button>
-        } else if not @has_gap and desk.ledger.opted_out_ahead(step.id) is some(id) {
+        } else if not @has_gap and ledger.opted_out_ahead(step.id) is some(id) {
           <small class="muted">{explain(:cannot_ask(id, :opted_out))}</small>
         }
-        if desk.ledger.can_cancel(step.id) {
+        if ledger.can_cancel(step.id) {
           <button
             class="small ghost end"
             aria-label="Cancel the request to {@name}"
@@ -116,7 +116,7 @@ pub view LetterCard(step: Step, number: Int, next: MemberId?, retry: Wish) {
             "Cancel"
           </button>
         }
-      } else if desk.ledger.obstacle_to(step.request) is some(obstacle) {
+      } else if ledger.obstacle_to(step.request) is some(obstacle) {
         <small class="muted">{explain(obstacle)}</small>
       } else {
         <button
@@ -131,8 +131,8 @@ pub view LetterCard(step: Step, number: Int, next: MemberId?, retry: Wish) {
   </li>
 }
 
-view TakeBack(step: Step) {
-  if desk.ledger.follow_up_resting_on(step.id) is some(follow_up) {
+view TakeBack(ledger: Ledger, step: Step) {
+  if ledger.follow_up_resting_on(step.id) is some(follow_up) {
     (seeker, helper) =
       (member(follow_up.seeker).first_name(), member(follow_up.helper).first_name())
     <small class="muted">
@@ -147,9 +147,9 @@ view TakeBack(step: Step) {
 
 // This shows only on a yes before a no, and only for a graduate, since the planner is just for
 // them.
-view CarryOn(wish: Wish) {
-  if member(wish.seeker).is_graduate() and desk.helper_of(wish) is some(id) {
-    if desk.ledger.excuse_of(wish.seeker, id) is some(excuse) {
+view CarryOn(ledger: Ledger, wish: Wish) {
+  if member(wish.seeker).is_graduate() and wish.helper_in(ledger) is some(id) {
+    if ledger.excuse_of(wish.seeker, id) is some(excuse) {
       <small class="muted">{explain(:cannot_ask(id, excuse))}</small>
     } else {
       <a class="button small" href={address_of(wish)}>"Carry on from {member(id).first_name()}"</a>

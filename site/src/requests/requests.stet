@@ -6,13 +6,12 @@ import ../desk
 import ../new_term { NewTermButton }
 import ../planner/wishes { address_of }
 import ../rules/introductions { Introduction, Stage, introductions_in }
+import ../rules/ledger { Ledger }
 import ../rules/routes { Goal, Wish }
 import ./letter_card { LetterCard }
 import ./workload { Workload }
 
 view Requests() at "/requests" in Layout {
-  live drafted = introductions_in(desk.ledger)
-
   <title>"Requests · A Warm Introduction"</title>
   <header>
     <hgroup>
@@ -21,15 +20,23 @@ view Requests() at "/requests" in Layout {
         "Each takes one from its helper's allowance, and canceling gives it back. The page sends nothing, so copy a letter when its turn comes."
       </p>
     </hgroup>
-    if not @drafted.is_empty() { <NewTermButton/> }
+    if desk.ledger is some(ledger) and not ledger.requests.is_empty() { <NewTermButton/> }
   </header>
-  if desk.has_misfit {
+  if desk.ledger is some(ledger) {
+    <Introductions ledger={ledger}/>
+  } else {
     <div class="empty">
       <Icon name={icons.mail}/>
       <h2>"The letters are put away for now"</h2>
       <p>"They'll be here again, just as they were, once the roster fits them."</p>
     </div>
-  } else if @drafted.is_empty() {
+  }
+}
+
+view Introductions(ledger: Ledger) {
+  live drafted = introductions_in(ledger)
+
+  if @drafted.is_empty() {
     <div class="empty">
       <Icon name={icons.mail}/>
       <h2>"Nobody has been asked for anything yet"</h2>
@@ -37,18 +44,18 @@ view Requests() at "/requests" in Layout {
       <a class="button primary" href="/">"Find a route"</a>
     </div>
   } else {
-    <Workload/>
+    <Workload ledger={ledger}/>
     <div class="introductions">
-      for introduction in @drafted { <Letters introduction={introduction}/> }
+      for introduction in @drafted { <Letters ledger={ledger} introduction={introduction}/> }
     </div>
   }
 }
 
-view Letters(introduction: Introduction) {
+view Letters(ledger: Ledger, introduction: Introduction) {
   live stage = introduction.stage()
   live seeker = member(introduction.seeker())
   live target = member(introduction.target())
-  live goal: Goal = if desk.ledger.has_refused(introduction.seeker(), introduction.target()) {
+  live goal: Goal = if ledger.has_refused(introduction.seeker(), introduction.target()) {
     :anyone_in(@target.field)
   } else {
     :person(introduction.target())
@@ -82,6 +89,7 @@ view Letters(introduction: Introduction) {
     <ol class="letters">
       for at, step in introduction.steps {
         <LetterCard
+          ledger={ledger}
           step={step}
           number={at + 1}
           next={introduction.steps.get(at + 1)?.request.helper}

@@ -1,12 +1,12 @@
 import ../college/larkfield { alumni }
-import ../desk
 import ../parts { AllowanceLeft, Face, NameLink }
+import ../rules/ledger { Ledger }
 
 // Everyone who has been asked for something, beginning with those who have the least left.
-pub view Workload() {
+pub view Workload(ledger: Ledger) {
   live helpers = alumni.ids()
-    .filter(id => desk.ledger.used(id) > 0)
-    .sorted_by(id => (desk.ledger.left(id), -desk.ledger.used(id)))
+    .filter(id => ledger.used(id) > 0)
+    .sorted_by(id => (ledger.left(id), -ledger.used(id)))
 
   <div class="workload">
     <h2 class="eyebrow">

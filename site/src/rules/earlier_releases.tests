@@ -40,9 +40,9 @@ test "what the first release saved means its own rows, whatever the file has now
 
   var entries = todays_entries.reversed().filter(entry => entry.member.name != "Stellan Berg")
   entries.insert(9, entries[9].renamed("Ada Newman"))
-  saved = opened(first_release_text(ledger.offers, ledger.requests), entries)
-  (after, rows) = (saved.ledger, roster_from(entries))
-  expect saved.notice == Notice {} and after.is_opted_out(row_of("Poppy", rows))
+  found = opened(first_release_text(ledger.offers, ledger.requests), entries)
+  (after, rows) = (found.ledger() else panic("it fits"), roster_from(entries))
+  expect found.notice == Notice {} and after.is_opted_out(row_of("Poppy", rows))
   expect after.offers[row_of("Omar", rows)] == Offer { allowance: 2 }
   expect after.offers[row_of("Ingrid", rows)] == Offer { allowance: 3 }
   expect by_name(after, rows).map(request => "{request.helper} {request.status.name}")
@@ -70,7 +70,7 @@ test "spaces at either end of the names that an earlier release saved don't coun
   work_on(edit ledger, alumni, edit rng)
   for edit row in rows { row.name = padded(row.name, edit rng) }
   text = saved_text(ledger, rows)
-  expect opened(text, todays_entries) == Opened { ledger, notice: Notice {}, misfit: none }
+  expect opened(text, todays_entries) == Opened { fit: :fitting(ledger), notice: Notice {} }
 }
 
 // This is how later releases saved a roster, a notice and a flag, so it has to go on being read
@@ -84,7 +84,7 @@ const named = `{"offers":[{"allowance":5,"is_opted_out":true},{"allowance":4},{"
 
 test "a ledger that was saved with a notice is read by name, and saves back the same" {
   found = open_for_crew(named, 3) else panic("it should be read")
-  ledger = found.ledger
+  ledger = found.ledger() else panic("it fits")
   expect ledger.offers == [3, 4, 2].map(allowance => Offer { allowance }) and ledger.term == 7
   expect ledger.requests.map(request => (request.sender, request.helper)) == [(0, 1)]
   expect found.notice == Notice { departed: ["Coach", "Cox"] }
@@ -96,12 +96,12 @@ test "an opt-out that an earlier release lost to a space comes back, if its noti
   (row, notice) = each((`"Rower 1 "`, `"Rower 1"`), (`"Rower 1"`, `"Rower 1 "`))
   text = named.replace(`"Rower 1"`, row).replace(`"Coach"`, notice)
   found = open_for_crew(text, 3) else panic("it should be read")
-  expect found.ledger.offers.map(offer => offer.is_opted_out) == [false, true, false]
-  expect found.notice.departed == ["Cox"] and found.misfit is none
+  expect found.offers().map(offer => offer.is_opted_out) == [false, true, false]
+  expect found.notice.departed == ["Cox"] and found.misfit() is none
 }
 
 test "two saved names that differ only by a space are still read, and the plain one is the member" {
   found = open_for_crew(named.replace("Cox", "Rower 1 "), 3) else panic("it should be read")
-  expect found.ledger.offers[1] == Offer { allowance: 4 } and found.ledger.requests.size == 1
+  expect found.offers()[1] == Offer { allowance: 4 } and found.ledger()?.requests.size == 1
   expect found.notice.departed == ["Coach", "Rower 1 "]
 }

@@ -20,6 +20,9 @@ pub fn Wish.first_scored_hop(self) -> Size {
   if @from is none { 1 } else { 2 }
 }
 
+// Whom the wish carries on from, if it names a yes and the ledger has such a yes.
+pub fn Wish.helper_in(self, ledger: Ledger) -> MemberId? { ledger.giver_of(try @from, @seeker) }
+
 // Why a route is on offer. The last two compare it with the strongest.
 pub type Merit = strongest | shorter | spares(MemberId)
 

@@ -24,7 +24,9 @@ fn open_for_crew(text: Str, count: u16, first: Roster = []) -> Opened? {
   open(try read_ledger(text, first), crew_of(count), rows_of(count))
 }
 
-fn read_for_crew(text: Str, count: u16) -> Ledger? { open_for_crew(text, count)?.ledger }
+fn read_for_crew(text: Str, count: u16) -> Ledger? {
+  open_for_crew(text, count).map(found => found.ledger() else panic("the requests fit"))
+}
 
 // How today's text ends, after the requests.
 fn ending_for(count: u16) -> Text {
@@ -87,7 +89,7 @@ test "a ledger is refused if it names a stranger, and doesn't fit if its pair ne
     + `}],`
     + ending_for(3)
   opened = open_for_crew(text, 3)
-  expect (opened is not none) == is_read and (opened?.misfit is not none) == (target == 2)
+  expect (opened is not none) == is_read and (opened?.misfit() is not none) == (target == 2)
 }
 
 // This is how a no and a follow-up are saved. Rower 0 never overlapped with rower 2.
@@ -102,7 +104,7 @@ const carried_on =
 
 test "a saved follow-up needs no tie, but it does need its yes in a declined introduction" {
   expect read_for_crew(carried_on, 4)?.requests[3].is_follow_up == true
-  expect open_for_crew(carried_on.replace(`:true`, `:false`), 4)?.misfit?.unlinked
+  expect open_for_crew(carried_on.replace(`:true`, `:false`), 4)?.misfit()?.unlinked
     == [("Rower 0", "Rower 2")]
   (sound, damaged) = each(
     (`"declined"`, `"canceled"`),
