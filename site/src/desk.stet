@@ -61,73 +61,77 @@ fn read_saved(text: Str) -> Saved? { read_ledger(text, first_release_roster) }
 
 fn read_saved_offers(text: Str) -> Saved? { read_offers(text, first_release_roster) }
 
-// Each of the officer's changes but a new term goes through here. Returns none if the newest saved
-// requests don't fit, which this tab may not have heard yet.
-fn change_ledger<R: Owned>(make_change: pure fn(edit Ledger) -> R) -> R? {
-  @saved.change(it => opening.change(edit it, alumni, current_roster, make_change))
+const not_done = "Another tab has changed the requests, so that wasn't done."
+const not_drafted = "Someone on that route can no longer be asked, so nothing was drafted."
+const partly_back = "The no is taken back, but not every letter could wait again. Each one that's still canceled says why."
+
+fn warn(text: Str) { toasts.show(text, kind: :warning) }
+
+// Each of the officer's changes but a new term goes through here. A button acts only on what it was
+// shown for, which another tab may since have changed, so that's tested on the newest ledger as
+// part of the change. Returns none, and tells her, if the change wasn't tried.
+fn change_if<R: Owned>(
+  is_as_shown: pure fn(Ledger) -> Bool,
+  make_change: pure fn(edit Ledger) -> R,
+) -> R? {
+  outcome = @saved.change(
+    it => opening.change_if(edit it, alumni, current_roster, is_as_shown, make_change)
+  )
+  if outcome is none { warn(not_done) }
+  outcome
 }
 
+// Another tab can take away the yes that a route carries on from, or use up someone on the route.
 pub fn draft(chain: [MemberId], from: Yes?) -> Bool {
-  change_ledger(it => it.draft(chain, from: from)) == true
-}
+  is_drafted = change_if(
+    it => from is not some(yes) or it.giver_of(yes, chain[0]) is not none,
+    it => it.draft(chain, from: from),
+  ) else return false
 
-pub const not_done = "Another tab has changed the requests, so that wasn't done."
-
-// A button acts only on what it was shown for, which another tab may since have changed. So that's
-// tested on the newest ledger, as part of the change.
-fn change_if(is_as_shown: pure fn(Ledger) -> Bool, make_change: pure fn(edit Ledger)) {
-  is_changed = change_ledger(it => {
-    if not is_as_shown(it) { return false }
-    make_change(edit it)
-    true
-  })
-
-  if is_changed != true { toasts.show(not_done, kind: :warning) }
+  if not is_drafted { warn(not_drafted) }
+  is_drafted
 }
 
 pub fn agree(step: Step) {
-  change_if(it => step.is_current(it), it => it.agree(step.id))
+  _ = change_if(it => step.is_current(it), it => it.agree(step.id))
 }
 
 // A change to another letter of its chain can put this one on hold.
 pub fn decline(step: Step) {
-  change_if(it => step.is_current(it) and it.is_next(step.id), it => it.decline(step.id))
+  _ = change_if(it => step.is_current(it) and it.is_next(step.id), it => it.decline(step.id))
 }
-
-const partly_back = "The no is taken back, but not every letter could wait again. Each one that's still canceled says why."
 
 // A follow-up that another tab has drafted or restored can come to rest on this no.
 pub fn take_back(step: Step) {
-  warning: Text? = change_ledger<Text?>(it => {
-    if not step.is_current(it) or it.follow_up_resting_on(step.id) is not none {
-      return some(not_done)
-    }
+  has_gap = change_if(
+    it => step.is_current(it) and it.follow_up_resting_on(step.id) is none,
+    it => {
+      it.take_back(step.id)
+      it.has_gap(step.request.introduction)
+    },
+  )
 
-    it.take_back(step.id)
-    if it.has_gap(step.request.introduction) { some(partly_back) } else { none }
-  }) else some(not_done)
-
-  if warning is some(text) { toasts.show(text, kind: :warning) }
+  if has_gap == true { warn(partly_back) }
 }
 
 pub fn cancel(step: Step) {
-  change_if(
+  _ = change_if(
     it => step.is_current(it) and not it.is_declined(step.request.introduction),
     it => it.cancel(step.id),
   )
 }
 
 pub fn restore(step: Step) {
-  change_if(it => step.is_current(it), it => _ = it.restore(step.id))
+  _ = change_if(it => step.is_current(it), it => it.restore(step.id))
 }
 
 pub fn call_off(shown_term: Int, introduction: Int) {
-  change_if(it => it.term == shown_term, it => it.call_off(introduction))
+  _ = change_if(it => it.term == shown_term, it => it.call_off(introduction))
 }
 
 // An opt-out that would cancel no request is as good in one term as in another.
 pub fn set_opted_out(shown_term: Int, member: MemberId, is_opted_out: Bool) {
-  change_if(
+  _ = change_if(
     it => it.term == shown_term
       or not is_opted_out
       or not it.requests.any(request => request.waits_on(member)),
@@ -136,10 +140,10 @@ pub fn set_opted_out(shown_term: Int, member: MemberId, is_opted_out: Bool) {
 }
 
 pub fn adjust_allowance(member: MemberId, change: Int) {
-  change_if(_ => true, it => _ = it.set_allowance(member, it.offers[member].allowance + change))
+  _ = change_if(_ => true, it => it.set_allowance(member, it.offers[member].allowance + change))
 }
 
 pub fn start_term(after: Int) {
   is_started = @saved.change(it => opening.start_term(edit it, after, alumni, current_roster))
-  if not is_started { toasts.show(not_done, kind: :warning) }
+  if not is_started { warn(not_done) }
 }

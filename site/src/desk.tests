@@ -1,8 +1,8 @@
 // These are mostly about two tabs, since it's the desk that keeps a button from acting out of date.
 import test_tabs { css, open_tab }
 import ./helpers {
-  chain_of, declined_after, first_chain, ledger_in, open_requests, record_no, row_of, save_in,
-  saved_text,
+  chain_of, declined_after, first_chain, ledger_in, open_requests, other_tab_warning, record_no,
+  row_of, save_in, saved_text,
 }
 
 with test_tabs
@@ -108,8 +108,6 @@ test "Cancel leaves a request alone if another tab has changed it since it was s
   tab.click(last_click)
   expect ledger_in(tab).requests == newest.requests
 }
-
-const other_tab_warning = "Another tab has changed the requests, so that wasn't done."
 
 test "a question about a no changes nothing once another tab has answered or held its letter" {
   (change, last_letter) =

@@ -8,6 +8,8 @@ import ./rules/network { MemberId }
 import ./rules/roster { Roster, Row }
 import ./rules/saving { Saved, read_ledger }
 
+pub const other_tab_warning = "Another tab has changed the requests, so that wasn't done."
+
 pub fn row_of(first_name: Str, rows: [Row] = current_roster) -> MemberId {
   rows.find_where(row => row.name.starts_with("{first_name} ")) else panic("there's no such member")
 }

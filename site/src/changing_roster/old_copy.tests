@@ -2,8 +2,9 @@
 import random
 import test_tabs { BrowserTab, css, open_tab }
 import ../college/larkfield { current_roster }
-import ../desk { not_done }
-import ../helpers { chain_of, first_chain, left_on_profile, open_with, row_of, saved_under }
+import ../helpers {
+  chain_of, first_chain, left_on_profile, open_with, other_tab_warning, row_of, saved_under,
+}
 import ../rules/ledger { Offer }
 import ../rules/roster { Row }
 
@@ -194,5 +195,5 @@ test "an old copy's question clears nothing once another tab has begun a new ter
   text = each(there.stored(:local, "ledger") else "", helping_ada().replace(`"term":0`, `"term":1`))
   here.store(:local, "ledger", text, is_heard: each(true, false))
   here.click("Clear and start")
-  expect here.stored(:local, "ledger") == text and here.is_visible(not_done)
+  expect here.stored(:local, "ledger") == text and here.is_visible(other_tab_warning)
 }

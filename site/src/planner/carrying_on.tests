@@ -1,7 +1,7 @@
 import test_tabs { BrowserTab, css, open_tab }
 import ../helpers {
-  after_gretas_no, declined_after, left_on_requests, open_requests, press_on_profile, record_no,
-  routes_on, save_in,
+  after_gretas_no, declined_after, left_on_requests, open_requests, other_tab_warning,
+  press_on_profile, record_no, routes_on, save_in,
 }
 
 with test_tabs
@@ -207,7 +207,7 @@ test "a tab that missed a new term drafts no follow-up, even if the new term has
   text = (tab.stored(:local, "ledger") else "").replace(`"term":0`, `"term":1`)
   tab.store(:local, "ledger", text, is_heard: false)
   tab.click("Draft 4 requests")
-  expect tab.is_visible("Another tab has changed the requests, so that wasn't done.")
+  expect tab.is_visible(other_tab_warning)
   tab.visit("/requests")
   expect tab.texts(css(".stage")) == ["Declined"]
 }

@@ -1,7 +1,6 @@
 // The first screen, where the officer says whom a graduate hopes to meet and picks a route.
 import router
 import widgets/combobox { Combobox }
-import widgets/toasts
 import ../app { Layout }
 import ../college/larkfield { alumni, graduates, member }
 import ../desk
@@ -50,18 +49,9 @@ view Planner(
   }
 
   fn draft(chain: List<MemberId>) {
-    if desk.draft(chain, @wish.from) {
-      @drafted = chain
-      router.push("/requests")
-    } else if desk.ledger is not some(ledger)
-        or (@wish.from is not none and @wish.helper_in(ledger) is none) {
-      toasts.show(desk.not_done, kind: :warning)
-    } else {
-      toasts.show(
-        "Someone on that route can no longer be asked, so nothing was drafted.",
-        kind: :warning,
-      )
-    }
+    if not desk.draft(chain, @wish.from) { return }
+    @drafted = chain
+    router.push("/requests")
   }
 
   fn choose_seeker(slug: Str) {
@@ -106,20 +96,21 @@ view Planner(
     if @wish.from is not none { <CarryingOn wish={@wish}/> }
   </div>
   <div class="workspace">
-    match (desk.ledger, @drafted) {
-      (
-        none,
-        _,
-      ) => <NoRoute reason="A route depends on this term's requests, and they don't fit the roster."/>
-      (some(_), some(chain)) => <Drafted chain={chain}/>
-      (some(ledger), none) => <RouteList
-        ledger={ledger}
-        wish={@wish}
-        routes={@routes}
-        chosen={@chosen}
-        on.pick={@picked = value}
-        on.draft={draft(value)}
-      />
+    if desk.ledger is some(ledger) {
+      if @drafted is some(chain) {
+        <Drafted chain={chain}/>
+      } else {
+        <RouteList
+          ledger={ledger}
+          wish={@wish}
+          routes={@routes}
+          chosen={@chosen}
+          on.pick={@picked = value}
+          on.draft={draft(value)}
+        />
+      }
+    } else {
+      <NoRoute reason="A route depends on this term's requests, and they don't fit the roster."/>
     }
     <NetworkMap
       wish={@wish}

@@ -10,8 +10,8 @@ import ./ties { were_together }
 
 part misfit
 
-// There's a ledger only while the saved requests fit, so nothing can take a term whose requests
-// don't for one that has none.
+// There's a ledger only while the saved requests fit. An empty one in a misfit's place would say that
+// nobody had been asked for anything.
 pub type Fit = fitting(Ledger) | misfit(Misfit)
 
 pub data Opened { fit: Fit, notice: Notice }
@@ -103,16 +103,21 @@ fn notice_for(saved: Saved, now: Roster) -> Notice {
 }
 
 // Makes one of the officer's changes, which saves the page's roster too and ends the notice.
-// Returns none, and doesn't try, if the requests don't fit.
-pub fn change<R: Owned>(
+// Returns none, and doesn't try, if the requests don't fit or aren't as she was shown them.
+pub fn change_if<R: Owned>(
   edit saved: Saved,
   network: Network,
   now: Roster,
+  is_as_shown: pure fn(Ledger) -> Bool,
   make_change: pure fn(edit Ledger) -> R,
 ) -> R? {
   require has_just_the_rows_of(saved.ledger.value, saved.roster)
     and network.members.size == now.size
-  claim (result is none) == (misfit_of(old saved, network, now) is not none)
+  claim if misfit_of(old saved, network, now) is not none { result is none }
+  claim if open(old saved, network, now).fit is :fitting(ledger) {
+    (result is none) == not is_as_shown(ledger)
+  }
+
   claim if result is none { identical(saved, old saved) }
 
   // None of the page's changes, even one that's added later, loses a request or ends the term.
@@ -120,6 +125,7 @@ pub fn change<R: Owned>(
   claim saved.ledger.value.term == (old saved).ledger.value.term
 
   :fitting(before) = open(saved, network, now).fit else return none
+  if not is_as_shown(before) { return none }
   var ledger = copy before
   outcome = make_change(edit ledger)
 
