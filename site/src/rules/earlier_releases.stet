@@ -38,6 +38,11 @@ fn upgraded(saved: Saved) -> Saved {
 
 // A name keeps its spaces only if that's all that tells it from another row's.
 fn with_trimmed_names(roster: Roster) -> Roster {
+  claim result.size == roster.size and every id, row in roster {
+    (result[id].name == row.name or result[id].name == unicode.trim(row.name))
+      and result[id].offer == row.offer
+  }
+
   var trimmed = copy roster
   for id, row in roster {
     name = unicode.trim(row.name)
@@ -47,10 +52,17 @@ fn with_trimmed_names(roster: Roster) -> Roster {
   trimmed
 }
 
-fn with_opt_outs(take ledger: Ledger, roster: Roster, names: [Text]) -> Ledger {
-  for id, row in roster {
-    if names.has(row.name) { ledger.set_opted_out(id, true) }
+fn with_opt_outs(ledger: Ledger, roster: Roster, names: [Text]) -> Ledger {
+  proved require ledger.offers.size == roster.size
+  claim every id, was in ledger.offers {
+    is_opted_out = was.is_opted_out or names.has(roster[id].name)
+    result.offers[id] == Offer { ..was, is_opted_out }
   }
 
-  ledger
+  var after = copy ledger
+  for id, row in roster {
+    if names.has(row.name) { after.set_opted_out(id, true) }
+  }
+
+  after
 }

@@ -1,7 +1,7 @@
 // What a page makes of a saved ledger under its own roster, which may be newer or older than the
 // one that was saved. What's saved stays as it is until the officer changes something.
 import format { Flat }
-import ./ledger { Ledger, Offer, Request }
+import ./ledger { Ledger, Offer, Request, asked_of }
 import ./network { MemberId, Network }
 import ./roster { Roster, carry_over, find }
 import ./routes { Wish, grants }
@@ -10,8 +10,8 @@ import ./ties { were_together }
 
 part misfit
 
-// There's a ledger only while the saved requests fit. An empty one in a misfit's place would say that
-// nobody had been asked for anything.
+// There's a ledger only while the saved requests fit. An empty one in a misfit's place would say
+// that nobody had been asked for anything.
 pub type Fit = fitting(Ledger) | misfit(Misfit)
 
 pub data Opened { fit: Fit, notice: Notice }
@@ -46,7 +46,9 @@ pub fn Availability.can_be_asked(self) -> Bool { not @offer.is_opted_out and @le
 // Requests that don't fit still count against their helpers.
 pub fn Opened.availability_of(self, id: MemberId) -> Availability {
   claim if @fit is :fitting(ledger) {
-    result.left == ledger.left(id) and result.can_be_asked() == ledger.can_ask(id)
+    result.offer == ledger.offers[id]
+      and result.left + asked_of(ledger, id) == result.offer.allowance
+      and result.can_be_asked() == ledger.can_ask(id)
   }
 
   offer = @offers()[id]

@@ -144,6 +144,10 @@ pub fn years_in(group: Group, stints: [Stint]) -> List<u16> {
   claim every year: u16 { result.has(year) == was_in(group, year, stints) }
   claim result.is_empty() == every stint in stints { stint.group.id != group.id }
 
+  prove every stint in stints {
+    if stint.group.id == group.id { was_in(group, stint.years.first, stints) }
+  }
+
   tie_in(group, stints, stints)?.years else []
 }
 
