@@ -21,8 +21,7 @@ live saved = storage.slot(saved_key, @saved_offers.value, from_text: read_saved)
 
 live opened = opening.open(@saved.value, alumni, current_roster)
 
-// There's either a ledger or a misfit. A view that needs the requests takes the ledger as a
-// parameter, so it can't be drawn while they don't fit.
+// There's either a ledger or a misfit, so a screen has to say what it does without the requests.
 pub live ledger = @opened.ledger()
 pub live misfit = @opened.misfit()
 pub live has_misfit = @misfit is not none

@@ -6,7 +6,7 @@ import ../desk
 import ../parts { Face, NameLink, describe_excuse }
 import ../planner/wishes { address_of }
 import ../rules/introductions { Step }
-import ../rules/ledger { Ledger, Obstacle, Yes }
+import ../rules/ledger { Obstacle, Yes }
 import ../rules/letters { letter_for }
 import ../rules/network { MemberId }
 import ../rules/routes { Wish }
@@ -47,13 +47,11 @@ action decline(step: Step) {
   }
 }
 
-// `retry` is what "Find another route" asks for.
-pub view LetterCard(ledger: Ledger, step: Step, number: Int, next: MemberId?, retry: Wish) {
+// `retry` is what "Find another route" asks for. The ledger isn't a parameter, since every card
+// would then compare all of it after each change.
+pub view LetterCard(step: Step, number: Int, next: MemberId?, retry: Wish) {
   live letter = letter_for(alumni, step.request, next)
   live name = member(step.request.helper).first_name()
-  live is_next = ledger.is_next(step.id)
-  live is_on_hold = ledger.is_on_hold(step.id)
-  live has_gap = ledger.has_gap(step.request.introduction)
 
   action copy_letter() {
     skip if running
@@ -65,15 +63,19 @@ pub view LetterCard(ledger: Ledger, step: Step, number: Int, next: MemberId?, re
     }
   }
 
-  <li class="letter status-{step.request.status.name}" class.next={@is_next} tabindex="-1">
+  ledger = desk.ledger else return
+  is_next = ledger.is_next(step.id)
+  is_on_hold = ledger.is_on_hold(step.id)
+
+  <li class="letter status-{step.request.status.name}" class.next={is_next} tabindex="-1">
     <div class="address">
       <Face id={step.request.helper}/>
       <div>
         <div class="eyebrow">
           "{number}. "
           match step.request.status {
-            :waiting if @is_next => "Ready to send"
-            :waiting if @is_on_hold => "On hold"
+            :waiting if is_next => "Ready to send"
+            :waiting if is_on_hold => "On hold"
             :waiting => "Waiting its turn"
             :agreed => "Agreed"
             :canceled => "Canceled"
@@ -88,15 +90,15 @@ pub view LetterCard(ledger: Ledger, step: Step, number: Int, next: MemberId?, re
       for paragraph in @letter.paragraphs { <p>{paragraph}</p> }
     </div>
     <div class="row">
-      <CarryOn ledger={ledger} wish={Wish { ..retry, from: Yes { term: step.term, id: step.id } }}/>
+      <CarryOn wish={Wish { ..retry, from: Yes { term: step.term, id: step.id } }}/>
       if step.request.status == :declined {
-        <TakeBack ledger={ledger} step={step}/>
+        <TakeBack step={step}/>
       } else if step.request.status != :canceled {
-        if @is_next {
+        if is_next {
           <button class="small primary" on.click={desk.agree(step)}>"{@name} said yes"</button>
           <button class="small" on.click={decline(step)}>"{@name} said no"</button>
         }
-        if not @is_on_hold {
+        if not is_on_hold {
           <button
             class="small ghost"
             aria-label="Copy the letter to {@name}"
@@ -104,7 +106,8 @@ pub view LetterCard(ledger: Ledger, step: Step, number: Int, next: MemberId?, re
           >
             <Icon name={icons.clipboard}/>"Copy"
           </button>
-        } else if not @has_gap and ledger.opted_out_ahead(step.id) is some(id) {
+        } else if not ledger.has_gap(step.request.introduction)
+            and ledger.opted_out_ahead(step.id) is some(id) {
           <small class="muted">{explain(:cannot_ask(id, :opted_out))}</small>
         }
         if ledger.can_cancel(step.id) {
@@ -131,8 +134,8 @@ pub view LetterCard(ledger: Ledger, step: Step, number: Int, next: MemberId?, re
   </li>
 }
 
-view TakeBack(ledger: Ledger, step: Step) {
-  if ledger.follow_up_resting_on(step.id) is some(follow_up) {
+view TakeBack(step: Step) {
+  if desk.ledger?.follow_up_resting_on(step.id) is some(follow_up) {
     (seeker, helper) =
       (member(follow_up.seeker).first_name(), member(follow_up.helper).first_name())
     <small class="muted">
@@ -147,7 +150,9 @@ view TakeBack(ledger: Ledger, step: Step) {
 
 // This shows only on a yes before a no, and only for a graduate, since the planner is just for
 // them.
-view CarryOn(ledger: Ledger, wish: Wish) {
+view CarryOn(wish: Wish) {
+  ledger = desk.ledger else return
+
   if member(wish.seeker).is_graduate() and wish.helper_in(ledger) is some(id) {
     if ledger.excuse_of(wish.seeker, id) is some(excuse) {
       <small class="muted">{explain(:cannot_ask(id, excuse))}</small>

@@ -46,16 +46,18 @@ view Introductions(ledger: Ledger) {
   } else {
     <Workload ledger={ledger}/>
     <div class="introductions">
-      for introduction in @drafted { <Letters ledger={ledger} introduction={introduction}/> }
+      for introduction in @drafted { <Letters introduction={introduction}/> }
     </div>
   }
 }
 
-view Letters(ledger: Ledger, introduction: Introduction) {
+view Letters(introduction: Introduction) {
   live stage = introduction.stage()
   live seeker = member(introduction.seeker())
   live target = member(introduction.target())
-  live goal: Goal = if ledger.has_refused(introduction.seeker(), introduction.target()) {
+  live has_target_refused =
+    desk.ledger is some(ledger) and ledger.has_refused(introduction.seeker(), introduction.target())
+  live goal: Goal = if @has_target_refused {
     :anyone_in(@target.field)
   } else {
     :person(introduction.target())
@@ -89,7 +91,6 @@ view Letters(ledger: Ledger, introduction: Introduction) {
     <ol class="letters">
       for at, step in introduction.steps {
         <LetterCard
-          ledger={ledger}
           step={step}
           number={at + 1}
           next={introduction.steps.get(at + 1)?.request.helper}
