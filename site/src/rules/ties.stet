@@ -97,6 +97,30 @@ fn runs_in(group: Group, stints: [Stint]) -> List<Years> {
   stints.filter(stint => stint.group.id == group.id).map(stint => stint.years)
 }
 
+// Each year that someone was in a group, once and in order, however their stints overlap.
+pub fn years_in(group: Group, stints: [Stint]) -> List<u16> {
+  claim every year: u16 { result.has(year) == was_in(group, year, stints) }
+  claim result.is_empty() == every stint in stints { stint.group.id != group.id }
+
+  // Any stint has a year.
+  prove every stint in stints {
+    if stint.group.id == group.id { was_in(group, stint.years.first, stints) }
+  }
+
+  runs = runs_in(group, stints)
+  span = span_of(runs) else return []
+  var years = List<u16>()
+  for year in Int(span.first)..=Int(span.last) {
+    invariant every done: u16 {
+      years.has(done) == (done < year and was_in(group, done, stints))
+    }
+
+    if runs.any(run => run.has(year)) { years.push(u16(year)) }
+  }
+
+  years
+}
+
 proof fn none_shared_later(group: Group, ours: [Stint], theirs: [Stint], from: Int, to: Int) {
   require 0 <= from <= to
   require every year in from..to {
@@ -136,19 +160,6 @@ pub fn tie_in(group: Group, ours: [Stint], theirs: [Stint]) -> Tie? {
 
   proof none_shared_later(group, ours, theirs, Int(span.last) + 1, 65536)
   if years.is_empty() { none } else { Tie { group, years } }
-}
-
-// Each year that someone was in a group, once and in order, however their stints overlap. Those are
-// just the years that they shared with themselves, so a tie's rule does the counting.
-pub fn years_in(group: Group, stints: [Stint]) -> List<u16> {
-  claim every year: u16 { result.has(year) == was_in(group, year, stints) }
-  claim result.is_empty() == every stint in stints { stint.group.id != group.id }
-
-  prove every stint in stints {
-    if stint.group.id == group.id { was_in(group, stint.years.first, stints) }
-  }
-
-  tie_in(group, stints, stints)?.years else []
 }
 
 // Two people's link is as strong as their best tie, so a heap of lecture halls never adds up to a

@@ -82,6 +82,7 @@ test "a link counts each shared year once, however the stints are cut" (
 
   expect best_tie(ours, theirs)?.strength() == scores.max()
   expect best_tie(theirs, ours)?.strength() == scores.max()
+  expect years_in(crew, ours).map(year => Int(year)) == years_by_hand(crew, ours, ours)
   expect (tie_in(crew, ours, theirs)?.years else []).map(year => Int(year))
     == years_by_hand(crew, ours, theirs)
 }
