@@ -5,7 +5,7 @@ import ../college/larkfield { member }
 import ../desk
 import ../new_term { NewTermButton }
 import ../planner/wishes { address_of }
-import ../rules/introductions { Introduction, Stage, introductions_in }
+import ../rules/introductions { Introduction, introductions_in }
 import ../rules/ledger { Ledger }
 import ../rules/routes { Goal, Wish }
 import ./letter_card { LetterCard }

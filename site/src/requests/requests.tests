@@ -4,6 +4,7 @@ import ../helpers {
   declined_after, left_on_requests, open_first_release_requests, press_on_profile, record_no,
   save_in,
 }
+import ../rules/introductions { Stage }
 import ../rules/ledger { Ledger }
 import ../rules/network { MemberId }
 
